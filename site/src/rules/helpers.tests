@@ -1,0 +1,22 @@
+import ./grid { Edge, Rect }
+import ./house { House, Opening, Room }
+import ./parts { RoomKind }
+
+pub fn upright(x: Int, y: Int) -> Edge { Edge { x, y, is_upright: true } }
+pub fn level(x: Int, y: Int) -> Edge { Edge { x, y, is_upright: false } }
+
+pub fn room(kind: RoomKind, left: Int, top: Int, right: Int, bottom: Int) -> Room {
+  Room { name: kind.label, kind, rect: Rect { left, top, right, bottom } }
+}
+
+// A living room of 4 by 3 metres, with a bedroom of 3 by 3 to its right. Air can come in by louvres
+// on the left, go through the door between them, and leave by a window on the right.
+pub fn two_rooms() -> House {
+  var built = House.empty()
+  built.add_room(room(:living, 2, 2, 6, 5))
+  built.add_room(room(:bedroom, 6, 2, 9, 5))
+  built.add_opening(Opening { edge: upright(2, 3), kind: :louvres })
+  built.add_opening(Opening { edge: upright(6, 3), kind: :door })
+  built.add_opening(Opening { edge: upright(9, 3), kind: :window })
+  built
+}

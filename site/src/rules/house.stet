@@ -1,0 +1,163 @@
+// A house's rooms, and the openings in their walls.
+import json { Json }
+import ./grid { Edge, Rect, Side }
+import ./parts { Arrangement, Habit, OpeningKind, RoomKind, Screen }
+
+pub const max_rooms = 16
+
+pub data Room { name: Text, kind: RoomKind, rect: Rect, private_sides: List<Side> = [] }
+pub Room is Json
+
+pub data Opening {
+  edge: Edge,
+  kind: OpeningKind,
+  screen: Screen = :bare,
+  habit: Habit = :left_open,
+}
+
+pub Opening is Json
+
+// Somewhere that air can be. A room is known by its place in the house's list.
+pub type Space = outside | room(Size)
+
+pub type Refusal = overlap | too_many_rooms | no_wall | taken
+
+pub type House { pub readonly rooms: List<Room> = [], pub readonly openings: List<Opening> = [] }
+  claim @rooms.size <= max_rooms
+  // No two rooms overlap.
+  // allow(slow-guard): There are at most 16 rooms.
+  claim every later in 0..@rooms.size {
+    every earlier in 0..later { not @rooms[earlier].rect.overlaps(@rooms[later].rect) }
+  }
+  // Each opening is in a wall.
+  // allow(slow-guard): There are at most 16 rooms.
+  claim every opening in @openings { is_wall(@rooms, opening.edge) }
+  // No two openings share a metre of wall.
+  // allow(slow-guard): The grid has some 600 edges, and the test stops at the first repeat.
+  claim every later in 0..@openings.size {
+    every earlier in 0..later { @openings[earlier].edge != @openings[later].edge }
+  }
+
+pub House is Json
+
+pub fn House.empty() -> House { House {} }
+
+fn is_wall(rooms: [Room], edge: Edge) -> Bool {
+  rooms.any(room => room.rect.side_of(edge) is not none)
+}
+
+pub fn House.opening_at(self, edge: Edge) -> Size? { @openings.find_where(it => it.edge == edge) }
+
+// Whether this is a metre of wall with no opening in it.
+pub fn House.is_blank(self, edge: Edge) -> Bool {
+  is_wall(@rooms, edge) and @opening_at(edge) is none
+}
+
+// Every metre of wall, once each.
+pub fn House.walls(self) -> List<Edge> {
+  var edges = Set<Edge>()
+  for room in @rooms {
+    for side in Side.all {
+      for edge in room.rect.edges(side) { edges.add(edge) }
+    }
+  }
+
+  edges.keys()
+}
+
+pub fn House.space_at(self, x: Int, y: Int) -> Space {
+  index = @rooms.find_where(room => room.rect.covers(x, y)) else return :outside
+  :room(index)
+}
+
+// What an edge divides. The first is above it or to its left.
+pub fn House.spaces_beside(self, edge: Edge) -> (Space, Space) {
+  (x, y) = if edge.is_upright { (edge.x - 1, edge.y) } else { (edge.x, edge.y - 1) }
+  (@space_at(x, y), @space_at(edge.x, edge.y))
+}
+
+// Which way an outside wall looks. It's none for any other edge.
+pub fn House.facing(self, edge: Edge) -> Side? {
+  match @spaces_beside(edge) {
+    (:outside, :room(index)) | (:room(index), :outside) => @rooms[index].rect.side_of(edge)
+    else => none
+  }
+}
+
+// A shared wall is private if either of its rooms has marked it.
+pub fn House.is_private(self, edge: Edge) -> Bool {
+  @rooms.any(room => room.rect.side_of(edge) is some(side) and room.private_sides.has(side))
+}
+
+pub fn House.is_wall_of(self, kind: RoomKind, edge: Edge) -> Bool {
+  @rooms.any(room => room.kind == kind and room.rect.side_of(edge) is not none)
+}
+
+pub fn House.is_bedroom_door(self, opening: Opening) -> Bool {
+  opening.kind == :door and @is_wall_of(:bedroom, opening.edge)
+}
+
+pub fn House.is_open(self, opening: Opening, arrangement: Arrangement) -> Bool {
+  if arrangement == :night and @is_bedroom_door(opening) { return false }
+  parts.leaves_open(opening.habit, arrangement)
+}
+
+pub fn House.add_opening(edit self, opening: Opening) {
+  claim succeeds == (old self).is_blank(opening.edge)
+  claim @openings == if succeeds { old @openings + [opening] } else { old @openings }
+  claim identical(@rooms, old @rooms)
+
+  if not is_wall(@rooms, opening.edge) { fail Refusal.no_wall }
+  if @opening_at(opening.edge) is not none { fail Refusal.taken }
+  @openings.push(opening)
+}
+
+// Changes an opening, which may also move it to any blank metre of wall.
+pub fn House.set_opening(edit self, index: Size, opening: Opening) {
+  require index < @openings.size
+  claim if fails { identical(self, old self) } else { @openings[index] == opening }
+
+  if not is_wall(@rooms, opening.edge) { fail Refusal.no_wall }
+  if @opening_at(opening.edge) is some(other) and other != index { fail Refusal.taken }
+  @openings[index] = opening
+}
+
+pub fn House.remove_opening(edit self, index: Size) { _ = @openings.remove(index) }
+
+pub fn House.add_room(edit self, room: Room) {
+  if @rooms.size == max_rooms { fail Refusal.too_many_rooms }
+  if @rooms.any(other => other.rect.overlaps(room.rect)) { fail Refusal.overlap }
+  @rooms.push(room)
+}
+
+// Changes a room. If it moves or is resized it takes its openings along, and where two of them
+// would then meet, the older one is kept.
+pub fn House.set_room(edit self, index: Size, room: Room) {
+  require index < @rooms.size
+  claim if fails { identical(self, old self) } else { @rooms[index] == room }
+
+  for other in 0..@rooms.size {
+    if other != index and @rooms[other].rect.overlaps(room.rect) { fail Refusal.overlap }
+  }
+
+  before = @rooms[index].rect
+  carried = @openings.map(it => Opening { ..it, edge: before.carry(it.edge, room.rect) })
+  @openings.clear()
+  @rooms[index] = room
+  @refit(carried)
+}
+
+// The openings in a neighbour's wall stay, and the room's others go with it.
+pub fn House.remove_room(edit self, index: Size) {
+  openings = replace(edit @openings, [])
+  _ = @rooms.remove(index)
+  @refit(openings)
+}
+
+fn House.refit(edit self, openings: [Opening]) {
+  claim identical(@rooms, old @rooms)
+
+  for opening in openings {
+    if @is_blank(opening.edge) { @openings.push(opening) }
+  }
+}

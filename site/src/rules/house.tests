@@ -1,0 +1,72 @@
+import ./helpers { level, room, two_rooms, upright }
+
+fn edges(house: House) -> List<Edge> { house.openings.map(opening => opening.edge) }
+
+test "a wall knows what it divides and which way it looks" {
+  house = two_rooms()
+  expect house.spaces_beside(upright(6, 3)) == (:room(0), :room(1))
+  expect house.spaces_beside(level(7, 2)) == (:outside, :room(1))
+  expect house.facing(upright(2, 2)) == :left and house.facing(level(7, 5)) == :bottom
+  expect house.facing(upright(6, 3)) is none and house.facing(upright(4, 3)) is none
+  expect house.walls().size == 14 + 12 - 3
+}
+
+test "an opening needs a blank metre of wall" {
+  var house = two_rooms()
+  expect house.add_opening(Opening { edge: upright(4, 3), kind: :vent }) fails :no_wall
+  expect house.add_opening(Opening { edge: upright(6, 3), kind: :vent }) fails :taken
+  expect house.set_opening(0, Opening { edge: upright(9, 3), kind: :louvres }) fails :taken
+  house.set_opening(0, Opening { edge: level(3, 2), kind: :louvres })
+  expect edges(house) == [level(3, 2), upright(6, 3), upright(9, 3)]
+}
+
+test "rooms may touch but not overlap, and there can be sixteen" {
+  var house = two_rooms()
+  expect house.add_room(room(:hall, 8, 4, 10, 6)) fails :overlap
+  expect house.set_room(1, room(:bedroom, 5, 2, 9, 5)) fails :overlap
+  for x in 0..14 { house.add_room(room(:hall, x, 5, x + 1, 6)) }
+  expect house.add_room(room(:hall, 0, 9, 1, 10)) fails :too_many_rooms
+}
+
+test "a room takes its openings along when it moves or is resized" {
+  var house = two_rooms()
+  house.set_room(1, room(:bedroom, 7, 6, 10, 9))
+  expect edges(house) == [upright(2, 3), upright(7, 7), upright(10, 7)]
+  house.set_room(1, room(:bedroom, 7, 5, 12, 9))
+  expect edges(house) == [upright(2, 3), upright(7, 7), upright(12, 7)]
+}
+
+test "when a shrinking wall brings two openings together, the older one is kept" {
+  var house = two_rooms()
+  house.add_opening(Opening { edge: upright(9, 4), kind: :vent })
+  house.set_room(1, room(:bedroom, 6, 2, 9, 4))
+  expect house.openings.map(opening => opening.kind) == [:louvres, :door, :window]
+}
+
+test "a removed room leaves only the openings in its neighbour's wall" {
+  var house = two_rooms()
+  house.remove_room(1)
+  expect edges(house) == [upright(2, 3), upright(6, 3)]
+}
+
+test "a bedroom's door is shut at night, but its window and an open doorway aren't" {
+  house = two_rooms()
+  (door, window) = (house.openings[1], house.openings[2])
+  expect house.is_open(door, :day) and not house.is_open(door, :night)
+  expect house.is_open(window, :night) and house.is_open(Opening { ..door, kind: :doorway }, :night)
+  expect house.is_open(Opening { edge: level(3, 2), kind: :door }, :night)
+}
+
+test "a shared wall is private if either room has marked it" {
+  var house = two_rooms()
+  house.set_room(1, Room { ..house.rooms[1], private_sides: [:left] })
+  expect house.walls().filter(edge => house.is_private(edge))
+    == [upright(6, 2), upright(6, 3), upright(6, 4)]
+}
+
+test "a saved house that breaks the rules isn't loaded" {
+  saved = json.encode(two_rooms())
+  expect json.try_decode<House>(saved) == two_rooms()
+  expect json.try_decode<House>(saved.replace(`"left":6`, `"left":5`)) is none
+  expect json.try_decode<House>(saved.replace(`"x":9`, `"x":11`)) is none
+}
