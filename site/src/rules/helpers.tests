@@ -1,6 +1,8 @@
 import ./grid { Edge, Rect }
 import ./house { House, Opening, Room }
 import ./parts { RoomKind }
+import ./plan { Plan }
+import ./wind { Wind }
 
 pub fn upright(x: Int, y: Int) -> Edge { Edge { x, y, is_upright: true } }
 pub fn level(x: Int, y: Int) -> Edge { Edge { x, y, is_upright: false } }
@@ -19,4 +21,13 @@ pub fn two_rooms() -> House {
   built.add_opening(Opening { edge: upright(6, 3), kind: :door })
   built.add_opening(Opening { edge: upright(9, 3), kind: :window })
   built
+}
+
+// It reaches the walls at 2.5 metres a second.
+pub fn westerly() -> Wind {
+  Wind { name: "Westerly", from: :west, speed: 18, by_day: :often, at_night: :often }
+}
+
+pub fn plan_of(built: House) -> Plan {
+  Plan { name: "Test", house: built, turn: 0, winds: [westerly()], shelter: :scattered }
 }
