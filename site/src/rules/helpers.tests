@@ -1,7 +1,7 @@
-import ./grid { Edge, Rect }
+import ./grid { Edge, Rect, Side }
 import ./house { House, Opening, Room }
-import ./parts { RoomKind }
-import ./plan { Plan }
+import ./parts { Habit, OpeningKind, RoomKind, Screen }
+import ./plan { Plan, Turn }
 import ./wind { Wind }
 
 pub fn upright(x: Int, y: Int) -> Edge { Edge { x, y, is_upright: true } }
@@ -30,4 +30,50 @@ pub fn westerly() -> Wind {
 
 pub fn plan_of(built: House) -> Plan {
   Plan { name: "Test", house: built, turn: 0, winds: [westerly()], shelter: :scattered }
+}
+
+pub type Line = Int where 2 <= it <= 5
+
+pub data Sketch {
+  columns: (Line, Line, Line),
+  rows: (Line, Line),
+  kinds: List<RoomKind?>,
+  openings: List<(u8, OpeningKind, Screen, Habit)>,
+  private_walls: List<(u8, Side)>,
+  turn: Turn,
+  wind: Wind,
+}
+
+// Builds up to six rooms in two rows. Each has a door in its right wall and a window in its top
+// and bottom, so that air has somewhere to go, and the sketch's openings replace or add to those.
+pub fn Sketch.build(self) -> Plan {
+  xs = [0, @columns.0, @columns.0 + @columns.1, @columns.0 + @columns.1 + @columns.2]
+  ys = [0, @rows.0, @rows.0 + @rows.1]
+  var built = House.empty()
+  for i in 0..6 {
+    kind = (@kinds.get(i) else some(RoomKind.bedroom)) else continue
+    plain = room(kind, xs[i % 3], ys[i / 3], xs[i % 3 + 1], ys[i / 3 + 1])
+    private_sides = @private_walls.filter(wall => wall.0 % 6 == i).map(wall => wall.1)
+    built.add_room(Room { ..plain, private_sides })
+    put(edit built, Opening { edge: plain.rect.edge_at(:right, 0), kind: :door })
+    for side in [Side.top, :bottom] {
+      put(edit built, Opening { edge: plain.rect.edge_at(side, 0), kind: :window })
+    }
+  }
+
+  walls = built.walls()
+  for (place, kind, screen, habit) in @openings {
+    if walls.is_empty() { break }
+    put(edit built, Opening { edge: walls[place % walls.size], kind, screen, habit })
+  }
+
+  Plan { ..plan_of(built), turn: @turn, winds: [@wind] }
+}
+
+fn put(edit built: House, opening: Opening) {
+  if built.opening_at(opening.edge) is some(index) {
+    built.set_opening(index, opening)
+  } else {
+    built.add_opening(opening)
+  }
 }
