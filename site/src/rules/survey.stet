@@ -1,0 +1,130 @@
+// How breezy each room is, in every wind and door arrangement.
+import ./airflow { airflow }
+import ./house { Room }
+import ./parts { Arrangement }
+import ./plan { Plan }
+
+// These are rules of thumb, in air changes an hour. Cooling people takes far more air than keeping
+// a room fresh does.
+pub const stuffy_below = 10
+pub const breezy_from = 30
+
+const ceiling_millimetres = 2700
+
+pub table Rating | label: Str {
+  stuffy         | "Stuffy"
+  some_air       | "Some air"
+  breezy         | "Breezy"
+}
+
+pub fn Rating.of(changes: Int) -> Rating {
+  if changes < stuffy_below { :stuffy } else if changes < breezy_from { :some_air } else { :breezy }
+}
+
+// A wind, by its place in the plan's list, with the doors arranged one way.
+pub data Occasion { wind: Size, arrangement: Arrangement }
+
+// `litres` enter the room each second, which replaces its air `changes` times an hour.
+pub data Reading { occasion: Occasion, room: Size, litres: Int, changes: Int }
+
+pub fn Reading.rating(self) -> Rating { Rating.of(@changes) }
+
+pub data Survey { readings: List<Reading> }
+
+pub fn survey(plan: Plan) -> Survey {
+  // Every room gets exactly one result for each wind and door arrangement, and there are no others.
+  claim every occasion: Occasion, room: Size {
+    result.readings.count(it => it.occasion == occasion and it.room == room)
+      == if occasion.wind < plan.winds.size and room < plan.house.rooms.size { 1 } else { 0 }
+  }
+
+  var readings = List<Reading>()
+  for wind in 0..plan.winds.size {
+    invariant every occasion: Occasion, room: Size {
+      readings.count(it => it.occasion == occasion and it.room == room)
+        == if occasion.wind < wind and room < plan.house.rooms.size { 1 } else { 0 }
+    }
+
+    readings.append(read_rooms(plan, Occasion { wind, arrangement: :day }))
+    readings.append(read_rooms(plan, Occasion { wind, arrangement: :night }))
+  }
+
+  Survey { readings }
+}
+
+fn read_rooms(plan: Plan, occasion: Occasion) -> List<Reading> {
+  claim every other: Occasion, room: Size {
+    result.count(it => it.occasion == other and it.room == room)
+      == if other == occasion and room < plan.house.rooms.size { 1 } else { 0 }
+  }
+
+  air = airflow(plan, plan.winds[occasion.wind], occasion.arrangement)
+  var readings = List<Reading>()
+  for index, room in plan.house.rooms {
+    litres = air.entering(:room(index))
+    readings.push(Reading { occasion, room: index, litres, changes: air_changes(room, litres) })
+  }
+
+  readings
+}
+
+// A square metre of floor has a litre of air for each millimetre of height. This rounds down.
+fn air_changes(room: Room, litres: Int) -> Int {
+  litres * 3600 / (room.rect.area() * ceiling_millimetres)
+}
+
+pub fn Survey.reading(self, occasion: Occasion, room: Size) -> Reading {
+  @readings.first_where(it => it.occasion == occasion and it.room == room)
+    else panic("the survey has no such wind or room")
+}
+
+pub fn Survey.stuffy_rooms(self, occasion: Occasion) -> List<Size> {
+  claim every room: Size {
+    result.has(room) == any it in @readings {
+      it.occasion == occasion and it.room == room and it.changes < stuffy_below
+    }
+  }
+
+  @readings.filter(it => it.occasion == occasion and it.rating() == :stuffy).map(it => it.room)
+}
+
+// A room's air changes an hour, averaged over the winds by how often each blows. It's none if no
+// wind ever blows at that time.
+pub fn Survey.average(self, plan: Plan, room: Size, arrangement: Arrangement) -> Int? {
+  readings = @readings.filter(it => it.room == room and it.occasion.arrangement == arrangement)
+  weight = readings.sum(it => how_often(plan, it.occasion))
+  if weight == 0 { return none }
+  readings.sum(it => how_often(plan, it.occasion) * it.changes) / weight
+}
+
+// How well the house catches the summer's winds, from 0 to 100. Each reading counts by how often
+// its wind blows, and by how much that room is used at that time.
+pub data Score { hundredths: Int }
+
+pub fn Score.points(self) -> Int { @hundredths / 100 }
+
+pub fn Survey.score(self, plan: Plan) -> Score {
+  var earned = 0, possible = 0
+  for reading in @readings {
+    kind = plan.house.rooms[reading.room].kind
+    weight = how_often(plan, reading.occasion) * kind.weight(reading.occasion.arrangement)
+    earned += weight * comfort(reading.changes)
+    possible += weight
+  }
+
+  Score { hundredths: if possible == 0 { 0 } else { earned * 100 / possible } }
+}
+
+fn how_often(plan: Plan, occasion: Occasion) -> Int {
+  plan.winds[occasion.wind].frequency(occasion.arrangement).weight
+}
+
+// A room earns 60 points on its way out of being stuffy, and 40 more on its way to being breezy.
+// So air for a stuffy room counts most, and a gale in one room can't make up for another.
+fn comfort(changes: Int) -> Int {
+  claim if changes >= 0 { 0 <= result <= 100 }
+  claim (result == 100) == (changes >= breezy_from)
+
+  60 * min(changes, stuffy_below) / stuffy_below
+    + 40 * (changes.clamp(stuffy_below, breezy_from) - stuffy_below) / (breezy_from - stuffy_below)
+}

@@ -1,0 +1,50 @@
+import ./helpers { Sketch, plan_of, two_rooms, westerly }
+import ./house { House }
+import ./wind { Wind }
+
+const day = Occasion { wind: 0, arrangement: :day }
+const night = Occasion { wind: 0, arrangement: :night }
+
+test "air changes go by the size of the room" {
+  // 636 litres a second is 2290 m³ an hour, and the rooms hold 32.4 and 24.3 m³.
+  found = survey(plan_of(two_rooms()))
+  expect found.readings.map(it => it.changes) == [70, 94, 0, 0]
+  expect found.stuffy_rooms(day).is_empty() and found.stuffy_rooms(night) == [0, 1]
+}
+
+test "the ratings change at 10 and 30 air changes an hour" {
+  expect [0, 9, 10, 29, 30].map(Rating.of) == [:stuffy, :stuffy, :some_air, :some_air, :breezy]
+  expect [0, 5, 10, 20, 30, 300].map(comfort) == [0, 30, 60, 80, 100, 100]
+}
+
+test "the score weighs each room by its use, and each wind by how often it blows" {
+  // Both rooms are breezy by day, which weighs 6 + 2, and still at night, which weighs 3 + 6.
+  var plan = plan_of(two_rooms())
+  expect survey(plan).score(plan).hundredths == 10000 * 8 / 17
+  plan.winds[0].at_night = :now_and_then
+  expect survey(plan).score(plan).hundredths == 10000 * 24 / 33
+}
+
+test "a room's average goes by how often each wind blows" {
+  var plan = plan_of(two_rooms())
+  plan.winds = [
+    Wind { ..westerly(), at_night: :not_at_all },
+    Wind { ..westerly(), speed: 0, by_day: :mostly, at_night: :not_at_all },
+  ]
+
+  expect survey(plan).average(plan, 1, :day) == 94 * 3 / 9
+  expect survey(plan).average(plan, 1, :night) is none
+}
+
+test "a plan with no rooms has no readings and scores nothing" {
+  plan = plan_of(House.empty())
+  expect survey(plan).readings.is_empty() and survey(plan).score(plan).points() == 0
+}
+
+test "turning the house and the wind together changes nothing" (sketch: Sketch) {
+  plan = sketch.build()
+  var turned = copy plan
+  turned.turn_by(45)
+  turned.winds[0].from = wind.Compass.nearest(sketch.wind.from.bearing + 45)
+  expect survey(turned) == survey(plan)
+}
