@@ -1,0 +1,19 @@
+// What's being looked at: one wind and one door arrangement.
+import ../rules/parts { Arrangement }
+import ../rules/survey { Occasion }
+import ./project
+
+var chosen = Occasion { wind: 0, arrangement: :day }
+
+pub live plan = project.plan
+
+// Undo can take away the wind that was chosen.
+pub live occasion = Occasion { ..@chosen, wind: min(@chosen.wind, @plan.winds.size - 1) }
+pub live wind = @plan.winds[@occasion.wind]
+pub live arrangement = @occasion.arrangement
+
+pub live results = survey.survey(@plan)
+
+pub fn show(next: Occasion) { @chosen = next }
+pub fn show_wind(index: Size) { @chosen.wind = index }
+pub fn show_arrangement(next: Arrangement) { @chosen.arrangement = next }

@@ -1,0 +1,28 @@
+.floors { filter: drop-shadow(0 10px 18px var(--house-shadow)) }
+
+.floor { fill: var(--tint); transition: fill 0.4s }
+
+.walls {
+  stroke: var(--wall);
+  stroke-width: 14;
+  stroke-linecap: square;
+}
+
+.private-wall {
+  stroke: var(--private);
+  stroke-width: 16;
+  stroke-dasharray: 14 6;
+}
+
+/* The outline keeps a label readable where a route runs under it. */
+.room-label {
+  text-anchor: middle;
+  paint-order: stroke;
+  stroke: var(--tint);
+  stroke-width: 9;
+  stroke-linejoin: round;
+  pointer-events: none;
+}
+
+.room-name { fill: var(--wall); font-weight: 650 }
+.room-result { fill: var(--ink); font-weight: 600 }

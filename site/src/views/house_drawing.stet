@@ -1,0 +1,88 @@
+// The layers that draw the house itself.
+import ../drawing/geometry { centre_of, metre, middle_of }
+import ../rules/grid { Rect, Side }
+import ../rules/house { House, Opening }
+import ../state/scene
+import ../words
+import ./symbols { Symbol }
+
+pub view Area(rect: Rect, ...rect) {
+  <rect
+    x={F64(rect.left) * metre}
+    y={F64(rect.top) * metre}
+    width={F64(rect.width()) * metre}
+    height={F64(rect.depth()) * metre}
+    ...
+  />
+}
+
+pub view Floors() {
+  <g class="floors">
+    for index, room in scene.plan.house.rooms key index {
+      <Area
+        rect={room.rect}
+        class="floor {scene.results.reading(scene.occasion, index).rating().name}"
+      />
+    }
+  </g>
+}
+
+pub view Walls() {
+  for index, room in scene.plan.house.rooms key index {
+    for side in Side.all {
+      if room.private_sides.has(side) {
+        <path class="private-wall" d={geometry.lining(room.rect, side)}/>
+      }
+    }
+  }
+  <path class="walls" d={geometry.wall_path(scene.plan.house)}/>
+}
+
+pub view Openings() {
+  for index, opening in scene.plan.house.openings key index {
+    <g class="opening"><Placed house={scene.plan.house} opening={opening}/></g>
+  }
+}
+
+pub view Placed(house: House, opening: Opening) {
+  middle = middle_of(opening.edge)
+
+  <g transform="translate({middle.x} {middle.y}) rotate({swing_angle(house, opening)})">
+    <Symbol
+      kind={opening.kind}
+      screen={opening.screen}
+      is_open={house.is_open(opening, scene.arrangement)}
+    />
+  </g>
+}
+
+// Turns a symbol so that its screen is outdoors, and its door swings indoors and away from a hall.
+fn swing_angle(house: House, opening: Opening) -> Int {
+  swings_back = match house.spaces_beside(opening.edge) {
+    (:outside, _) => false
+    (_, :outside) => true
+    (_, :room(index)) => house.rooms[index].kind == :hall
+  }
+
+  (if opening.edge.is_upright { -90 } else { 0 }) + if swings_back { 180 } else { 0 }
+}
+
+pub view Labels() {
+  for index, room in scene.plan.house.rooms key index {
+    reading = scene.results.reading(scene.occasion, index)
+    name = words.room_name(scene.plan.house, index)
+    result = "{reading.rating().label} · {reading.changes}"
+    centre = centre_of(room.rect)
+    <g class="room-label {reading.rating().name}" transform="translate({centre.x} {centre.y})">
+      <text class="room-name" y="-6" font-size={size_to_fit(name, room.rect, 36.0)}>{name}</text>
+      <text class="room-result" y="32" font-size={size_to_fit(result, room.rect, 30.0)}>
+        {result}
+      </text>
+    </g>
+  }
+}
+
+// A letter is a little over half as wide as it's high.
+fn size_to_fit(text: Str, rect: Rect, largest: F64) -> F64 {
+  min(largest, (F64(rect.width()) * metre - 24.0) / (0.58 * F64(text.char_count()))).round()
+}

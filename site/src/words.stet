@@ -1,0 +1,38 @@
+// What the page calls things.
+import unicode
+import ./rules/grid { Edge }
+import ./rules/house { House, Opening, Space }
+import ./rules/plan { Plan }
+import ./rules/wind { Wind }
+
+pub fn room_name(house: House, index: Size) -> Text {
+  room = house.rooms[index]
+  if unicode.trim(room.name).is_empty() { room.kind.label } else { room.name }
+}
+
+pub fn space_name(house: House, space: Space) -> Text {
+  if space is :room(index) { room_name(house, index) } else { "Outside" }
+}
+
+pub fn wind_name(wind: Wind) -> Text {
+  if unicode.trim(wind.name).is_empty() { "Wind from the {wind.from.label}" } else { wind.name }
+}
+
+// As in "Bedroom 1, north wall" or "Bedroom 1 to Hall".
+pub fn wall_name(plan: Plan, edge: Edge) -> Text {
+  (first, second) = plan.house.spaces_beside(edge)
+  side = plan.house.facing(edge)
+    else return "{space_name(plan.house, first)} to {space_name(plan.house, second)}"
+  inside = if first == :outside { second } else { first }
+  "{space_name(plan.house, inside)}, {plan.outlook(side).label} wall"
+}
+
+pub fn opening_name(plan: Plan, opening: Opening) -> Text {
+  "{opening.kind.label}: {wall_name(plan, opening.edge)}"
+}
+
+// As in "A, B and C".
+pub fn listed(names: [Text]) -> Text {
+  last = names.last() else return ""
+  if names.size == 1 { last } else { "{names[..names.size - 1].join(", ")} and {last}" }
+}
