@@ -10,7 +10,7 @@
 /* The plan's colours. The stage is light by day and dark at night, whatever the device prefers. */
 .app, .stage {
   --ground: light-dark(#ecd0a8, #141d33);
-  --house-shadow: light-dark(#7a431f55, #0009);
+  --house-shadow: light-dark(#7a431f38, #0006);
   --wall: light-dark(#3a2a22, #e9e4da);
   --glass: light-dark(#f4fcff, #22344f);
   --shut: light-dark(#a5321b, #d4553a);

@@ -15,3 +15,16 @@ test "each room is labelled with its result, for the wind and the time that are 
   tab.click("Night breeze")
   expect tab.texts(css(".room-result")) == List.filled(8, "Stuffy · 0")
 }
+
+test "the routes and the wind's arrows follow the chosen wind" {
+  tab = open_tab("/")
+  expect tab.attribute(css(".gusts"), "transform") == "translate(1000 650) rotate(135)"
+  tab.click("Storm wind")
+  expect tab.attribute(css(".gusts"), "transform") == "translate(1000 650) rotate(315)"
+
+  // At night, the only way through is in at the living room's louvres and out at the kitchen's.
+  tab.click("Night")
+  expect tab.count(css(".ribbon")) == 1
+  line = tab.attribute(css(".band"), "d") else ""
+  expect line.starts_with("M450 115 L450 200 ") and line.ends_with(" 450 1100 L450 1185")
+}

@@ -13,6 +13,8 @@ pub fn Point.plus(self, other: Point, times: F64 = 1.0) -> Point {
   Point { x: @x + other.x * times, y: @y + other.y * times }
 }
 
+pub fn Point.scaled(self, by: F64) -> Point { Point { x: @x * by, y: @y * by } }
+
 pub fn Point.distance_to(self, other: Point) -> F64 { (@x - other.x).hypot(@y - other.y) }
 
 // As it's written in an SVG path.

@@ -1,4 +1,5 @@
 // What's being looked at: one wind and one door arrangement.
+import ../rules/airflow { airflow }
 import ../rules/parts { Arrangement }
 import ../rules/survey { Occasion }
 import ./project
@@ -13,6 +14,7 @@ pub live wind = @plan.winds[@occasion.wind]
 pub live arrangement = @occasion.arrangement
 
 pub live results = survey.survey(@plan)
+pub live air = airflow(@plan, @wind, @arrangement)
 
 pub fn show(next: Occasion) { @chosen = next }
 pub fn show_wind(index: Size) { @chosen.wind = index }

@@ -1,4 +1,4 @@
-.floors { filter: drop-shadow(0 10px 18px var(--house-shadow)) }
+.shadow { fill: var(--house-shadow); translate: 18px 22px }
 
 .floor { fill: var(--tint); transition: fill 0.4s }
 

@@ -17,14 +17,13 @@ pub view Area(rect: Rect, ...rect) {
 }
 
 pub view Floors() {
-  <g class="floors">
-    for index, room in scene.plan.house.rooms key index {
-      <Area
-        rect={room.rect}
-        class="floor {scene.results.reading(scene.occasion, index).rating().name}"
-      />
-    }
-  </g>
+  for index, room in scene.plan.house.rooms key index { <Area rect={room.rect} class="shadow"/> }
+  for index, room in scene.plan.house.rooms key index {
+    <Area
+      rect={room.rect}
+      class="floor {scene.results.reading(scene.occasion, index).rating().name}"
+    />
+  }
 }
 
 pub view Walls() {

@@ -4,6 +4,7 @@ import ../drawing/geometry { Frame }
 import ../rules/parts { Arrangement }
 import ../state/scene
 import ../words
+import ./air_drawing { CompassRose, Gusts, Ribbons }
 import ./house_drawing { Floors, Labels, Openings, Walls }
 
 pub view Stage() {
@@ -38,7 +39,7 @@ pub view Stage() {
         }
       </div>
     </div>
-    <div class="ground"><Drawing/></div>
+    <div class="ground"><Drawing/><CompassRose/></div>
   </section>
 }
 
@@ -51,7 +52,9 @@ view Drawing() {
     role="group"
     aria-label="House plan"
   >
+    <Gusts frame={@frame}/>
     <Floors/>
+    <Ribbons/>
     <Walls/>
     <Openings/>
     <Labels/>
