@@ -1,5 +1,7 @@
 import icons { Icon }
+import ./views/results_table { ResultsTable }
 import ./views/stage { Stage }
+import ./views/verdict { Verdict }
 
 view Page() {
   <div class="app">
@@ -7,7 +9,11 @@ view Page() {
       <h1><Icon name={icons.wind}/>"Breeze Through the House"</h1>
     </header>
     <main>
-      <div class="workbench"><Stage/></div>
+      <div class="workbench">
+        <Stage/>
+        <aside class="panel"><Verdict/></aside>
+      </div>
+      <ResultsTable/>
     </main>
   </div>
 }

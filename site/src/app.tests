@@ -28,3 +28,15 @@ test "the routes and the wind's arrows follow the chosen wind" {
   line = tab.attribute(css(".band"), "d") else ""
   expect line.starts_with("M450 115 L450 200 ") and line.ends_with(" 450 1100 L450 1185")
 }
+
+test "the stuffy rooms are named, by day and at night" {
+  tab = open_tab("/")
+  expect tab.texts(css(".finding b")) == [
+    "Bathroom is stuffy.",
+    "Bedroom 1, Bedroom 2, Bedroom 3, Hall, Bathroom and Laundry are stuffy.",
+  ]
+
+  tab.click("Night breeze")
+  expect tab.texts(css(".finding b"))[1] == "Every room is stuffy."
+  expect tab.texts(css(".finding small"))[0] == "By day (if this wind blew then)"
+}

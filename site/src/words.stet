@@ -31,6 +31,13 @@ pub fn opening_name(plan: Plan, opening: Opening) -> Text {
   "{opening.kind.label}: {wall_name(plan, opening.edge)}"
 }
 
+pub fn stuffy_sentence(house: House, stuffy: [Size]) -> Text {
+  if stuffy.is_empty() { return "No room is stuffy." }
+  if stuffy.size == house.rooms.size and stuffy.size > 1 { return "Every room is stuffy." }
+  names = listed(stuffy.map(index => room_name(house, index)))
+  if stuffy.size == 1 { "{names} is stuffy." } else { "{names} are stuffy." }
+}
+
 // As in "A, B and C".
 pub fn listed(names: [Text]) -> Text {
   last = names.last() else return ""

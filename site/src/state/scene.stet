@@ -14,6 +14,7 @@ pub live wind = @plan.winds[@occasion.wind]
 pub live arrangement = @occasion.arrangement
 
 pub live results = survey.survey(@plan)
+pub live score = @results.score(@plan)
 pub live air = airflow(@plan, @wind, @arrangement)
 
 pub fn show(next: Occasion) { @chosen = next }

@@ -9,6 +9,7 @@ import ./house_drawing { Floors, Labels, Openings, Walls }
 
 pub view Stage() {
   <section
+    id="stage"
     class="stage"
     class.light={scene.arrangement == :day}
     class.dark={scene.arrangement == :night}

@@ -1,0 +1,25 @@
+.verdict { display: grid; gap: 8px }
+
+h2 { margin: 0; font-size: 1.2rem; overflow-wrap: anywhere }
+h2 small { font-family: var(--font-sans); font-size: 0.85rem; font-weight: 400; letter-spacing: 0; color: var(--muted-foreground) }
+
+.finding {
+  display: flex;
+  gap: 10px;
+  align-items: center;
+  padding: 8px 12px;
+  border-radius: var(--radius);
+  background: color-mix(in srgb, var(--tint) 45%, transparent);
+  color: var(--ink);
+  text-align: start;
+  white-space: normal;
+}
+
+.finding[aria-pressed="true"] { background: var(--tint); box-shadow: inset 0 0 0 1.5px var(--ink) }
+.finding :global(svg) { flex: none; width: 22px; height: 22px }
+.finding span { display: grid; overflow-wrap: anywhere }
+.finding small { color: inherit }
+
+.score { display: grid; grid-template-columns: 1fr auto; align-items: baseline; color: var(--muted-foreground) }
+.score strong { font-size: 1.5rem; color: var(--foreground) }
+.score meter { grid-column: span 2; width: 100% }
