@@ -24,10 +24,6 @@
 
 .app { max-width: 1680px; margin: 0 auto; padding: 0 20px 48px }
 
-.masthead { display: flex; flex-wrap: wrap; align-items: center; gap: 4px 20px; padding: 12px 0 }
-.masthead h1 { display: flex; align-items: center; gap: 10px; margin: 0; font-size: 1.45rem }
-.masthead h1 svg { width: 28px; height: 28px; color: var(--primary-text) }
-
 .workbench {
   display: grid;
   grid-template-columns: minmax(0, 1fr) 380px;

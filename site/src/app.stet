@@ -1,13 +1,20 @@
-import icons { Icon }
+// A house plan that shows which rooms get a breeze. README.md says how the files fit together.
+import widgets/shortcuts
+import widgets/toasts
+import ./state/commands
+import ./views/masthead { Masthead }
 import ./views/results_table { ResultsTable }
 import ./views/stage { Stage }
 import ./views/verdict { Verdict }
 
 view Page() {
-  <div class="app">
-    <header class="masthead">
-      <h1><Icon name={icons.wind}/>"Breeze Through the House"</h1>
-    </header>
+  var listener = shortcuts.Listener()
+
+  <div
+    class="app"
+    on.keydown={if @listener.press(event, commands.all) is some(id) { commands.run(id) }}
+  >
+    <Masthead/>
     <main>
       <div class="workbench">
         <Stage/>
@@ -15,5 +22,6 @@ view Page() {
       </div>
       <ResultsTable/>
     </main>
+    <toasts.ToastList/>
   </div>
 }

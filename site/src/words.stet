@@ -1,7 +1,7 @@
 // What the page calls things.
 import unicode
 import ./rules/grid { Edge }
-import ./rules/house { House, Opening, Space }
+import ./rules/house { House, Opening, Refusal, Space }
 import ./rules/plan { Plan }
 import ./rules/wind { Wind }
 
@@ -36,6 +36,15 @@ pub fn stuffy_sentence(house: House, stuffy: [Size]) -> Text {
   if stuffy.size == house.rooms.size and stuffy.size > 1 { return "Every room is stuffy." }
   names = listed(stuffy.map(index => room_name(house, index)))
   if stuffy.size == 1 { "{names} is stuffy." } else { "{names} are stuffy." }
+}
+
+pub fn explain(refusal: Refusal) -> Text {
+  match refusal {
+    :overlap => "Another room is in the way."
+    :too_many_rooms => "A plan can have up to {house.max_rooms} rooms."
+    :no_wall => "Openings go in walls."
+    :taken => "There's already an opening there."
+  }
 }
 
 // As in "A, B and C".

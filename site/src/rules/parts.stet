@@ -21,12 +21,12 @@ pub fn RoomKind.weight(self, arrangement: Arrangement) -> Int {
 }
 
 // `area` is the gap that air can pass through when it's wide open, in square metres.
-pub table OpeningKind | label: Str       | noun: Str | area: F64 {
-  window              | "Sliding window" | "window"  | 0.5
-  louvres             | "Louvres"        | "louvres" | 1.0
-  vent                | "High vent"      | "vent"    | 0.3
-  door                | "Door"           | "door"    | 1.6
-  doorway             | "Open doorway"   | "doorway" | 2.0
+pub table OpeningKind | label: Str       | noun: Str   | area: F64 {
+  window              | "Sliding window" | "a window"  | 0.5
+  louvres             | "Louvres"        | "louvres"   | 1.0
+  vent                | "High vent"      | "a vent"    | 0.3
+  door                | "Door"           | "a door"    | 1.6
+  doorway             | "Open doorway"   | "a doorway" | 2.0
 }
 
 // `passes` is the share of an opening's area that the screen leaves useful.

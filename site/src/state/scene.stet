@@ -2,11 +2,12 @@
 import ../rules/airflow { airflow }
 import ../rules/parts { Arrangement }
 import ../rules/survey { Occasion }
+import ./editor
 import ./project
 
 var chosen = Occasion { wind: 0, arrangement: :day }
 
-pub live plan = project.plan
+pub live plan = editor.draft else project.plan
 
 // Undo can take away the wind that was chosen.
 pub live occasion = Occasion { ..@chosen, wind: min(@chosen.wind, @plan.winds.size - 1) }

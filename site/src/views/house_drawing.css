@@ -26,3 +26,9 @@
 
 .room-name { fill: var(--wall); font-weight: 650 }
 .room-result { fill: var(--ink); font-weight: 600 }
+
+[role="button"] { outline: none }
+
+.halo { fill: none; stroke-width: 5 }
+:focus-visible > .halo { stroke: var(--foreground); stroke-dasharray: 12 8 }
+.selected > .halo { stroke: var(--primary-text); fill: color-mix(in srgb, var(--primary) 10%, transparent) }

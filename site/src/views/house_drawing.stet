@@ -2,6 +2,7 @@
 import ../drawing/geometry { centre_of, metre, middle_of }
 import ../rules/grid { Rect, Side }
 import ../rules/house { House, Opening }
+import ../state/editor { Selection }
 import ../state/scene
 import ../words
 import ./symbols { Symbol }
@@ -39,8 +40,39 @@ pub view Walls() {
 
 pub view Openings() {
   for index, opening in scene.plan.house.openings key index {
-    <g class="opening"><Placed house={scene.plan.house} opening={opening}/></g>
+    <Choosable
+      class="opening"
+      choice={:opening(index)}
+      label={words.opening_name(scene.plan, opening)}
+    >
+      middle = middle_of(opening.edge)
+      <circle class="halo" cx={middle.x} cy={middle.y} r="60"/>
+      <Placed house={scene.plan.house} opening={opening}/>
+    </Choosable>
   }
+}
+
+// Lets the keyboard reach a part of the plan. A key that acts on the selection selects this part
+// first, and then goes on to the drawing's own handler.
+view Choosable(choice: Selection, label: Str, children: view(), ...g) {
+  <g
+    class.selected={choice == editor.selection}
+    role="button"
+    tabindex="0"
+    aria-label={label}
+    on.keydown={
+      if event.key.starts_with("Arrow") or event.key is "Delete" | "Backspace" {
+        editor.select(choice)
+      }
+      if event.key is "Enter" | " " {
+        event.prevent_default()
+        editor.select(choice)
+      }
+    }
+    ...
+  >
+    children()
+  </g>
 }
 
 pub view Placed(house: House, opening: Opening) {

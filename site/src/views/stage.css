@@ -21,11 +21,3 @@
 .winds small { font-weight: 400; color: var(--muted-foreground) }
 
 .ground { position: relative; flex: 1; min-height: 0 }
-
-#plan {
-  position: absolute;
-  inset: 0;
-  width: 100%;
-  height: 100%;
-  user-select: none;
-}

@@ -1,11 +1,11 @@
 // The plan on its ground, with the controls that go round it.
 import icons { Icon }
-import ../drawing/geometry { Frame }
 import ../rules/parts { Arrangement }
 import ../state/scene
 import ../words
-import ./air_drawing { CompassRose, Gusts, Ribbons }
-import ./house_drawing { Floors, Labels, Openings, Walls }
+import ./air_drawing { CompassRose }
+import ./plan_drawing { PlanDrawing }
+import ./toolbar { Toolbar }
 
 pub view Stage() {
   <section
@@ -40,24 +40,7 @@ pub view Stage() {
         }
       </div>
     </div>
-    <div class="ground"><Drawing/><CompassRose/></div>
+    <div class="ground"><PlanDrawing/><CompassRose/></div>
+    <Toolbar/>
   </section>
-}
-
-view Drawing() {
-  live frame = Frame.fitting(scene.plan.house)
-
-  <svg
-    id="plan"
-    viewBox="{@frame.x} {@frame.y} {@frame.width} {@frame.height}"
-    role="group"
-    aria-label="House plan"
-  >
-    <Gusts frame={@frame}/>
-    <Floors/>
-    <Ribbons/>
-    <Walls/>
-    <Openings/>
-    <Labels/>
-  </svg>
 }

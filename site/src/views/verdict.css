@@ -5,6 +5,7 @@ h2 small { font-family: var(--font-sans); font-size: 0.85rem; font-weight: 400; 
 
 .finding {
   display: flex;
+  justify-content: start;
   gap: 10px;
   align-items: center;
   padding: 8px 12px;

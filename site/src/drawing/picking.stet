@@ -1,0 +1,60 @@
+// Works out what a pointer or an arrow key is aiming at.
+import ../rules/grid { Edge, Side }
+import ../rules/house { House }
+import ./geometry { Frame, Point, metre, middle_of }
+
+// How far from a wall or an opening a press can land and still count, in centimetres.
+const reach = 55.0
+
+// The frame is drawn as large as fits, in the middle of an element of this size.
+pub fn point_in(frame: Frame, pixel: Point, width: F64, height: F64) -> Point {
+  scale = max(frame.width / width, frame.height / height)
+  frame.centre().plus(Point { x: pixel.x - width / 2.0, y: pixel.y - height / 2.0 }, times: scale)
+}
+
+pub fn square_at(point: Point) -> (Int, Int) {
+  ((point.x / metre).floor().to_int_clamped(), (point.y / metre).floor().to_int_clamped())
+}
+
+fn nearest(edges: [Edge], point: Point) -> Edge? {
+  edges.min_by(edge => middle_of(edge).distance_to(point).ordered_bits())
+}
+
+pub fn wall_at(house: House, point: Point) -> Edge? {
+  edge = try nearest(house.walls(), point)
+  away = point.plus(middle_of(edge), times: -1.0)
+  if away.x.abs() > reach or away.y.abs() > reach { return none }
+  edge
+}
+
+pub fn opening_at(house: House, point: Point) -> Size? {
+  house.opening_at(try wall_at(house, point))
+}
+
+// Where an opening that's being dragged from `home` should sit.
+pub fn landing_place(house: House, home: Edge, point: Point) -> Edge {
+  nearest(house.walls().filter(edge => edge == home or house.is_blank(edge)), point) else home
+}
+
+pub fn step_toward(side: Side) -> (Int, Int) {
+  match side {
+    :top => (0, -1)
+    :right => (1, 0)
+    :bottom => (0, 1)
+    :left => (-1, 0)
+  }
+}
+
+// The nearest blank metre of wall in a direction, favouring those that are straight ahead.
+pub fn next_blank(house: House, from: Edge, toward: Side) -> Edge? {
+  (dx, dy) = step_toward(toward)
+  var best: Edge? = none, least = F64.infinity()
+  for edge in house.walls() {
+    away = middle_of(edge).plus(middle_of(from), times: -1.0)
+    ahead = away.x * F64(dx) + away.y * F64(dy)
+    cost = ahead + 3.0 * (away.x * F64(dy) - away.y * F64(dx)).abs()
+    if ahead > 0.0 and cost < least and house.is_blank(edge) { (best, least) = (edge, cost) }
+  }
+
+  best
+}

@@ -1,0 +1,128 @@
+// The tool in hand, what's selected, and what the pointer is doing on the plan.
+import widgets/toasts
+import ../drawing/geometry { Point }
+import ../drawing/picking
+import ../rules/grid { Edge, Side }
+import ../rules/house { House, Opening }
+import ../rules/parts { OpeningKind }
+import ../rules/plan { Plan }
+import ./project
+
+pub type Tool = select | add(OpeningKind)
+
+// Each is a place in one of the house's lists.
+pub type Selection = nothing | opening(Size)
+
+type Grip = opening(Size)
+
+// A drag works on a draft, which is only saved when the pointer is lifted. `start` is the plan with
+// whatever the press itself added.
+data Drag { pointer: Int, grip: Grip, start: Plan, draft: Plan }
+
+pub var tool = Tool.select
+pub var selection = Selection.nothing
+pub var hover: Point? = none
+var drag: Drag? = none
+
+pub live draft = @drag?.draft
+pub live is_dragging = @drag is not none
+
+pub fn pick_up(next: Tool) {
+  let_go()
+  @tool = next
+}
+
+pub fn select(next: Selection) {
+  cancel_drag()
+  @selection = next
+}
+
+pub fn let_go() { select(:nothing) }
+
+// What was being dragged may only have been in the draft, so it doesn't stay selected.
+pub fn cancel_drag() {
+  if @drag.take() is not none { @selection = :nothing }
+}
+
+pub fn press(pointer: Int, point: Point) {
+  if @is_dragging { return }
+  @selection = :nothing
+  house = project.plan.house
+  if picking.opening_at(house, point) is some(index) {
+    grab(pointer, :opening(index), project.plan)
+  } else if @tool is :add(kind) {
+    edge = picking.wall_at(house, point) else {
+      toasts.show("Openings go in walls. Press on a wall to add one.")
+      return
+    }
+
+    var next = copy project.plan
+    next.house.add_opening(new_opening(house, edge, kind)) catch _ { panic("the wall was blank") }
+    grab(pointer, :opening(house.openings.size), next)
+  }
+}
+
+// An opening to the outside starts with a fly screen.
+pub fn new_opening(house: House, edge: Edge, kind: OpeningKind) -> Opening {
+  Opening { edge, kind, screen: if house.facing(edge) is none { :bare } else { :fly } }
+}
+
+fn grab(pointer: Int, grip: Grip, start: Plan) {
+  @drag = Drag { pointer, grip, start, draft: start }
+  @selection = match grip {
+    :opening(index) => :opening(index)
+  }
+}
+
+pub fn move_to(pointer: Int, point: Point) {
+  @hover = point
+  held = @drag else return
+  if held.pointer != pointer { return }
+
+  // Over a place that's refused, the draft stays where it last fitted.
+  var next = copy held.start
+  pull(edit next.house, held.grip, point) catch _ { return }
+  if next != held.draft { @drag = Drag { ..held, draft: next } }
+}
+
+fn pull(edit house: House, grip: Grip, point: Point) {
+  match grip {
+    :opening(index) => {
+      opening = house.openings[index]
+      house.set_opening(index, Opening {
+        ..opening,
+        edge: picking.landing_place(house, opening.edge, point),
+      })
+    }
+  }
+}
+
+pub fn release(pointer: Int) {
+  held = @drag else return
+  if held.pointer != pointer { return }
+  @drag = none
+  project.save(held.draft)
+}
+
+pub fn leave() { @hover = none }
+
+pub fn nudge(toward: Side) {
+  cancel_drag()
+  house = project.plan.house
+  match @selection {
+    :nothing => {}
+    :opening(index) => {
+      opening = house.openings[index]
+      edge = picking.next_blank(house, opening.edge, toward) else return
+      project.change(it => it.house.set_opening(index, Opening { ..opening, edge }))
+    }
+  }
+}
+
+pub fn remove_selected() {
+  cancel_drag()
+  match replace(edit @selection, :nothing) {
+    :nothing => {}
+    :opening(index) => project.change(it => it.house.remove_opening(index))
+  }
+}

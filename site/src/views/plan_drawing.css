@@ -1,0 +1,14 @@
+#plan {
+  position: absolute;
+  inset: 0;
+  width: 100%;
+  height: 100%;
+  outline: none;
+  user-select: none;
+  touch-action: none;
+}
+
+.layers { pointer-events: none }
+.can-grab { cursor: grab }
+.dragging { cursor: grabbing }
+.ghost-opening { opacity: 0.75 }

@@ -1,0 +1,86 @@
+import test_tabs { css, open_tab }
+import ../helpers { drag, open_two_rooms, press_at, results, saved_plan, start_drag }
+
+with test_tabs
+
+const breezy: List<Text> = ["Breezy · 70", "Breezy · 94"]
+const still: List<Text> = ["Stuffy · 0", "Stuffy · 0"]
+
+test "the breeze follows a window as it's dragged, and the drag is one step to undo" {
+  tab = open_two_rooms()
+  expect results(tab) == breezy
+
+  // Beside the louvres, the window has the same wind on it as they do.
+  start_drag(tab, (9.0, 3.5), (2.0, 4.5))
+  expect results(tab) == still and tab.is_disabled("Undo")
+  tab.pointer_up()
+  tab.click("Undo")
+  expect results(tab) == breezy and tab.is_disabled("Undo")
+  tab.click("Redo")
+  tab.reload()
+  expect results(tab) == still
+}
+
+test "Escape puts back what's being dragged, and a press that moves nothing isn't a step" {
+  tab = open_two_rooms()
+  start_drag(tab, (9.0, 3.5), (2.0, 4.5))
+  tab.press("escape")
+  tab.pointer_up()
+  press_at(tab, 6.0, 3.5)
+  expect results(tab) == breezy and tab.is_disabled("Undo")
+}
+
+test "a vent beside the bedroom door brings the breeze back at night" {
+  tab = open_two_rooms()
+  tab.click("Night")
+  expect results(tab) == still
+  tab.click("High vent")
+  press_at(tab, 4.0, 3.5)
+  expect tab.is_visible("Openings go in walls. Press on a wall to add one.")
+
+  // 368 litres a second is 1325 m³ an hour, and the rooms hold 32.4 and 24.3 m³.
+  press_at(tab, 6.0, 2.5)
+  press_at(tab, 6.0, 2.5)
+  expect results(tab) == ["Breezy · 40", "Breezy · 54"] and tab.count(css(".opening")) == 4
+}
+
+test "Delete in the middle of adding an opening drops that one and no other" {
+  tab = open_two_rooms()
+  tab.click("Door")
+  start_drag(tab, (3.5, 2.0), (4.5, 2.0))
+  expect tab.count(css(".opening")) == 4
+  tab.press("delete")
+  tab.pointer_up()
+  expect tab.count(css(".opening")) == 3 and tab.is_disabled("Undo")
+}
+
+test "the keyboard moves and removes an opening" {
+  tab = open_two_rooms()
+  tab.focus("Sliding window: Bedroom, east wall")
+  tab.press("up")
+  tab.press("up")
+  expect tab.is_focused("Sliding window: Bedroom, north wall")
+  tab.press("delete")
+  expect saved_plan(tab).house.openings.map(it => it.kind) == [:louvres, :door]
+  tab.press("ctrl+z")
+  expect saved_plan(tab).house.openings.size == 3
+}
+
+test "another tab's change ends a drag here, and can't be undone from here" {
+  tab = open_two_rooms()
+  drag(tab, (2.0, 3.5), (2.0, 2.5))
+  start_drag(tab, (9.0, 3.5), (9.0, 4.5))
+  other = open_tab("/")
+  other.focus("Door: Living room to Bedroom")
+  other.press("delete")
+  tab.pointer_up()
+  expect results(tab) == still and tab.is_disabled("Undo")
+  expect saved_plan(tab).house.openings.size == 2
+}
+
+test "editing goes on when the browser can't save" {
+  tab = open_two_rooms()
+  tab.set_storage_full(true)
+  drag(tab, (9.0, 3.5), (2.0, 4.5))
+  expect results(tab) == still
+}

@@ -1,0 +1,28 @@
+.toolbar { display: grid; justify-items: center; gap: 6px; padding: 0 12px 12px }
+
+.hint { margin: 0; font-size: 0.9rem; text-align: center }
+
+.tools {
+  display: flex;
+  flex-wrap: wrap;
+  justify-content: center;
+  gap: 2px;
+  padding: 4px;
+  border-radius: 14px;
+  background: var(--card);
+  box-shadow: 0 2px 10px var(--house-shadow);
+}
+
+.tool {
+  display: grid;
+  justify-items: center;
+  gap: 2px;
+  min-width: 72px;
+  padding: 5px 9px;
+  border-radius: var(--radius);
+  font-size: 0.8rem;
+}
+
+.tool :global(svg) { width: 42px; height: 24px }
+.tool:hover { background: var(--muted) }
+.tool[aria-pressed="true"] { background: var(--muted); box-shadow: inset 0 0 0 2px var(--primary) }

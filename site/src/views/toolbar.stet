@@ -1,0 +1,38 @@
+// The tools under the plan, and a line on how to use the one in hand.
+import icons { Icon }
+import ../rules/parts { OpeningKind }
+import ../state/editor { Tool }
+import ./symbols { Symbol }
+
+pub view Toolbar() {
+  <div class="toolbar">
+    <p class="hint">{hint(editor.tool)}</p>
+    <div class="tools" role="group" aria-label="Tools">
+      <ToolButton tool={:select} label="Move"><Icon name={icons.mouse_pointer_2}/></ToolButton>
+      for kind in OpeningKind.all {
+        <ToolButton tool={:add(kind)} label={kind.label}>
+          <svg
+            viewBox={if kind == :door { "-60 -10 120 96" } else { "-50 -30 100 60" }}
+            aria-hidden="true"
+          >
+            <Symbol kind={kind}/>
+          </svg>
+        </ToolButton>
+      }
+    </div>
+  </div>
+}
+
+view ToolButton(tool: Tool, label: Str, children: view()) {
+  <button class="plain tool" aria-pressed={tool == editor.tool} on.click={editor.pick_up(tool)}>
+    children()
+    {label}
+  </button>
+}
+
+fn hint(tool: Tool) -> Text {
+  match tool {
+    :select => "Drag a window, vent or door to move it. Press one, or a room, to change it."
+    :add(kind) => "Press on any wall to put in {kind.noun}."
+  }
+}
