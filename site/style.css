@@ -36,3 +36,5 @@
 .sheet { margin-top: 40px }
 .sheet h2 { margin: 0 0 4px; font-size: 1.35rem }
 .sheet > p { max-width: 75ch; margin: 0 0 14px }
+
+.pairs { display: grid; grid-template-columns: 1fr 1fr; gap: 6px 10px }

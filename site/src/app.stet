@@ -1,11 +1,13 @@
 // A house plan that shows which rooms get a breeze. README.md says how the files fit together.
 import widgets/shortcuts
 import widgets/toasts
+import widgets/tooltips
 import ./state/commands
 import ./views/masthead { Masthead }
+import ./views/openings_table { OpeningsTable }
+import ./views/panel { Panel }
 import ./views/results_table { ResultsTable }
 import ./views/stage { Stage }
-import ./views/verdict { Verdict }
 
 view Page() {
   var listener = shortcuts.Listener()
@@ -18,10 +20,12 @@ view Page() {
     <main>
       <div class="workbench">
         <Stage/>
-        <aside class="panel"><Verdict/></aside>
+        <Panel/>
       </div>
       <ResultsTable/>
+      <OpeningsTable/>
     </main>
     <toasts.ToastList/>
+    <tooltips.Tooltips/>
   </div>
 }

@@ -47,6 +47,8 @@ pub fn explain(refusal: Refusal) -> Text {
   }
 }
 
+pub fn litres(amount: Int) -> Text { amount.with_noun("litre", "litres") }
+
 // As in "A, B and C".
 pub fn listed(names: [Text]) -> Text {
   last = names.last() else return ""

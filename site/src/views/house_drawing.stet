@@ -67,6 +67,7 @@ view Choosable(choice: Selection, label: Str, children: view(), ...g) {
       if event.key is "Enter" | " " {
         event.prevent_default()
         editor.select(choice)
+        Window.focus("inspector")
       }
     }
     ...

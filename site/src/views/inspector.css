@@ -1,0 +1,17 @@
+#inspector {
+  display: grid;
+  gap: 12px;
+  align-content: start;
+  min-height: 0;
+  overflow-y: auto;
+  padding: 14px;
+  border: 1px solid var(--border);
+  border-radius: 14px;
+  background: var(--card);
+  outline: none;
+}
+
+header { display: flex; align-items: center; gap: 4px }
+hgroup { flex: 1; min-width: 0; overflow-wrap: anywhere }
+h2 { margin: 0; font-size: 1.1rem }
+hgroup p { margin: 0; color: var(--muted-foreground) }

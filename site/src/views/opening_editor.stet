@@ -1,0 +1,72 @@
+// The panel for the selected opening.
+import ../rules/house { Opening }
+import ../rules/parts { Habit, OpeningKind, Screen }
+import ../state/project
+import ../state/scene
+import ../words
+import ./inspector { Inspector }
+
+fn set(index: Size, opening: Opening) { project.change(it => it.house.set_opening(index, opening)) }
+
+pub view OpeningEditor(index: Size) {
+  opening = scene.plan.house.openings[index]
+
+  <Inspector
+    title={opening.kind.label}
+    detail={words.wall_name(scene.plan, opening.edge)}
+    removal="Remove this opening"
+  >
+    <p id="opening-air" class="alert">{air_through(index, opening)}</p>
+    <fieldset class="pairs">
+      <legend>"What do people really do with it?"</legend>
+      for habit in Habit.all {
+        <label>
+          <input
+            type="radio"
+            name="habit"
+            checked={habit == opening.habit}
+            on.change={set(index, Opening { ..opening, habit })}
+          />
+          {habit.label}
+        </label>
+      }
+    </fieldset>
+    if scene.plan.house.is_bedroom_door(opening) {
+      <small>"A bedroom door always counts as shut at night."</small>
+    }
+    <div class="pairs">
+      <label>
+        "Kind"
+        <select value={opening.kind} on.change={set(index, Opening { ..opening, kind: value })}>
+          for kind in OpeningKind.all { <option value={kind.name}>{kind.label}</option> }
+        </select>
+      </label>
+      <label>"Screen" <ScreenSelect index={index} opening={opening}/></label>
+    </div>
+  </Inspector>
+}
+
+fn air_through(index: Size, opening: Opening) -> Text {
+  litres = scene.air.through(index)
+  if opening.habit == :kept_shut {
+    "It's kept shut, so it carries nothing."
+  } else if not scene.plan.house.is_open(opening, scene.arrangement) {
+    "It's shut {scene.arrangement.phrase}, so it carries nothing."
+  } else if litres == 0 {
+    "It's open, but no air goes through it in this wind."
+  } else {
+    "It carries {words.litres(litres)} a second in this wind."
+  }
+}
+
+pub view ScreenSelect(index: Size, opening: Opening, ...select) {
+  <select value={opening.screen} on.change={set(index, Opening { ..opening, screen: value })} ...>
+    for screen in Screen.all { <option value={screen.name}>{screen.label}</option> }
+  </select>
+}
+
+pub view HabitSelect(index: Size, opening: Opening, ...select) {
+  <select value={opening.habit} on.change={set(index, Opening { ..opening, habit: value })} ...>
+    for habit in Habit.all { <option value={habit.name}>{habit.label}</option> }
+  </select>
+}

@@ -1,0 +1,58 @@
+import test_tabs { BrowserTab, css }
+import ../helpers { open_two_rooms, press_at, results }
+
+with test_tabs
+
+fn air(tab: BrowserTab) -> Text { tab.texts(css("#opening-air")).join("") }
+
+test "an opening that's kept shut carries nothing, and no route is drawn" {
+  tab = open_two_rooms()
+  press_at(tab, 2.0, 3.5)
+  expect air(tab) == "It carries 636 litres a second in this wind."
+  expect tab.count(css(".ribbon")) == 1
+  tab.click(css("#inspector label", text: "Kept shut"))
+  expect air(tab) == "It's kept shut, so it carries nothing."
+  expect tab.count(css(".ribbon")) == 0 and results(tab) == ["Stuffy · 0", "Stuffy · 0"]
+}
+
+test "a security screen, and then louvres in place of the window, change the flow" {
+  tab = open_two_rooms()
+  press_at(tab, 9.0, 3.5)
+  tab.type("Screen", "Security screen")
+  expect air(tab) == "It carries 354 litres a second in this wind."
+  tab.type("Kind", "Louvres")
+  expect air(tab) == "It carries 636 litres a second in this wind."
+}
+
+test "a bedroom door says that it's shut at night, and the window behind it that it's idle" {
+  tab = open_two_rooms()
+  tab.click("Night")
+  press_at(tab, 6.0, 3.5)
+  expect air(tab) == "It's shut at night, so it carries nothing."
+  expect tab.is_visible("A bedroom door always counts as shut at night.")
+  press_at(tab, 9.0, 3.5)
+  expect air(tab) == "It's open, but no air goes through it in this wind."
+}
+
+test "removing an opening closes its panel, and so does undoing the one that was added" {
+  tab = open_two_rooms()
+  tab.click("Show Door: Living room to Bedroom")
+  tab.click("Remove this opening")
+  expect tab.count(css(".opening")) == 2 and not tab.is_visible(css("#inspector"))
+  tab.click("Louvres")
+  press_at(tab, 3.5, 2.0)
+  expect tab.is_visible(css("#inspector"))
+  tab.click("Undo")
+  expect not tab.is_visible(css("#inspector"))
+}
+
+test "the list of openings changes the row that was chosen, though it's sorted" {
+  tab = open_two_rooms()
+  expect tab.texts(css("#openings td .link"))
+    == ["Bedroom, east wall", "Living room to Bedroom", "Living room, west wall"]
+  tab.type("Screen on Sliding window: Bedroom, east wall", "Security screen")
+  expect tab.texts(css(".litres")) == ["354", "354", "354"]
+  tab.type("Use of Louvres: Living room, west wall", "Open at night only")
+  expect tab.texts(css(".litres")) == ["0", "0", "0"]
+  expect tab.value("Use of Sliding window: Bedroom, east wall") == "left_open"
+}
