@@ -11,7 +11,7 @@ pub fn room_name(house: House, index: Size) -> Text {
 }
 
 pub fn space_name(house: House, space: Space) -> Text {
-  if space is :room(index) { room_name(house, index) } else { "Outside" }
+  if space is :room(index) { room_name(house, index) } else { "outside" }
 }
 
 pub fn wind_name(wind: Wind) -> Text {

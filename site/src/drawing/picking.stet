@@ -31,6 +31,22 @@ pub fn opening_at(house: House, point: Point) -> Size? {
   house.opening_at(try wall_at(house, point))
 }
 
+pub fn room_at(house: House, point: Point) -> Size? {
+  (x, y) = square_at(point)
+  if house.space_at(x, y) is :room(index) { index } else { none }
+}
+
+// A shared wall belongs to the room that the point is in.
+pub fn room_side_at(house: House, point: Point) -> (Size, Side)? {
+  edge = try wall_at(house, point)
+  if room_at(house, point) is some(index) and house.rooms[index].rect.side_of(edge) is some(side) {
+    return (index, side)
+  }
+
+  index = try house.rooms.find_where(room => room.rect.side_of(edge) is not none)
+  (index, try house.rooms[index].rect.side_of(edge))
+}
+
 // Where an opening that's being dragged from `home` should sit.
 pub fn landing_place(house: House, home: Edge, point: Point) -> Edge {
   nearest(house.walls().filter(edge => edge == home or house.is_blank(edge)), point) else home

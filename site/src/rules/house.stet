@@ -147,6 +147,21 @@ pub fn House.set_room(edit self, index: Size, room: Room) {
   @refit(carried)
 }
 
+pub fn House.mark_private(edit self, index: Size, side: Side, is_private: Bool) {
+  require index < @rooms.size
+  claim @rooms[index].private_sides.has(side) == is_private
+
+  @rooms[index].private_sides.retain(other => other != side)
+  if is_private { @rooms[index].private_sides.push(side) }
+}
+
+// Takes the mark off the wall at this edge, for the rooms on both sides of it.
+pub fn House.unmark_private(edit self, edge: Edge) {
+  for index in 0..@rooms.size {
+    if @rooms[index].rect.side_of(edge) is some(side) { @mark_private(index, side, false) }
+  }
+}
+
 // The openings in a neighbour's wall stay, and the room's others go with it.
 pub fn House.remove_room(edit self, index: Size) {
   openings = replace(edit @openings, [])

@@ -43,6 +43,11 @@ pub fn Airflow.entering(self, space: Space) -> Int { @routes.sum(route => route.
 pub fn Airflow.leaving(self, space: Space) -> Int { @routes.sum(route => route.leaving(space)) }
 pub fn Airflow.through(self, opening: Size) -> Int { @routes.sum(route => route.through(opening)) }
 
+// The air that makes this very crossing, in its direction.
+pub fn Airflow.making(self, crossing: Crossing) -> Int {
+  @routes.sum(route => route.litres * route.crossings.count(it => it == crossing))
+}
+
 // The air that enters any room equals the air that leaves it.
 pub proof fn always_balances(air: Airflow, space: Space) {
   claim air.entering(space) == air.leaving(space)

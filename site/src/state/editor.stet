@@ -8,10 +8,10 @@ import ../rules/parts { OpeningKind }
 import ../rules/plan { Plan }
 import ./project
 
-pub type Tool = select | add(OpeningKind)
+pub type Tool = select | add(OpeningKind) | private_wall
 
 // Each is a place in one of the house's lists.
-pub type Selection = nothing | opening(Size)
+pub type Selection = nothing | opening(Size) | room(Size)
 
 type Grip = opening(Size)
 
@@ -48,18 +48,52 @@ pub fn press(pointer: Int, point: Point) {
   if @is_dragging { return }
   @selection = :nothing
   house = project.plan.house
-  if picking.opening_at(house, point) is some(index) {
-    grab(pointer, :opening(index), project.plan)
-  } else if @tool is :add(kind) {
-    edge = picking.wall_at(house, point) else {
-      toasts.show("Openings go in walls. Press on a wall to add one.")
-      return
-    }
-
-    var next = copy project.plan
-    next.house.add_opening(new_opening(house, edge, kind)) catch _ { panic("the wall was blank") }
-    grab(pointer, :opening(house.openings.size), next)
+  match (@tool, picking.opening_at(house, point)) {
+    (:private_wall, _) => toggle_private(point)
+    (_, some(index)) => grab(pointer, :opening(index), project.plan)
+    (:add(kind), none) => start_adding(pointer, kind, point)
+    (:select, none) => if picking.room_at(house, point) is some(index) { @selection = :room(index) }
   }
+}
+
+fn toggle_private(point: Point) {
+  house = project.plan.house
+  edge = picking.wall_at(house, point) else return
+  (index, side) = picking.room_side_at(house, point) else return
+  project.change(it => {
+    if it.house.is_private(edge) {
+      it.house.unmark_private(edge)
+    } else {
+      it.house.mark_private(index, side, true)
+    }
+  })
+}
+
+fn start_adding(pointer: Int, kind: OpeningKind, point: Point) {
+  house = project.plan.house
+  edge = picking.wall_at(house, point) else {
+    toasts.show("Openings go in walls. Press on a wall to add one.")
+    return
+  }
+
+  var next = copy project.plan
+  next.house.add_opening(new_opening(house, edge, kind)) catch _ { panic("the wall was blank") }
+  grab(pointer, :opening(house.openings.size), next)
+}
+
+// Adds louvres to an outside wall or a vent to an inside one, and selects it so it can be changed.
+pub fn add_to_wall(room: Size, side: Side) {
+  house = copy project.plan.house
+  blanks = house.rooms[room].rect.edges(side).filter(edge => house.is_blank(edge))
+  edge = blanks.get(blanks.size / 2) else {
+    toasts.show("That wall is full.", kind: :warning)
+    return
+  }
+
+  kind: OpeningKind = if house.facing(edge) is none { :vent } else { :louvres }
+  project.change(it => it.house.add_opening(new_opening(house, edge, kind)))
+  select(:opening(house.openings.size))
+  Window.focus("inspector")
 }
 
 // An opening to the outside starts with a fly screen.
@@ -110,7 +144,7 @@ pub fn nudge(toward: Side) {
   cancel_drag()
   house = project.plan.house
   match @selection {
-    :nothing => {}
+    :nothing | :room(_) => {}
     :opening(index) => {
       opening = house.openings[index]
       edge = picking.next_blank(house, opening.edge, toward) else return
@@ -124,5 +158,6 @@ pub fn remove_selected() {
   match replace(edit @selection, :nothing) {
     :nothing => {}
     :opening(index) => project.change(it => it.house.remove_opening(index))
+    :room(index) => project.change(it => it.house.remove_room(index))
   }
 }

@@ -7,12 +7,12 @@ import ../state/scene
 import ../words
 import ./symbols { Symbol }
 
-pub view Area(rect: Rect, ...rect) {
+pub view Area(rect: Rect, inset: F64 = 0.0, ...rect) {
   <rect
-    x={F64(rect.left) * metre}
-    y={F64(rect.top) * metre}
-    width={F64(rect.width()) * metre}
-    height={F64(rect.depth()) * metre}
+    x={F64(rect.left) * metre + inset}
+    y={F64(rect.top) * metre + inset}
+    width={F64(rect.width()) * metre - 2.0 * inset}
+    height={F64(rect.depth()) * metre - 2.0 * inset}
     ...
   />
 }
@@ -20,10 +20,13 @@ pub view Area(rect: Rect, ...rect) {
 pub view Floors() {
   for index, room in scene.plan.house.rooms key index { <Area rect={room.rect} class="shadow"/> }
   for index, room in scene.plan.house.rooms key index {
-    <Area
-      rect={room.rect}
-      class="floor {scene.results.reading(scene.occasion, index).rating().name}"
-    />
+    <Choosable choice={:room(index)} label="Room: {words.room_name(scene.plan.house, index)}">
+      <Area
+        rect={room.rect}
+        class="floor {scene.results.reading(scene.occasion, index).rating().name}"
+      />
+      <Area rect={room.rect} inset={14.0} class="halo"/>
+    </Choosable>
   }
 }
 

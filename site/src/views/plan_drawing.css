@@ -12,3 +12,4 @@
 .can-grab { cursor: grab }
 .dragging { cursor: grabbing }
 .ghost-opening { opacity: 0.75 }
+.ghost-private { stroke: var(--private); stroke-width: 30; opacity: 0.45 }

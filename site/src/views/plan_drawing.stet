@@ -68,4 +68,7 @@ view Ghost(point: Point) {
       <Placed house={house} opening={editor.new_opening(house, edge, kind)}/>
     </g>
   }
+  if editor.tool == :private_wall and picking.room_side_at(house, point) is some((index, side)) {
+    <path class="ghost-private" d={geometry.lining(house.rooms[index].rect, side)}/>
+  }
 }

@@ -19,6 +19,9 @@ pub view Toolbar() {
           </svg>
         </ToolButton>
       }
+      <ToolButton tool={:private_wall} label="Private wall">
+        <Icon name={icons.eye_off}/>
+      </ToolButton>
     </div>
   </div>
 }
@@ -34,5 +37,7 @@ fn hint(tool: Tool) -> Text {
   match tool {
     :select => "Drag a window, vent or door to move it. Press one, or a room, to change it."
     :add(kind) => "Press on any wall to put in {kind.noun}."
+    :private_wall =>
+      "Press a wall to mark it private, or to unmark it. No opening will be suggested there."
   }
 }

@@ -1,0 +1,3 @@
+fieldset { gap: 0 }
+
+.wall { display: flex; align-items: center; justify-content: space-between }

@@ -1,0 +1,67 @@
+// The panel for the selected room.
+import icons { Icon }
+import ../rules/grid { Side }
+import ../rules/house { Room }
+import ../rules/parts { RoomKind }
+import ../state/editor
+import ../state/project
+import ../state/scene
+import ../words
+import ./balance { Balance }
+import ./inspector { Inspector }
+
+fn set(index: Size, room: Room) { project.change(it => it.house.set_room(index, room)) }
+
+pub view RoomEditor(index: Size) {
+  room = scene.plan.house.rooms[index]
+
+  <Inspector
+    title={words.room_name(scene.plan.house, index)}
+    detail="{room.rect.width()} m by {room.rect.depth()} m"
+    removal="Remove this room"
+  >
+    <Balance room={index}/>
+    <fieldset>
+      <legend>"Walls. No opening is ever suggested for a private one."</legend>
+      for side in Side.all { <WallRow index={index} room={room} side={side}/> }
+    </fieldset>
+    <div class="pairs">
+      <label>
+        "Room name"
+        <input
+          maxlength="30"
+          value={room.name}
+          on.change={set(index, Room { ..room, name: value })}
+        />
+      </label>
+      <label>
+        "Used as"
+        <select value={room.kind} on.change={set(index, Room { ..room, kind: value })}>
+          for kind in RoomKind.all { <option value={kind.name}>{kind.label}</option> }
+        </select>
+      </label>
+    </div>
+  </Inspector>
+}
+
+view WallRow(index: Size, room: Room, side: Side) {
+  wall = "{scene.plan.outlook(side).label} wall"
+
+  <div class="wall">
+    <label>
+      <input
+        type="checkbox"
+        checked={room.private_sides.has(side)}
+        on.change={project.change(it => it.house.mark_private(index, side, checked))}
+      />
+      "The {wall} is private"
+    </label>
+    <button
+      class="ghost small"
+      aria-label="Add an opening to the {wall}"
+      on.click={editor.add_to_wall(index, side)}
+    >
+      <Icon name={icons.plus}/>"Opening"
+    </button>
+  </div>
+}

@@ -1,0 +1,80 @@
+import test_tabs { BrowserTab, css }
+import ../helpers { open_two_rooms, press_at, results, saved_plan }
+import ../rules/grid { Side }
+
+with test_tabs
+
+fn air(tab: BrowserTab) -> Text { tab.texts(css("#room-air")).join("") }
+
+fn private_sides(tab: BrowserTab) -> List<List<Side>> {
+  saved_plan(tab).house.rooms.map(room => room.private_sides)
+}
+
+test "a room lists the air that comes in and goes out, and the two balance" {
+  tab = open_two_rooms()
+  tab.click("Louvres")
+  press_at(tab, 9.0, 4.5)
+  tab.type("Screen", "No screen")
+  tab.click("Move")
+  press_at(tab, 7.5, 3.0)
+
+  // 1089 litres a second is 3920 m³ an hour, and the room holds 24.3 m³.
+  expect air(tab) == "Breezy by day. The breeze replaces its air 161 times an hour."
+  expect tab.texts(css(".flows h3")) == ["In: 1,089 litres a second", "Out: 1,089 litres a second"]
+  expect tab.texts(css(".inward li")) == ["1,089 from Living room (door)"]
+  expect tab.texts(css(".outward li")) == ["363 to outside (window)", "726 to outside (louvres)"]
+}
+
+test "a stuffy room says why" {
+  tab = open_two_rooms()
+  tab.click("Night")
+  press_at(tab, 7.5, 3.0)
+  expect air(tab)
+    == "Stuffy at night. Only one thing is open. A breeze needs a way in and a way out."
+  tab.type("Use of Sliding window: Bedroom, east wall", "Kept shut")
+  expect air(tab) == "Stuffy at night. Nothing is open, so no air can get in."
+  tab.click("Day")
+  press_at(tab, 4.0, 3.0)
+  expect air(tab).ends_with("no way to push air in at one opening and out at another.")
+}
+
+test "a room that's no longer a bedroom keeps its door open at night" {
+  tab = open_two_rooms()
+  tab.click("Night")
+  press_at(tab, 7.5, 3.0)
+  tab.type("Used as", "Kitchen")
+  expect results(tab) == ["Breezy · 70", "Breezy · 94"]
+}
+
+test "a name that's still being typed goes to its own room when another is pressed" {
+  tab = open_two_rooms()
+  press_at(tab, 7.5, 3.0)
+  tab.type("Room name", "Nana's room")
+  press_at(tab, 4.0, 3.0)
+  tab.type("Room name", " ")
+  tab.click("Done")
+  expect tab.texts(css(".room-name")) == ["Living room", "Nana's room"]
+}
+
+test "a wall is marked private on the side that's pressed, and unmarked from either side" {
+  tab = open_two_rooms()
+  tab.click("Private wall")
+  press_at(tab, 6.2, 3.5)
+  press_at(tab, 3.5, 1.8)
+  expect private_sides(tab) == [[:top], [:left]] and tab.count(css(".private-wall")) == 2
+  press_at(tab, 5.8, 2.5)
+  expect private_sides(tab) == [[:top], []]
+}
+
+test "the keyboard can mark a wall private, and add openings until a wall is full" {
+  tab = open_two_rooms()
+  tab.press_in("Room: Bedroom", "enter")
+  tab.click("The south wall is private")
+  expect private_sides(tab) == [[], [:bottom]]
+  for _ in 0..3 {
+    tab.press_in("Room: Bedroom", "enter")
+    tab.click("Add an opening to the east wall")
+  }
+
+  expect tab.count(css(".opening")) == 5 and tab.is_visible("That wall is full.")
+}
