@@ -106,3 +106,11 @@ pub fn lining(rect: Rect, side: Side) -> Text {
     :right => "M{far.x - inset} {near.y}V{far.y}"
   }
 }
+
+pub fn grid_path() -> Text {
+  far = corner(grid.grid_width, grid.grid_depth)
+  var path = ""
+  for x in 0..=grid.grid_width { path.add("M{corner(x, 0).spelled()}V{far.y}") }
+  for y in 0..=grid.grid_depth { path.add("M{corner(0, y).spelled()}H{far.x}") }
+  path
+}

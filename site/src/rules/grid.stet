@@ -34,6 +34,11 @@ pub fn Rect.between(left: Int, top: Int, right: Int, bottom: Int) -> Rect? {
   Rect { left, top, right, bottom }
 }
 
+// Its top left corner stays put.
+pub fn Rect.resized(self, width: Int, depth: Int) -> Rect? {
+  Rect.between(@left, @top, try width.checked_add(@left), try depth.checked_add(@top))
+}
+
 pub fn Rect.width(self) -> Int { @right - @left }
 pub fn Rect.depth(self) -> Int { @bottom - @top }
 pub fn Rect.area(self) -> Int { @width() * @depth() }

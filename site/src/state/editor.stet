@@ -1,19 +1,18 @@
 // The tool in hand, what's selected, and what the pointer is doing on the plan.
 import widgets/toasts
 import ../drawing/geometry { Point }
+import ../drawing/grips { Grip }
 import ../drawing/picking
-import ../rules/grid { Edge, Side }
-import ../rules/house { House, Opening }
+import ../rules/grid { Edge, Rect, Side }
+import ../rules/house { House, Opening, Room }
 import ../rules/parts { OpeningKind }
 import ../rules/plan { Plan }
 import ./project
 
-pub type Tool = select | add(OpeningKind) | private_wall
+pub type Tool = select | add(OpeningKind) | private_wall | rooms
 
 // Each is a place in one of the house's lists.
 pub type Selection = nothing | opening(Size) | room(Size)
-
-type Grip = opening(Size)
 
 // A drag works on a draft, which is only saved when the pointer is lifted. `start` is the plan with
 // whatever the press itself added.
@@ -26,6 +25,7 @@ var drag: Drag? = none
 
 pub live draft = @drag?.draft
 pub live is_dragging = @drag is not none
+pub live selected_room: Size? = if @selection is :room(index) { index } else { none }
 
 pub fn pick_up(next: Tool) {
   let_go()
@@ -46,10 +46,12 @@ pub fn cancel_drag() {
 
 pub fn press(pointer: Int, point: Point) {
   if @is_dragging { return }
+  was_selected = @selected_room
   @selection = :nothing
   house = project.plan.house
   match (@tool, picking.opening_at(house, point)) {
     (:private_wall, _) => toggle_private(point)
+    (:rooms, _) => grab(pointer, grips.room_grip(house, was_selected, point), project.plan)
     (_, some(index)) => grab(pointer, :opening(index), project.plan)
     (:add(kind), none) => start_adding(pointer, kind, point)
     (:select, none) => if picking.room_at(house, point) is some(index) { @selection = :room(index) }
@@ -105,6 +107,8 @@ fn grab(pointer: Int, grip: Grip, start: Plan) {
   @drag = Drag { pointer, grip, start, draft: start }
   @selection = match grip {
     :opening(index) => :opening(index)
+    :room(index, _) | :corner(index, _) => :room(index)
+    :new_room(_) => :nothing
   }
 }
 
@@ -114,21 +118,10 @@ pub fn move_to(pointer: Int, point: Point) {
   if held.pointer != pointer { return }
 
   // Over a place that's refused, the draft stays where it last fitted.
-  var next = copy held.start
-  pull(edit next.house, held.grip, point) catch _ { return }
-  if next != held.draft { @drag = Drag { ..held, draft: next } }
-}
-
-fn pull(edit house: House, grip: Grip, point: Point) {
-  match grip {
-    :opening(index) => {
-      opening = house.openings[index]
-      house.set_opening(index, Opening {
-        ..opening,
-        edge: picking.landing_place(house, opening.edge, point),
-      })
-    }
-  }
+  house = (held.grip.pull(held.start.house, point) catch _ { none }) else return
+  if house == held.draft.house { return }
+  if held.grip is :new_room(_) { @selection = :room(house.rooms.size - 1) }
+  @drag = Drag { ..held, draft: Plan { ..held.draft, house } }
 }
 
 pub fn release(pointer: Int) {
@@ -136,6 +129,7 @@ pub fn release(pointer: Int) {
   if held.pointer != pointer { return }
   @drag = none
   project.save(held.draft)
+  report_lost_openings(held.start.house)
 }
 
 pub fn leave() { @hover = none }
@@ -144,12 +138,44 @@ pub fn nudge(toward: Side) {
   cancel_drag()
   house = project.plan.house
   match @selection {
-    :nothing | :room(_) => {}
+    :nothing => {}
+    :room(index) => {
+      (across, down) = picking.step_toward(toward)
+      if @tool == :rooms {
+        reshape(index, grips.slid(house.rooms[index].rect, across, down))
+      }
+    }
     :opening(index) => {
       opening = house.openings[index]
       edge = picking.next_blank(house, opening.edge, toward) else return
       project.change(it => it.house.set_opening(index, Opening { ..opening, edge }))
     }
+  }
+}
+
+pub fn reshape(index: Size, rect: Rect) {
+  before = copy project.plan.house
+  project.change(it => it.house.set_room(index, Room { ..before.rooms[index], rect }))
+  report_lost_openings(before)
+}
+
+fn report_lost_openings(before: House) {
+  lost = before.openings.size - project.plan.house.openings.size
+  if lost <= 0 { return }
+  them = if lost == 1 { "it" } else { "them" }
+  toasts.show("{lost.with_noun("opening", "openings")} no longer fitted. Undo brings {them} back.")
+}
+
+pub fn add_room() {
+  house = copy project.plan.house
+  rect = grips.free_place(house) else {
+    toasts.show("There's no space for another room.", kind: :warning)
+    return
+  }
+
+  if project.change(it => it.house.add_room(grips.new_room(house, rect))) {
+    select(:room(house.rooms.size))
+    Window.focus("inspector")
   }
 }
 

@@ -13,3 +13,6 @@
 .dragging { cursor: grabbing }
 .ghost-opening { opacity: 0.75 }
 .ghost-private { stroke: var(--private); stroke-width: 30; opacity: 0.45 }
+
+.grid { stroke: var(--wall); stroke-width: 2; opacity: 0.18 }
+.handle { fill: var(--card); stroke: var(--primary-text); stroke-width: 7 }

@@ -1,5 +1,6 @@
 // The drawing of the plan. It hears the pointer for all its layers, and passes it to the editor.
 import ../drawing/geometry { Frame, Point }
+import ../drawing/grips
 import ../drawing/picking
 import ../state/editor
 import ../state/project
@@ -7,7 +8,12 @@ import ../state/scene
 import ./air_drawing { Gusts, Ribbons }
 import ./house_drawing { Floors, Labels, Openings, Placed, Walls }
 
-live frame = Frame.fitting(project.plan.house)
+// The frame goes by the saved plan, so that it holds still during a drag.
+live frame = if editor.tool == :rooms {
+  Frame.whole_grid()
+} else {
+  Frame.fitting(project.plan.house)
+}
 
 fn point_of(event: PointerEvent) -> Point {
   picking.point_in(@frame, Point { x: event.x, y: event.y }, event.width, event.height)
@@ -27,13 +33,18 @@ fn press_key(event: KeyEvent) {
   event.prevent_default()
 }
 
-pub view PlanDrawing() {
-  live can_grab =
-    editor.hover is some(point) and picking.opening_at(scene.plan.house, point) is not none
+fn can_grab(point: Point) -> Bool {
+  match editor.tool {
+    :select | :add(_) => picking.opening_at(scene.plan.house, point) is not none
+    :rooms => picking.room_at(scene.plan.house, point) is not none
+    :private_wall => false
+  }
+}
 
+pub view PlanDrawing() {
   <svg
     id="plan"
-    class.can-grab={@can_grab}
+    class.can-grab={editor.hover is some(point) and can_grab(point)}
     class.dragging={editor.is_dragging}
     viewBox="{@frame.x} {@frame.y} {@frame.width} {@frame.height}"
     role="group"
@@ -47,15 +58,27 @@ pub view PlanDrawing() {
     on.keydown={press_key(event)}
   >
     <g class="layers">
-      <Gusts frame={@frame}/>
+      if editor.tool == :rooms {
+        <path class="grid" d={geometry.grid_path()}/>
+      } else {
+        <Gusts frame={@frame}/>
+      }
       <Floors/>
       <Ribbons/>
       <Walls/>
       <Openings/>
       <Labels/>
+      if editor.tool == :rooms and editor.selected_room is some(index) { <Handles room={index}/> }
       if not editor.is_dragging and editor.hover is some(point) { <Ghost point={point}/> }
     </g>
   </svg>
+}
+
+view Handles(room: Size) {
+  for index, (x, y) in grips.corners(scene.plan.house.rooms[room].rect) key index {
+    at = geometry.corner(x, y)
+    <circle class="handle" cx={at.x} cy={at.y} r="20"/>
+  }
 }
 
 // Shows what a press here would do.

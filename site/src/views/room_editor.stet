@@ -1,5 +1,6 @@
 // The panel for the selected room.
 import icons { Icon }
+import widgets/toasts
 import ../rules/grid { Side }
 import ../rules/house { Room }
 import ../rules/parts { RoomKind }
@@ -11,6 +12,15 @@ import ./balance { Balance }
 import ./inspector { Inspector }
 
 fn set(index: Size, room: Room) { project.change(it => it.house.set_room(index, room)) }
+
+fn resize(index: Size, width: Int, depth: Int) {
+  rect = project.plan.house.rooms[index].rect
+  if rect.resized(width, depth) is some(next) {
+    editor.reshape(index, next)
+  } else {
+    toasts.show("A room has to be at least 1 m across, and stay on the grid.", kind: :warning)
+  }
+}
 
 pub view RoomEditor(index: Size) {
   room = scene.plan.house.rooms[index]
@@ -39,6 +49,22 @@ pub view RoomEditor(index: Size) {
         <select value={room.kind} on.change={set(index, Room { ..room, kind: value })}>
           for kind in RoomKind.all { <option value={kind.name}>{kind.label}</option> }
         </select>
+      </label>
+      <label>
+        "Width in metres"
+        <input
+          type="number"
+          value={room.rect.width()}
+          on.change={resize(index, value, room.rect.depth())}
+        />
+      </label>
+      <label>
+        "Depth in metres"
+        <input
+          type="number"
+          value={room.rect.depth()}
+          on.change={resize(index, room.rect.width(), value)}
+        />
       </label>
     </div>
   </Inspector>

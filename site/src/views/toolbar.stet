@@ -6,7 +6,12 @@ import ./symbols { Symbol }
 
 pub view Toolbar() {
   <div class="toolbar">
-    <p class="hint">{hint(editor.tool)}</p>
+    <p class="hint">
+      {hint(editor.tool)}
+      if editor.tool == :rooms {
+        <button class="link" on.click={editor.add_room()}>"Add a room"</button>
+      }
+    </p>
     <div class="tools" role="group" aria-label="Tools">
       <ToolButton tool={:select} label="Move"><Icon name={icons.mouse_pointer_2}/></ToolButton>
       for kind in OpeningKind.all {
@@ -22,6 +27,7 @@ pub view Toolbar() {
       <ToolButton tool={:private_wall} label="Private wall">
         <Icon name={icons.eye_off}/>
       </ToolButton>
+      <ToolButton tool={:rooms} label="Rooms"><Icon name={icons.layout_dashboard}/></ToolButton>
     </div>
   </div>
 }
@@ -39,5 +45,7 @@ fn hint(tool: Tool) -> Text {
     :add(kind) => "Press on any wall to put in {kind.noun}."
     :private_wall =>
       "Press a wall to mark it private, or to unmark it. No opening will be suggested there."
+    :rooms =>
+      "Drag on the grid to draw a room. Drag a room to move it, or its corners to resize it. "
   }
 }

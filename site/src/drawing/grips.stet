@@ -1,0 +1,99 @@
+// What a drag has hold of, and how pulling on it changes the house.
+import ../rules/grid { Rect, grid_depth, grid_width }
+import ../rules/house { House, Opening, Room }
+import ./geometry { Point, corner, metre }
+import ./picking
+
+const handle_reach = 45.0
+
+// A `corner` grip remembers the opposite corner, which stays put.
+pub type Grip =
+  | opening(index: Size)
+  | room(index: Size, from: Point)
+  | corner(index: Size, fixed: (Int, Int))
+  | new_room(square: (Int, Int))
+
+pub fn corners(rect: Rect) -> List<(Int, Int)> {
+  [
+    (rect.left, rect.top),
+    (rect.right, rect.top),
+    (rect.right, rect.bottom),
+    (rect.left, rect.bottom),
+  ]
+}
+
+// What a press with the Rooms tool takes hold of. Only the selected room has handles.
+pub fn room_grip(house: House, selected: Size?, point: Point) -> Grip {
+  if selected is some(index) {
+    handles = corners(house.rooms[index].rect)
+    held = handles.find_where(((x, y)) => corner(x, y).distance_to(point) < handle_reach)
+    if held is some(at) { return :corner(index, handles[(at + 2) % 4]) }
+  }
+
+  index = picking.room_at(house, point) else return :new_room(square_on_grid(point))
+  :room(index, point)
+}
+
+// The house after a drag to this point. It's none if there's no room to speak of yet, and fails if
+// the house refuses the change.
+pub fn Grip.pull(self, house: House, point: Point) -> House? {
+  var next = copy house
+  match self {
+    :opening(index) => {
+      opening = house.openings[index]
+      edge = picking.landing_place(house, opening.edge, point)
+      next.set_opening(index, Opening { ..opening, edge })
+    }
+    :room(index, from) => {
+      rect = slid(house.rooms[index].rect, in_metres(point.x - from.x), in_metres(point.y - from.y))
+      next.set_room(index, Room { ..house.rooms[index], rect })
+    }
+    :corner(index, (x, y)) => {
+      (to_x, to_y) =
+        (in_metres(point.x).clamp(0, grid_width), in_metres(point.y).clamp(0, grid_depth))
+      rect = try Rect.between(min(x, to_x), min(y, to_y), max(x, to_x), max(y, to_y))
+      next.set_room(index, Room { ..house.rooms[index], rect })
+    }
+    :new_room((x, y)) => {
+      // A press that stays in its square is only a click on the ground.
+      (to_x, to_y) = square_on_grid(point)
+      if (to_x, to_y) == (x, y) { return none }
+      rect = try Rect.between(min(x, to_x), min(y, to_y), max(x, to_x) + 1, max(y, to_y) + 1)
+      next.add_room(new_room(house, rect))
+    }
+  }
+
+  next
+}
+
+// The rectangle moved as far as it can go without leaving the grid.
+pub fn slid(rect: Rect, across: Int, down: Int) -> Rect {
+  left = (rect.left + across).clamp(0, grid_width - rect.width())
+  top = (rect.top + down).clamp(0, grid_depth - rect.depth())
+  Rect { left, top, right: left + rect.width(), bottom: top + rect.depth() }
+}
+
+pub fn new_room(house: House, rect: Rect) -> Room {
+  var number = house.rooms.size + 1
+  while house.rooms.any(room => room.name == "Room {number}") { number += 1 }
+  Room { name: "Room {number}", kind: :living, rect }
+}
+
+// The first place on the grid where a room of three metres square would fit.
+pub fn free_place(house: House) -> Rect? {
+  for top in 0..=grid_depth - 3 {
+    for left in 0..=grid_width - 3 {
+      rect = Rect { left, top, right: left + 3, bottom: top + 3 }
+      if not house.rooms.any(room => room.rect.overlaps(rect)) { return rect }
+    }
+  }
+
+  none
+}
+
+fn in_metres(length: F64) -> Int { (length / metre).round().to_int_clamped() }
+
+fn square_on_grid(point: Point) -> (Int, Int) {
+  (x, y) = picking.square_at(point)
+  (x.clamp(0, grid_width - 1), y.clamp(0, grid_depth - 1))
+}

@@ -1,0 +1,83 @@
+import test_tabs { BrowserTab, css }
+import ../helpers {
+  drag, open_two_rooms, open_with, point_to, press_at, results, saved_plan, start_drag,
+}
+import ../rules/samples { Sample }
+
+with test_tabs
+
+fn rects(tab: BrowserTab) -> List<(Int, Int, Int, Int)> {
+  saved_plan(tab).house.rooms.map(it => (it.rect.left, it.rect.top, it.rect.right, it.rect.bottom))
+}
+
+test "a house is built on an empty site, and gets a breeze" {
+  tab = open_with(Sample.empty.plan())
+  expect tab.count(css(".finding")) == 0 and tab.is_visible("There are no rooms yet.")
+  tab.click("Rooms")
+  press_at(tab, 2.5, 2.5)
+  expect tab.is_disabled("Undo")
+  drag(tab, (8.5, 6.5), (5.5, 4.5))
+  expect rects(tab) == [(5, 4, 9, 7)] and tab.texts(css(".finding b"))[0] == "Room 1 is stuffy."
+
+  // Two fly-screened louvres act as 0.495 m². The south-east wind is 2.22 m/s at the walls, and the
+  // pressure drops by 0.858, so 611 litres a second go through a room of 32.4 m³.
+  tab.click("Louvres")
+  press_at(tab, 6.5, 4.0)
+  press_at(tab, 6.5, 7.0)
+  expect results(tab) == ["Breezy · 67"]
+}
+
+test "a room that's dragged onto another stays where it last fitted" {
+  tab = open_two_rooms()
+  tab.click("Rooms")
+  start_drag(tab, (7.5, 3.5), (7.5, 7.5))
+  point_to(tab, 4.5, 3.5)
+  tab.pointer_up()
+  expect rects(tab) == [(2, 2, 6, 5), (6, 6, 9, 9)] and tab.count(css(".opening")) == 3
+}
+
+test "a room is resized by a corner, and says if that cost an opening" {
+  tab = open_two_rooms()
+  tab.click("High vent")
+  press_at(tab, 9.0, 4.5)
+  tab.click("Rooms")
+  press_at(tab, 7.5, 3.5)
+  drag(tab, (9.0, 5.0), (11.0, 4.0))
+  expect rects(tab)[1] == (6, 2, 11, 4)
+  expect tab.is_visible("1 opening no longer fitted. Undo brings it back.")
+}
+
+test "Escape while a room is being drawn leaves nothing behind" {
+  tab = open_two_rooms()
+  tab.click("Rooms")
+  start_drag(tab, (11.5, 6.5), (14.5, 9.5))
+  expect tab.count(css(".floor")) == 3
+  tab.press("escape")
+  tab.pointer_up()
+  expect tab.count(css(".floor")) == 2 and not tab.is_visible(css("#inspector"))
+}
+
+test "a room is added, sized, moved and removed without a pointer" {
+  tab = open_two_rooms()
+  tab.click("Rooms")
+  tab.click("Add a room")
+  expect rects(tab)[2] == (9, 0, 12, 3)
+  tab.type("Width in metres", "5")
+  tab.press("enter")
+  tab.type("Depth in metres", "40")
+  tab.press("enter")
+  expect tab.is_visible("A room has to be at least 1 m across, and stay on the grid.")
+  expect tab.value("Depth in metres") == "3"
+  tab.press_in("Room: Room 3", "down")
+  tab.press("left")
+  expect rects(tab)[2] == (9, 1, 14, 4) and tab.is_visible("Another room is in the way.")
+  tab.press("delete")
+  expect rects(tab).size == 2
+}
+
+test "the Move tool's arrow keys leave a room where it is" {
+  tab = open_two_rooms()
+  press_at(tab, 7.5, 3.0)
+  tab.press("down")
+  expect tab.is_disabled("Undo")
+}
