@@ -31,8 +31,6 @@
   height: clamp(560px, 100dvh - 80px, 980px);
 }
 
-.panel { display: flex; flex-direction: column; gap: 14px; min-height: 0 }
-
 .sheet { margin-top: 40px }
 .sheet h2 { margin: 0 0 4px; font-size: 1.35rem }
 .sheet > p { max-width: 75ch; margin: 0 0 14px }

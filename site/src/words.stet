@@ -47,6 +47,16 @@ pub fn explain(refusal: Refusal) -> Text {
   }
 }
 
+pub fn turn_sentence(turn: Int) -> Text {
+  if turn == 0 { "The top of the plan faces north." } else { "It's turned {turning(turn)}." }
+}
+
+// The shorter way round, as in "30° to the left".
+pub fn turning(degrees: Int) -> Text {
+  clockwise = degrees.floor_mod(360)
+  if clockwise <= 180 { "{clockwise}° to the right" } else { "{360 - clockwise}° to the left" }
+}
+
 pub fn litres(amount: Int) -> Text { amount.with_noun("litre", "litres") }
 
 // As in "A, B and C".

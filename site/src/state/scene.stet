@@ -1,11 +1,15 @@
 // What's being looked at: one wind and one door arrangement.
 import ../rules/airflow { airflow }
 import ../rules/parts { Arrangement }
+import ../rules/route { Route }
 import ../rules/survey { Occasion }
 import ./editor
 import ./project
 
 var chosen = Occasion { wind: 0, arrangement: :day }
+
+// The route that's being pointed at. If the air stops going that way, nothing is picked out.
+pub var picked_route: Route? = none
 
 pub live plan = editor.draft else project.plan
 
@@ -21,3 +25,4 @@ pub live air = airflow(@plan, @wind, @arrangement)
 pub fn show(next: Occasion) { @chosen = next }
 pub fn show_wind(index: Size) { @chosen.wind = index }
 pub fn show_arrangement(next: Arrangement) { @chosen.arrangement = next }
+pub fn pick_out(route: Route?) { @picked_route = route }

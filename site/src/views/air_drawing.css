@@ -8,6 +8,8 @@
 }
 
 .ribbon { fill: none; opacity: 0.55; pointer-events: none; transition: opacity 0.2s }
+.ribbon.picked { opacity: 0.95 }
+:global(.layers):has(.picked) .ribbon:not(.picked) { opacity: 0.15 }
 .band { stroke: var(--air) }
 .arrowhead { fill: var(--air) }
 

@@ -39,7 +39,7 @@ pub view Ribbons() {
   live drawn = ribbons(scene.plan.house, scene.air.routes)
 
   for index, ribbon in @drawn key index {
-    <g class="ribbon">
+    <g class="ribbon" class.picked={scene.picked_route == scene.air.routes[index]}>
       <path class="band" d={ribbon.line} stroke-width={ribbon.width}/>
       <path class="arrowhead" d={ribbon.arrowhead}/>
       <path

@@ -1,16 +1,45 @@
 // The column beside the plan.
+import widgets/tabs
 import ../state/editor
 import ./opening_editor { OpeningEditor }
 import ./room_editor { RoomEditor }
+import ./routes_list { RoutesList }
+import ./site_editor { SiteEditor }
 import ./verdict { Verdict }
 
+table Topic | label: Str {
+  site      | "Winds and site"
+  routes    | "Routes"
+}
+
+var topic = Topic.site
+
+// During a drag the panel shows the draft, which a second finger mustn't edit.
 pub view Panel() {
-  <aside class="panel">
+  <aside class="panel" inert={editor.is_dragging}>
     <Verdict/>
     match editor.selection {
       :opening(index) => <OpeningEditor key={index} index={index}/>
       :room(index) => <RoomEditor key={index} index={index}/>
-      :nothing => {}
+      :nothing => <Topics/>
     }
   </aside>
+}
+
+view Topics() {
+  <tabs.Tabs
+    id="topics"
+    aria-label="Topics"
+    items={Topic.all}
+    selected={@topic}
+    on.select={@topic = value}
+  >
+    view label(item) { {item.label} }
+  </tabs.Tabs>
+  <tabs.Panel id="topics" class="topic">
+    match @topic {
+      :site => <SiteEditor/>
+      :routes => <RoutesList/>
+    }
+  </tabs.Panel>
 }
