@@ -15,6 +15,7 @@
   --glass: light-dark(#f4fcff, #22344f);
   --shut: light-dark(#a5321b, #d4553a);
   --private: light-dark(#8a55b8, #c39bea);
+  --idea: #ffcb3d;
   --air: light-dark(#0f8db3, #58cdf0);
 }
 

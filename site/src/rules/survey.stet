@@ -121,7 +121,7 @@ fn how_often(plan: Plan, occasion: Occasion) -> Int {
 
 // A room earns 60 points on its way out of being stuffy, and 40 more on its way to being breezy.
 // So air for a stuffy room counts most, and a gale in one room can't make up for another.
-fn comfort(changes: Int) -> Int {
+pub fn comfort(changes: Int) -> Int {
   claim if changes >= 0 { 0 <= result <= 100 }
   claim (result == 100) == (changes >= breezy_from)
 

@@ -1,6 +1,7 @@
 // The column beside the plan.
 import widgets/tabs
 import ../state/editor
+import ./ideas { Ideas }
 import ./opening_editor { OpeningEditor }
 import ./room_editor { RoomEditor }
 import ./routes_list { RoutesList }
@@ -8,11 +9,14 @@ import ./site_editor { SiteEditor }
 import ./verdict { Verdict }
 
 table Topic | label: Str {
+  ideas     | "What would help"
   site      | "Winds and site"
   routes    | "Routes"
 }
 
-var topic = Topic.site
+var topic = Topic.ideas
+
+pub live shows_ideas = @topic == :ideas and editor.selection == :nothing
 
 // During a drag the panel shows the draft, which a second finger mustn't edit.
 pub view Panel() {
@@ -38,6 +42,7 @@ view Topics() {
   </tabs.Tabs>
   <tabs.Panel id="topics" class="topic">
     match @topic {
+      :ideas => <Ideas/>
       :site => <SiteEditor/>
       :routes => <RoutesList/>
     }

@@ -7,6 +7,8 @@ import ../state/project
 import ../state/scene
 import ./air_drawing { Gusts, Ribbons }
 import ./house_drawing { Floors, Labels, Openings, Placed, Walls }
+import ./ideas { IdeaMarks }
+import ./panel
 
 // The frame goes by the saved plan, so that it holds still during a drag.
 live frame = if editor.tool == :rooms {
@@ -68,6 +70,7 @@ pub view PlanDrawing() {
       <Walls/>
       <Openings/>
       <Labels/>
+      if panel.shows_ideas and not editor.is_dragging { <IdeaMarks/> }
       if editor.tool == :rooms and editor.selected_room is some(index) { <Handles room={index}/> }
       if not editor.is_dragging and editor.hover is some(point) { <Ghost point={point}/> }
     </g>

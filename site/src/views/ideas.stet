@@ -1,0 +1,88 @@
+// What would help most, as a list beside the plan and as numbered marks on it.
+import ../drawing/geometry { middle_of }
+import ../rules/advice { Change }
+import ../state/project
+import ../state/scene
+import ../state/suggestions { Suggestion }
+import ../words
+
+pub view Ideas() {
+  <div id="ideas" tabindex="-1" aria-busy={suggestions.current is none}>
+    match suggestions.current {
+      none => <p class="muted">"Trying every wall and every turn…"</p>
+      some([]) => <p class="empty">{why_nothing()}</p>
+      some(found) => {
+        <ol>
+          for index, suggestion in found key index {
+            <Card number={index + 1} suggestion={suggestion}/>
+          }
+        </ol>
+        <small>"The rooms' figures are air changes an hour, averaged over the winds."</small>
+      }
+    }
+  </div>
+}
+
+fn why_nothing() -> Str {
+  if project.plan.house.rooms.is_empty() {
+    "Ideas will appear once there's a room."
+  } else if scene.score.points() == 100 {
+    "Every room is breezy whenever the wind blows."
+  } else {
+    "No single opening or turn would raise the score. A closed room needs two: a way in and a way out."
+  }
+}
+
+// The second half of a double click would land on the next idea, so it's ignored.
+view Card(number: Int, suggestion: Suggestion) {
+  change = suggestion.idea.change
+  title = title_of(change)
+
+  <li class="idea">
+    <span class="number-badge" aria-hidden="true">{number}</span>
+    <div>
+      <h3>{title}</h3>
+      <ul>
+        for index, effect in suggestion.effects key index {
+          <li class.loss={effect.worth < 0}>
+            if effect.worth < 0 { "But " }
+            "{words.room_name(project.plan.house, effect.room)} {effect.arrangement.phrase}: {effect.before} → {effect.after}"
+          </li>
+        }
+      </ul>
+    </div>
+    <div class="offer">
+      <button
+        class="small"
+        class.primary={number == 1}
+        aria-label="Try it: {title}"
+        on.click={if event.click_count < 2 { suggestions.adopt(change) }}
+      >
+        "Try it"
+      </button>
+      <small class="new-score">"Score {suggestion.idea.score.points()}"</small>
+    </div>
+  </li>
+}
+
+fn title_of(change: Change) -> Text {
+  match change {
+    :add(opening) if opening.screen == :security =>
+      "Screened louvres: {words.wall_name(project.plan, opening.edge)}"
+    :add(opening) => words.opening_name(project.plan, opening)
+    :turn_to(turn) => "Turn the house {words.turning(turn - project.plan.turn)}"
+  }
+}
+
+pub view IdeaMarks() {
+  found = suggestions.current else return
+
+  for index, suggestion in found key index {
+    :add(opening) = suggestion.idea.change else continue
+    middle = middle_of(opening.edge)
+    <g class="idea-mark" transform="translate({middle.x} {middle.y})" aria-hidden="true">
+      <circle r="27"/>
+      <text>{index + 1}</text>
+    </g>
+  }
+}

@@ -1,0 +1,53 @@
+import test_tabs { BrowserTab, becomes_true, css }
+import ../helpers { open_two_rooms, open_with, press_at, results, saved_plan }
+import ../rules/helpers as houses
+import ../rules/plan { Plan }
+
+with test_tabs
+
+fn titles(tab: BrowserTab) -> List<Text> {
+  expect becomes_true(10s, () => tab.attribute(css("#ideas"), "aria-busy") == "false")
+  tab.texts(css(".idea h3"))
+}
+
+test "trying the best idea gives the score and the air that it promised" {
+  tab = open_two_rooms()
+  expect titles(tab)[0] == "High vent: Living room to Bedroom"
+  expect tab.texts(css(".idea:first-child li"))
+    == ["Bedroom at night: 0 → 54", "Living room at night: 0 → 40"]
+  expect tab.texts(css(".new-score"))[0] == "Score 100"
+  expect tab.texts(css(`.idea-mark[transform="translate(600 250)"]`)) == ["1"]
+
+  tab.click("Try it: High vent: Living room to Bedroom")
+  tab.click("Night")
+  expect results(tab) == ["Breezy · 40", "Breezy · 54"] and tab.texts(css("#score")) == ["100"]
+  expect titles(tab).is_empty() and tab.is_visible("Every room is breezy whenever the wind blows.")
+}
+
+test "an idea goes the moment that its wall is marked private" {
+  tab = open_two_rooms()
+  vent = "High vent: Living room to Bedroom"
+  expect titles(tab).has(vent)
+  tab.click("Private wall")
+  press_at(tab, 6.1, 4.5)
+  expect not tab.is_visible(vent)
+  expect titles(tab) == [
+    "Screened louvres: Bedroom, north wall",
+    "Screened louvres: Bedroom, south wall",
+    "Screened louvres: Living room, north wall",
+  ]
+}
+
+test "a suggested turn is counted from the way that the house faces now" {
+  tab = open_with(Plan { ..houses.plan_of(houses.two_rooms()), turn: 90 })
+  expect titles(tab).has("Turn the house 15° to the right")
+  tab.click("Try it: Turn the house 15° to the right")
+  expect saved_plan(tab).turn == 105
+}
+
+test "a double click on Try it makes one change" {
+  tab = open_two_rooms()
+  _ = titles(tab)
+  tab.double_click("Try it: Screened louvres: Bedroom, north wall")
+  expect saved_plan(tab).house.openings.size == 4
+}
