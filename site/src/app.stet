@@ -1,4 +1,5 @@
 // A house plan that shows which rooms get a breeze. README.md says how the files fit together.
+import widgets/dialog
 import widgets/shortcuts
 import widgets/toasts
 import widgets/tooltips
@@ -25,6 +26,7 @@ view Page() {
       <ResultsTable/>
       <OpeningsTable/>
     </main>
+    <dialog.ConfirmDialog/>
     <toasts.ToastList/>
     <tooltips.Tooltips/>
   </div>

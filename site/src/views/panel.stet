@@ -18,6 +18,11 @@ var topic = Topic.ideas
 
 pub live shows_ideas = @topic == :ideas and editor.selection == :nothing
 
+pub fn show_ideas() {
+  editor.pick_up(:select)
+  @topic = :ideas
+}
+
 // During a drag the panel shows the draft, which a second finger mustn't edit.
 pub view Panel() {
   <aside class="panel" inert={editor.is_dragging}>

@@ -1,0 +1,53 @@
+import json
+import test_tabs { BrowserTab, css, open_tab, wait }
+import ../helpers { open_two_rooms, press_at, results, saved_plan }
+import ../rules/helpers as houses
+
+with test_tabs
+
+fn open_file(tab: BrowserTab, text: Str) {
+  tab.add_file("plan.json", "application/json", text.bytes)
+  tab.type(css("input[type=file]"), "plan.json")
+  wait(100ms)
+}
+
+test "work is only replaced by consent, and Undo brings it back" {
+  tab = open_two_rooms()
+  press_at(tab, 7.5, 3.0)
+  for answer in ["Cancel", "Replace"] {
+    expect tab.count(css(".floor")) == 2
+    tab.click("New")
+    tab.click("Empty site")
+    tab.click(answer)
+  }
+
+  expect tab.count(css(".floor")) == 0 and tab.attribute("Rooms", "aria-pressed") == "true"
+  tab.click("Undo")
+  expect tab.count(css(".floor")) == 2
+}
+
+test "a saved copy has the plan's name, and opens as the same plan" {
+  tab = open_two_rooms()
+  tab.type("Name of this plan", "Lot 12")
+  tab.click("Save a copy")
+  file = tab.downloads()[0]
+  expect file.name == "Lot 12.json"
+
+  other = open_tab("/", browser: "office")
+  open_file(other, file.text())
+  expect saved_plan(other) == saved_plan(tab) and results(other) == ["Breezy · 70", "Breezy · 94"]
+}
+
+test "a file that isn't a sound plan is refused" {
+  sound = json.encode(houses.plan_of(houses.two_rooms()))
+  for text in [
+    "hello",
+    sound.replace(`"left":6`, `"left":5`),
+    sound.replace(`"speed":18`, `"speed":900`),
+  ] {
+    tab = open_tab("/")
+    open_file(tab, text)
+    expect tab.is_visible("That file isn't a plan that this page can read.")
+    expect tab.count(css(".floor")) == 8
+  }
+}
