@@ -4,6 +4,8 @@ import widgets/shortcuts
 import widgets/toasts
 import widgets/tooltips
 import ./state/commands
+import ./views/about { About }
+import ./views/key { Key }
 import ./views/masthead { Masthead }
 import ./views/openings_table { OpeningsTable }
 import ./views/panel { Panel }
@@ -20,11 +22,12 @@ view Page() {
     <Masthead/>
     <main>
       <div class="workbench">
-        <Stage/>
+        <div class="board"><Stage/><Key/></div>
         <Panel/>
       </div>
       <ResultsTable/>
       <OpeningsTable/>
+      <About/>
     </main>
     <dialog.ConfirmDialog/>
     <toasts.ToastList/>

@@ -12,7 +12,7 @@ test "each room is labelled with its result, for the wind and the time that are 
   expect tab.count(css(".opening .shut")) == 7 and tab.count(css(".floor.stuffy")) == 6
 
   // The east wind presses alike on the north and south walls, so nothing crosses the living room.
-  tab.click("Night breeze")
+  tab.click("Light breeze")
   expect tab.texts(css(".room-result")) == List.filled(8, "Stuffy · 0")
 }
 
@@ -36,7 +36,22 @@ test "the stuffy rooms are named, by day and at night" {
     "Bedroom 1, Bedroom 2, Bedroom 3, Hall, Bathroom and Laundry are stuffy.",
   ]
 
-  tab.click("Night breeze")
+  tab.click("Light breeze")
   expect tab.texts(css(".finding b"))[1] == "Every room is stuffy."
   expect tab.texts(css(".finding small"))[0] == "By day (if this wind blew then)"
+}
+
+test "the page fits a phone, with the selected room's panel in sight" {
+  tab = open_tab("/")
+  tab.resize(390, 800)
+  tab.press_in("Room: Hall", "enter")
+  panel = tab.bounding_box(css("#inspector"))
+  expect not tab.overflows_horizontally(css("html"))
+  expect panel.y + panel.height <= 800.0 and not panel.overlaps(tab.bounding_box(css("#plan")))
+}
+
+test "random use never breaks the page" {
+  set_time_limit(120s)
+  tab = open_tab("/")
+  tab.run_random_steps(120)
 }

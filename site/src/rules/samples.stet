@@ -21,7 +21,7 @@ pub fn Sample.plan(self) -> Plan {
 
   winds: List<Wind> = [
     Wind { name: "Steady wind", from: :south_east, speed: 16, by_day: :mostly, at_night: :often },
-    Wind { name: "Night breeze", from: :east, speed: 9, by_day: :not_at_all, at_night: :mostly },
+    Wind { name: "Light breeze", from: :east, speed: 9, by_day: :not_at_all, at_night: :mostly },
     Wind {
       name: "Storm wind",
       from: :north_west,
@@ -54,11 +54,11 @@ fn three_bedroom_house() -> House {
     across(4, 11, :louvres, screen: :security),
     down(9, 7, :doorway),
     across(11, 2, :window, screen: :security),
-    across(10, 6, :door),
+    across(10, 6, :door, habit: :day_only),
     across(15, 2, :window, screen: :security),
-    across(13, 6, :door),
+    across(13, 6, :door, habit: :day_only),
     down(17, 9, :louvres, screen: :security),
-    down(14, 7, :door),
+    down(14, 7, :door, habit: :day_only),
     across(12, 8, :door, habit: :kept_shut),
     across(12, 11, :window, screen: :fly),
     across(10, 8, :doorway),
@@ -84,10 +84,10 @@ fn breezeway_house() -> House {
     across(3, 10, :louvres, screen: :security),
     down(8, 8, :door, habit: :kept_shut),
     across(6, 10, :louvres, screen: :fly),
-    down(11, 4, :door),
+    down(11, 4, :door, habit: :day_only),
     across(13, 3, :louvres, screen: :security),
     down(16, 4, :louvres, screen: :security),
-    down(11, 7, :door),
+    down(11, 7, :door, habit: :day_only),
     across(13, 10, :louvres, screen: :security),
     down(16, 7, :louvres, screen: :security, habit: :day_only),
   ])

@@ -43,5 +43,7 @@ fn swap_for(next: Plan) {
 
 pub fn download() {
   name = unicode.trim(project.plan.name)
-  Files.download(File([json.encode(project.plan)], "{if name.is_empty() { "House" } else { name }}.json"))
+  Files.download(
+    File([json.encode(project.plan)], "{if name.is_empty() { "House" } else { name }}.json")
+  )
 }

@@ -30,9 +30,9 @@
 
 .compass {
   position: absolute;
-  top: 10px;
-  right: 12px;
-  width: clamp(48px, 9%, 76px);
+  top: 6px;
+  right: 8px;
+  width: clamp(44px, 7.5%, 76px);
   pointer-events: none;
 }
 
@@ -40,3 +40,8 @@
 .needle { fill: var(--shut) }
 .tail { fill: var(--muted-foreground) }
 .compass text { fill: var(--foreground); font-size: 17px; font-weight: 600; text-anchor: middle; dominant-baseline: central }
+
+/* On a phone there's no ground to spare, so the compass goes up beside Day and Night. */
+@media (max-width: 600px) {
+  .compass { top: -92px }
+}

@@ -10,7 +10,7 @@ pub view Balance(room: Size) {
     <p id="room-air">
       <b>"{reading.rating().label} {scene.arrangement.phrase}. "</b>
       if reading.litres > 0 {
-        "The breeze replaces its air {reading.changes.with_noun("time", "times")} an hour."
+        "The breeze replaces its air {reading.changes.with_noun("time", "times")} an hour. Each second:"
       } else {
         {why_still(room)}
       }
@@ -43,7 +43,7 @@ view Flows(room: Size, is_inward: Bool, total: Int) {
 
   <div class="flows" class.inward={is_inward} class.outward={not is_inward}>
     <h3>
-      if is_inward { "In: " } else { "Out: " } "{words.litres(total)} a second"
+      if is_inward { "Litres in: " } else { "Litres out: " } {total.with_commas()}
     </h3>
     <ul>
       for index, opening in house.openings key index {
@@ -53,10 +53,12 @@ view Flows(room: Size, is_inward: Bool, total: Int) {
         outward = Crossing { opening: index, from: :room(room), to: other }
         litres = scene.air.making(if is_inward { inward } else { outward })
         if litres > 0 {
-          <li>
-            "{litres.with_commas()} {direction} {words.space_name(house, other)} "
-            <small>"({opening.kind.name})"</small>
-          </li>
+          way = if other == :outside {
+            "by the {opening.kind.name}"
+          } else {
+            "{direction} {words.space_name(house, other)}"
+          }
+          <li>"{litres.with_commas()} {way}"</li>
         }
       }
     </ul>

@@ -1,4 +1,4 @@
-.shadow { fill: var(--house-shadow); translate: 18px 22px }
+.shadow { fill: color-mix(in srgb, var(--ground), black 13%); translate: 18px 22px }
 
 .floor { fill: var(--tint); transition: fill 0.4s }
 
@@ -24,8 +24,13 @@
   pointer-events: none;
 }
 
-.room-name { fill: var(--wall); font-weight: 650 }
-.room-result { fill: var(--ink); font-weight: 600 }
+.room-name { fill: var(--wall); font-size: min(var(--fits), 38px); font-weight: 650 }
+.room-result { fill: var(--ink); font-size: min(var(--fits), 32px); font-weight: 600 }
+
+@media (max-width: 600px) {
+  .room-name { font-size: min(var(--fits), 58px) }
+  .room-result { font-size: min(var(--fits), 50px) }
+}
 
 [role="button"] { outline: none }
 

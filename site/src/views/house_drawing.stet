@@ -109,8 +109,10 @@ pub view Labels() {
     result = "{reading.rating().label} · {reading.changes}"
     centre = centre_of(room.rect)
     <g class="room-label {reading.rating().name}" transform="translate({centre.x} {centre.y})">
-      <text class="room-name" y="-6" font-size={size_to_fit(name, room.rect, 36.0)}>{name}</text>
-      <text class="room-result" y="32" font-size={size_to_fit(result, room.rect, 30.0)}>
+      <text class="room-name" y="-0.18em" style.--fits="{size_to_fit(name, room.rect)}px">
+        {name}
+      </text>
+      <text class="room-result" y="1.05em" style.--fits="{size_to_fit(result, room.rect)}px">
         {result}
       </text>
     </g>
@@ -118,6 +120,6 @@ pub view Labels() {
 }
 
 // A letter is a little over half as wide as it's high.
-fn size_to_fit(text: Str, rect: Rect, largest: F64) -> F64 {
-  min(largest, (F64(rect.width()) * metre - 24.0) / (0.58 * F64(text.char_count()))).round()
+fn size_to_fit(text: Str, rect: Rect) -> F64 {
+  ((F64(rect.width()) * metre - 24.0) / (0.58 * F64(text.char_count()))).round()
 }

@@ -32,3 +32,8 @@ ul .loss { color: light-dark(#93280c, #ffbfa1) }
 
 .idea-mark circle { fill: var(--idea); stroke: #2b2005; stroke-width: 4 }
 .idea-mark text { fill: #2b2005; font-size: 32px; font-weight: 700; text-anchor: middle; dominant-baseline: central }
+
+@media print {
+  .idea { break-inside: avoid }
+  .offer button { display: none }
+}

@@ -17,7 +17,7 @@ pub view Ideas() {
             <Card number={index + 1} suggestion={suggestion}/>
           }
         </ol>
-        <small>"The rooms' figures are air changes an hour, averaged over the winds."</small>
+        <small>"Figures are air changes an hour, averaged over the winds."</small>
       }
     }
   </div>

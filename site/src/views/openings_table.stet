@@ -55,7 +55,12 @@ view Cell(row: OpeningRow, field: Str) {
         {row.place}
       </button>
     }
-    "kind" => "{row.kind}"
+    "kind" => {
+      {row.kind}
+      if scene.plan.house.is_bedroom_door(opening) {
+        <small class="muted">" (always shut at night)"</small>
+      }
+    }
     "habit" => <HabitSelect index={row.index} opening={opening} aria-label="Use of {name}"/>
     "screen" => <ScreenSelect index={row.index} opening={opening} aria-label="Screen on {name}"/>
     else => <span class="litres">{row.litres.with_commas()}</span>

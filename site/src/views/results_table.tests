@@ -6,7 +6,7 @@ test "each room has one result for each wind and time, which is the one on the p
   tab = open_tab("/")
   expect tab.count(css("#results .result")) == 8 * 3 * 2
   for time in ["Day", "Night"] {
-    for wind in ["Steady wind", "Night breeze", "Storm wind"] {
+    for wind in ["Steady wind", "Light breeze", "Storm wind"] {
       tab.click(time)
       tab.click(wind)
       expect tab.texts(css(".result[aria-pressed=true] b"))

@@ -31,10 +31,6 @@ pub view RoomEditor(index: Size) {
     removal="Remove this room"
   >
     <Balance room={index}/>
-    <fieldset>
-      <legend>"Walls. No opening is ever suggested for a private one."</legend>
-      for side in Side.all { <WallRow index={index} room={room} side={side}/> }
-    </fieldset>
     <div class="pairs">
       <label>
         "Room name"
@@ -50,6 +46,12 @@ pub view RoomEditor(index: Size) {
           for kind in RoomKind.all { <option value={kind.name}>{kind.label}</option> }
         </select>
       </label>
+    </div>
+    <fieldset>
+      <legend>"Walls. No opening is ever suggested for a private one."</legend>
+      for side in Side.all { <WallRow index={index} room={room} side={side}/> }
+    </fieldset>
+    <div class="pairs">
       <label>
         "Width in metres"
         <input

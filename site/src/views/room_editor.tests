@@ -19,10 +19,10 @@ test "a room lists the air that comes in and goes out, and the two balance" {
   press_at(tab, 7.5, 3.0)
 
   // 1089 litres a second is 3920 m³ an hour, and the room holds 24.3 m³.
-  expect air(tab) == "Breezy by day. The breeze replaces its air 161 times an hour."
-  expect tab.texts(css(".flows h3")) == ["In: 1,089 litres a second", "Out: 1,089 litres a second"]
-  expect tab.texts(css(".inward li")) == ["1,089 from Living room (door)"]
-  expect tab.texts(css(".outward li")) == ["363 to outside (window)", "726 to outside (louvres)"]
+  expect air(tab) == "Breezy by day. The breeze replaces its air 161 times an hour. Each second:"
+  expect tab.texts(css(".flows h3")) == ["Litres in: 1,089", "Litres out: 1,089"]
+  expect tab.texts(css(".inward li")) == ["1,089 from Living room"]
+  expect tab.texts(css(".outward li")) == ["363 by the window", "726 by the louvres"]
 }
 
 test "a stuffy room says why" {

@@ -1,5 +1,5 @@
 // The routes that are drawn on the plan, in words.
-import ../rules/route { Route }
+import ../rules/route { Crossing, Route }
 import ../state/scene
 import ../words
 
@@ -22,7 +22,12 @@ pub view RoutesList() {
         on.focus={scene.pick_out(route)}
         on.blur={scene.pick_out(none)}
       >
-        <span>{rooms_along(route)}</span>
+        <div>
+          <span>{rooms_along(route)}</span>
+          <small>
+            "In by the {way(route.crossings[0])}, out by the {way(route.crossings[route.crossings.size - 1])}"
+          </small>
+        </div>
         <b>{words.litres(route.litres)}</b>
       </li>
     }
@@ -32,4 +37,11 @@ pub view RoutesList() {
 fn rooms_along(route: Route) -> Text {
   spaces = route.crossings[1..].map(crossing => crossing.from)
   spaces.map(space => words.space_name(scene.plan.house, space)).join(" → ")
+}
+
+// An opening to the outside, as in "south louvres".
+fn way(crossing: Crossing) -> Text {
+  opening = scene.plan.house.openings[crossing.opening]
+  side = scene.plan.house.facing(opening.edge) else panic("a route's ends are in outside walls")
+  "{scene.plan.outlook(side).label} {opening.kind.name}"
 }

@@ -11,6 +11,10 @@ test "the routes are listed in the air's order, and pointing at one picks it out
   tab.click("Done")
   tab.click("Routes")
   expect tab.texts(css(".routes span")) == ["Living room → Bedroom", "Living room → Bedroom"]
+  expect tab.texts(css(".routes small")) == [
+    "In by the west louvres, out by the east louvres",
+    "In by the west louvres, out by the east window",
+  ]
   expect tab.texts(css(".routes b")) == ["726 litres", "363 litres"]
   expect tab.has_text(
     css("#routes-total"),

@@ -10,6 +10,8 @@
 }
 
 .occasions {
+  position: relative;
+  z-index: 1;
   display: flex;
   flex-wrap: wrap;
   gap: 8px 16px;
@@ -21,3 +23,12 @@
 .winds small { font-weight: 400; color: var(--muted-foreground) }
 
 .ground { position: relative; flex: 1; min-height: 0 }
+
+@media (max-width: 900px), print {
+  .ground { flex: none; aspect-ratio: 4 / 3 }
+}
+
+@media (max-width: 600px) {
+  .winds { flex-wrap: nowrap; width: 100%; overflow-x: auto }
+  .winds button { flex: 1 0 auto; flex-direction: column; gap: 0; height: auto }
+}

@@ -1,6 +1,6 @@
-.toolbar { display: grid; justify-items: center; gap: 6px; padding: 0 12px 12px }
+.toolbar { position: relative; display: grid; justify-items: center; gap: 6px; padding: 0 12px 12px }
 
-.hint { margin: 0; font-size: 0.9rem; text-align: center }
+.hint { margin: 0; padding: 0 8px; border-radius: 6px; background: var(--ground); transition: background-color 0.5s; font-size: 0.9rem; text-align: center }
 
 .tools {
   display: flex;
@@ -10,7 +10,7 @@
   padding: 4px;
   border-radius: 14px;
   background: var(--card);
-  box-shadow: 0 2px 10px var(--house-shadow);
+  box-shadow: 0 2px 10px #0003;
 }
 
 .tool {
@@ -26,3 +26,15 @@
 .tool :global(svg) { width: 42px; height: 24px }
 .tool:hover { background: var(--muted) }
 .tool[aria-pressed="true"] { background: var(--muted); box-shadow: inset 0 0 0 2px var(--primary) }
+
+@media (max-width: 600px) {
+  .tools { display: grid; grid-template-columns: repeat(4, 1fr); width: 100% }
+  .tool { min-width: 0; padding: 5px 0; font-size: 0.72rem }
+
+  /* Every hint takes the same room, so that the tools don't move under a finger. */
+  .hint { min-height: 2lh; font-size: 0.8rem }
+}
+
+@media print {
+  .toolbar { display: none }
+}

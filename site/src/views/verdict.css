@@ -8,7 +8,10 @@ h2 small { font-family: var(--font-sans); font-size: 0.85rem; font-weight: 400; 
   justify-content: start;
   gap: 10px;
   align-items: center;
-  padding: 8px 12px;
+  padding: 4px 12px;
+
+  /* Room for two lines of names keeps the controls below from jumping as rooms come and go. */
+  min-height: 68px;
   border-radius: var(--radius);
   background: color-mix(in srgb, var(--tint) 45%, transparent);
   color: var(--ink);
