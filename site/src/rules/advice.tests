@@ -1,5 +1,6 @@
-import ./helpers { Sketch, level, plan_of, room, two_rooms, upright }
+import ./helpers { Sketch, level, plan_of, room, two_rooms, upright, westerly }
 import ./house { Room }
+import ./wind { Compass, Wind }
 
 fn changes(plan: Plan) -> List<Change> { ideas(plan).map(idea => idea.change) }
 
@@ -62,4 +63,21 @@ test "no metre of wall and no turn does better than the first idea" (sketch: Ske
   } else {
     expect ideas(plan).is_empty()
   }
+}
+
+// Sixteen rooms that fill the grid, with an opening in every third metre of wall, and six winds.
+test "the largest plan gets its ideas" {
+  var house = House.empty()
+  for i in 0..16 {
+    house.add_room(room(:bedroom, i % 4 * 5, i / 4 * 3, i % 4 * 5 + 5, i / 4 * 3 + 3))
+  }
+
+  for i, edge in house.walls() {
+    if i % 3 == 0 {
+      house.add_opening(Opening { edge, kind: if i % 2 == 0 { :door } else { :vent } })
+    }
+  }
+
+  winds = Compass.all[..6].map(from => Wind { ..westerly(), from })
+  expect ideas(Plan { ..plan_of(house), winds }).size >= max_openings_suggested
 }

@@ -102,6 +102,10 @@ fn trace_routes(take streams: List<Stream>) -> List<Route> {
 
   var routes = List<Route>()
   for _ in 0..streams.size {
+    // Only the amounts change.
+    invariant streams.size == (old streams).size
+    invariant every i, stream in streams { stream.crossing == (old streams)[i].crossing }
+
     path = strongest_path(streams)
     litres = path.map(i => streams[i].litres).min() else break
     for i in path { streams[i].litres -= litres }

@@ -66,12 +66,21 @@ pub fn House.walls(self) -> List<Edge> {
 }
 
 pub fn House.space_at(self, x: Int, y: Int) -> Space {
+  claim every index, room in @rooms { (result == :room(index)) == room.rect.covers(x, y) }
+  claim if result is :room(index) { index < @rooms.size }
+
   index = @rooms.find_where(room => room.rect.covers(x, y)) else return :outside
   :room(index)
 }
 
 // What an edge divides. The first is above it or to its left.
 pub fn House.spaces_beside(self, edge: Edge) -> (Space, Space) {
+  // A room is on just one side of each of its walls.
+  claim every index, room in @rooms {
+    (room.rect.side_of(edge) is not none)
+      == ((result.0 == :room(index)) != (result.1 == :room(index)))
+  }
+
   (x, y) = if edge.is_upright { (edge.x - 1, edge.y) } else { (edge.x, edge.y - 1) }
   (@space_at(x, y), @space_at(edge.x, edge.y))
 }

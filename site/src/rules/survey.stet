@@ -38,6 +38,9 @@ pub fn survey(plan: Plan) -> Survey {
       == if occasion.wind < plan.winds.size and room < plan.house.rooms.size { 1 } else { 0 }
   }
 
+  // Each is the air that enters that room in that wind, with the doors that way.
+  claim every reading in result.readings { is_from_airflow(plan, reading) }
+
   var readings = List<Reading>()
   for wind in 0..plan.winds.size {
     invariant every occasion: Occasion, room: Size {
@@ -52,11 +55,18 @@ pub fn survey(plan: Plan) -> Survey {
   Survey { readings }
 }
 
+spec fn is_from_airflow(plan: Plan, reading: Reading) -> Bool {
+  wind = plan.winds.get(reading.occasion.wind) else return false
+  reading.litres == airflow(plan, wind, reading.occasion.arrangement).entering(:room(reading.room))
+}
+
 fn read_rooms(plan: Plan, occasion: Occasion) -> List<Reading> {
   claim every other: Occasion, room: Size {
     result.count(it => it.occasion == other and it.room == room)
       == if other == occasion and room < plan.house.rooms.size { 1 } else { 0 }
   }
+
+  claim every reading in result { is_from_airflow(plan, reading) }
 
   air = airflow(plan, plan.winds[occasion.wind], occasion.arrangement)
   var readings = List<Reading>()

@@ -84,3 +84,15 @@ test "editing goes on when the browser can't save" {
   drag(tab, (9.0, 3.5), (2.0, 4.5))
   expect results(tab) == still
 }
+
+test "a second finger doesn't disturb the first one's drag" {
+  tab = open_two_rooms()
+  tab.finger_down(css("#plan"), 900.0, 350.0)
+  tab.finger_down(css("#plan"), 200.0, 350.0, finger: 2)
+  tab.finger_move(css("#plan"), 350.0, 200.0, finger: 2)
+  tab.finger_up(finger: 2)
+  tab.finger_move(css("#plan"), 900.0, 450.0)
+  tab.finger_up()
+  expect saved_plan(tab).house.openings.map(it => (it.edge.x, it.edge.y))
+    == [(2, 3), (6, 3), (9, 4)]
+}
