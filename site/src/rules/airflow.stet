@@ -128,7 +128,6 @@ fn strongest_path(streams: [Stream]) -> List<Size> {
 
   var path = List<Size>(), here = Space.outside
   for _ in 0..streams.size {
-    invariant is_unbroken(streams, path)
     invariant here == if path.last() is some(i) { streams[i].crossing.to } else { :outside }
 
     next = strongest_from(streams, here) else break

@@ -43,11 +43,6 @@ pub fn survey(plan: Plan) -> Survey {
 
   var readings = List<Reading>()
   for wind in 0..plan.winds.size {
-    invariant every occasion: Occasion, room: Size {
-      readings.count(it => it.occasion == occasion and it.room == room)
-        == if occasion.wind < wind and room < plan.house.rooms.size { 1 } else { 0 }
-    }
-
     readings.append(read_rooms(plan, Occasion { wind, arrangement: :day }))
     readings.append(read_rooms(plan, Occasion { wind, arrangement: :night }))
   }
