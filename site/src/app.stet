@@ -9,7 +9,7 @@ import ./views/key { Key }
 import ./views/masthead { Masthead }
 import ./views/openings_table { OpeningsTable }
 import ./views/panel { Panel }
-import ./views/results_table { ResultsTable }
+import ./views/results_table { ResultsTables }
 import ./views/stage { Stage }
 
 view Page() {
@@ -25,7 +25,7 @@ view Page() {
         <div class="board"><Stage/><Key/></div>
         <Panel/>
       </div>
-      <ResultsTable/>
+      <ResultsTables/>
       <OpeningsTable/>
       <About/>
     </main>

@@ -55,3 +55,10 @@ test "random use never breaks the page" {
   tab = open_tab("/")
   tab.run_random_steps(120)
 }
+
+test "the animation can be stopped" {
+  tab = open_tab("/")
+  expect tab.count(css(".paused")) == 0
+  tab.click("Animate")
+  expect tab.count(css(".paused")) == 1
+}

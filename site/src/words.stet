@@ -15,7 +15,8 @@ pub fn space_name(house: House, space: Space) -> Text {
 }
 
 pub fn wind_name(wind: Wind) -> Text {
-  if unicode.trim(wind.name).is_empty() { "Wind from the {wind.from.label}" } else { wind.name }
+  if not unicode.trim(wind.name).is_empty() { return wind.name }
+  "{wind.from.label[..1].upper_ascii()}{wind.from.label[1..]} wind"
 }
 
 // As in "Bedroom 1, north wall" or "Bedroom 1 to Hall".

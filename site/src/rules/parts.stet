@@ -1,9 +1,9 @@
 // The kinds of room and opening, and the ways that people use an opening.
 
 // The two door arrangements. At night, the bedroom doors are shut.
-pub table Arrangement | label: Str | phrase: Str {
-  day                 | "Day"      | "by day"
-  night               | "Night"    | "at night"
+pub table Arrangement | label: Str | phrase: Str | heading: Str {
+  day                 | "Day"      | "by day"    | "By day"
+  night               | "Night"    | "at night"  | "At night, with bedroom doors shut"
 }
 
 // The last two columns say how much a breeze matters in such a room, by day and at night.

@@ -11,6 +11,9 @@ var chosen = Occasion { wind: 0, arrangement: :day }
 // The route that's being pointed at. If the air stops going that way, nothing is picked out.
 pub var picked_route: Route? = none
 
+// Endless movement bothers some people, and runs down a battery.
+pub var is_animated = true
+
 pub live plan = editor.draft else project.plan
 
 // Undo can take away the wind that was chosen.
@@ -26,3 +29,4 @@ pub fn show(next: Occasion) { @chosen = next }
 pub fn show_wind(index: Size) { @chosen.wind = index }
 pub fn show_arrangement(next: Arrangement) { @chosen.arrangement = next }
 pub fn pick_out(route: Route?) { @picked_route = route }
+pub fn animate(is_on: Bool) { @is_animated = is_on }

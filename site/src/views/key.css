@@ -14,3 +14,10 @@ svg { width: 36px; height: 18px }
 
 .air { fill: var(--air); opacity: 0.7 }
 .private { stroke: var(--private); stroke-width: 18; stroke-dasharray: 14 6 }
+
+.motion { margin-inline-start: auto }
+.motion label { font-size: inherit; color: inherit }
+
+@media print, (prefers-reduced-motion: reduce) {
+  .motion { display: none }
+}

@@ -1,16 +1,23 @@
 // What the marks on the plan mean.
+import ../state/scene
 import ./symbols { Symbol }
 
 pub view Key() {
   <ul class="key" aria-label="Key">
     <li>
       <Sample><path class="air" d="M-46 -9H18V-20L46 0L18 20V9H-46Z"/></Sample>
-      "Moving air. Wider is more."
+      "Air (wider is more)"
     </li>
     <li><Sample><Symbol kind={:door} is_open={false}/></Sample>"Shut"</li>
     <li><Sample><Symbol kind={:window} screen={:security}/></Sample>"With a screen"</li>
     <li><Sample><path class="private" d="M-46 0H46"/></Sample>"Private wall"</li>
     <li>"Numbers are air changes an hour."</li>
+    <li class="motion">
+      <label>
+        <input type="checkbox" checked={scene.is_animated} on.change={scene.animate(checked)}/>
+        "Animate"
+      </label>
+    </li>
   </ul>
 }
 

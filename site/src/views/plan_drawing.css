@@ -17,3 +17,4 @@
 
 .grid { stroke: var(--wall); stroke-width: 2; opacity: 0.18 }
 .handle { fill: var(--card); stroke: var(--primary-text); stroke-width: 7 }
+.paused :global(path) { animation-play-state: paused !important }

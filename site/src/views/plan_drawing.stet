@@ -59,7 +59,7 @@ pub view PlanDrawing() {
     on.pointerleave={editor.leave()}
     on.keydown={press_key(event)}
   >
-    <g class="layers">
+    <g class="layers" class.paused={not scene.is_animated}>
       if editor.tool == :rooms {
         <path class="grid" d={geometry.grid_path()}/>
       } else {

@@ -13,22 +13,7 @@ live rows = List.filled_by(scene.plan.house.rooms.size, index => {
   RoomRow { index, name: words.room_name(scene.plan.house, index) }
 })
 
-// The days come first and then the nights, so that each is easy to read across.
-live occasions = Arrangement.all.flat_map(arrangement => {
-  List.filled_by(scene.plan.winds.size, wind => Occasion { wind, arrangement })
-})
-
-fn field_for(occasion: Occasion) -> Text { "{occasion.arrangement.name}_{occasion.wind}" }
-
-fn heading_for(occasion: Occasion) -> Text {
-  "{occasion.arrangement.label}: {words.wind_name(scene.plan.winds[occasion.wind])}"
-}
-
-pub view ResultsTable() {
-  live columns = [data_table.column("name", "Room")]
-    + @occasions.map(it => data_table.column(field_for(it), heading_for(it), has_data: false))
-  live table = data_table.table(@rows, row => "{row.index}", @columns, is_paged: false)
-
+pub view ResultsTables() {
   <section id="results" class="sheet">
     <h2>"Every room in every wind"</h2>
     <p class="muted">
@@ -36,24 +21,42 @@ pub view ResultsTable() {
       "Under {survey.stuffy_below} is stuffy, and {survey.breezy_from} or more is breezy. "
       "Choose one to see it on the plan."
     </p>
-    <data_table.Table table={@table} label="Results" empty="There are no rooms yet.">
+    <div class="times" style.--winds={scene.plan.winds.size}>
+      for arrangement in Arrangement.all { <ResultsTable arrangement={arrangement}/> }
+    </div>
+  </section>
+}
+
+// Each wind's column is known by the wind's place in the list.
+view ResultsTable(arrangement: Arrangement) {
+  live columns = [data_table.column("name", "Room")]
+    + List.filled_by(scene.plan.winds.size, index => {
+      data_table.column("{index}", words.wind_name(scene.plan.winds[index]), has_data: false)
+    })
+
+  live table = data_table.table(@rows, row => "{row.index}", @columns, is_paged: false)
+
+  <div>
+    <h3>{arrangement.heading}</h3>
+    <data_table.Table table={@table} label={arrangement.heading} empty="There are no rooms yet.">
       view cell(row, field) {
-        if @occasions.first_where(it => field_for(it) == field) is some(occasion) {
-          <Result row={row} occasion={occasion}/>
+        if field.to_int() is some(wind) {
+          <Result row={row} occasion={Occasion { wind, arrangement }}/>
         } else {
           {row.name}
         }
       }
     </data_table.Table>
-  </section>
+  </div>
 }
 
 view Result(row: RoomRow, occasion: Occasion) {
   reading = scene.results.reading(occasion, row.index)
+  wind = words.wind_name(scene.plan.winds[occasion.wind])
 
   <button
     class="plain result {reading.rating().name}"
-    aria-label="{row.name}, {heading_for(occasion)}, {reading.rating().label}, {reading.changes}"
+    aria-label="{row.name}, {occasion.arrangement.label}: {wind}, {reading.rating().label}, {reading.changes}"
     aria-pressed={occasion == scene.occasion}
     on.click={
       scene.show(occasion)

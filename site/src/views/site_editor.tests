@@ -59,7 +59,10 @@ test "there are from one to six winds, and each gets its own results" {
   expect tab.is_disabled("Remove this wind")
   for _ in 0..5 { tab.click("Add a wind") }
   expect tab.is_disabled("Add a wind") and tab.count(css(".result")) == 2 * 6 * 2
+  tab.resize(1000, 700)
+  expect not tab.overflows_horizontally(css(".occasions"))
   tab.click("Undo")
+  expect tab.count(css(`.winds [aria-label="South wind"]`)) == 4
   tab.type("What people call it", "Cold change")
   tab.click("Westerly")
   tab.click("Remove this wind")

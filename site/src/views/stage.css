@@ -19,7 +19,7 @@
   padding: 12px 12px 0;
 }
 
-.winds { flex-wrap: wrap; height: auto }
+.winds { flex-wrap: wrap; max-width: 100%; height: auto }
 .winds small { font-weight: 400; color: var(--muted-foreground) }
 
 .ground { position: relative; flex: 1; min-height: 0 }

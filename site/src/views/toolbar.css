@@ -4,7 +4,6 @@
 
 .tools {
   display: flex;
-  flex-wrap: wrap;
   justify-content: center;
   gap: 2px;
   padding: 4px;
@@ -17,8 +16,12 @@
   display: grid;
   justify-items: center;
   gap: 2px;
-  min-width: 72px;
+  flex: 0 1 auto;
+  align-content: start;
+  min-width: 60px;
   padding: 5px 9px;
+  text-align: center;
+  white-space: normal;
   border-radius: var(--radius);
   font-size: 0.8rem;
 }
