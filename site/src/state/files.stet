@@ -12,10 +12,11 @@ import ./project
 // The largest plan is well under a tenth of this.
 const max_file_bytes = 1_000_000
 
+// The local winds stay, so that houses can be compared in them.
 pub action start_from(sample: Sample) {
   skip if running
 
-  await swap_for(sample.plan())
+  await swap_for(Plan { ..sample.plan(), winds: project.plan.winds, shelter: project.plan.shelter })
 }
 
 pub action open(file: File) {

@@ -29,7 +29,7 @@ fn why_nothing() -> Str {
   } else if scene.score.points() == 100 {
     "Every room is breezy whenever the wind blows."
   } else {
-    "No single opening or turn would raise the score. A closed room needs two: a way in and a way out."
+    "Nothing that was tried would add a point by itself. A closed room needs two openings: a way in and a way out."
   }
 }
 

@@ -22,6 +22,7 @@ test "work is only replaced by consent, and Undo brings it back" {
   }
 
   expect tab.count(css(".floor")) == 0 and tab.attribute("Rooms", "aria-pressed") == "true"
+  expect saved_plan(tab).winds == [houses.westerly()]
   tab.click("Undo")
   expect tab.count(css(".floor")) == 2
 }
