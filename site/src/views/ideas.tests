@@ -1,7 +1,9 @@
 import test_tabs { BrowserTab, becomes_true, css }
 import ../helpers { open_two_rooms, open_with, press_at, results, saved_plan }
+import ../rules/grid { Side }
 import ../rules/helpers as houses
 import ../rules/plan { Plan }
+import ../rules/wind { Wind }
 
 with test_tabs
 
@@ -50,4 +52,13 @@ test "a double click on Try it makes one change" {
   _ = titles(tab)
   tab.double_click("Try it: Screened louvres: Bedroom, north wall")
   expect saved_plan(tab).house.openings.size == 4
+}
+
+test "an idea that takes air from a room says so" {
+  // In this lighter wind, louvres in the living room let air out before it reaches the bedroom.
+  var house = houses.two_rooms()
+  for side in [Side.top, :bottom, :left] { house.mark_private(1, side, true) }
+  tab = open_with(Plan { ..houses.plan_of(house), winds: [Wind { ..houses.westerly(), speed: 6 }] })
+  expect titles(tab)[0] == "Screened louvres: Living room, north wall"
+  expect tab.texts(css(".idea:first-child .loss")) == ["But Bedroom by day: 31 → 24"]
 }

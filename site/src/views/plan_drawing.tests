@@ -96,3 +96,14 @@ test "a second finger doesn't disturb the first one's drag" {
   expect saved_plan(tab).house.openings.map(it => (it.edge.x, it.edge.y))
     == [(2, 3), (6, 3), (9, 4)]
 }
+
+test "a touch that's interrupted moves nothing, and the next drag works" {
+  tab = open_two_rooms()
+  tab.finger_down(css("#plan"), 900.0, 350.0)
+  tab.finger_move(css("#plan"), 200.0, 450.0)
+  expect results(tab) == still
+  tab.cancel_touch()
+  expect results(tab) == breezy and tab.is_disabled("Undo")
+  drag(tab, (9.0, 3.5), (2.0, 4.5))
+  expect results(tab) == still
+}

@@ -40,6 +40,7 @@ test "a wind along the house moves no air, until the house is turned to meet it"
   expect tab.attribute(css(".compass"), "aria-label") == "The top of the plan faces east"
   expect tab.attribute(css(".needle"), "transform") == "rotate(270)"
   expect tab.attribute(css(".gusts"), "transform") == "translate(550 350) rotate(270)"
+  expect (tab.attribute(css(".outline"), "transform") else "").starts_with("rotate(90) ")
   for _ in 0..7 { tab.click("Turn left") }
   expect tab.texts(css("#turn")) == ["It's turned 15° to the left."]
 }
