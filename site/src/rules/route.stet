@@ -1,4 +1,4 @@
-// The routes that air takes through a house. Every figure on the page is a sum over routes, and a
+// The routes that air takes through a house. Every flow on the page is a sum over routes, and a
 // route leaves each room that it enters, so no rounding can put a room out of balance.
 import ./house { Space }
 

@@ -4,9 +4,10 @@ import ../drawing/geometry { Point }
 import ../drawing/grips { Grip }
 import ../drawing/picking
 import ../rules/grid { Edge, Rect, Side }
-import ../rules/house { House, Opening, Room }
+import ../rules/house { House, Opening, Room, max_rooms }
 import ../rules/parts { OpeningKind }
 import ../rules/plan { Plan }
+import ../words
 import ./project
 
 pub type Tool = select | add(OpeningKind) | private_wall | rooms
@@ -130,6 +131,9 @@ pub fn release(pointer: Int) {
   @drag = none
   project.save(held.draft)
   report_lost_openings(held.start.house)
+  if held.grip is :new_room(_) and held.start.house.rooms.size == max_rooms {
+    toasts.show(words.explain(:too_many_rooms), kind: :warning)
+  }
 }
 
 pub fn leave() { @hover = none }

@@ -2,6 +2,7 @@ import test_tabs { BrowserTab, css }
 import ../helpers {
   drag, open_two_rooms, open_with, point_to, press_at, results, saved_plan, start_drag,
 }
+import ../rules/helpers as houses
 import ../rules/samples { Sample }
 
 with test_tabs
@@ -80,4 +81,13 @@ test "the Move tool's arrow keys leave a room where it is" {
   press_at(tab, 7.5, 3.0)
   tab.press("down")
   expect tab.is_disabled("Undo")
+}
+
+test "drawing a seventeenth room says why nothing appears" {
+  var house = houses.two_rooms()
+  for x in 0..14 { house.add_room(houses.room(:hall, x, 5, x + 1, 6)) }
+  tab = open_with(houses.plan_of(house))
+  tab.click("Rooms")
+  drag(tab, (2.5, 8.5), (5.5, 10.5))
+  expect rects(tab).size == 16 and tab.is_visible("A plan can have up to 16 rooms.")
 }
