@@ -1,6 +1,6 @@
 // What a drag has hold of, and how pulling on it changes the house.
 import ../rules/grid { Rect, grid_depth, grid_width }
-import ../rules/house { House, Opening, Room }
+import ../rules/house { House, Room }
 import ./geometry { Point, corner, metre }
 import ./picking
 
@@ -40,9 +40,7 @@ pub fn Grip.pull(self, house: House, point: Point) -> House? {
   var next = copy house
   match self {
     :opening(index) => {
-      opening = house.openings[index]
-      edge = picking.landing_place(house, opening.edge, point)
-      next.set_opening(index, Opening { ..opening, edge })
+      next.move_opening(index, picking.landing_place(house, house.openings[index].edge, point))
     }
     :room(index, from) => {
       rect = slid(house.rooms[index].rect, in_metres(point.x - from.x), in_metres(point.y - from.y))

@@ -23,7 +23,7 @@ test "with that wall private, the ideas are louvres in other walls" {
 
 test "a house that's side on to the wind is told to turn, by no more than it needs" {
   var house = two_rooms()
-  house.set_opening(1, Opening { ..house.openings[1], kind: :doorway })
+  house.set_fitting(1, :doorway, :bare)
   var plan = Plan { ..plan_of(house), turn: 90 }
   expect changes(plan).has(:turn_to(105))
 

@@ -25,16 +25,16 @@ test "the shut bedroom door stops it at night, and a vent lets it through again"
 test "a security screen halves an opening" {
   // The gaps of 1, 1.6 and 0.25 m² in a row act as 0.2398 m².
   var house = two_rooms()
-  house.set_opening(2, Opening { ..house.openings[2], screen: :security })
+  house.set_fitting(2, :window, :security)
   expect blow(house, :day).entering(:room(1)) == 354
 }
 
 test "each habit lets air through at just the times that it says" {
   var house = two_rooms()
-  house.set_opening(1, Opening { ..house.openings[1], kind: :doorway })
+  house.set_fitting(1, :doorway, :bare)
   var times = List<List<Arrangement>>()
   for habit in parts.Habit.all {
-    house.set_opening(0, Opening { ..house.openings[0], habit })
+    house.set_habit(0, habit)
     times.push(Arrangement.all.filter(arrangement => blow(house, arrangement).through(0) > 0))
   }
 

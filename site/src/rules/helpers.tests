@@ -72,7 +72,8 @@ pub fn Sketch.build(self) -> Plan {
 
 fn put(edit built: House, opening: Opening) {
   if built.opening_at(opening.edge) is some(index) {
-    built.set_opening(index, opening)
+    built.set_fitting(index, opening.kind, opening.screen)
+    built.set_habit(index, opening.habit)
   } else {
     built.add_opening(opening)
   }

@@ -121,17 +121,48 @@ pub fn House.add_opening(edit self, opening: Opening) {
   @openings.push(opening)
 }
 
-// Changes an opening, which may also move it to any blank metre of wall.
-pub fn House.set_opening(edit self, index: Size, opening: Opening) {
+// Moves an opening to any blank metre of wall.
+pub fn House.move_opening(edit self, index: Size, edge: Edge) {
   require index < @openings.size
-  claim if fails { identical(self, old self) } else { @openings[index] == opening }
+  spec before = old @openings[index]
+  claim succeeds == (edge == before.edge or (old self).is_blank(edge))
+  claim if fails { identical(self, old self) }
+  claim if succeeds { only_opening_is(old self, self, index, Opening { ..before, edge }) }
 
-  if not is_wall(@rooms, opening.edge) { fail Refusal.no_wall }
-  if @opening_at(opening.edge) is some(other) and other != index { fail Refusal.taken }
-  @openings[index] = opening
+  if not is_wall(@rooms, edge) { fail Refusal.no_wall }
+  if @opening_at(edge) is some(other) and other != index { fail Refusal.taken }
+  @openings[index].edge = edge
 }
 
-pub fn House.remove_opening(edit self, index: Size) { _ = @openings.remove(index) }
+pub fn House.set_fitting(edit self, index: Size, kind: OpeningKind, screen: Screen) {
+  require index < @openings.size
+  claim only_opening_is(old self, self, index, Opening { ..old @openings[index], kind, screen })
+
+  @openings[index].kind = kind
+  @openings[index].screen = screen
+}
+
+pub fn House.set_habit(edit self, index: Size, habit: Habit) {
+  require index < @openings.size
+  claim only_opening_is(old self, self, index, Opening { ..old @openings[index], habit })
+
+  @openings[index].habit = habit
+}
+
+// The one at `index` has become `opening`, and the rest of the house is as it was.
+pub spec fn only_opening_is(before: House, after: House, index: Size, opening: Opening) -> Bool {
+  after.rooms == before.rooms
+    and after.openings.size == before.openings.size
+    and every i, it in before.openings { after.openings[i] == if i == index { opening } else { it } }
+}
+
+pub fn House.remove_opening(edit self, index: Size) {
+  require index < @openings.size
+  claim @openings == (old @openings)[..index] + (old @openings)[index + 1..]
+  claim identical(@rooms, old @rooms)
+
+  _ = @openings.remove(index)
+}
 
 pub fn House.add_room(edit self, room: Room) {
   if @rooms.size == max_rooms { fail Refusal.too_many_rooms }

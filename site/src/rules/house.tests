@@ -15,8 +15,8 @@ test "an opening needs a blank metre of wall" {
   var house = two_rooms()
   expect house.add_opening(Opening { edge: upright(4, 3), kind: :vent }) fails :no_wall
   expect house.add_opening(Opening { edge: upright(6, 3), kind: :vent }) fails :taken
-  expect house.set_opening(0, Opening { edge: upright(9, 3), kind: :louvres }) fails :taken
-  house.set_opening(0, Opening { edge: level(3, 2), kind: :louvres })
+  expect house.move_opening(0, upright(9, 3)) fails :taken
+  house.move_opening(0, level(3, 2))
   expect edges(house) == [level(3, 2), upright(6, 3), upright(9, 3)]
 }
 

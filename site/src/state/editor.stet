@@ -150,9 +150,8 @@ pub fn nudge(toward: Side) {
       }
     }
     :opening(index) => {
-      opening = house.openings[index]
-      edge = picking.next_blank(house, opening.edge, toward) else return
-      project.change(it => it.house.set_opening(index, Opening { ..opening, edge }))
+      edge = picking.next_blank(house, house.openings[index].edge, toward) else return
+      project.change(it => it.house.move_opening(index, edge))
     }
   }
 }

@@ -6,7 +6,13 @@ import ../state/scene
 import ../words
 import ./inspector { Inspector }
 
-fn set(index: Size, opening: Opening) { project.change(it => it.house.set_opening(index, opening)) }
+fn choose_habit(index: Size, habit: Habit) {
+  project.change(it => it.house.set_habit(index, habit))
+}
+
+fn fit(index: Size, kind: OpeningKind, screen: Screen) {
+  project.change(it => it.house.set_fitting(index, kind, screen))
+}
 
 pub view OpeningEditor(index: Size) {
   opening = scene.plan.house.openings[index]
@@ -25,7 +31,7 @@ pub view OpeningEditor(index: Size) {
             type="radio"
             name="habit"
             checked={habit == opening.habit}
-            on.change={set(index, Opening { ..opening, habit })}
+            on.change={choose_habit(index, habit)}
           />
           {habit.label}
         </label>
@@ -37,7 +43,7 @@ pub view OpeningEditor(index: Size) {
     <div class="pairs">
       <label>
         "Kind"
-        <select value={opening.kind} on.change={set(index, Opening { ..opening, kind: value })}>
+        <select value={opening.kind} on.change={fit(index, value, opening.screen)}>
           for kind in OpeningKind.all { <option value={kind.name}>{kind.label}</option> }
         </select>
       </label>
@@ -60,13 +66,13 @@ fn air_through(index: Size, opening: Opening) -> Text {
 }
 
 pub view ScreenSelect(index: Size, opening: Opening, ...select) {
-  <select value={opening.screen} on.change={set(index, Opening { ..opening, screen: value })} ...>
+  <select value={opening.screen} on.change={fit(index, opening.kind, value)} ...>
     for screen in Screen.all { <option value={screen.name}>{screen.label}</option> }
   </select>
 }
 
 pub view HabitSelect(index: Size, opening: Opening, ...select) {
-  <select value={opening.habit} on.change={set(index, Opening { ..opening, habit: value })} ...>
+  <select value={opening.habit} on.change={choose_habit(index, value)} ...>
     for habit in Habit.all { <option value={habit.name}>{habit.label}</option> }
   </select>
 }

@@ -1,5 +1,6 @@
 import test_tabs { BrowserTab, css }
-import ../helpers { open_two_rooms, press_at, results }
+import ../helpers { drag, open_two_rooms, press_at, results, saved_plan }
+import ../rules/helpers as houses { upright }
 
 with test_tabs
 
@@ -55,4 +56,22 @@ test "the list of openings changes the row that was chosen, though it's sorted" 
   tab.type("Use of Louvres: Living room, west wall", "Open at night only")
   expect tab.texts(css(".litres")) == ["0", "0", "0"]
   expect tab.value("Use of Sliding window: Bedroom, east wall") == "left_open"
+}
+
+test "an opening that's kept shut stays so when it's dragged, moved by a key or refitted" {
+  tab = open_two_rooms()
+  press_at(tab, 9.0, 3.5)
+  tab.click(css("#inspector label", text: "Kept shut"))
+  tab.type("Screen", "Fly screen")
+  shut = Opening { edge: upright(9, 3), kind: :window, screen: :fly, habit: :kept_shut }
+  expect saved_plan(tab).house.openings[2] == shut
+
+  drag(tab, (9.0, 3.5), (9.0, 4.5))
+  expect saved_plan(tab).house.openings[2] == Opening { ..shut, edge: upright(9, 4) }
+  tab.press_in("Sliding window: Bedroom, east wall", "up")
+  expect saved_plan(tab).house.openings[2] == shut
+  tab.type("Kind", "Louvres")
+  tab.reload()
+  expect saved_plan(tab).house.openings[2] == Opening { ..shut, kind: :louvres }
+  expect results(tab) == ["Stuffy · 0", "Stuffy · 0"]
 }
