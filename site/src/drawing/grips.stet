@@ -44,13 +44,13 @@ pub fn Grip.pull(self, house: House, point: Point) -> House? {
     }
     :room(index, from) => {
       rect = slid(house.rooms[index].rect, in_metres(point.x - from.x), in_metres(point.y - from.y))
-      next.set_room(index, Room { ..house.rooms[index], rect })
+      next.place_room(index, rect)
     }
     :corner(index, (x, y)) => {
       (to_x, to_y) =
         (in_metres(point.x).clamp(0, grid_width), in_metres(point.y).clamp(0, grid_depth))
       rect = try Rect.between(min(x, to_x), min(y, to_y), max(x, to_x), max(y, to_y))
-      next.set_room(index, Room { ..house.rooms[index], rect })
+      next.place_room(index, rect)
     }
     :new_room((x, y)) => {
       // A press that stays in its square is only a click on the ground.

@@ -1,5 +1,4 @@
 import ./helpers { Sketch, level, plan_of, room, two_rooms, upright, westerly }
-import ./house { Room }
 import ./wind { Compass, Wind }
 
 fn changes(plan: Plan) -> List<Change> { ideas(plan).map(idea => idea.change) }
@@ -13,7 +12,8 @@ test "a vent beside the shut bedroom door is the best idea" {
 
 test "with that wall private, the ideas are louvres in other walls" {
   var house = two_rooms()
-  house.set_room(0, Room { ..house.rooms[0], private_sides: [:right, :top] })
+  house.mark_private(0, :right, true)
+  house.mark_private(0, :top, true)
 
   // The bedroom's come first, since it matters more at night.
   expect changes(plan_of(house)) == [level(7, 2), level(7, 5), level(3, 5)].map(edge => {
@@ -37,13 +37,13 @@ test "an idea is refused once its wall has been marked private, or filled" {
   once = with_change(plan, change) else panic("it should fit")
   expect with_change(once, change) is none
 
-  plan.house.set_room(1, Room { ..plan.house.rooms[1], private_sides: [:left] })
+  plan.house.mark_private(1, :left, true)
   expect with_change(plan, change) is none
 }
 
 test "a bathroom is never vented into another room" {
   var house = two_rooms()
-  house.set_room(0, room(:bathroom, 2, 2, 6, 5))
+  house.describe_room(0, "Bathroom", :bathroom)
   expect changes(plan_of(house)).all(change => change is not :add(Opening { kind: :vent, .. }))
 }
 

@@ -127,7 +127,9 @@ pub fn House.move_opening(edit self, index: Size, edge: Edge) {
   spec before = old @openings[index]
   claim succeeds == (edge == before.edge or (old self).is_blank(edge))
   claim if fails { identical(self, old self) }
-  claim if succeeds { only_opening_is(old self, self, index, Opening { ..before, edge }) }
+  claim if succeeds {
+    only_opening_is(old self, self, index, Opening { ..before, edge })
+  }
 
   if not is_wall(@rooms, edge) { fail Refusal.no_wall }
   if @opening_at(edge) is some(other) and other != index { fail Refusal.taken }
@@ -153,7 +155,9 @@ pub fn House.set_habit(edit self, index: Size, habit: Habit) {
 pub spec fn only_opening_is(before: House, after: House, index: Size, opening: Opening) -> Bool {
   after.rooms == before.rooms
     and after.openings.size == before.openings.size
-    and every i, it in before.openings { after.openings[i] == if i == index { opening } else { it } }
+    and every i, it in before.openings {
+      after.openings[i] == if i == index { opening } else { it }
+    }
 }
 
 pub fn House.remove_opening(edit self, index: Size) {
@@ -165,52 +169,130 @@ pub fn House.remove_opening(edit self, index: Size) {
 }
 
 pub fn House.add_room(edit self, room: Room) {
+  claim succeeds
+    == (old @rooms.size < max_rooms and every it in old @rooms { not it.rect.overlaps(room.rect) })
+  claim @rooms == if succeeds { old @rooms + [room] } else { old @rooms }
+  claim identical(@openings, old @openings)
+
   if @rooms.size == max_rooms { fail Refusal.too_many_rooms }
   if @rooms.any(other => other.rect.overlaps(room.rect)) { fail Refusal.overlap }
   @rooms.push(room)
 }
 
-// Changes a room. If it moves or is resized it takes its openings along, and where two of them
-// would then meet, the older one is kept.
-pub fn House.set_room(edit self, index: Size, room: Room) {
+// Moves or resizes a room. It takes its openings along, and where two of them would then meet, the
+// older one is kept.
+pub fn House.place_room(edit self, index: Size, rect: Rect) {
   require index < @rooms.size
-  claim if fails { identical(self, old self) } else { @rooms[index] == room }
+  claim succeeds == every i, it in old @rooms { i == index or not it.rect.overlaps(rect) }
+  claim if fails { identical(self, old self) }
+  claim if succeeds {
+    only_room_is(old @rooms, @rooms, index, Room { ..old @rooms[index], rect })
+  }
+
+  claim if succeeds {
+    are_carried(old @openings, @openings, old @rooms[index].rect, rect)
+  }
 
   for other in 0..@rooms.size {
-    if other != index and @rooms[other].rect.overlaps(room.rect) { fail Refusal.overlap }
+    if other != index and @rooms[other].rect.overlaps(rect) { fail Refusal.overlap }
   }
 
   before = @rooms[index].rect
-  carried = @openings.map(it => Opening { ..it, edge: before.carry(it.edge, room.rect) })
+  carried = @openings.map(it => Opening { ..it, edge: before.carry(it.edge, rect) })
   @openings.clear()
-  @rooms[index] = room
+  @rooms[index].rect = rect
   @refit(carried)
+}
+
+// Only the openings' places have changed, and one is only lost to an older one in the same place.
+pub spec fn are_carried(before: [Opening], after: [Opening], from: Rect, to: Rect) -> Bool {
+  are_from_before = every now in after {
+    any it in before { now == Opening { ..it, edge: from.carry(it.edge, to) } }
+  }
+
+  are_from_before and every i, it in before {
+    edge = from.carry(it.edge, to)
+    after.has(Opening { ..it, edge })
+      or any older in 0..i { from.carry(before[older].edge, to) == edge }
+  }
+}
+
+pub fn House.describe_room(edit self, index: Size, name: Str, kind: RoomKind) {
+  require index < @rooms.size
+  claim only_room_is(old @rooms, @rooms, index, Room { ..old @rooms[index], name, kind })
+  claim identical(@openings, old @openings)
+
+  @rooms[index].name = name
+  @rooms[index].kind = kind
 }
 
 pub fn House.mark_private(edit self, index: Size, side: Side, is_private: Bool) {
   require index < @rooms.size
-  claim @rooms[index].private_sides.has(side) == is_private
+  claim every other: Side {
+    @rooms[index].private_sides.has(other)
+      == if other == side { is_private } else { (old @rooms[index]).private_sides.has(other) }
+  }
+
+  claim only_room_is(old @rooms, @rooms, index, Room {
+    ..old @rooms[index],
+    private_sides: @rooms[index].private_sides,
+  })
+
+  claim identical(@openings, old @openings)
 
   @rooms[index].private_sides.retain(other => other != side)
   if is_private { @rooms[index].private_sides.push(side) }
 }
 
+// The one at `index` has become `room`, and the others are as they were.
+pub spec fn only_room_is(before: [Room], after: [Room], index: Size, room: Room) -> Bool {
+  after.size == before.size and every i, it in before {
+    after[i] == if i == index { room } else { it }
+  }
+}
+
 // Takes the mark off the wall at this edge, for the rooms on both sides of it.
 pub fn House.unmark_private(edit self, edge: Edge) {
+  claim @rooms.size == old @rooms.size
+  claim every i, room in old @rooms { is_unmarked(room, @rooms[i], edge) }
+  claim identical(@openings, old @openings)
+
   for index in 0..@rooms.size {
     if @rooms[index].rect.side_of(edge) is some(side) { @mark_private(index, side, false) }
   }
 }
 
+// The room has lost any mark on the side that the edge is in, and nothing else.
+spec fn is_unmarked(before: Room, after: Room, edge: Edge) -> Bool {
+  after == Room { ..before, private_sides: after.private_sides } and every side: Side {
+    after.private_sides.has(side)
+      == (before.private_sides.has(side) and before.rect.side_of(edge) != some(side))
+  }
+}
+
 // The openings in a neighbour's wall stay, and the room's others go with it.
 pub fn House.remove_room(edit self, index: Size) {
+  require index < @rooms.size
+  claim @rooms == (old @rooms)[..index] + (old @rooms)[index + 1..]
+  claim every opening: Opening {
+    @openings.has(opening) == ((old @openings).has(opening) and is_wall(@rooms, opening.edge))
+  }
+
   openings = replace(edit @openings, [])
   _ = @rooms.remove(index)
   @refit(openings)
 }
 
+// Puts these back, in order, wherever there's a blank wall for them.
 fn House.refit(edit self, openings: [Opening]) {
+  proved require @openings.is_empty()
   claim identical(@rooms, old @rooms)
+  claim every opening in @openings { openings.has(opening) }
+  claim every i, opening in openings {
+    @openings.has(opening)
+      or not is_wall(@rooms, opening.edge)
+      or any older in 0..i { openings[older].edge == opening.edge }
+  }
 
   for opening in openings {
     if @is_blank(opening.edge) { @openings.push(opening) }

@@ -23,23 +23,23 @@ test "an opening needs a blank metre of wall" {
 test "rooms may touch but not overlap, and there can be sixteen" {
   var house = two_rooms()
   expect house.add_room(room(:hall, 8, 4, 10, 6)) fails :overlap
-  expect house.set_room(1, room(:bedroom, 5, 2, 9, 5)) fails :overlap
+  expect house.place_room(1, Rect { left: 5, top: 2, right: 9, bottom: 5 }) fails :overlap
   for x in 0..14 { house.add_room(room(:hall, x, 5, x + 1, 6)) }
   expect house.add_room(room(:hall, 0, 9, 1, 10)) fails :too_many_rooms
 }
 
 test "a room takes its openings along when it moves or is resized" {
   var house = two_rooms()
-  house.set_room(1, room(:bedroom, 7, 6, 10, 9))
+  house.place_room(1, Rect { left: 7, top: 6, right: 10, bottom: 9 })
   expect edges(house) == [upright(2, 3), upright(7, 7), upright(10, 7)]
-  house.set_room(1, room(:bedroom, 7, 5, 12, 9))
+  house.place_room(1, Rect { left: 7, top: 5, right: 12, bottom: 9 })
   expect edges(house) == [upright(2, 3), upright(7, 7), upright(12, 7)]
 }
 
 test "when a shrinking wall brings two openings together, the older one is kept" {
   var house = two_rooms()
   house.add_opening(Opening { edge: upright(9, 4), kind: :vent })
-  house.set_room(1, room(:bedroom, 6, 2, 9, 4))
+  house.place_room(1, Rect { left: 6, top: 2, right: 9, bottom: 4 })
   expect house.openings.map(opening => opening.kind) == [:louvres, :door, :window]
 }
 
@@ -59,7 +59,7 @@ test "a bedroom's door is shut at night, but its window and an open doorway aren
 
 test "a shared wall is private if either room has marked it" {
   var house = two_rooms()
-  house.set_room(1, Room { ..house.rooms[1], private_sides: [:left] })
+  house.mark_private(1, :left, true)
   expect house.walls().filter(edge => house.is_private(edge))
     == [upright(6, 2), upright(6, 3), upright(6, 4)]
 }

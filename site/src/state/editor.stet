@@ -4,7 +4,7 @@ import ../drawing/geometry { Point }
 import ../drawing/grips { Grip }
 import ../drawing/picking
 import ../rules/grid { Edge, Rect, Side }
-import ../rules/house { House, Opening, Room, max_rooms }
+import ../rules/house { House, Opening, max_rooms }
 import ../rules/parts { OpeningKind }
 import ../rules/plan { Plan }
 import ../words
@@ -158,7 +158,7 @@ pub fn nudge(toward: Side) {
 
 pub fn reshape(index: Size, rect: Rect) {
   before = copy project.plan.house
-  project.change(it => it.house.set_room(index, Room { ..before.rooms[index], rect }))
+  project.change(it => it.house.place_room(index, rect))
   report_lost_openings(before)
 }
 

@@ -3,6 +3,7 @@ import ../helpers {
   drag, open_two_rooms, open_with, point_to, press_at, results, saved_plan, start_drag,
 }
 import ../rules/helpers as houses
+import ../rules/parts { Habit }
 import ../rules/samples { Sample }
 
 with test_tabs
@@ -90,4 +91,41 @@ test "drawing a seventeenth room says why nothing appears" {
   tab.click("Rooms")
   drag(tab, (2.5, 8.5), (5.5, 10.5))
   expect rects(tab).size == 16 and tab.is_visible("A plan can have up to 16 rooms.")
+}
+
+// What the family has said about the house: each room's private sides, and each opening's habit.
+fn choices(tab: BrowserTab) -> (List<List<Side>>, List<Habit>) {
+  house = saved_plan(tab).house
+  (house.rooms.map(it => it.private_sides), house.openings.map(it => it.habit))
+}
+
+test "private walls and habits last through every other change to a room" {
+  var house = houses.two_rooms()
+  house.mark_private(0, :top, true)
+  for side in [Side.left, :bottom] { house.mark_private(1, side, true) }
+  for index, habit in [Habit.night_only, :day_only, :kept_shut] { house.set_habit(index, habit) }
+  tab = open_with(houses.plan_of(house))
+  said = choices(tab)
+  tab.click("Rooms")
+
+  drag(tab, (7.5, 3.5), (8.5, 7.5))
+  expect rects(tab)[1] == (7, 6, 10, 9) and choices(tab) == said
+  drag(tab, (10.0, 9.0), (12.0, 10.0))
+  expect rects(tab)[1] == (7, 6, 12, 10) and choices(tab) == said
+  tab.type("Width in metres", "4")
+  tab.press("enter")
+  tab.type("Depth in metres", "5")
+  tab.press("enter")
+  expect rects(tab)[1] == (7, 6, 11, 11) and choices(tab) == said
+  tab.press_in("Room: Bedroom", "right")
+  expect rects(tab)[1] == (8, 6, 12, 11) and choices(tab) == said
+
+  tab.type("Used as", "Kitchen")
+  tab.type("Room name", "Cookhouse")
+  tab.press("enter")
+  expect tab.texts(css(".room-name"))[1] == "Cookhouse" and choices(tab) == said
+  tab.click("Add a room")
+  tab.click("Remove this room")
+  tab.reload()
+  expect tab.count(css(".private-wall")) == 3 and choices(tab) == said
 }

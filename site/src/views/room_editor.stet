@@ -11,7 +11,13 @@ import ../words
 import ./balance { Balance }
 import ./inspector { Inspector }
 
-fn set(index: Size, room: Room) { project.change(it => it.house.set_room(index, room)) }
+fn describe(index: Size, name: Str, kind: RoomKind) {
+  project.change(it => it.house.describe_room(index, name, kind))
+}
+
+fn choose_privacy(index: Size, side: Side, is_private: Bool) {
+  project.change(it => it.house.mark_private(index, side, is_private))
+}
 
 fn resize(index: Size, width: Int, depth: Int) {
   rect = project.plan.house.rooms[index].rect
@@ -34,15 +40,11 @@ pub view RoomEditor(index: Size) {
     <div class="pairs">
       <label>
         "Room name"
-        <input
-          maxlength="30"
-          value={room.name}
-          on.change={set(index, Room { ..room, name: value })}
-        />
+        <input maxlength="30" value={room.name} on.change={describe(index, value, room.kind)}/>
       </label>
       <label>
         "Used as"
-        <select value={room.kind} on.change={set(index, Room { ..room, kind: value })}>
+        <select value={room.kind} on.change={describe(index, room.name, value)}>
           for kind in RoomKind.all { <option value={kind.name}>{kind.label}</option> }
         </select>
       </label>
@@ -80,7 +82,7 @@ view WallRow(index: Size, room: Room, side: Side) {
       <input
         type="checkbox"
         checked={room.private_sides.has(side)}
-        on.change={project.change(it => it.house.mark_private(index, side, checked))}
+        on.change={choose_privacy(index, side, checked)}
       />
       "The {wall} is private"
     </label>
