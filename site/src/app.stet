@@ -3,14 +3,28 @@ import widgets/dialog
 import widgets/shortcuts
 import widgets/toasts
 import widgets/tooltips
+import ./rules/house { House }
+import ./rules/samples { Sample }
 import ./state/commands
+import ./state/editor
 import ./views/about { About }
 import ./views/key { Key }
 import ./views/masthead { Masthead }
+import ./views/opening_editor
 import ./views/openings_table { OpeningsTable }
 import ./views/panel { Panel }
 import ./views/results_table { ResultsTables }
+import ./views/room_editor
 import ./views/stage { Stage }
+
+// Only the controls that ask about a habit or a private wall can change one. Nor can any other
+// handler get round that by taking something out and putting it back, or by building a new house.
+claim never uses House.set_habit except [opening_editor.choose_habit]
+claim never uses House.mark_private except [room_editor.choose_privacy, editor.toggle_private]
+claim never uses House.unmark_private except [editor.toggle_private]
+claim never uses House.remove_opening except [editor.remove_selected]
+claim never uses House.remove_room except [editor.remove_selected]
+claim never uses House.empty except [Sample.plan]
 
 view Page() {
   var listener = shortcuts.Listener()

@@ -1,6 +1,6 @@
 // What a drag has hold of, and how pulling on it changes the house.
 import ../rules/grid { Rect, grid_depth, grid_width }
-import ../rules/house { House, Room }
+import ../rules/house { House, Room, are_carried, keeps_habits, keeps_private_walls }
 import ./geometry { Point, corner, metre }
 import ./picking
 
@@ -37,6 +37,15 @@ pub fn room_grip(house: House, selected: Size?, point: Point) -> Grip {
 // The house after a drag to this point. It's none if there's no room to speak of yet, and fails if
 // the house refuses the change.
 pub fn Grip.pull(self, house: House, point: Point) -> House? {
+  claim if succeeds and result is some(next) { keeps_private_walls(house, next) }
+  claim if succeeds and result is some(next) {
+    match self {
+      :room(index, _) | :corner(index, _) =>
+        are_carried(house.openings, next.openings, house.rooms[index].rect, next.rooms[index].rect)
+      :opening(_) | :new_room(_) => keeps_habits(house, next)
+    }
+  }
+
   var next = copy house
   match self {
     :opening(index) => {

@@ -37,8 +37,26 @@ pub type House { pub readonly rooms: List<Room> = [], pub readonly openings: Lis
   claim every later in 0..@openings.size {
     every earlier in 0..later { @openings[earlier].edge != @openings[later].edge }
   }
+  // What the family has said lasts through every edit, including one that's added later. Each of
+  // the exceptions claims just what it changes.
+  claim every method except [set_habit, remove_opening, place_room, remove_room] {
+    keeps_habits(old self, self)
+  }
+  claim every method except [mark_private, unmark_private, remove_room] {
+    keeps_private_walls(old self, self)
+  }
 
 pub House is Json
+
+pub spec fn keeps_habits(before: House, after: House) -> Bool {
+  every i, opening in before.openings { after.openings.get(i)?.habit == some(opening.habit) }
+}
+
+pub spec fn keeps_private_walls(before: House, after: House) -> Bool {
+  every i, room in before.rooms {
+    i < after.rooms.size and after.rooms[i].private_sides == room.private_sides
+  }
+}
 
 pub fn House.empty() -> House { House {} }
 
