@@ -1,4 +1,7 @@
-import ./helpers { Sketch, level, plan_of, room, two_rooms, upright, westerly }
+import ./helpers {
+  RoomCount, Sketch, level, plan_of, rambling_plan, room, two_rooms, upright, westerly,
+}
+import ./house { Room }
 import ./wind { Compass, Wind }
 
 fn changes(plan: Plan) -> List<Change> { ideas(plan).map(idea => idea.change) }
@@ -47,26 +50,93 @@ test "a bathroom is never vented into another room" {
   expect changes(plan_of(house)).all(change => change is not :add(Opening { kind: :vent, .. }))
 }
 
+// All that README.md says may be suggested, found without the search's own helpers.
+fn every_change(plan: Plan) -> List<Change> {
+  var found = List.filled_by(24, i => Change.turn_to((plan.turn + 15 * i) % 360))
+  for x in 0..=grid.grid_width {
+    for y in 0..=grid.grid_depth {
+      for edge in [upright(x, y), level(x, y)] {
+        beside = plan.house.rooms.filter(it => it.rect.side_of(edge) is not none)
+        if plan.house.openings.any(it => it.edge == edge) { continue }
+        if beside.any(it => it.private_sides.any(side => it.rect.side_of(edge) == side)) {
+          continue
+        }
+
+        if beside.size == 1 {
+          found.push(:add(Opening { edge, kind: :louvres, screen: :security }))
+        }
+
+        if beside.size == 2 and beside.all(it => it.kind != :bathroom) {
+          found.push(:add(Opening { edge, kind: :vent }))
+        }
+      }
+    }
+  }
+
+  found
+}
+
+fn score_after(plan: Plan, change: Change) -> Score {
+  var next = copy plan
+  match change {
+    :add(opening) => next.house.add_opening(opening)
+    :turn_to(turn) => next.turn = turn
+  }
+
+  survey(next).score(next)
+}
+
+// Tries every change, and keeps the best turn and the best place in each of the three best walls.
+fn expect_best_ideas(plan: Plan) {
+  now = survey(plan).score(plan).points()
+  tried = every_change(plan).map(change => Idea { change, score: score_after(plan, change) })
+  var best = List<Score>(), walls = Set<((Space, Space), Bool)>(), has_turn = false
+  for idea in tried.sorted_by(it => -it.score.hundredths) {
+    if idea.score.points() <= now { break }
+    if idea.change is :add(opening) {
+      wall = (plan.house.spaces_beside(opening.edge), opening.edge.is_upright)
+      if walls.size == 3 or walls.has(wall) { continue }
+      walls.add(wall)
+    } else {
+      if has_turn { continue }
+      has_turn = true
+    }
+
+    best.push(idea.score)
+  }
+
+  found = ideas(plan)
+  expect found.map(idea => idea.score) == best
+  expect found.all(idea => tried.has(idea))
+}
+
 test "no metre of wall and no turn does better than the first idea" (sketch: Sketch) {
   set_time_limit(120s)
-  plan = sketch.build()
-  openings = plan.house.walls().filter_map(edge => opening_for(plan.house, edge))
-  every_change = openings.map(opening => Change.add(opening))
-    + List.filled_by(24, i => Change.turn_to((plan.turn + 15 * i) % 360))
-  best = every_change
-      .filter_map(change => try_out(plan, change))
-      .max_by(idea => idea.score.hundredths)
-    else panic("a turn always fits")
+  expect_best_ideas(sketch.build())
+}
 
-  if best.score.points() > survey(plan).score(plan).points() {
-    expect ideas(plan)[0].score == best.score
-  } else {
-    expect ideas(plan).is_empty()
+test "the ideas are the best in houses with wings and several winds" (seed: u64, rooms: RoomCount) {
+  set_time_limit(120s)
+  expect_best_ideas(rambling_plan(seed, rooms))
+}
+
+test "a place that only the second wind can tell from its neighbours is found" {
+  // The laundry shelters all of the bedroom's west wall but its last metre. The north wind, which
+  // comes first, presses on the whole wall alike.
+  var house = House.empty()
+  house.add_room(Room { ..room(:bedroom, 6, 2, 9, 7), private_sides: [:top, :right, :bottom] })
+  house.add_room(Room { ..room(:laundry, 1, 2, 3, 6), private_sides: grid.Side.all })
+  house.add_opening(Opening { edge: upright(9, 4), kind: :window })
+  northerly = Wind { ..westerly(), from: :north }
+  for winds in [[northerly, westerly()], [westerly(), northerly]] {
+    expect changes(Plan { ..plan_of(house), winds }).first_where(it => it is :add(_))
+      == Change.add(Opening { edge: upright(6, 6), kind: :louvres, screen: :security })
   }
 }
 
 // Sixteen rooms that fill the grid, with an opening in every third metre of wall, and six winds.
 test "the largest plan gets its ideas" {
+  set_time_limit(120s)
   var house = House.empty()
   for i in 0..16 {
     house.add_room(room(:bedroom, i % 4 * 5, i / 4 * 3, i % 4 * 5 + 5, i / 4 * 3 + 3))
@@ -79,5 +149,7 @@ test "the largest plan gets its ideas" {
   }
 
   winds = Compass.all[..6].map(from => Wind { ..westerly(), from })
-  expect ideas(Plan { ..plan_of(house), winds }).size >= max_openings_suggested
+  plan = Plan { ..plan_of(house), winds }
+  expect ideas(plan).size >= max_openings_suggested
+  expect_best_ideas(plan)
 }

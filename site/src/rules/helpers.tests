@@ -1,8 +1,9 @@
+import random
 import ./grid { Edge, Rect, Side }
 import ./house { House, Opening, Room }
 import ./parts { Habit, OpeningKind, RoomKind, Screen }
 import ./plan { Plan, Turn }
-import ./wind { Wind }
+import ./wind { Compass, Frequency, Shelter, Wind }
 
 pub fn upright(x: Int, y: Int) -> Edge { Edge { x, y, is_upright: true } }
 pub fn level(x: Int, y: Int) -> Edge { Edge { x, y, is_upright: false } }
@@ -78,3 +79,66 @@ fn put(edit built: House, opening: Opening) {
     built.add_opening(opening)
   }
 }
+
+pub type RoomCount = Int where 1 <= it <= house.max_rooms
+
+// A plan of any shape that the page allows, with wings, courtyards and up to six winds. It's drawn
+// from a seed, since generated lists are too short to fill sixteen rooms.
+pub fn rambling_plan(seed: u64, room_count: RoomCount) -> Plan {
+  var rng = random.new(seed), built = House.empty()
+  while built.rooms.size < room_count {
+    rect = next_rect(edit rng, built) else continue
+    if built.rooms.any(it => it.rect.overlaps(rect)) { continue }
+    kind = pick(edit rng, RoomKind.all)
+    private_sides = Side.all.filter(_ => rng.below(6) == 0)
+    built.add_room(Room { name: "Room {built.rooms.size + 1}", kind, rect, private_sides })
+  }
+
+  metres_per_opening = pick(edit rng, [2, 3, 4, 6])
+  for edge in built.walls() {
+    if rng.below(metres_per_opening) > 0 { continue }
+    built.add_opening(Opening {
+      edge,
+      kind: pick(edit rng, OpeningKind.all),
+      screen: pick(edit rng, Screen.all),
+      habit: if rng.below(2) == 0 { :left_open } else { pick(edit rng, Habit.all) },
+    })
+  }
+
+  // Most winds are light, since in a gale every room is breezy and all ideas score alike.
+  var winds = List<Wind>()
+  for number in 1..=1 + rng.below(plan.max_winds) {
+    fastest = pick(edit rng, [8, 20, wind.max_speed])
+    winds.push(Wind {
+      name: "Wind {number}",
+      from: pick(edit rng, Compass.all),
+      speed: rng.below(fastest + 1),
+      by_day: pick(edit rng, Frequency.all),
+      at_night: pick(edit rng, Frequency.all),
+    })
+  }
+
+  turn = rng.below(24) * 15 + if rng.below(4) == 0 { rng.below(15) } else { 0 }
+  Plan { name: "Rambling", house: built, turn, winds, shelter: pick(edit rng, Shelter.all) }
+}
+
+// A room usually touches an earlier one, and now and then starts a new wing anywhere on the grid.
+fn next_rect(edit rng: random.Rng, built: House) -> Rect? {
+  (width, depth) = (1 + rng.below(5), 1 + rng.below(5))
+  var left = rng.below(grid.grid_width), top = rng.below(grid.grid_depth)
+  if not built.rooms.is_empty() and rng.below(6) > 0 {
+    beside = pick(edit rng, built.rooms).rect
+    across = beside.left - width + 1 + rng.below(beside.width() + width - 1)
+    down = beside.top - depth + 1 + rng.below(beside.depth() + depth - 1)
+    (left, top) = match pick(edit rng, Side.all) {
+      :top => (across, beside.top - depth)
+      :bottom => (across, beside.bottom)
+      :left => (beside.left - width, down)
+      :right => (beside.right, down)
+    }
+  }
+
+  Rect.between(left, top, left + width, top + depth)
+}
+
+fn pick<T: Copy>(edit rng: random.Rng, choices: [T]) -> T { choices[rng.below(choices.size)] }
