@@ -1,6 +1,6 @@
 // A house on its site, which is all that's saved.
 import json { Json }
-import ./grid { Edge, Side }
+import ./grid { Edge, Side, grid_depth, grid_width }
 import ./house { House }
 import ./wind { Compass, Shelter, Wind }
 
@@ -42,10 +42,11 @@ fn is_in_lee(house: House, edge: Edge, bearing: Int) -> Bool {
   (east, south) = (angle.sin(), -angle.cos())
   x = F64(edge.x) + if edge.is_upright { 0.0 } else { 0.5 }
   y = F64(edge.y) + if edge.is_upright { 0.5 } else { 0.0 }
-  for half_metres in 1..=2 * grid.grid_width {
+  for half_metres in 1..=2 * (grid_width + grid_depth) {
     distance = F64(half_metres) / 2.0
     column = (x + east * distance).floor().to_int_clamped()
     row = (y + south * distance).floor().to_int_clamped()
+    if not (0 <= column < grid_width and 0 <= row < grid_depth) { break }
     if house.space_at(column, row) != :outside { return true }
   }
 

@@ -1,4 +1,5 @@
-import ./helpers { plan_of, room, two_rooms, upright, level }
+import ./helpers { RoomCount, level, plan_of, rambling_plan, room, two_rooms, upright }
+import ./grid { Rect }
 
 test "turning the house turns its walls into the wind" {
   var plan = plan_of(two_rooms())
@@ -18,4 +19,59 @@ test "a wall behind another part of the house is in its lee" {
   plan.house.add_room(room(:laundry, 11, 3, 13, 8))
   expect plan.pressure_at(upright(11, 4), :west) == wind.pressure_coefficient(180)
   expect plan.pressure_at(upright(11, 5), :west) == wind.pressure_coefficient(0)
+}
+
+test "a wing in the far corner of the grid still gives shelter" {
+  // The laundry is 21 metres upwind.
+  var plan = Plan { ..plan_of(House.empty()), turn: 15 }
+  plan.house.add_room(room(:bedroom, 19, 12, 20, 13))
+  expect plan.pressure_at(upright(19, 12), :north_west) == wind.pressure_coefficient(30)
+  plan.house.add_room(room(:laundry, 0, 1, 1, 3))
+  expect plan.pressure_at(upright(19, 12), :north_west) == wind.pressure_coefficient(180)
+}
+
+// How many metres of a line, from the middle of the edge toward the bearing, are over this floor.
+fn metres_over(rect: Rect, edge: Edge, bearing: Int) -> F64 {
+  angle = F64(bearing).to_radians()
+  var enters = 0.0, leaves = F64.infinity()
+  for (start, step, low, high) in [
+    (F64(edge.x) + if edge.is_upright { 0.0 } else { 0.5 }, angle.sin(), rect.left, rect.right),
+    (F64(edge.y) + if edge.is_upright { 0.5 } else { 0.0 }, -angle.cos(), rect.top, rect.bottom),
+  ] {
+    (at_low, at_high) = ((F64(low) - start) / step, (F64(high) - start) / step)
+    enters = max(enters, min(at_low, at_high))
+    leaves = min(leaves, max(at_low, at_high))
+  }
+
+  leaves - enters
+}
+
+// The page looks upwind every half metre, so a corner that's thinner than that may or may not
+// count.
+test "a wall that faces the wind is sheltered just when a room stands upwind of it" (
+  seed: u64,
+  rooms: RoomCount,
+  from: Compass,
+) {
+  plan = rambling_plan(seed, rooms)
+  bearing = from.bearing - plan.turn
+  for edge in plan.house.walls() {
+    sides = plan.house.rooms.filter_map(it => it.rect.side_of(edge))
+    found = plan.pressure_at(edge, from)
+    [side] = sides else {
+      expect found is none
+      continue
+    }
+
+    (exposed, sheltered) =
+      (wind.pressure_coefficient(bearing - side.bearing), wind.pressure_coefficient(180))
+    cover = plan.house.rooms.map(it => metres_over(it.rect, edge, bearing))
+    if exposed <= 0.0 or cover.all(metres => metres < -1e-9 or metres == 0.0) {
+      expect found == exposed
+    } else if cover.any(metres => metres > 0.501) {
+      expect found == sheltered
+    } else {
+      expect found == exposed or found == sheltered
+    }
+  }
 }
