@@ -1,4 +1,4 @@
-import ./helpers { Sketch, level, plan_of, two_rooms, upright, westerly }
+import ./helpers { RoomCount, Sketch, level, plan_of, rambling_plan, two_rooms, upright, westerly }
 
 fn blow(built: House, arrangement: Arrangement) -> Airflow {
   airflow(plan_of(built), westerly(), arrangement)
@@ -66,4 +66,110 @@ test "the routes account for all that the solver found, but for rounding" (
   for stream in found {
     expect F64(air.through(stream.crossing.opening)).is_near(stream.litres, F64(found.size) / 2.0)
   }
+}
+
+// The litres a second that README.md's model sends through each opening, rightward or downward.
+// The solver only supplies a guess. Just one set of flows obeys the flow law and balances every
+// room, so checking those two things shows that the guess is right.
+fn model_flows(plan: Plan, wind: Wind, arrangement: Arrangement) -> List<F64> {
+  var gaps = List<Gap>(), places = List<Size>()
+  for index, opening in plan.house.openings {
+    var from = End.outdoors(plan.pressure_at(opening.edge, wind.from) else 0.0), to = from
+    var is_shut = opening.habit == :kept_shut
+      or (opening.habit, arrangement) is (:day_only, :night) | (:night_only, :day)
+    for number, room in plan.house.rooms {
+      side = room.rect.side_of(opening.edge) else continue
+      if side is :right | :bottom { from = :indoors(number) } else { to = :indoors(number) }
+      if (room.kind, opening.kind, arrangement) is (:bedroom, :door, :night) { is_shut = true }
+    }
+
+    if is_shut { continue }
+    gaps.push(Gap { from, to, area: 0.6 * opening.kind.area * opening.screen.passes })
+    places.push(index)
+  }
+
+  guess = network.solve(gaps, plan.house.rooms.size)
+  metres_a_second = F64(wind.speed) * 1000.0 / 3600.0 * plan.shelter.reaches
+  var flows = List.filled(plan.house.openings.size, 0.0)
+  var surplus = List.filled(plan.house.rooms.size, 0.0)
+  for i, gap in gaps {
+    flow = guess.flows[i]
+    drop = pressure(gap.from, guess.pressures) - pressure(gap.to, guess.pressures)
+    expect flow.is_near(gap.area * drop.abs().sqrt().copysign(drop), 2e-4)
+    if gap.from is :indoors(room) { surplus[room] -= flow }
+    if gap.to is :indoors(room) { surplus[room] += flow }
+    flows[places[i]] = flow * metres_a_second * 1000.0
+  }
+
+  expect surplus.all(left => left.is_near(0.0, 1e-6))
+  flows
+}
+
+fn pressure(end: End, in_rooms: [F64]) -> F64 {
+  match end {
+    :indoors(room) => in_rooms[room]
+    :outdoors(outside) => outside
+  }
+}
+
+// Returns how many litres a second go through the house.
+fn expect_model_flows(plan: Plan, wind: Wind, arrangement: Arrangement) -> Int {
+  air = airflow(plan, wind, arrangement)
+  flows = model_flows(plan, wind, arrangement)
+
+  // Each route is rounded to a litre. One that rounds to nothing isn't listed, but there's at most
+  // one route for each opening that air goes through.
+  unlisted = flows.count(litres => litres.abs() > 0.01) - air.routes.size
+  for index, litres in flows {
+    sides = plan.house.spaces_beside(plan.house.openings[index].edge)
+    (from, to) = if litres < 0.0 { (sides.1, sides.0) } else { sides }
+    rounded = air.routes.count(route => route.through(index) > 0) + unlisted
+    expect air.making(Crossing { opening: index, from, to }) == air.through(index)
+    expect F64(air.through(index)).is_near(litres.abs(), 0.5 * F64(rounded) + 0.02)
+  }
+
+  air.entering(:outside)
+}
+
+test "in a house of any shape, each opening carries what the model says" (
+  seed: u64,
+  rooms: RoomCount,
+) {
+  set_time_limit(120s)
+  plan = rambling_plan(seed, rooms)
+  for wind in plan.winds {
+    for arrangement in Arrangement.all { _ = expect_model_flows(plan, wind, arrangement) }
+  }
+}
+
+test "a strong wind blows through sixteen rooms, by day and at night" {
+  set_time_limit(120s)
+  plan = rambling_plan(u64(each(0..25)), 16)
+  wind = Wind { ..plan.winds[0], speed: 60 }
+  for arrangement in Arrangement.all { expect expect_model_flows(plan, wind, arrangement) > 0 }
+}
+
+test "a breeze goes the whole length of sixteen rooms in a row" {
+  // Seventeen doorways of 2 m² in a row act as 2 / √17 = 0.4851 m², so the flow is
+  // 0.6 × 0.4851 × √0.9676 × 2.5 = 0.7157 m³/s.
+  var house = House.empty()
+  for x in 0..16 { house.add_room(helpers.room(:bedroom, x, 2, x + 1, 5)) }
+  for x in 0..=16 {
+    house.add_opening(Opening { edge: upright(x, 3), kind: :doorway })
+  }
+
+  air = blow(house, :night)
+  expect List.filled_by(16, room => air.entering(:room(room))) == List.filled(16, 716)
+}
+
+test "the grid can be full of rooms, with every metre of wall open" {
+  set_time_limit(120s)
+  var house = House.empty()
+  for i in 0..16 {
+    house.add_room(helpers.room(:hall, i % 4 * 5, i / 4 * 3, i % 4 * 5 + 5, i / 4 * 3 + 3))
+  }
+
+  for edge in house.walls() { house.add_opening(Opening { edge, kind: :doorway }) }
+  gale = Wind { ..westerly(), from: each(:west, :north, :south_east), speed: 60 }
+  expect expect_model_flows(Plan { ..plan_of(house), shelter: :open_ground }, gale, :day) > 100_000
 }
