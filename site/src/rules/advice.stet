@@ -18,12 +18,37 @@ pub fn ideas(plan: Plan) -> List<Idea> {
   claim every idea in result { spares_private_walls(plan.house, idea.change) }
   claim every i in 1..result.size { result[i - 1].score.hundredths >= result[i].score.hundredths }
 
+  // Each is on offer, gives the score that it promises, and adds at least a point.
+  claim every idea in result {
+    is_on_offer(plan, idea.change)
+      and try_out(plan, idea.change) == some(idea)
+      and idea.score.points() > survey(plan).score(plan).points()
+  }
+
   now = survey(plan).score(plan).points()
   var found = best_openings(plan)
   if best_turn(plan) is some(turn) { found.push(turn) }
   found.retain(idea => idea.score.points() > now)
   found.sort_by(idea => -idea.score.hundredths)
   found
+}
+
+// What may be suggested. This is worded apart from the search, so that a slip there can't hide.
+spec fn is_on_offer(plan: Plan, change: Change) -> Bool {
+  match change {
+    :turn_to(turn) => turn != plan.turn and (turn - plan.turn) % 15 == 0
+    :add(opening) => {
+      edge = opening.edge
+      sides = plan.house.spaces_beside(edge)
+      suits_wall = if sides.0 == :outside or sides.1 == :outside {
+        opening == Opening { edge, kind: :louvres, screen: :security }
+      } else {
+        opening == Opening { edge, kind: :vent } and not plan.house.is_wall_of(:bathroom, edge)
+      }
+
+      suits_wall and plan.house.is_blank(edge) and spares_private_walls(plan.house, change)
+    }
+  }
 }
 
 // The change puts no opening in any side that any room has marked private.
@@ -38,6 +63,19 @@ pub spec fn spares_private_walls(house: House, change: Change) -> Bool {
 // marked private since it was suggested.
 pub fn with_change(plan: Plan, change: Change) -> Plan? {
   claim if result is not none { spares_private_walls(plan.house, change) }
+  claim (result is not none) == match change {
+    :add(opening) => plan.house.is_blank(opening.edge) and spares_private_walls(plan.house, change)
+    :turn_to(_) => true
+  }
+
+  claim if result is some(next) {
+    next == Plan {
+      ..plan,
+      house: next.house,
+      turn: if change is :turn_to(turn) { turn } else { plan.turn },
+    }
+  }
+
   claim if result is some(next) {
     next.house.rooms == plan.house.rooms
       and next.house.openings == match change {
@@ -61,6 +99,12 @@ fn try_out(plan: Plan, change: Change) -> Idea? {
     idea.change == change and spares_private_walls(plan.house, change)
   }
 
+  claim if with_change(plan, change) is some(next) {
+    result == some(Idea { change, score: survey(next).score(next) })
+  } else {
+    result is none
+  }
+
   next = try with_change(plan, change)
   Idea { change, score: survey(next).score(next) }
 }
@@ -68,6 +112,9 @@ fn try_out(plan: Plan, change: Change) -> Idea? {
 // Of turns that do equally well, this gives the smallest.
 fn best_turn(plan: Plan) -> Idea? {
   claim if result is some(idea) { idea.change is :turn_to(_) }
+  claim if result is some(idea) {
+    is_on_offer(plan, idea.change) and try_out(plan, idea.change) == some(idea)
+  }
 
   var best: Idea? = none
   for degrees in turn_step..=180 by turn_step {
@@ -81,7 +128,9 @@ fn best_turn(plan: Plan) -> Idea? {
 }
 
 fn best_openings(plan: Plan) -> List<Idea> {
-  claim every idea in result { spares_private_walls(plan.house, idea.change) }
+  claim every idea in result {
+    is_on_offer(plan, idea.change) and try_out(plan, idea.change) == some(idea)
+  }
 
   var tried = candidates(plan).filter_map(opening => try_out(plan, :add(opening)))
   tried.sort_by(idea => -idea.score.hundredths)
@@ -109,6 +158,8 @@ fn wall_of(house: House, edge: Edge) -> Wall {
 // Two places in one wall do the same job if each wind presses on them alike, so only the one that's
 // nearest the middle is tried.
 fn candidates(plan: Plan) -> List<Opening> {
+  claim every opening in result { is_on_offer(plan, :add(opening)) }
+
   var found = List<Opening>(), seen = Set<(Wall, List<u64>)>()
   for edge in plan.house.walls().sorted_by(edge => distance_from_middle(plan.house, edge)) {
     opening = opening_for(plan.house, edge) else continue

@@ -52,6 +52,13 @@ spec fn is_shut_for_now(house: House, opening: Opening, arrangement: Arrangement
 fn streams(plan: Plan, wind: Wind, arrangement: Arrangement) -> List<Stream> {
   claim every stream in result { is_passable(plan.house, arrangement, stream.crossing) }
 
+  // No opening that people leave open is left out of the calculation, or counted twice.
+  claim every index, opening in plan.house.openings {
+    if opening.habit != :kept_shut and not is_shut_for_now(plan.house, opening, arrangement) {
+      result.count(stream => stream.crossing.opening == index) == 1
+    }
+  }
+
   crossings = open_crossings(plan.house, arrangement)
   gaps = crossings.map(crossing => gap_for(plan, wind, crossing))
   flows = network.solve(gaps, plan.house.rooms.size).flows
@@ -70,6 +77,14 @@ fn streams(plan: Plan, wind: Wind, arrangement: Arrangement) -> List<Stream> {
 
 fn open_crossings(house: House, arrangement: Arrangement) -> List<Crossing> {
   claim every crossing in result { is_passable(house, arrangement, crossing) }
+  claim every index: Size {
+    result.count(it => it.opening == index)
+      == if index < house.openings.size and house.is_open(house.openings[index], arrangement) {
+        1
+      } else {
+        0
+      }
+  }
 
   var crossings = List<Crossing>()
   for index, opening in house.openings {

@@ -97,6 +97,8 @@ pub fn Rect.edge_at(self, side: Side, along: Int) -> Edge {
 }
 
 pub fn Rect.edges(self, side: Side) -> List<Edge> {
+  claim every edge: Edge { result.has(edge) == (@side_of(edge) == some(side)) }
+
   (start, length) = if side.is_upright() { (@top, @depth()) } else { (@left, @width()) }
   List.filled_by(length, step => @edge_at(side, start + step))
 }

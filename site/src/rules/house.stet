@@ -73,14 +73,11 @@ pub fn House.is_blank(self, edge: Edge) -> Bool {
 
 // Every metre of wall, once each.
 pub fn House.walls(self) -> List<Edge> {
-  var edges = Set<Edge>()
-  for room in @rooms {
-    for side in Side.all {
-      for edge in room.rect.edges(side) { edges.add(edge) }
-    }
+  claim every edge: Edge {
+    if is_wall(@rooms, edge) { result.has(edge) }
   }
 
-  edges.keys()
+  Set.of(@rooms.flat_map(room => Side.all.flat_map(side => room.rect.edges(side)))).keys()
 }
 
 pub fn House.space_at(self, x: Int, y: Int) -> Space {

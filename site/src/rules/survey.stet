@@ -41,6 +41,9 @@ pub fn survey(plan: Plan) -> Survey {
   // Each is the air that enters that room in that wind, with the doors that way.
   claim every reading in result.readings { is_from_airflow(plan, reading) }
 
+  // Its air changes are that air in an hour, over the room's 2.7 m of height, rounded down.
+  claim every reading in result.readings { is_per_hour(plan, reading) }
+
   var readings = List<Reading>()
   for wind in 0..plan.winds.size {
     readings.append(read_rooms(plan, Occasion { wind, arrangement: :day }))
@@ -55,13 +58,21 @@ spec fn is_from_airflow(plan: Plan, reading: Reading) -> Bool {
   reading.litres == airflow(plan, wind, reading.occasion.arrangement).entering(:room(reading.room))
 }
 
+spec fn is_per_hour(plan: Plan, reading: Reading) -> Bool {
+  rect = plan.house.rooms.get(reading.room)?.rect else return false
+  volume = (rect.right - rect.left) * (rect.bottom - rect.top) * 2700
+  reading.changes == reading.litres * 3600 / volume
+}
+
 fn read_rooms(plan: Plan, occasion: Occasion) -> List<Reading> {
   claim every other: Occasion, room: Size {
     result.count(it => it.occasion == other and it.room == room)
       == if other == occasion and room < plan.house.rooms.size { 1 } else { 0 }
   }
 
-  claim every reading in result { is_from_airflow(plan, reading) }
+  claim every reading in result {
+    is_from_airflow(plan, reading) and is_per_hour(plan, reading)
+  }
 
   air = airflow(plan, plan.winds[occasion.wind], occasion.arrangement)
   var readings = List<Reading>()
