@@ -1,4 +1,5 @@
 // Finds the extra opening, or the turn of the house, that would help most, by trying each of them.
+import ./airflow
 import ./grid { Edge }
 import ./house { House, Opening, Space }
 import ./plan { Plan, Turn }
@@ -25,12 +26,37 @@ pub fn ideas(plan: Plan) -> List<Idea> {
       and idea.score.points() > survey(plan).score(plan).points()
   }
 
+  // No change on offer that would add a point does better than the first idea.
+  claim every change: Change {
+    if is_on_offer(plan, change)
+        and try_out(plan, change) returns some(other)
+        and other.score.points() > survey(plan).score(plan).points() {
+      result.size > 0 and result[0].score.hundredths >= other.score.hundredths
+    }
+  }
+
   now = survey(plan).score(plan).points()
   var found = best_openings(plan)
   if best_turn(plan) is some(turn) { found.push(turn) }
+
+  // One of these does as well as any change, so the best of them does. Saying so keeps the proof
+  // quick.
+  prove every change: Change {
+    if is_on_offer(plan, change) and try_out(plan, change) returns _ {
+      any idea in found { is_as_good(plan, idea, change) }
+    }
+  }
+
   found.retain(idea => idea.score.points() > now)
   found.sort_by(idea => -idea.score.hundredths)
   found
+}
+
+// The idea does at least as well as the change would.
+spec fn is_as_good(plan: Plan, idea: Idea?, change: Change) -> Bool {
+  if try_out(plan, change) returns some(other) {
+    idea is some(it) and it.score.hundredths >= other.score.hundredths
+  }
 }
 
 // What may be suggested. This is worded apart from the search, so that a slip there can't hide.
@@ -111,20 +137,39 @@ fn try_out(plan: Plan, change: Change) -> Idea? {
 
 // Of turns that do equally well, this gives the smallest.
 fn best_turn(plan: Plan) -> Idea? {
-  claim if result is some(idea) { idea.change is :turn_to(_) }
   claim if result is some(idea) {
-    is_on_offer(plan, idea.change) and try_out(plan, idea.change) == some(idea)
+    idea.change is :turn_to(_)
+      and is_on_offer(plan, idea.change)
+      and try_out(plan, idea.change) == some(idea)
   }
 
-  var best: Idea? = none
+  claim every turn: Turn {
+    if is_on_offer(plan, :turn_to(turn)) { is_as_good(plan, result, :turn_to(turn)) }
+  }
+
+  turns(plan)
+    .filter_map(turn => try_out(plan, :turn_to(turn)))
+    .max_by(idea => idea.score.hundredths)
+}
+
+// The smallest come first.
+fn turns(plan: Plan) -> List<Turn> {
+  claim every turn: Turn { result.has(turn) == is_on_offer(plan, :turn_to(turn)) }
+
+  var found = List<Turn>()
   for degrees in turn_step..=180 by turn_step {
-    for turn in [plan.turn + degrees, plan.turn - degrees] {
-      idea = try_out(plan, :turn_to(turn.floor_mod(360))) else continue
-      if best is none or idea.score.hundredths > (best?.score.hundredths else 0) { best = idea }
+    invariant every turn: Turn {
+      found.has(turn)
+        == (is_on_offer(plan, :turn_to(turn))
+          and ((turn - plan.turn).floor_mod(360) < degrees
+            or (plan.turn - turn).floor_mod(360) < degrees))
     }
+
+    found.push((plan.turn + degrees).floor_mod(360))
+    found.push((plan.turn - degrees).floor_mod(360))
   }
 
-  best
+  found
 }
 
 fn best_openings(plan: Plan) -> List<Idea> {
@@ -132,11 +177,33 @@ fn best_openings(plan: Plan) -> List<Idea> {
     is_on_offer(plan, idea.change) and try_out(plan, idea.change) == some(idea)
   }
 
-  var tried = candidates(plan).filter_map(opening => try_out(plan, :add(opening)))
+  claim every opening: Opening {
+    if is_on_offer(plan, :add(opening)) { is_as_good(plan, result.first(), :add(opening)) }
+  }
+
+  places = candidates(plan)
+  var tried = places.filter_map(opening => try_out(plan, :add(opening)))
   tried.sort_by(idea => -idea.score.hundredths)
+  prove every it in places { try_out(plan, :add(it)) returns _ }
+  prove every it in places { is_as_good(plan, tried.first(), :add(it)) }
+  prove every opening: Opening {
+    if is_on_offer(plan, :add(opening)) { is_as_good(plan, tried.first(), :add(opening)) }
+  } by {
+    if is_on_offer(plan, :add(opening))
+        and places.first_where(it => job_at(plan, it.edge) == job_at(plan, opening.edge))
+          is some(twin) {
+      same_job_same_score(plan, twin, opening)
+    }
+  }
 
   var best = List<Idea>(), walls = Set<Wall>()
-  for idea in tried {
+  for at, idea in tried {
+    invariant if at == 0 {
+      best.is_empty() and walls.size == 0
+    } else {
+      best.first() == tried.first()
+    }
+
     :add(opening) = idea.change else continue
     wall = wall_of(plan.house, opening.edge)
     if best.size < max_openings_suggested and not walls.has(wall) {
@@ -155,19 +222,65 @@ fn wall_of(house: House, edge: Edge) -> Wall {
   Wall { spaces: house.spaces_beside(edge), is_upright: edge.is_upright }
 }
 
-// Two places in one wall do the same job if each wind presses on them alike, so only the one that's
-// nearest the middle is tried.
+// Two places in one wall do the same job if each wind presses on them alike.
+data Job { wall: Wall, pressures: List<u64> }
+
+fn job_at(plan: Plan, edge: Edge) -> Job {
+  pressures = plan.winds.map(wind => (plan.pressure_at(edge, wind.from) else 0.0).bits())
+  Job { wall: wall_of(plan.house, edge), pressures }
+}
+
+// This is why the search may skip the other places that do a job.
+proof fn same_job_same_score(plan: Plan, first: Opening, second: Opening) {
+  require is_on_offer(plan, :add(first)) and is_on_offer(plan, :add(second))
+  require job_at(plan, first.edge) == job_at(plan, second.edge)
+  claim if try_out(plan, :add(first)) returns some(one)
+      and try_out(plan, :add(second)) returns some(other) {
+    one.score == other.score
+  }
+
+  if with_change(plan, :add(first)) is some(one)
+      and with_change(plan, :add(second)) is some(other) {
+    prove every wind in plan.winds { airflow.are_alike(one, other, wind) }
+    if survey(one) returns _ and survey(other) returns _ {
+      survey.alike_plans_survey_alike(one, other)
+    }
+  }
+}
+
+// Of the places that do one job, only the one that's nearest the middle is tried.
 fn candidates(plan: Plan) -> List<Opening> {
   claim every opening in result { is_on_offer(plan, :add(opening)) }
+  claim every opening: Opening {
+    if is_on_offer(plan, :add(opening)) {
+      any it in result { job_at(plan, it.edge) == job_at(plan, opening.edge) }
+    }
+  }
 
-  var found = List<Opening>(), seen = Set<(Wall, List<u64>)>()
-  for edge in plan.house.walls().sorted_by(edge => distance_from_middle(plan.house, edge)) {
+  var found = List<Opening>(), seen = Set<Job>()
+  edges = plan.house.walls().sorted_by(edge => distance_from_middle(plan.house, edge))
+  for at, edge in edges {
+    invariant every job in seen {
+      any it in found { job_at(plan, it.edge) == job }
+    }
+
+    invariant every done in edges[..at] {
+      opening_for(plan.house, done) is none or seen.has(job_at(plan, done))
+    }
+
     opening = opening_for(plan.house, edge) else continue
-    pressures = plan.winds.filter_map(wind => plan.pressure_at(edge, wind.from))
-    job = (wall_of(plan.house, edge), pressures.map(pressure => pressure.bits()))
+    job = job_at(plan, edge)
     if not seen.has(job) {
       seen.add(job)
       found.push(opening)
+    }
+  }
+
+  prove every opening: Opening {
+    if is_on_offer(plan, :add(opening)) {
+      edges.has(opening.edge)
+        and opening_for(plan.house, opening.edge) is not none
+        and seen.has(job_at(plan, opening.edge))
     }
   }
 

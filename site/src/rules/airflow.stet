@@ -49,6 +49,49 @@ spec fn is_shut_for_now(house: House, opening: Opening, arrangement: Arrangement
   }
 }
 
+// The plans differ at most in where their openings are along their walls, and not so that this wind
+// presses on one differently.
+pub spec fn are_alike(one: Plan, other: Plan, wind: Wind) -> Bool {
+  one.house.rooms == other.house.rooms
+    and one.shelter == other.shelter
+    and one.house.openings.size == other.house.openings.size
+    and every i, opening in one.house.openings {
+      twin = other.house.openings[i]
+      twin == Opening { ..opening, edge: twin.edge }
+        and one.house.spaces_beside(opening.edge) == other.house.spaces_beside(twin.edge)
+        and identical(
+          one.pressure_at(opening.edge, wind.from) else 0.0,
+          other.pressure_at(twin.edge, wind.from) else 0.0,
+        )
+    }
+}
+
+// The solver is handed the same network for both, so this needn't know what it does.
+pub proof fn alike_plans_blow_alike(one: Plan, other: Plan, wind: Wind, arrangement: Arrangement) {
+  require are_alike(one, other, wind)
+  claim if airflow(one, wind, arrangement) returns air
+      and airflow(other, wind, arrangement) returns twin {
+    air == twin
+  }
+
+  spec places = range_list(0, one.house.openings.size)
+  prove places.map(i => crossing_at(one.house, arrangement, i))
+    == places.map(i => crossing_at(other.house, arrangement, i))
+  prove if open_crossings(one.house, arrangement) returns crossings
+      and open_crossings(other.house, arrangement) returns twin {
+    crossings == twin
+      and identical(
+        crossings.map(it => gap_for(one, wind, it)),
+        crossings.map(it => gap_for(other, wind, it)),
+      )
+  }
+
+  prove if streams(one, wind, arrangement) returns found
+      and streams(other, wind, arrangement) returns twin {
+    identical(found, twin)
+  }
+}
+
 fn streams(plan: Plan, wind: Wind, arrangement: Arrangement) -> List<Stream> {
   claim every stream in result { is_passable(plan.house, arrangement, stream.crossing) }
 
@@ -64,7 +107,12 @@ fn streams(plan: Plan, wind: Wind, arrangement: Arrangement) -> List<Stream> {
   flows = network.solve(gaps, plan.house.rooms.size).flows
 
   // The network is solved for a wind of one metre a second, and each flow grows in step with it.
-  scale = plan.speed_at_walls(wind) * 1000.0
+  directed(crossings, flows, plan.speed_at_walls(wind) * 1000.0)
+}
+
+fn directed(crossings: [Crossing], flows: [F64], scale: F64) -> List<Stream> {
+  claim result.map(stream => stream.crossing.opening) == crossings.map(it => it.opening)
+
   var found = List<Stream>()
   for i, crossing in crossings {
     backward = Crossing { ..crossing, from: crossing.to, to: crossing.from }
@@ -86,13 +134,24 @@ fn open_crossings(house: House, arrangement: Arrangement) -> List<Crossing> {
       }
   }
 
+  claim result
+    == range_list(0, house.openings.size)
+      .map(index => crossing_at(house, arrangement, index))
+      .filter_map(it => it)
+
   var crossings = List<Crossing>()
-  for index, opening in house.openings {
-    (from, to) = house.spaces_beside(opening.edge)
-    if house.is_open(opening, arrangement) { crossings.push(Crossing { opening: index, from, to }) }
+  for index in 0..house.openings.size {
+    if crossing_at(house, arrangement, index) is some(crossing) { crossings.push(crossing) }
   }
 
   crossings
+}
+
+// It's none if the opening is shut.
+fn crossing_at(house: House, arrangement: Arrangement, index: Size) -> Crossing? {
+  opening = house.openings[index]
+  (from, to) = house.spaces_beside(opening.edge)
+  if house.is_open(opening, arrangement) { Crossing { opening: index, from, to } } else { none }
 }
 
 fn gap_for(plan: Plan, wind: Wind, crossing: Crossing) -> Gap {

@@ -44,11 +44,12 @@ pub fn survey(plan: Plan) -> Survey {
   // Its air changes are that air in an hour, over the room's 2.7 m of height, rounded down.
   claim every reading in result.readings { is_per_hour(plan, reading) }
 
+  // These two let `alike_plans_survey_alike` compare surveys a wind at a time.
+  claim result.readings == range_list(0, plan.winds.size).flat_map(wind => read_wind(plan, wind))
+  claim every wind in 0..plan.winds.size { read_wind(plan, wind) returns _ }
+
   var readings = List<Reading>()
-  for wind in 0..plan.winds.size {
-    readings.append(read_rooms(plan, Occasion { wind, arrangement: :day }))
-    readings.append(read_rooms(plan, Occasion { wind, arrangement: :night }))
-  }
+  for wind in 0..plan.winds.size { readings.append(read_wind(plan, wind)) }
 
   Survey { readings }
 }
@@ -64,6 +65,11 @@ spec fn is_per_hour(plan: Plan, reading: Reading) -> Bool {
   reading.changes == reading.litres * 3600 / volume
 }
 
+fn read_wind(plan: Plan, wind: Size) -> List<Reading> {
+  read_rooms(plan, Occasion { wind, arrangement: :day })
+    + read_rooms(plan, Occasion { wind, arrangement: :night })
+}
+
 fn read_rooms(plan: Plan, occasion: Occasion) -> List<Reading> {
   claim every other: Occasion, room: Size {
     result.count(it => it.occasion == other and it.room == room)
@@ -73,6 +79,11 @@ fn read_rooms(plan: Plan, occasion: Occasion) -> List<Reading> {
   claim every reading in result {
     is_from_airflow(plan, reading) and is_per_hour(plan, reading)
   }
+
+  // These three let `alike_plans_read_alike` compare the lists a room at a time.
+  claim airflow(plan, plan.winds[occasion.wind], occasion.arrangement) returns _
+  claim result.size == plan.house.rooms.size
+  claim every index, reading in result { reading.occasion == occasion and reading.room == index }
 
   air = airflow(plan, plan.winds[occasion.wind], occasion.arrangement)
   var readings = List<Reading>()
@@ -129,6 +140,30 @@ pub fn Survey.score(self, plan: Plan) -> Score {
   }
 
   Score { hundredths: if possible == 0 { 0 } else { earned * 100 / possible } }
+}
+
+// Moving an opening to a place that every wind treats alike changes no result.
+pub proof fn alike_plans_survey_alike(one: Plan, other: Plan) {
+  require one.winds == other.winds
+    and every wind in one.winds { airflow.are_alike(one, other, wind) }
+  claim if survey(one) returns found and survey(other) returns twin { found == twin }
+
+  prove every wind in 0..one.winds.size {
+    if read_wind(one, wind) returns a and read_wind(other, wind) returns b { a == b }
+  } by {
+    alike_plans_read_alike(one, other, Occasion { wind, arrangement: :day })
+    alike_plans_read_alike(one, other, Occasion { wind, arrangement: :night })
+  }
+}
+
+proof fn alike_plans_read_alike(one: Plan, other: Plan, occasion: Occasion) {
+  require one.winds == other.winds and occasion.wind < one.winds.size
+  require airflow.are_alike(one, other, one.winds[occasion.wind])
+  claim if read_rooms(one, occasion) returns found and read_rooms(other, occasion) returns twin {
+    found == twin
+  }
+
+  airflow.alike_plans_blow_alike(one, other, one.winds[occasion.wind], occasion.arrangement)
 }
 
 fn how_often(plan: Plan, occasion: Occasion) -> Int {
