@@ -122,6 +122,12 @@ pub fn rambling_plan(seed: u64, room_count: RoomCount) -> Plan {
   Plan { name: "Rambling", house: built, turn, winds, shelter: pick(edit rng, Shelter.all) }
 }
 
+// Sixteen rooms in six strong winds, for the page's tests.
+pub fn largest_plan() -> Plan {
+  winds = Compass.all[..6].map(from => Wind { ..westerly(), name: from.label, from, speed: 40 })
+  Plan { ..rambling_plan(4, 16), winds }
+}
+
 // A room usually touches an earlier one, and now and then starts a new wing anywhere on the grid.
 fn next_rect(edit rng: random.Rng, built: House) -> Rect? {
   (width, depth) = (1 + rng.below(5), 1 + rng.below(5))

@@ -75,3 +75,11 @@ test "a wall that faces the wind is sheltered just when a room stands upwind of 
     }
   }
 }
+
+test "any plan reads back as it was saved, with its habits and private walls" (
+  seed: u64,
+  rooms: RoomCount,
+) {
+  plan = rambling_plan(seed, rooms)
+  expect json.try_decode<Plan>(json.encode(plan)) == plan
+}

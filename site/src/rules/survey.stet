@@ -101,6 +101,8 @@ fn air_changes(room: Room, litres: Int) -> Int {
 }
 
 pub fn Survey.reading(self, occasion: Occasion, room: Size) -> Reading {
+  claim @readings.has(result) and result.occasion == occasion and result.room == room
+
   @readings.first_where(it => it.occasion == occasion and it.room == room)
     else panic("the survey has no such wind or room")
 }

@@ -1,4 +1,4 @@
-import ./helpers { Sketch, plan_of, two_rooms, westerly }
+import ./helpers { RoomCount, Sketch, plan_of, rambling_plan, two_rooms, westerly }
 import ./house { House }
 import ./wind { Wind }
 
@@ -23,6 +23,28 @@ test "the score weighs each room by its use, and each wind by how often it blows
   expect survey(plan).score(plan).hundredths == 10000 * 8 / 17
   plan.winds[0].at_night = :now_and_then
   expect survey(plan).score(plan).hundredths == 10000 * 24 / 33
+}
+
+test "every wind counts in the score, wherever it is in the list" {
+  // The westerly earns 3 × 8 by day. The calms earn nothing, and blow 3 × 8 + 3 × 9 each.
+  var plan = Plan { ..plan_of(two_rooms()), winds: List.filled(6, Wind { ..westerly(), speed: 0 }) }
+  plan.winds[each(0..6)] = westerly()
+  expect survey(plan).score(plan).hundredths == 10000 * 24 / (6 * 51)
+}
+
+test "listing the winds in another order changes no score or average" (
+  seed: u64,
+  rooms: RoomCount,
+) {
+  plan = rambling_plan(seed, rooms)
+  other = Plan { ..plan, winds: plan.winds.reversed() }
+  (found, twin) = (survey(plan), survey(other))
+  expect found.score(plan) == twin.score(other)
+  for room in 0..rooms {
+    for arrangement in Arrangement.all {
+      expect found.average(plan, room, arrangement) == twin.average(other, room, arrangement)
+    }
+  }
 }
 
 test "a room's average goes by how often each wind blows" {

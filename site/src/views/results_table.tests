@@ -1,4 +1,6 @@
 import test_tabs { css, open_tab }
+import ../helpers { open_with }
+import ../rules/helpers as houses
 
 with test_tabs
 
@@ -20,4 +22,23 @@ test "choosing a result shows its wind and time" {
   tab.click("Bedroom 2, Night: Storm wind, Stuffy, 0")
   expect tab.attribute("Storm wind", "aria-pressed") == "true"
   expect tab.attribute("Night", "aria-pressed") == "true"
+}
+
+test "sixteen rooms in six winds each show their own result, once" {
+  set_time_limit(120s)
+  plan = houses.largest_plan()
+  tab = open_with(plan)
+  expect tab.count(css("#results .result")) == 16 * 6 * 2
+
+  found = survey.survey(plan)
+  var expected = List<Text>()
+  for arrangement in Arrangement.all {
+    for room in 0..16 {
+      for wind in 0..6 {
+        expected.push("{found.reading(Occasion { wind, arrangement }, room).changes}")
+      }
+    }
+  }
+
+  expect tab.texts(css("#results .result b")) == expected
 }

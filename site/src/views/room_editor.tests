@@ -1,6 +1,8 @@
 import test_tabs { BrowserTab, css }
-import ../helpers { open_two_rooms, press_at, results, saved_plan }
+import ../helpers { open_two_rooms, open_with, press_at, results, saved_plan }
+import ../rules/airflow { airflow }
 import ../rules/grid { Side }
+import ../rules/helpers as houses
 
 with test_tabs
 
@@ -23,6 +25,29 @@ test "a room lists the air that comes in and goes out, and the two balance" {
   expect tab.texts(css(".flows h3")) == ["Litres in: 1,089", "Litres out: 1,089"]
   expect tab.texts(css(".inward li")) == ["1,089 from Living room"]
   expect tab.texts(css(".outward li")) == ["363 by the window", "726 by the louvres"]
+}
+
+// Adds up the figures that some lines start with.
+fn total_of(lines: [Text]) -> Int {
+  lines.sum(line => line.cut(' ').0.replace(",", "").to_int() else panic("no figure in {line}"))
+}
+
+test "in each of sixteen rooms, the listed air adds up to the same total in and out" {
+  set_time_limit(120s)
+  plan = houses.largest_plan()
+  air = airflow(plan, plan.winds[5], :night)
+  tab = open_with(plan)
+  tab.click("Night")
+  tab.click(plan.winds[5].name)
+  for index, room in plan.house.rooms {
+    tab.press_in("Room: {room.name}", "enter")
+    litres = air.entering(:room(index))
+    expect total_of(tab.texts(css(".inward li"))) == litres
+    expect total_of(tab.texts(css(".outward li"))) == litres
+    shown = litres.with_commas()
+    expect litres > 0
+      and tab.texts(css(".flows h3")) == ["Litres in: {shown}", "Litres out: {shown}"]
+  }
 }
 
 test "a stuffy room says why" {
