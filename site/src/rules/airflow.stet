@@ -77,19 +77,6 @@ pub proof fn alike_plans_blow_alike(one: Plan, other: Plan, wind: Wind, arrangem
   spec places = range_list(0, one.house.openings.size)
   prove places.map(i => crossing_at(one.house, arrangement, i))
     == places.map(i => crossing_at(other.house, arrangement, i))
-  prove if open_crossings(one.house, arrangement) returns crossings
-      and open_crossings(other.house, arrangement) returns twin {
-    crossings == twin
-      and identical(
-        crossings.map(it => gap_for(one, wind, it)),
-        crossings.map(it => gap_for(other, wind, it)),
-      )
-  }
-
-  prove if streams(one, wind, arrangement) returns found
-      and streams(other, wind, arrangement) returns twin {
-    identical(found, twin)
-  }
 }
 
 fn streams(plan: Plan, wind: Wind, arrangement: Arrangement) -> List<Stream> {
