@@ -1,5 +1,6 @@
 import test_tabs { BrowserTab, becomes_true, css }
 import ../helpers { open_two_rooms, open_with, press_at, results, saved_plan }
+import ../rules/advice
 import ../rules/grid { Side }
 import ../rules/helpers as houses
 import ../rules/plan { Plan }
@@ -61,4 +62,15 @@ test "an idea that takes air from a room says so" {
   tab = open_with(Plan { ..houses.plan_of(house), winds: [Wind { ..houses.westerly(), speed: 6 }] })
   expect titles(tab)[0] == "Screened louvres: Living room, north wall"
   expect tab.texts(css(".idea:first-child .loss")) == ["But Bedroom by day: 31 → 24"]
+}
+
+test "the ideas on the page are for the whole plan, with all its winds" {
+  set_time_limit(120s)
+  plan = houses.largest_plan()
+  expected = advice.ideas(plan)
+  tab = open_with(plan)
+  expect titles(tab).size == expected.size
+  expect tab.texts(css(".new-score")) == expected.map(idea => "Score {idea.score.points()}")
+  tab.click(css(".idea:first-child button"))
+  expect saved_plan(tab) == advice.with_change(plan, expected[0].change)
 }
