@@ -16,21 +16,31 @@ The plan is kept in the browser, and can be printed or saved as a file. There's 
 
 ## The rules that it keeps
 
-These are proved for every plan, whenever the calculation finishes.
+These are proved for every plan, whenever the calculation finishes. That it finishes without a panic is only tested.
 
 | Rule | Where, in site/src/rules |
 |-|-|
 | The air entering each room equals the air leaving it, to the litre. Each flow is a sum over unbroken routes from outside to outside. | `always_balances` in route.stet |
 | An opening that's kept shut carries nothing. Nor does one at a time when people shut it, or a bedroom door at night. Air only crosses by an open opening, from one side of it to the other. | `airflow` in airflow.stet |
-| No suggestion adds an opening to a wall that the room on either side has marked private, and *Try it* refuses one that would. | `ideas` and `with_change` in advice.stet |
-| Every room has exactly one result for each wind and door arrangement, and its litres are the air that enters that room. | `survey` in survey.stet |
-| Rooms never overlap, and each opening has a metre of wall to itself. A saved plan that breaks this isn't loaded. | `House` in house.stet |
+| Every other opening is in the calculation, once. | `streams` in airflow.stet |
+| Moving or refitting an opening keeps its habit. Moving, resizing or renaming a room keeps every private wall, and every opening's habit, kind and screen. It only loses an opening that lands on an older one. | `House` and its methods in house.stet, and `Grip.pull` in ../drawing/grips.stet |
+| Setting a habit or a private wall changes nothing else. Removing an opening leaves the rest as they were. Removing a room takes only its own marks, and the openings that are left with no wall. | `House`'s methods |
+| No suggestion adds an opening to a wall that the room on either side has marked private. *Try it* refuses one that would, accepts any other that fits, and changes nothing else. | `ideas` and `with_change` in advice.stet |
+| The first idea is the best by the page's score, over all the winds: no allowed metre of wall and no 15° turn beats it. If one of those would add a point, there is an idea. Each idea gives the score that it promises. | `ideas` in advice.stet |
+| Every room has exactly one result for each wind and door arrangement. Its litres are the air that enters that room, and its air changes an hour follow from those and the room's size. | `survey` in survey.stet |
+| Rooms never overlap, and each opening has a metre of wall to itself. | `House` in house.stet |
 
-A house with no air moving would keep all of those rules. **How much air moves is only tested:** against small houses worked out by hand, and by checking on generated networks that each opening obeys the flow law and that the routes lose only rounding. These are also only tested:
+**The compiler checks which controls can change what the family said,** by the claims in site/src/app.stet. Only the habit controls can set a habit, only the *Private wall* tool and its checkboxes can mark or unmark a wall, and only *Remove* and Delete can remove an opening or a room.
 
-- The air changes an hour, the ratings, the score and each idea's gains and losses.
-- That the first idea is the best. It's compared with trying every allowed metre of wall and every 15° turn, on generated houses.
-- All that the page draws and says, and dragging, undo, saving and files. The print layout was only looked at.
+**A saved plan or a file is checked as it's loaded,** and is refused if it breaks the table's last rule.
+
+**How much air moves is only tested,** and a house with no air moving would still keep every proved rule. The tests use houses worked out by hand, up to 16 rooms in a row, and generated plans with up to 16 rooms, wings and six winds. In those, each opening has to carry what the flow law gives, but for rounding, and each wall's shelter is compared with exact geometry. These are also only tested:
+
+- How the score and the averages weigh rooms and winds, and each idea's gains and losses. The proof about the first idea takes the score as given.
+- That the later ideas are the next best. They're compared with trying every allowed metre of wall and every turn, on the same kind of generated plans.
+- That each control acts on the opening or room that was chosen, and that ideas and results are worked out for the plan on show.
+- The steps that swap in a whole plan: the end of a drag, undo, saving, files and another tab's changes.
+- All that the page draws and says. The print layout was only looked at.
 
 ## The model
 
@@ -40,7 +50,8 @@ The brief left these open, and they should be checked with the provider and the 
 
 - **Stuffy** is under 10 air changes an hour, and **breezy** is 30 or more. Those limits, the sizes of the openings, the screens' effect and the score's weights are rules of thumb.
 - **There are two door arrangements,** day and night. At night every door in a bedroom's wall is shut, whatever its habit says. An open doorway isn't.
-- **A private wall** is one whole side of a room. People can still put an opening there themselves.
+- **A private wall** is one whole side of a room. The mark moves with that room, and goes if the room is removed, even from a wall that it shared. People can still put an opening there themselves.
+- **If moving or resizing a room brings two openings together,** the older one stays, even if the newer one was kept shut. The page says that one was lost.
 - **Ideas** are screened louvres in an outside wall, a high vent in an inside wall that isn't a bathroom's, or a turn. They're ranked one at a time, and never ask anyone to open what they keep shut.
 - **The samples' houses and winds are made up.** A plan has up to 16 rectangular rooms on a grid of 20 by 14 metres, and up to six winds.
 
