@@ -30,7 +30,7 @@ These are proved for every plan, whenever the calculation finishes. That it fini
 | Every room has exactly one result for each wind and door arrangement. Its litres are the air that enters that room, and its air changes an hour follow from those and the room's size. | `survey` in survey.stet |
 | Rooms never overlap, and each opening has a metre of wall to itself. | `House` in house.stet |
 
-**The compiler checks which controls can change what the family said,** by the claims in site/src/app.stet. Only the habit controls can set a habit, only the *Private wall* tool and its checkboxes can mark or unmark a wall, and only *Remove* and Delete can remove an opening or a room.
+**The compiler checks which controls can change what the family said,** by the claims in site/src/app.stet. Of the edits to a house, only the habit controls can change a habit, only the *Private wall* tool and its checkboxes can mark or unmark a wall, and only *Remove* and Delete can remove an opening or a room, apart from the loss in the table.
 
 **A saved plan or a file is checked as it's loaded,** and is refused if it breaks the table's last rule.
 
