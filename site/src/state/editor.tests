@@ -129,3 +129,24 @@ test "private walls and habits last through every other change to a room" {
   tab.reload()
   expect tab.count(css(".private-wall")) == 3 and choices(tab) == said
 }
+
+test "a room that's walked past the house with the arrow keys takes none of its windows" {
+  tab = open_with(Sample.three_bedroom.plan())
+  tab.click("Rooms")
+  tab.click("Add a room")
+  tab.focus("Room: Room 9")
+  for _ in 0..11 { tab.press("down") }
+  expect rects(tab)[8] == (0, 11, 3, 14)
+  expect tab.is_visible("Show Sliding window: Living room, west wall")
+}
+
+test "a room that's drawn over a bedroom's window leaves it behind when it's dragged away" {
+  tab = open_with(Sample.three_bedroom.plan())
+  tab.click("Rooms")
+  drag(tab, (10.5, 0.5), (12.5, 1.5))
+  tab.reload()
+  tab.click("Rooms")
+  drag(tab, (11.5, 0.5), (1.5, 0.5))
+  expect rects(tab)[8] == (0, 0, 3, 2)
+  expect tab.is_visible("Show Sliding window: Bedroom 1, north wall")
+}
