@@ -1,4 +1,5 @@
-import ./helpers { level, room, two_rooms, upright }
+import random
+import ./helpers { RoomCount, level, rambling_plan, room, two_rooms, upright }
 
 fn edges(house: House) -> List<Edge> { house.openings.map(opening => opening.edge) }
 
@@ -34,6 +35,44 @@ test "a room takes its openings along when it moves or is resized" {
   expect edges(house) == [upright(2, 3), upright(7, 7), upright(10, 7)]
   house.place_room(1, Rect { left: 7, top: 5, right: 12, bottom: 9 })
   expect edges(house) == [upright(2, 3), upright(7, 7), upright(12, 7)]
+}
+
+// A room's rectangle, slid or stretched by up to a metre each way.
+fn jostled(edit rng: random.Rng, rect: Rect) -> Rect? {
+  (across, down) = (rng.below(3) - 1, rng.below(3) - 1)
+  (left, top) = if rng.below(3) == 0 { (0, 0) } else { (across, down) }
+  Rect.between(rect.left + left, rect.top + top, rect.right + across, rect.bottom + down)
+}
+
+test "an opening in an outside wall stays with its room, however rooms come and go beside it" (
+  seed: u64,
+  rooms: RoomCount,
+) {
+  start = rambling_plan(seed, rooms).house
+  var house = copy start, rng = random.new(seed)
+  for _ in 0..60 {
+    before = copy house
+    index = rng.below(house.rooms.size)
+    if rng.below(8) == 0 {
+      (x, y) = (rng.below(grid.grid_width), rng.below(grid.grid_depth))
+      house.add_room(room(:hall, x, y, x + 1, y + 1)) catch _ { continue }
+    } else {
+      rect = jostled(edit rng, house.rooms[index].rect) else continue
+      house.place_room(index, rect) catch _ { continue }
+    }
+
+    // Where two openings meet, the page says that one was lost, and this undoes it.
+    if house.openings.size < start.openings.size { house = copy before }
+
+    for i, opening in start.openings {
+      side = start.facing(opening.edge) else continue
+      owner = start.rooms.find_where(it => it.rect.side_of(opening.edge) == side)
+        else panic("an outside wall has a room")
+      edge = house.openings[i].edge
+      expect house.rooms[owner].rect.side_of(edge) == side
+      expect owner == index or edge == before.openings[i].edge
+    }
+  }
 }
 
 test "when a shrinking wall brings two openings together, the older one is kept" {
