@@ -24,6 +24,7 @@ These are proved for every plan, whenever the calculation finishes. That it fini
 | An opening that's kept shut carries nothing. Nor does one at a time when people shut it, or a bedroom door at night. Air only crosses by an open opening, from one side of it to the other. | `airflow` in airflow.stet |
 | Every other opening is in the calculation, once. | `streams` in airflow.stet |
 | Moving or refitting an opening keeps its habit. Moving, resizing or renaming a room keeps every private wall, and every opening's habit, kind and screen. It only loses an opening that lands on an older one. | `House` and its methods in house.stet, and `Grip.pull` in ../drawing/grips.stet |
+| Moving or resizing a room leaves an opening wherever another room has one of its own. That an opening keeps its owner through a run of edits is only tested. | `place_room` in house.stet |
 | Setting a habit or a private wall changes nothing else. Removing an opening leaves the rest as they were. Removing a room takes only its own marks, and the openings that are left with no wall. | `House`'s methods |
 | No suggestion adds an opening to a wall that the room on either side has marked private. *Try it* refuses one that would, accepts any other that fits, and changes nothing else. | `ideas` and `with_change` in advice.stet |
 | The first idea is the best by the page's score, over all the winds: no allowed metre of wall and no 15° turn beats it. If one of those would add a point, there is an idea. Each idea gives the score that it promises. | `ideas` in advice.stet |
@@ -51,6 +52,7 @@ The brief left these open, and they should be checked with the provider and the 
 - **Stuffy** is under 10 air changes an hour, and **breezy** is 30 or more. Those limits, the sizes of the openings, the screens' effect and the score's weights are rules of thumb.
 - **There are two door arrangements,** day and night. At night every door in a bedroom's wall is shut, whatever its habit says. An open doorway isn't.
 - **A private wall** is one whole side of a room. The mark moves with that room, and goes if the room is removed, even from a wall that it shared. People can still put an opening there themselves.
+- **An opening in an outside wall stays with its room,** even if another room comes up against it. One that's put in a shared wall goes with whichever room is moved.
 - **If moving or resizing a room brings two openings together,** the older one stays, even if the newer one was kept shut. The page says that one was lost.
 - **Ideas** are screened louvres in an outside wall, a high vent in an inside wall that isn't a bathroom's, or a turn. They're ranked one at a time, and never ask anyone to open what they keep shut.
 - **The samples' houses and winds are made up.** A plan has up to 16 rectangular rooms on a grid of 20 by 14 metres, and up to six winds.

@@ -40,8 +40,7 @@ pub fn Grip.pull(self, house: House, point: Point) -> House? {
   claim if succeeds and result is some(next) { keeps_private_walls(house, next) }
   claim if succeeds and result is some(next) {
     match self {
-      :room(index, _) | :corner(index, _) =>
-        are_carried(house.openings, next.openings, house.rooms[index].rect, next.rooms[index].rect)
+      :room(index, _) | :corner(index, _) => are_carried(house, next, index)
       :opening(_) | :new_room(_) => keeps_habits(house, next)
     }
   }

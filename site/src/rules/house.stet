@@ -13,6 +13,9 @@ pub data Opening {
   kind: OpeningKind,
   screen: Screen = :bare,
   habit: Habit = :left_open,
+  // A shared wall doesn't show whose opening this is, so that's noted before a room is added or
+  // moved. Read it by `House.owner_of`.
+  noted_owner: Side? = none,
 }
 
 pub Opening is Json
@@ -108,6 +111,12 @@ pub fn House.facing(self, edge: Edge) -> Side? {
   }
 }
 
+// Whose opening it is, as the side of that room that it's in. It's none if it was put in a shared
+// wall, where it belongs to both rooms.
+pub fn House.owner_of(self, opening: Opening) -> Side? {
+  if @facing(opening.edge) is some(side) { side } else { opening.noted_owner }
+}
+
 // A shared wall is private if either of its rooms has marked it.
 pub fn House.is_private(self, edge: Edge) -> Bool {
   @rooms.any(room => room.rect.side_of(edge) is some(side) and room.private_sides.has(side))
@@ -141,14 +150,17 @@ pub fn House.move_opening(edit self, index: Size, edge: Edge) {
   require index < @openings.size
   spec before = old @openings[index]
   claim succeeds == (edge == before.edge or (old self).is_blank(edge))
-  claim if fails { identical(self, old self) }
-  claim if succeeds {
-    only_opening_is(old self, self, index, Opening { ..before, edge })
+  claim if fails or edge == before.edge {
+    identical(self, old self)
+  } else {
+    only_opening_is(old self, self, index, Opening { ..before, edge, noted_owner: none })
   }
 
+  if edge == @openings[index].edge { return }
   if not is_wall(@rooms, edge) { fail Refusal.no_wall }
-  if @opening_at(edge) is some(other) and other != index { fail Refusal.taken }
+  if @opening_at(edge) is not none { fail Refusal.taken }
   @openings[index].edge = edge
+  @openings[index].noted_owner = none
 }
 
 pub fn House.set_fitting(edit self, index: Size, kind: OpeningKind, screen: Screen) {
@@ -187,15 +199,19 @@ pub fn House.add_room(edit self, room: Room) {
   claim succeeds
     == (old @rooms.size < max_rooms and every it in old @rooms { not it.rect.overlaps(room.rect) })
   claim @rooms == if succeeds { old @rooms + [room] } else { old @rooms }
-  claim identical(@openings, old @openings)
+  claim if fails { identical(self, old self) }
+  claim if succeeds {
+    @openings == (old @openings).map(it => Opening { ..it, noted_owner: (old self).owner_of(it) })
+  }
 
   if @rooms.size == max_rooms { fail Refusal.too_many_rooms }
   if @rooms.any(other => other.rect.overlaps(room.rect)) { fail Refusal.overlap }
+  @openings = @openings.map(it => Opening { ..it, noted_owner: @owner_of(it) })
   @rooms.push(room)
 }
 
-// Moves or resizes a room. It takes its openings along, and where two of them would then meet, the
-// older one is kept.
+// Moves or resizes a room. It takes along the openings that it owns or shares, and where two would
+// then meet, the older one is kept.
 pub fn House.place_room(edit self, index: Size, rect: Rect) {
   require index < @rooms.size
   claim succeeds == every i, it in old @rooms { i == index or not it.rect.overlaps(rect) }
@@ -204,32 +220,58 @@ pub fn House.place_room(edit self, index: Size, rect: Rect) {
     only_room_is(old @rooms, @rooms, index, Room { ..old @rooms[index], rect })
   }
 
-  claim if succeeds {
-    are_carried(old @openings, @openings, old @rooms[index].rect, rect)
+  claim if succeeds { are_carried(old self, self, index) }
+
+  // No other room is left without an opening where it had one of its own.
+  claim every opening in old @openings {
+    if belongs_elsewhere(old self, opening, old @rooms[index].rect) {
+      @openings.any(it => it.edge == opening.edge)
+    }
   }
 
+  if rect == @rooms[index].rect { return }
   for other in 0..@rooms.size {
     if other != index and @rooms[other].rect.overlaps(rect) { fail Refusal.overlap }
   }
 
-  before = @rooms[index].rect
-  carried = @openings.map(it => Opening { ..it, edge: before.carry(it.edge, rect) })
+  carried = @openings.map(it => @carried(it, @rooms[index].rect, rect))
   @openings.clear()
   @rooms[index].rect = rect
+  prove every i, opening in old @openings {
+    if belongs_elsewhere(old self, opening, old @rooms[index].rect) {
+      carried[i].edge == opening.edge and is_wall(@rooms, opening.edge)
+    }
+  }
+
   @refit(carried)
 }
 
-// Only the openings' places have changed, and one is only lost to an older one in the same place.
-pub spec fn are_carried(before: [Opening], after: [Opening], from: Rect, to: Rect) -> Bool {
-  are_from_before = every now in after {
-    any it in before { now == Opening { ..it, edge: from.carry(it.edge, to) } }
-  }
+// What becomes of an opening when the room at `from` is moved to `to`.
+fn House.carried(self, opening: Opening, from: Rect, to: Rect) -> Opening {
+  owner = @owner_of(opening)
+  goes_along = owner is none or owner == from.side_of(opening.edge)
+  edge = if goes_along { from.carry(opening.edge, to) } else { opening.edge }
+  Opening { ..opening, edge, noted_owner: owner }
+}
 
-  are_from_before and every i, it in before {
-    edge = from.carry(it.edge, to)
-    after.has(Opening { ..it, edge })
-      or any older in 0..i { from.carry(before[older].edge, to) == edge }
+// The room at `index` has carried the openings, each with its kind, screen and habit, and one is
+// only lost to an older one in the same place.
+pub spec fn are_carried(before: House, after: House, index: Size) -> Bool {
+  (from, to) = (before.rooms[index].rect, after.rooms[index].rect)
+  if from == to { return after.openings == before.openings }
+  carried = before.openings.map(it => {
+    edge = if belongs_elsewhere(before, it, from) { it.edge } else { from.carry(it.edge, to) }
+    Opening { ..it, edge, noted_owner: before.owner_of(it) }
+  })
+
+  after.openings.all(it => carried.has(it)) and every i, it in carried {
+    after.openings.has(it) or any older in 0..i { carried[older].edge == it.edge }
   }
+}
+
+// The opening has an owner, and it isn't the room at `rect`.
+spec fn belongs_elsewhere(house: House, opening: Opening, rect: Rect) -> Bool {
+  house.owner_of(opening) is some(side) and rect.side_of(opening.edge) != some(side)
 }
 
 pub fn House.describe_room(edit self, index: Size, name: Str, kind: RoomKind) {
@@ -303,6 +345,10 @@ fn House.refit(edit self, openings: [Opening]) {
   proved require @openings.is_empty()
   claim identical(@rooms, old @rooms)
   claim every opening in @openings { openings.has(opening) }
+  claim every opening in openings {
+    if is_wall(@rooms, opening.edge) { @openings.any(it => it.edge == opening.edge) }
+  }
+
   claim every i, opening in openings {
     @openings.has(opening)
       or not is_wall(@rooms, opening.edge)

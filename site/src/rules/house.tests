@@ -75,6 +75,22 @@ test "an opening in an outside wall stays with its room, however rooms come and 
   }
 }
 
+test "a window that's moved into a shared wall belongs to both rooms" {
+  var house = two_rooms()
+  house.place_room(1, Rect { left: 6, top: 2, right: 10, bottom: 5 })
+  house.move_opening(2, upright(6, 4))
+  house.place_room(1, Rect { left: 7, top: 2, right: 11, bottom: 5 })
+  expect edges(house) == [upright(2, 3), upright(7, 3), upright(7, 4)]
+}
+
+test "a house that was saved before owners were noted still opens" {
+  saved = `{"rooms":[{"name":"Hall","kind":"hall","rect":{"left":0,"top":0,"right":1,"bottom":1},`
+    + `"private_sides":[]}],"openings":[{"edge":{"x":1,"y":0,"is_upright":true},"kind":"vent",`
+    + `"screen":"fly","habit":"kept_shut"}]}`
+  house = json.try_decode<House>(saved) else panic("it should open")
+  expect house.owner_of(house.openings[0]) == :right and house.openings[0].habit == :kept_shut
+}
+
 test "when a shrinking wall brings two openings together, the older one is kept" {
   var house = two_rooms()
   house.add_opening(Opening { edge: upright(9, 4), kind: :vent })
