@@ -107,3 +107,13 @@ test "a touch that's interrupted moves nothing, and the next drag works" {
   drag(tab, (9.0, 3.5), (2.0, 4.5))
   expect results(tab) == still
 }
+
+test "a name that's still being typed is kept when a finger presses another room" {
+  tab = open_two_rooms()
+  press_at(tab, 7.5, 3.0)
+  tab.type("Room name", "Nana's room")
+  tab.finger_down(css("#plan"), 400.0, 300.0)
+  tab.finger_up()
+  expect tab.texts(css(".room-name")) == ["Living room", "Nana's room"]
+  expect tab.value("Room name") == "Living room"
+}
