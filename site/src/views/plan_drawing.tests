@@ -1,4 +1,4 @@
-import test_tabs { css, open_tab }
+import test_tabs { BrowserTab, css, open_tab }
 import ../helpers { drag, open_two_rooms, press_at, results, saved_plan, start_drag }
 
 with test_tabs
@@ -116,4 +116,40 @@ test "a name that's still being typed is kept when a finger presses another room
   tab.finger_up()
   expect tab.texts(css(".room-name")) == ["Living room", "Nana's room"]
   expect tab.value("Room name") == "Living room"
+}
+
+// Types in one of the page's fields, and leaves the focus there.
+fn start_typing(field: Str, text: Str) -> BrowserTab {
+  tab = open_two_rooms()
+  tab.click("Winds and site")
+  if not tab.is_visible(field) { press_at(tab, 7.5, 3.0) }
+  tab.type(field, text)
+  tab
+}
+
+test "whatever is being typed, a finger on the plan does what Enter and then a mouse would" {
+  set_time_limit(120s)
+  (field, text) = each(
+    ("Name of this plan", "Lot 7"),
+    ("What people call it", "Sea breeze"),
+    ("Speed in km/h", "7"),
+    ("Room name", "Nana's room"),
+    ("Width in metres", "2"),
+    ("Depth in metres", "2"),
+  )
+
+  // One is a tap on the living room, and the other drags its louvres.
+  (from, to) = each(((4.0, 3.0), (4.0, 3.0)), ((2.0, 3.5), (2.0, 2.5)))
+
+  mouse = start_typing(field, text)
+  mouse.press("enter")
+  drag(mouse, from, to)
+  expected = (saved_plan(mouse), mouse.texts(css("#inspector h2")))
+  mouse.close()
+
+  tab = start_typing(field, text)
+  tab.finger_down(css("#plan"), from.0 * 100.0, from.1 * 100.0)
+  tab.finger_move(css("#plan"), to.0 * 100.0, to.1 * 100.0)
+  tab.finger_up()
+  expect (saved_plan(tab), tab.texts(css("#inspector h2"))) == expected
 }
