@@ -1,4 +1,5 @@
 // The drawing of the plan. It hears the pointer for all its layers, and passes it to the editor.
+import browser
 import ../drawing/geometry { Frame, Point }
 import ../drawing/grips
 import ../drawing/picking
@@ -19,6 +20,18 @@ live frame = if editor.tool == :rooms {
 
 fn point_of(event: PointerEvent) -> Point {
   picking.point_in(@frame, Point { x: event.x, y: event.y }, event.width, event.height)
+}
+
+// A finger's press comes before a field's change, unlike a mouse's, and may take the field away.
+action press(pointer: Int, point: Point) {
+  queue if running
+
+  if document.active_element is some(focused) and focused.tag_name == "INPUT" {
+    focused.blur()
+    await next_draw()
+  }
+
+  editor.press(pointer, point)
 }
 
 fn press_key(event: KeyEvent) {
@@ -52,7 +65,7 @@ pub view PlanDrawing() {
     role="group"
     aria-label="House plan"
     tabindex="-1"
-    on.pointerdown={if event.button == 0 { editor.press(event.id, point_of(event)) }}
+    on.pointerdown={if event.button == 0 { press(event.id, point_of(event)) }}
     on.pointermove={editor.move_to(event.id, point_of(event))}
     on.pointerup={editor.release(event.id)}
     on.pointercancel={editor.cancel_drag()}
