@@ -4,6 +4,7 @@ import ../rules/advice
 import ../rules/grid { Side }
 import ../rules/helpers as houses
 import ../rules/plan { Plan }
+import ../rules/samples { Sample }
 import ../rules/wind { Wind }
 
 with test_tabs
@@ -62,6 +63,21 @@ test "an idea that takes air from a room says so" {
   tab = open_with(Plan { ..houses.plan_of(house), winds: [Wind { ..houses.westerly(), speed: 6 }] })
   expect titles(tab)[0] == "Screened louvres: Living room, north wall"
   expect tab.texts(css(".idea:first-child .loss")) == ["But Bedroom by day: 31 → 24"]
+}
+
+test "a loss in a light wind isn't hidden by a gale" {
+  var house = houses.two_rooms()
+  for side in [Side.top, :bottom, :left] { house.mark_private(1, side, true) }
+  light = Wind { ..houses.westerly(), name: "Light", speed: 6 }
+  gale = Wind { ..houses.westerly(), name: "Gale", speed: 50, by_day: :now_and_then }
+  tab = open_with(Plan { ..houses.plan_of(house), winds: [gale, light] })
+  expect titles(tab)[0] == "Screened louvres: Living room, north wall"
+  expect tab.texts(css(".idea:first-child .loss")) == ["But Bedroom by day (Light): 31 → 24"]
+}
+
+test "each of the breezeway house's ideas names a room that gains" {
+  tab = open_with(Sample.breezeway.plan())
+  expect titles(tab).size == 4 and tab.count(css(".idea:has(li:not(.loss))")) == 4
 }
 
 test "the ideas on the page are for the whole plan, with all its winds" {
