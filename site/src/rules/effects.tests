@@ -1,4 +1,4 @@
-import ./helpers { plan_of, two_rooms, upright }
+import ./helpers { RoomCount, plan_of, rambling_plan, two_rooms, upright }
 import ./house { Opening }
 
 fn figures(change: Change) -> List<(Size, Arrangement, Int, Int)> {
@@ -12,3 +12,29 @@ test "the gains that would be felt most come first" {
 }
 
 test "a loss is owned up to" { expect figures(:turn_to(90)) == [(0, :day, 70, 0)] }
+
+test "an idea names the greatest gain and the greatest loss in any wind that blows" (
+  seed: u64,
+  rooms: RoomCount,
+) {
+  set_time_limit(120s)
+  plan = rambling_plan(seed, rooms)
+  now = survey(plan)
+  for idea in advice.ideas(plan) {
+    next = advice.with_change(plan, idea.change) else panic("an idea fits its plan")
+    then = survey(next)
+
+    // What each result adds to the score, or takes from it.
+    worths = now.readings.map(it => {
+      time = it.occasion.arrangement
+      after = then.reading(it.occasion, it.room)
+      plan.winds[it.occasion.wind].frequency(time).weight
+        * plan.house.rooms[it.room].kind.weight(time)
+        * (comfort(after.changes) - comfort(it.changes))
+    })
+
+    named = main_effects(plan, idea.change).map(it => it.worth)
+    expect named.first() == worths.max()
+    expect named.filter(it => it < 0).last() == worths.filter(it => it < 0).min()
+  }
+}
