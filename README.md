@@ -5,7 +5,7 @@ A house plan that shows which rooms get a breeze, by day and at night when the b
 - **Change the house.** Drag windows, vents and doors along the walls, add more from the toolbar, or draw your own rooms. Press an opening to give it a screen, and to say whether people really leave it open.
 - **Put in the local winds** under *Winds and site*, where you can also turn the house.
 - **See what happens.** The plan draws the air's routes and names the stuffy rooms. Press a room to see what comes in and what goes out.
-- **Try an idea** from *What would help*. Each shows the rooms that gain most, and the one that loses most.
+- **Try an idea** from *What would help*. Each shows its two main gains and its greatest loss, with the wind that they come in.
 
 The plan is kept in the browser, and can be printed or saved as a file. There's no server. The page is written in Stet, whose pages are experimental, and it has only been tried in Chromium.
 
@@ -37,7 +37,7 @@ These are proved for every plan, whenever the calculation finishes. That it fini
 
 **How much air moves is only tested,** and a house with no air moving would still keep every proved rule. The tests use houses worked out by hand, up to 16 rooms in a row, and generated plans with up to 16 rooms, wings and six winds. In those, each opening has to carry what the flow law gives, but for rounding, and each wall's shelter is compared with exact geometry. These are also only tested:
 
-- How the score and the averages weigh rooms and winds, and each idea's gains and losses. The proof about the first idea takes the score as given.
+- How the score weighs rooms and winds, and each idea's gains and losses. The proof about the first idea takes the score as given.
 - That the later ideas are the next best. They're compared with trying every allowed metre of wall and every turn, on the same kind of generated plans.
 - That each control acts on the opening or room that was chosen, and that ideas and results are worked out for the plan on show.
 - The steps that swap in a whole plan: the end of a drag, undo, saving, files and another tab's changes.

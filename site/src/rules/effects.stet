@@ -1,34 +1,36 @@
 // What a change would mean for the people in each room.
 import ./advice { Change }
-import ./parts { Arrangement }
 import ./plan { Plan }
-import ./survey { comfort, survey }
+import ./survey { Occasion, comfort, survey }
 
-// A room's air changes an hour, averaged over the winds. `worth` is how much the difference would
-// be felt, and is negative if the room would be worse off.
-pub data Effect { room: Size, arrangement: Arrangement, before: Int, after: Int, worth: Int }
+// A room's air changes an hour in one wind. `worth` is how much the difference counts in the score,
+// and is negative if the room would be worse off.
+pub data Effect { room: Size, occasion: Occasion, before: Int, after: Int, worth: Int }
 
-// The two greatest gains, and then the greatest loss if there is one.
+// The greatest gain, the next that's for another room or time, and the greatest loss, if there are
+// such. Winds aren't averaged, since a gale would hide what happens in a light breeze.
 pub fn main_effects(plan: Plan, change: Change) -> List<Effect> {
   next = advice.with_change(plan, change) else return []
   felt = effects(plan, next).sorted_by(effect => -effect.worth)
-  var chosen = felt.filter(effect => effect.worth > 0)
-  chosen.truncate(2)
+  var chosen = List<Effect>()
+  for effect in felt {
+    if effect.worth <= 0 or chosen.size == 2 { break }
+    if not chosen.any(it => it.is_for_same_room_and_time(effect)) { chosen.push(effect) }
+  }
+
   if felt.last() is some(worst) and worst.worth < 0 { chosen.push(worst) }
   chosen
 }
 
-fn effects(plan: Plan, next: Plan) -> List<Effect> {
-  (now, then) = (survey(plan), survey(next))
-  var found = List<Effect>()
-  for index, room in plan.house.rooms {
-    for arrangement in Arrangement.all {
-      before = now.average(plan, index, arrangement) else continue
-      after = then.average(next, index, arrangement) else continue
-      worth = room.kind.weight(arrangement) * (comfort(after) - comfort(before))
-      found.push(Effect { room: index, arrangement, before, after, worth })
-    }
-  }
+fn Effect.is_for_same_room_and_time(self, other: Effect) -> Bool {
+  @room == other.room and @occasion.arrangement == other.occasion.arrangement
+}
 
-  found
+fn effects(plan: Plan, next: Plan) -> List<Effect> {
+  then = survey(next)
+  survey(plan).readings.map(now => {
+    (before, after) = (now.changes, then.reading(now.occasion, now.room).changes)
+    worth = now.weight(plan) * (comfort(after) - comfort(before))
+    Effect { room: now.room, occasion: now.occasion, before, after, worth }
+  })
 }

@@ -1,14 +1,21 @@
-import ./helpers { RoomCount, plan_of, rambling_plan, two_rooms, upright }
+import ./helpers { RoomCount, plan_of, rambling_plan, two_rooms, upright, westerly }
 import ./house { Opening }
+import ./parts
 
-fn figures(change: Change) -> List<(Size, Arrangement, Int, Int)> {
+fn figures(change: Change) -> List<(Size, parts.Arrangement, Int, Int)> {
   main_effects(plan_of(two_rooms()), change)
-    .map(it => (it.room, it.arrangement, it.before, it.after))
+    .map(it => (it.room, it.occasion.arrangement, it.before, it.after))
 }
 
 test "the gains that would be felt most come first" {
   vent = Opening { edge: upright(6, 2), kind: :vent }
   expect figures(:add(vent)) == [(1, :night, 0, 54), (0, :night, 0, 40)]
+}
+
+test "a room that gains in two winds is named once" {
+  plan = Plan { ..plan_of(two_rooms()), winds: [westerly(), westerly()] }
+  vent = Opening { edge: upright(6, 2), kind: :vent }
+  expect main_effects(plan, :add(vent)).map(it => it.room) == [1, 0]
 }
 
 test "a loss is owned up to" { expect figures(:turn_to(90)) == [(0, :day, 70, 0)] }
@@ -33,7 +40,13 @@ test "an idea names the greatest gain and the greatest loss in any wind that blo
         * (comfort(after.changes) - comfort(it.changes))
     })
 
-    named = main_effects(plan, idea.change).map(it => it.worth)
+    shown = main_effects(plan, idea.change)
+    for it in shown {
+      expect it.before == now.reading(it.occasion, it.room).changes
+      expect it.after == then.reading(it.occasion, it.room).changes
+    }
+
+    named = shown.map(it => it.worth)
     expect named.first() == worths.max()
     expect named.filter(it => it < 0).last() == worths.filter(it => it < 0).min()
   }

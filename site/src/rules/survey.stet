@@ -29,6 +29,12 @@ pub data Reading { occasion: Occasion, room: Size, litres: Int, changes: Int }
 
 pub fn Reading.rating(self) -> Rating { Rating.of(@changes) }
 
+// A reading counts by how often its wind blows, and by how much that room is used at that time.
+pub fn Reading.weight(self, plan: Plan) -> Int {
+  time = @occasion.arrangement
+  plan.winds[@occasion.wind].frequency(time).weight * plan.house.rooms[@room].kind.weight(time)
+}
+
 pub data Survey { readings: List<Reading> }
 
 pub fn survey(plan: Plan) -> Survey {
@@ -117,17 +123,7 @@ pub fn Survey.stuffy_rooms(self, occasion: Occasion) -> List<Size> {
   @readings.filter(it => it.occasion == occasion and it.rating() == :stuffy).map(it => it.room)
 }
 
-// A room's air changes an hour, averaged over the winds by how often each blows. It's none if no
-// wind ever blows at that time.
-pub fn Survey.average(self, plan: Plan, room: Size, arrangement: Arrangement) -> Int? {
-  readings = @readings.filter(it => it.room == room and it.occasion.arrangement == arrangement)
-  weight = readings.sum(it => how_often(plan, it.occasion))
-  if weight == 0 { return none }
-  readings.sum(it => how_often(plan, it.occasion) * it.changes) / weight
-}
-
-// How well the house catches the summer's winds, from 0 to 100. Each reading counts by how often
-// its wind blows, and by how much that room is used at that time.
+// How well the house catches the summer's winds, from 0 to 100.
 pub data Score { hundredths: Int }
 
 pub fn Score.points(self) -> Int { @hundredths / 100 }
@@ -135,8 +131,7 @@ pub fn Score.points(self) -> Int { @hundredths / 100 }
 pub fn Survey.score(self, plan: Plan) -> Score {
   var earned = 0, possible = 0
   for reading in @readings {
-    kind = plan.house.rooms[reading.room].kind
-    weight = how_often(plan, reading.occasion) * kind.weight(reading.occasion.arrangement)
+    weight = reading.weight(plan)
     earned += weight * comfort(reading.changes)
     possible += weight
   }
@@ -166,10 +161,6 @@ proof fn alike_plans_read_alike(one: Plan, other: Plan, occasion: Occasion) {
   }
 
   airflow.alike_plans_blow_alike(one, other, one.winds[occasion.wind], occasion.arrangement)
-}
-
-fn how_often(plan: Plan, occasion: Occasion) -> Int {
-  plan.winds[occasion.wind].frequency(occasion.arrangement).weight
 }
 
 // A room earns 60 points on its way out of being stuffy, and 40 more on its way to being breezy.

@@ -32,30 +32,11 @@ test "every wind counts in the score, wherever it is in the list" {
   expect survey(plan).score(plan).hundredths == 10000 * 24 / (6 * 51)
 }
 
-test "listing the winds in another order changes no score or average" (
-  seed: u64,
-  rooms: RoomCount,
-) {
+test "listing the winds in another order changes no score" (seed: u64, rooms: RoomCount) {
   plan = rambling_plan(seed, rooms)
   other = Plan { ..plan, winds: plan.winds.reversed() }
   (found, twin) = (survey(plan), survey(other))
   expect found.score(plan) == twin.score(other)
-  for room in 0..rooms {
-    for arrangement in Arrangement.all {
-      expect found.average(plan, room, arrangement) == twin.average(other, room, arrangement)
-    }
-  }
-}
-
-test "a room's average goes by how often each wind blows" {
-  var plan = plan_of(two_rooms())
-  plan.winds = [
-    Wind { ..westerly(), at_night: :not_at_all },
-    Wind { ..westerly(), speed: 0, by_day: :mostly, at_night: :not_at_all },
-  ]
-
-  expect survey(plan).average(plan, 1, :day) == 94 * 3 / 9
-  expect survey(plan).average(plan, 1, :night) is none
 }
 
 test "a plan with no rooms has no readings and scores nothing" {

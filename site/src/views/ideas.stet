@@ -1,6 +1,7 @@
 // What would help most, as a list beside the plan and as numbered marks on it.
 import ../drawing/geometry { middle_of }
 import ../rules/advice { Change }
+import ../rules/effects { Effect }
 import ../state/project
 import ../state/scene
 import ../state/suggestions { Suggestion }
@@ -17,7 +18,7 @@ pub view Ideas() {
             <Card number={index + 1} suggestion={suggestion}/>
           }
         </ol>
-        <small>"Figures are air changes an hour, averaged over the winds."</small>
+        <small>"Figures are air changes an hour."</small>
       }
     }
   </div>
@@ -46,7 +47,7 @@ view Card(number: Int, suggestion: Suggestion) {
         for index, effect in suggestion.effects key index {
           <li class.loss={effect.worth < 0}>
             if effect.worth < 0 { "But " }
-            "{words.room_name(project.plan.house, effect.room)} {effect.arrangement.phrase}: {effect.before} → {effect.after}"
+            "{where_and_when(effect)}: {effect.before} → {effect.after}"
           </li>
         }
       </ul>
@@ -63,6 +64,13 @@ view Card(number: Int, suggestion: Suggestion) {
       <small class="new-score">"Score {suggestion.idea.score.points()}"</small>
     </div>
   </li>
+}
+
+// As in "Bedroom 1 at night (Light breeze)".
+fn where_and_when(effect: Effect) -> Text {
+  (winds, time) = (project.plan.winds, effect.occasion.arrangement.phrase)
+  wind = if winds.size == 1 { "" } else { " ({words.wind_name(winds[effect.occasion.wind])})" }
+  "{words.room_name(project.plan.house, effect.room)} {time}{wind}"
 }
 
 fn title_of(change: Change) -> Text {
