@@ -7,6 +7,7 @@ import ./rules/house { House }
 import ./rules/samples { Sample }
 import ./state/commands
 import ./state/editor
+import ./state/printer { BrowserPrinter, Printer }
 import ./views/about { About }
 import ./views/key { Key }
 import ./views/masthead { Masthead }
@@ -25,6 +26,8 @@ claim never uses House.unmark_private except [editor.toggle_private]
 claim never uses House.remove_opening except [editor.remove_selected]
 claim never uses House.remove_room except [editor.remove_selected]
 claim never uses House.empty except [Sample.plan]
+
+with Printer = BrowserPrinter {}
 
 view Page() {
   var listener = shortcuts.Listener()

@@ -4,6 +4,7 @@ import uploads
 import widgets/menus
 import ../rules/samples { Sample }
 import ../state/files
+import ../state/printer { Printer }
 import ../state/project
 import ./panel
 
@@ -12,7 +13,7 @@ action print_report() {
 
   panel.show_ideas()
   await next_draw()
-  Window.print()
+  Printer.print()
 }
 
 pub view Masthead() {

@@ -1,7 +1,8 @@
 import json
-import test_tabs { BrowserTab, css, open_tab, wait }
+import test_tabs { BrowserTab, becomes_true, css, open_tab, wait }
 import ../helpers { open_two_rooms, press_at, results, saved_plan }
 import ../rules/helpers as houses
+import ../state/printer { Printer }
 
 with test_tabs
 
@@ -51,4 +52,19 @@ test "a file that isn't a sound plan is refused" {
     expect tab.is_visible("That file isn't a plan that this page can read.")
     expect tab.count(css(".floor")) == 8
   }
+}
+
+data FakePrinter {}
+
+FakePrinter is Printer {
+  fn print(self) {}
+}
+
+test "a plan that's named and then printed has its ideas on the paper"
+    with Printer = FakePrinter {} {
+  tab = open_two_rooms()
+  tab.type("Name of this plan", "Lot 12")
+  tab.click("Print")
+  expect becomes_true(10s, () => Printer.print.calls.size == 1)
+  expect tab.count(css(".idea")) == 4
 }
