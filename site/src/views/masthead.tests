@@ -1,7 +1,8 @@
 import json
 import test_tabs { BrowserTab, becomes_true, css, open_tab, wait }
-import ../helpers { open_two_rooms, press_at, results, saved_plan }
+import ../helpers { drag, open_two_rooms, press_at, results, saved_plan }
 import ../rules/helpers as houses
+import ../rules/samples { Sample }
 import ../state/printer { Printer }
 
 with test_tabs
@@ -67,4 +68,25 @@ test "a plan that's named and then printed has its ideas on the paper"
   tab.click("Print")
   expect becomes_true(10s, () => Printer.print.calls.size == 1)
   expect tab.count(css(".idea")) == 4
+}
+
+test "whatever is done just before or after Print is pressed, the ideas are on show as it prints"
+    with Printer = FakePrinter {} {
+  set_time_limit(120s)
+  tab = open_two_rooms()
+  is_edit_first = each(true, false)
+  if not is_edit_first { tab.click("Print") }
+  match each("drag", "select", "turn", "other tab") {
+    "drag" => drag(tab, (9.0, 3.5), (9.0, 4.5))
+    "select" => press_at(tab, 7.5, 3.0)
+    "turn" => {
+      tab.click("Winds and site")
+      tab.click("Turn left")
+    }
+    else => tab.store(:local, "plan", json.encode(Sample.breezeway.plan()))
+  }
+
+  if is_edit_first { tab.click("Print") }
+  expect becomes_true(10s, () => Printer.print.calls.size == 1)
+  expect tab.count(css(".idea")) > 0
 }
