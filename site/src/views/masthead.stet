@@ -6,11 +6,15 @@ import ../rules/samples { Sample }
 import ../state/files
 import ../state/printer { Printer }
 import ../state/project
+import ../state/suggestions
 import ./panel
 
 action print_report() {
   skip if running
 
+  // The panel says that it's still looking, and may be closed again during the wait.
+  panel.show_ideas()
+  await until suggestions.current is not none
   panel.show_ideas()
   await next_draw()
   Printer.print()

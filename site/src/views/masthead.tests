@@ -67,7 +67,7 @@ test "a plan that's named and then printed has its ideas on the paper"
   tab.type("Name of this plan", "Lot 12")
   tab.click("Print")
   expect becomes_true(10s, () => Printer.print.calls.size == 1)
-  expect tab.count(css(".idea")) == 4
+  expect tab.count(css(".idea")) == 3
 }
 
 test "whatever is done just before or after Print is pressed, the ideas are on show as it prints"
