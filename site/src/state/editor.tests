@@ -150,3 +150,12 @@ test "a room that's drawn over a bedroom's window leaves it behind when it's dra
   expect rects(tab)[8] == (0, 0, 3, 2)
   expect tab.is_visible("Show Sliding window: Bedroom 1, north wall")
 }
+
+test "holding Delete removes the room that has the focus, and no other" {
+  tab = open_with(Sample.three_bedroom.plan())
+  tab.focus("Room: Bedroom 1")
+  tab.key_down("delete")
+  for _ in 0..8 { tab.key_repeat("delete") }
+  tab.key_up("delete")
+  expect rects(tab).size == 7
+}
