@@ -159,3 +159,50 @@ test "holding Delete removes the room that has the focus, and no other" {
   tab.key_up("delete")
   expect rects(tab).size == 7
 }
+
+// The rooms, openings and winds that are left after the steps, on the first sample.
+fn left_after(steps: fn(BrowserTab)) -> (Int, Int, Int) {
+  tab = open_with(Sample.three_bedroom.plan())
+  tab.click("Winds and site")
+  steps(tab)
+  plan = saved_plan(tab)
+  tab.close()
+  (plan.house.rooms.size, plan.house.openings.size, plan.winds.size)
+}
+
+fn hold(tab: BrowserTab, key: Str) {
+  tab.key_down(key)
+  for _ in 0..3 { tab.key_repeat(key) }
+  tab.key_up(key)
+}
+
+test "a held key removes no more than one press of it does" {
+  set_time_limit(120s)
+  (target, key) = each(
+    ("Room: Kitchen", "backspace"),
+    ("Door: Hall to Bathroom", "delete"),
+    ("Remove this wind", "enter"),
+  )
+
+  once = left_after(tab => tab.press_in(target, key))
+  held = left_after(tab => {
+    tab.focus(target)
+    hold(tab, key)
+  })
+
+  expect once != (8, 16, 3) and held == once
+}
+
+test "a double click on a Remove button removes one thing" {
+  set_time_limit(120s)
+  (chosen, button, left) = each(
+    ("Room: Bathroom", "Remove this room", (7, 15, 3)),
+    ("Door: Hall to Bathroom", "Remove this opening", (8, 15, 3)),
+    ("Storm wind", "Remove this wind", (8, 16, 2)),
+  )
+
+  expect left == left_after(tab => {
+    tab.press_in(chosen, "enter")
+    tab.double_click(button)
+  })
+}
