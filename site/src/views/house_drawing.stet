@@ -56,7 +56,8 @@ pub view Openings() {
 }
 
 // Lets the keyboard reach a part of the plan. A key that acts on the selection selects this part
-// first, and then goes on to the drawing's own handler.
+// first, and then goes on to the drawing's own handler. A held Delete doesn't, since the focus has
+// passed to the next part by the time that it repeats.
 view Choosable(choice: Selection, label: Str, children: view(), ...g) {
   <g
     class.selected={choice == editor.selection}
@@ -64,9 +65,8 @@ view Choosable(choice: Selection, label: Str, children: view(), ...g) {
     tabindex="0"
     aria-label={label}
     on.keydown={
-      if event.key.starts_with("Arrow") or event.key is "Delete" | "Backspace" {
-        editor.select(choice)
-      }
+      is_removal = event.key is "Delete" | "Backspace" and not event.repeat
+      if event.key.starts_with("Arrow") or is_removal { editor.select(choice) }
       if event.key is "Enter" | " " {
         event.prevent_default()
         editor.select(choice)

@@ -45,7 +45,13 @@ pub view SiteEditor() {
       <button class="small" disabled={scene.plan.winds.size == max_winds} on.click={add_wind()}>
         <Icon name={icons.plus}/>"Add a wind"
       </button>
-      <button class="small ghost" disabled={scene.plan.winds.size == 1} on.click={remove_wind()}>
+      // A double click or a held Enter would go on to remove the next wind.
+      <button
+        class="small ghost"
+        disabled={scene.plan.winds.size == 1}
+        on.click={if event.click_count < 2 { remove_wind() }}
+        on.keydown.enter={if event.repeat { event.prevent_default() }}
+      >
         "Remove this wind"
       </button>
     </div>
