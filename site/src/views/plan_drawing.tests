@@ -153,3 +153,12 @@ test "whatever is being typed, a finger on the plan does what Enter and then a m
   tab.finger_up()
   expect (saved_plan(tab), tab.texts(css("#inspector h2"))) == expected
 }
+
+test "Enter on an opening that's still being put in drops it, and selects nothing" {
+  tab = open_two_rooms()
+  tab.click("High vent")
+  start_drag(tab, (3.5, 2.0), (4.5, 2.0))
+  tab.press_in("High vent: Living room, north wall", "enter")
+  tab.pointer_up()
+  expect tab.count(css(".opening")) == 3 and not tab.is_visible(css("#inspector"))
+}
