@@ -162,3 +162,25 @@ test "Enter on an opening that's still being put in drops it, and selects nothin
   tab.pointer_up()
   expect tab.count(css(".opening")) == 3 and not tab.is_visible(css("#inspector"))
 }
+
+test "no key on a part that's still being drawn, or on its row, reaches the saved plan" {
+  set_time_limit(120s)
+  (tool, target, key) = each(
+    ("High vent", css(`.opening[aria-label^="High vent"]`), "delete"),
+    ("High vent", css(`.opening[aria-label^="High vent"]`), "right"),
+    ("High vent", css(`[aria-label^="Show High vent"]`), "enter"),
+    ("High vent", css(`[aria-label^="Use of High vent"]`), "down"),
+    ("High vent", css(`[aria-label^="Screen on High vent"]`), "down"),
+    ("Rooms", css(`[aria-label="Room: Room 3"]`), "enter"),
+    ("Rooms", css(`[aria-label="Room: Room 3"]`), "delete"),
+    ("Rooms", css(`[aria-label="Room: Room 3"]`), "right"),
+  )
+
+  tab = open_two_rooms()
+  tab.click(tool)
+  start_drag(tab, (3.5, 1.8), (4.5, 0.5))
+  expect tab.count(target) == 1
+  tab.press_in(target, key)
+  tab.pointer_up()
+  expect tab.is_disabled("Undo") and not tab.is_visible(css("#inspector"))
+}
