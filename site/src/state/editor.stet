@@ -33,9 +33,9 @@ pub fn pick_up(next: Tool) {
   @tool = next
 }
 
+// A choice that's made during a drag may be of something in the draft, so it only ends the drag.
 pub fn select(next: Selection) {
-  cancel_drag()
-  @selection = next
+  if @is_dragging { cancel_drag() } else { @selection = next }
 }
 
 pub fn let_go() { select(:nothing) }

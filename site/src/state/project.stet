@@ -27,6 +27,12 @@ pub fn save(next: Plan) {
 
 // If the house refuses the change, the plan stays as it was and the person is told why.
 pub fn change(make_change: fn(edit Plan) fails Refusal) -> ignorable Bool {
+  // The controls show a drag's draft, whose rooms and openings may be numbered differently.
+  if editor.is_dragging {
+    editor.cancel_drag()
+    return false
+  }
+
   var next = copy @plan
   make_change(edit next) catch refusal {
     toasts.show(words.explain(refusal), kind: :warning)
