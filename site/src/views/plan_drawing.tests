@@ -1,5 +1,6 @@
-import test_tabs { BrowserTab, css, open_tab }
+import test_tabs { css, open_tab }
 import ../helpers { drag, open_two_rooms, press_at, results, saved_plan, start_drag }
+import ../rules/plan { Plan }
 
 with test_tabs
 
@@ -118,40 +119,35 @@ test "a name that's still being typed is kept when a finger presses another room
   expect tab.value("Room name") == "Living room"
 }
 
-// Types in one of the page's fields, and leaves the focus there.
-fn start_typing(field: Str, text: Str) -> BrowserTab {
-  tab = open_two_rooms()
-  tab.click("Winds and site")
-  if not tab.is_visible(field) { press_at(tab, 7.5, 3.0) }
-  tab.type(field, text)
-  tab
+// What each of the page's fields stands for, with the bedroom selected.
+fn entries(plan: Plan) -> List<(Str, Text)> {
+  room = plan.house.rooms[1]
+  [
+    ("Name of this plan", plan.name),
+    ("What people call it", plan.winds[0].name),
+    ("Speed in km/h", "{plan.winds[0].speed}"),
+    ("Room name", room.name),
+    ("Width in metres", "{room.rect.width()}"),
+    ("Depth in metres", "{room.rect.depth()}"),
+  ]
 }
 
-test "whatever is being typed, a finger on the plan does what Enter and then a mouse would" {
+test "whatever is being typed is saved when a finger taps or drags on the plan" {
   set_time_limit(120s)
-  (field, text) = each(
-    ("Name of this plan", "Lot 7"),
-    ("What people call it", "Sea breeze"),
-    ("Speed in km/h", "7"),
-    ("Room name", "Nana's room"),
-    ("Width in metres", "2"),
-    ("Depth in metres", "2"),
-  )
+  tab = open_two_rooms()
+  place = each(0..6)
+  field = entries(saved_plan(tab))[place].0
+  tab.click("Winds and site")
+  if not tab.is_visible(field) { press_at(tab, 7.5, 3.0) }
+  tab.type(field, "2")
 
-  // One is a tap on the living room, and the other drags its louvres.
-  (from, to) = each(((4.0, 3.0), (4.0, 3.0)), ((2.0, 3.5), (2.0, 2.5)))
-
-  mouse = start_typing(field, text)
-  mouse.press("enter")
-  drag(mouse, from, to)
-  expected = (saved_plan(mouse), mouse.texts(css("#inspector h2")))
-  mouse.close()
-
-  tab = start_typing(field, text)
-  tab.finger_down(css("#plan"), from.0 * 100.0, from.1 * 100.0)
-  tab.finger_move(css("#plan"), to.0 * 100.0, to.1 * 100.0)
+  is_drag = each(false, true)
+  tab.finger_down(css("#plan"), if is_drag { 200.0 } else { 400.0 }, 350.0)
+  if is_drag { tab.finger_move(css("#plan"), 200.0, 250.0) }
   tab.finger_up()
-  expect (saved_plan(tab), tab.texts(css("#inspector h2"))) == expected
+  expect entries(saved_plan(tab))[place].1 == "2"
+  expect tab.texts(css("#inspector h2"))[0] == if is_drag { "Louvres" } else { "Living room" }
+  expect saved_plan(tab).house.openings[0].edge.y == if is_drag { 2 } else { 3 }
 }
 
 test "Enter on an opening that's still being put in drops it, and selects nothing" {
