@@ -206,3 +206,24 @@ test "a double click on a Remove button removes one thing" {
     tab.double_click(button)
   })
 }
+
+test "the arrow keys can bring a room into a gap in the middle of the house" {
+  tab = open_with(Sample.three_bedroom.plan())
+  tab.press_in("Room: Hall", "delete")
+  tab.click("Rooms")
+  tab.click("Add a room")
+  tab.type("Depth in metres", "2")
+  tab.focus("Room: Room 8")
+  for _ in 0..9 { tab.press("right") }
+  tab.press("down")
+  expect rects(tab)[7] == (9, 6, 12, 8)
+}
+
+test "Add a room uses a smaller space if that's all there is" {
+  var house = House.empty()
+  house.add_room(houses.room(:living, 0, 0, 18, 14))
+  tab = open_with(houses.plan_of(house))
+  tab.click("Rooms")
+  tab.click("Add a room")
+  expect rects(tab).get(1) == (18, 0, 20, 2)
+}
