@@ -1,5 +1,5 @@
 // What a drag has hold of, and how pulling on it changes the house.
-import ../rules/grid { Rect, grid_depth, grid_width }
+import ../rules/grid { Rect, Side, grid_depth, grid_width }
 import ../rules/house { House, Room, are_carried, keeps_habits, keeps_private_walls }
 import ./geometry { Point, corner, metre }
 import ./picking
@@ -77,6 +77,12 @@ pub fn slid(rect: Rect, across: Int, down: Int) -> Rect {
   left = (rect.left + across).clamp(0, grid_width - rect.width())
   top = (rect.top + down).clamp(0, grid_depth - rect.depth())
   Rect { left, top, right: left + rect.width(), bottom: top + rect.depth() }
+}
+
+// Where an arrow key takes a room.
+pub fn stepped(house: House, index: Size, toward: Side) -> Rect {
+  (across, down) = picking.step_toward(toward)
+  slid(house.rooms[index].rect, across, down)
 }
 
 pub fn new_room(house: House, rect: Rect) -> Room {

@@ -143,12 +143,7 @@ pub fn nudge(toward: Side) {
   house = project.plan.house
   match @selection {
     :nothing => {}
-    :room(index) => {
-      (across, down) = picking.step_toward(toward)
-      if @tool == :rooms {
-        reshape(index, grips.slid(house.rooms[index].rect, across, down))
-      }
-    }
+    :room(index) => if @tool == :rooms { reshape(index, grips.stepped(house, index, toward)) }
     :opening(index) => {
       edge = picking.next_blank(house, house.openings[index].edge, toward) else return
       project.change(it => it.house.move_opening(index, edge))
