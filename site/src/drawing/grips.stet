@@ -79,10 +79,17 @@ pub fn slid(rect: Rect, across: Int, down: Int) -> Rect {
   Rect { left, top, right: left + rect.width(), bottom: top + rect.depth() }
 }
 
-// Where an arrow key takes a room.
+// Where an arrow key takes a room, which is over any rooms that are in the way. If there's no space
+// beyond them, it's one metre on, for the house to refuse.
 pub fn stepped(house: House, index: Size, toward: Side) -> Rect {
   (across, down) = picking.step_toward(toward)
-  slid(house.rooms[index].rect, across, down)
+  rect = house.rooms[index].rect
+  for metres in 1..grid_width {
+    next = slid(rect, across * metres, down * metres)
+    if not house.rooms.any(room => room.rect != rect and room.rect.overlaps(next)) { return next }
+  }
+
+  slid(rect, across, down)
 }
 
 pub fn new_room(house: House, rect: Rect) -> Room {
@@ -91,12 +98,14 @@ pub fn new_room(house: House, rect: Rect) -> Room {
   Room { name: "Room {number}", kind: :living, rect }
 }
 
-// The first place on the grid where a room of three metres square would fit.
+// The first place on the grid where a room of three metres square would fit, or else a smaller one.
 pub fn free_place(house: House) -> Rect? {
-  for top in 0..=grid_depth - 3 {
-    for left in 0..=grid_width - 3 {
-      rect = Rect { left, top, right: left + 3, bottom: top + 3 }
-      if not house.rooms.any(room => room.rect.overlaps(rect)) { return rect }
+  for size in reverse 1..=3 {
+    for top in 0..=grid_depth - size {
+      for left in 0..=grid_width - size {
+        rect = Rect { left, top, right: left + size, bottom: top + size }
+        if not house.rooms.any(room => room.rect.overlaps(rect)) { return rect }
+      }
     }
   }
 

@@ -39,7 +39,7 @@ pub view About() {
       <h2>"Keys"</h2>
       <p>
         "Tab reaches each room and opening, and Enter selects it. The arrows move an opening, or a room "
-        "while Rooms is chosen, and Delete removes it."
+        "while Rooms is chosen, over any that are in the way. Delete removes it."
       </p>
       <shortcuts.Sheet commands={commands.all}/>
     </section>
