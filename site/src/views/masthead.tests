@@ -1,5 +1,5 @@
 import json
-import test_tabs { BrowserTab, becomes_true, css, open_tab, wait }
+import test_tabs { BrowserTab, becomes_true, css, open_tab, role, wait }
 import ../helpers { drag, open_two_rooms, press_at, results, saved_plan }
 import ../rules/helpers as houses
 import ../rules/samples { Sample }
@@ -89,4 +89,14 @@ test "whatever is done just before or after Print is pressed, the ideas are on s
   if is_edit_first { tab.click("Print") }
   expect becomes_true(10s, () => Printer.print.calls.size == 1)
   expect tab.count(css(".idea")) > 0
+}
+
+test "a saved plan that can't be read isn't swapped for the sample in silence" {
+  sound = json.encode(houses.plan_of(houses.two_rooms()))
+  tab = open_two_rooms()
+  expect tab.count(role(:alert)) == 0
+  tab.store(:local, "plan", each(sound[..sound.size - 9], sound.replace(`"left":6`, `"left":5`)))
+  tab.reload()
+  expect tab.texts(role(:alert))
+    == ["The plan that was saved in this browser couldn't be read, so this is a sample house."]
 }
