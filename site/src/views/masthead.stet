@@ -60,4 +60,9 @@ pub view Masthead() {
       </button>
     </div>
   </header>
+  if project.is_unreadable {
+    <p class="alert warning" role="alert">
+      "The plan that was saved in this browser couldn't be read, so this is a sample house."
+    </p>
+  }
 }

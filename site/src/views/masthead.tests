@@ -99,4 +99,7 @@ test "a saved plan that can't be read isn't swapped for the sample in silence" {
   tab.reload()
   expect tab.texts(role(:alert))
     == ["The plan that was saved in this browser couldn't be read, so this is a sample house."]
+
+  tab.press_in("Room: Hall", "delete")
+  expect tab.count(role(:alert)) == 0
 }
