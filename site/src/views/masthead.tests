@@ -1,7 +1,8 @@
 import json
 import test_tabs { BrowserTab, becomes_true, css, open_tab, role, wait }
-import ../helpers { drag, open_two_rooms, press_at, results, saved_plan }
+import ../helpers { drag, open_two_rooms, open_with, press_at, results, saved_plan }
 import ../rules/helpers as houses
+import ../rules/plan { Plan }
 import ../rules/samples { Sample }
 import ../state/printer { Printer }
 
@@ -102,4 +103,14 @@ test "a saved plan that can't be read isn't swapped for the sample in silence" {
 
   tab.press_in("Room: Hall", "delete")
   expect tab.count(role(:alert)) == 0
+}
+
+test "the longest name, and six winds' results, fit on A4" {
+  set_time_limit(120s)
+  name = "Lot 12, Bottom Camp: the second option that the family chose"
+  tab = open_with(Plan { ..houses.largest_plan(), name })
+  tab.resize(718, 1000)
+  tab.set_printing(true)
+  expect name.size == 60 and not tab.overflows_horizontally(css(".plan-name"))
+  expect tab.bounding_boxes(css("#results .result")).all(box => box.x + box.width <= 718.0)
 }
