@@ -20,4 +20,5 @@ h1 :global(svg) { width: 28px; height: 28px; color: var(--primary-text) }
 
 @media print {
   .commands { display: none }
+  .plan-name { flex-basis: 100%; max-width: none; padding-inline: 0 }
 }
