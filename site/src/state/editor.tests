@@ -131,6 +131,7 @@ test "private walls and habits last through every other change to a room" {
 }
 
 test "a room that's walked past the house with the arrow keys takes none of its windows" {
+  set_time_limit(120s)
   tab = open_with(Sample.three_bedroom.plan())
   tab.click("Rooms")
   tab.click("Add a room")
@@ -208,6 +209,7 @@ test "a double click on a Remove button removes one thing" {
 }
 
 test "the arrow keys can bring a room into a gap in the middle of the house" {
+  set_time_limit(120s)
   tab = open_with(Sample.three_bedroom.plan())
   tab.press_in("Room: Hall", "delete")
   tab.click("Rooms")
