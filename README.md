@@ -7,12 +7,23 @@ A house plan that shows which rooms get a breeze, by day and at night when the b
 - **See what happens.** The plan draws the air's routes and names the stuffy rooms. Press a room to see what comes in and what goes out.
 - **Try an idea** from *What would help*. Each shows its two main gains and its greatest loss, with the wind that they come in.
 
-The plan is kept in the browser, and can be printed or saved as a file. There's no server. The page is written in Stet, whose pages are experimental, and it has only been tried in Chromium.
+The plan is kept in the browser, and can be printed or saved as a file. What's typed in a field is kept on Enter or on leaving the field, and not on Escape or a reload. There's no server. The page is written in Stet, whose pages are experimental, and it has only been tried in Chromium.
 
     stet run --watch    # serves the page (needs Node 22.15 or later)
     stet test           # runs the tests, some of them in Chromium
     stet prove          # proves the claims
     stet release        # writes the site to site/dist
+
+## Questions to settle before a release
+
+The brief doesn't answer these, and each could mislead a family as it stands.
+
+1. **Should a private mark outlast its room?** It belongs to one room, and goes when that room is moved or removed. In the first sample, remove Bedroom 2, and the page suggests louvres in the wall that was private between it and Bedroom 1. The mark could pass to the neighbour's whole side instead.
+2. **Should a move be refused if two openings would meet?** Now the older one stays, and the page says that one was lost and can be undone. So a room that's pushed against a bedroom can put its open louvres in place of the bedroom's kept-shut window, even in a private wall.
+3. **Whose is a door that was put in a shared wall?** It goes with whichever room is moved or resized. Narrow the first sample's hall to 4 m, and Bedrooms 2 and 3 have no door, with no warning. It could stay with the room that isn't moved.
+4. **Should shelter fade with distance?** A wall is wholly sheltered by any room upwind of it. A shed of one square metre, 15 m away, can take a bedroom from 86 air changes an hour to none.
+5. **Is a gap among the rooms outdoors?** It counts as an open courtyard, however small, so an idea may put louvres into what was meant as a cupboard.
+6. **Is a bedroom's outside door shut at night?** It is now, even if it has a security screen and the family says that they leave it open.
 
 ## The rules that it keeps
 
@@ -24,16 +35,16 @@ These are proved for every plan, whenever the calculation finishes. That it fini
 | An opening that's kept shut carries nothing. Nor does one at a time when people shut it, or a bedroom door at night. Air only crosses by an open opening, from one side of it to the other. | `airflow` in airflow.stet |
 | Every other opening is in the calculation, once. | `streams` in airflow.stet |
 | Moving or refitting an opening keeps its habit. Moving, resizing or renaming a room keeps every private wall, and every opening's habit, kind and screen. It only loses an opening that lands on an older one. | `House` and its methods in house.stet, and `Grip.pull` in ../drawing/grips.stet |
-| Moving or resizing a room leaves an opening wherever another room has one of its own. That an opening keeps its owner through a run of edits is only tested. | `place_room` in house.stet |
+| Moving or resizing a room never carries off an opening that's another room's own, though it can replace one, as in question 2. Knowing whose it is after a run of edits is only tested. | `place_room` in house.stet |
 | Setting a habit or a private wall changes nothing else. Removing an opening leaves the rest as they were. Removing a room takes only its own marks, and the openings that are left with no wall. | `House`'s methods |
 | No suggestion adds an opening to a wall that the room on either side has marked private. *Try it* refuses one that would, accepts any other that fits, and changes nothing else. | `ideas` and `with_change` in advice.stet |
 | The first idea is the best by the page's score, over all the winds: no allowed metre of wall and no 15° turn beats it. If one of those would add a point, there is an idea. Each idea gives the score that it promises. | `ideas` in advice.stet |
 | Every room has exactly one result for each wind and door arrangement. Its litres are the air that enters that room, and its air changes an hour follow from those and the room's size. | `survey` in survey.stet |
 | Rooms never overlap, and each opening has a metre of wall to itself. | `House` in house.stet |
 
-**The compiler checks which controls can change what the family said,** by the claims in site/src/app.stet. Of the edits to a house, only the habit controls can change a habit, only the *Private wall* tool and its checkboxes can mark or unmark a wall, and only *Remove* and Delete can remove an opening or a room, apart from the loss in the table.
+**The compiler checks which functions can change what the family said,** by the claims in site/src/app.stet. Of the edits to a house, one function can change a habit, two can mark or unmark a wall, and one can remove an opening or a room, apart from the loss in the table. That only the right controls call them is only tested.
 
-**A saved plan or a file is checked as it's loaded,** and is refused if it breaks the table's last rule.
+**A saved plan or a file is checked as it's loaded,** and is refused, with a notice, if it breaks the table's last rule.
 
 **How much air moves is only tested,** and a house with no air moving would still keep every proved rule. The tests use houses worked out by hand, up to 16 rooms in a row, and generated plans with up to 16 rooms, wings and six winds. In those, each opening has to carry what the flow law gives, but for rounding, and each wall's shelter is compared with exact geometry. These are also only tested:
 
@@ -41,19 +52,18 @@ These are proved for every plan, whenever the calculation finishes. That it fini
 - That the later ideas are the next best. They're compared with trying every allowed metre of wall and every turn, on the same kind of generated plans.
 - That each control acts on the opening or room that was chosen, and that ideas and results are worked out for the plan on show.
 - The steps that swap in a whole plan: the end of a drag, undo, saving, files and another tab's changes.
-- All that the page draws and says. The print layout was only looked at.
+- All that the page draws and says. On paper, only the ideas, the plan's name and the width of the results are tested.
 
 ## The model
 
 It's a sketch for comparing plans, and hasn't been checked against a real house. Wind presses on each outside wall by Swami and Chandra's fit for low buildings, and a wall behind another part of the house counts as sheltered. Each opening passes air by the square root of the pressure across it. Heat, sun, fans, gusts and verandahs are left out, so a room with only one thing open gets no air here. Where streams meet in a room they really mix, and the routes show one way of pairing them.
 
-The brief left these open, and they should be checked with the provider and the families:
+The brief left these open too, and they should be checked with the provider and the families:
 
 - **Stuffy** is under 10 air changes an hour, and **breezy** is 30 or more. Those limits, the sizes of the openings, the screens' effect and the score's weights are rules of thumb.
 - **There are two door arrangements,** day and night. At night every door in a bedroom's wall is shut, whatever its habit says. An open doorway isn't.
-- **A private wall** is one whole side of a room. The mark moves with that room, and goes if the room is removed, even from a wall that it shared. People can still put an opening there themselves.
-- **An opening in an outside wall stays with its room,** even if another room comes up against it. One that's put in a shared wall goes with whichever room is moved.
-- **If moving or resizing a room brings two openings together,** the older one stays, even if the newer one was kept shut. The page says that one was lost.
+- **A private wall** is one whole side of a room. People can still put an opening there themselves.
+- **An opening in an outside wall stays with its room,** even if another room comes up against it.
 - **Ideas** are screened louvres in an outside wall, a high vent in an inside wall that isn't a bathroom's, or a turn. They're ranked one at a time, and never ask anyone to open what they keep shut.
 - **The samples' houses and winds are made up.** A plan has up to 16 rectangular rooms on a grid of 20 by 14 metres, and up to six winds.
 
