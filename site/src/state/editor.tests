@@ -229,3 +229,12 @@ test "Add a room uses a smaller space if that's all there is" {
   tab.click("Add a room")
   expect rects(tab).get(1) == (18, 0, 20, 2)
 }
+
+test "a neighbour's whole side takes over a private mark, and keeps its openings" {
+  tab = open_with(Sample.three_bedroom.plan())
+  tab.press_in("Room: Bedroom 1", "enter")
+  tab.click("Remove this room")
+  expect saved_plan(tab).house.rooms[0].private_sides == [:right]
+  expect tab.is_visible("Living room's east wall is now private.")
+  expect tab.is_visible("Show Open doorway: Living room to Hall")
+}

@@ -90,3 +90,17 @@ test "the ideas on the page are for the whole plan, with all its winds" {
   tab.click(css(".idea:first-child button"))
   expect saved_plan(tab) == advice.with_change(plan, expected[0].change)
 }
+
+test "a wall stays private when the room that marked it is removed" {
+  tab = open_with(Sample.three_bedroom.plan())
+  tab.press_in("Room: Bedroom 2", "delete")
+  expect not titles(tab).is_empty()
+  expect not titles(tab).has("Screened louvres: Bedroom 1, east wall")
+  expect tab.is_visible("Bedroom 1's east wall is now private.")
+
+  // The hall only met that wall at a corner.
+  rooms = saved_plan(tab).house.rooms
+  expect rooms[2].private_sides == [:left, :right] and rooms[4].private_sides.is_empty()
+  tab.click("Undo")
+  expect saved_plan(tab) == Sample.three_bedroom.plan() and tab.is_disabled("Undo")
+}
