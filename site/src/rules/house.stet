@@ -48,6 +48,12 @@ pub type House { pub readonly rooms: List<Room> = [], pub readonly openings: Lis
   claim every method except [mark_private, unmark_private, remove_room] {
     keeps_private_walls(old self, self)
   }
+  // A private wall stays private while it stands, unless it's unmarked or its room takes it along.
+  claim every method except [mark_private, unmark_private, place_room] {
+    every edge: Edge {
+      if (old self).is_private(edge) and is_wall(@rooms, edge) { @is_private(edge) }
+    }
+  }
 
 pub House is Json
 
