@@ -18,7 +18,6 @@ The plan is kept in the browser, and can be printed or saved as a file. What's t
 
 The brief doesn't answer these, and each could mislead a family as it stands.
 
-1. **Should a private mark outlast its room?** It belongs to one room, and goes when that room is moved or removed. In the first sample, remove Bedroom 2, and the page suggests louvres in the wall that was private between it and Bedroom 1. The mark could pass to the neighbour's whole side instead.
 2. **Should a move be refused if two openings would meet?** Now the older one stays, and the page says that one was lost and can be undone. So a room that's pushed against a bedroom can put its open louvres in place of the bedroom's kept-shut window, even in a private wall.
 3. **Whose is a door that was put in a shared wall?** It goes with whichever room is moved or resized. Narrow the first sample's hall to 4 m, and Bedrooms 2 and 3 have no door, with no warning. It could stay with the room that isn't moved.
 4. **Should shelter fade with distance?** A wall is wholly sheltered by any room upwind of it. A shed of one square metre, 15 m away, can take a bedroom from 86 air changes an hour to none.
@@ -36,13 +35,14 @@ These are proved for every plan, whenever the calculation finishes. That it fini
 | Every other opening is in the calculation, once. | `streams` in airflow.stet |
 | Moving or refitting an opening keeps its habit. Moving, resizing or renaming a room keeps every private wall, and every opening's habit, kind and screen. It only loses an opening that lands on an older one. | `House` and its methods in house.stet, and `Grip.pull` in ../drawing/grips.stet |
 | Moving or resizing a room never carries off an opening that's another room's own, though it can replace one, as in question 2. Knowing whose it is after a run of edits is only tested. | `place_room` in house.stet |
-| Setting a habit or a private wall changes nothing else. Removing an opening leaves the rest as they were. Removing a room takes only its own marks, and the openings that are left with no wall. | `House`'s methods |
+| Setting a habit or a private wall changes nothing else. Removing an opening leaves the rest as they were. Removing a room takes only the openings that are left with no wall. | `House`'s methods |
+| After a room is removed, every metre of wall that was private and still stands is private. Only the neighbours' sides that touched its private sides gain a mark. | `House` and `remove_room` in house.stet |
 | No suggestion adds an opening to a wall that the room on either side has marked private. *Try it* refuses one that would, accepts any other that fits, and changes nothing else. | `ideas` and `with_change` in advice.stet |
 | The first idea is the best by the page's score, over all the winds: no allowed metre of wall and no 15° turn beats it. If one of those would add a point, there is an idea. Each idea gives the score that it promises. | `ideas` in advice.stet |
 | Every room has exactly one result for each wind and door arrangement. Its litres are the air that enters that room, and its air changes an hour follow from those and the room's size. | `survey` in survey.stet |
 | Rooms never overlap, and each opening has a metre of wall to itself. | `House` in house.stet |
 
-**The compiler checks which functions can change what the family said,** by the claims in site/src/app.stet. Of the edits to a house, one function can change a habit, two can mark or unmark a wall, and one can remove an opening or a room, apart from the loss in the table. That only the right controls call them is only tested.
+**The compiler checks which functions can change what the family said,** by the claims in site/src/app.stet. Of the edits to a house, one function can change a habit, two can mark or unmark a wall, and one can remove an opening or a room, which passes on the room's marks, apart from the loss in the table. That only the right controls call them is only tested.
 
 **A saved plan or a file is checked as it's loaded,** and is refused, with a notice, if it breaks the table's last rule.
 
@@ -63,6 +63,7 @@ The brief left these open too, and they should be checked with the provider and 
 - **Stuffy** is under 10 air changes an hour, and **breezy** is 30 or more. Those limits, the sizes of the openings, the screens' effect and the score's weights are rules of thumb.
 - **There are two door arrangements,** day and night. At night every door in a bedroom's wall is shut, whatever its habit says. An open doorway isn't.
 - **A private wall** is one whole side of a room. People can still put an opening there themselves.
+- **A private mark outlasts its room.** When a room is removed, each neighbour that touched one of its private sides has its own whole side there marked, and a notice names them. One Undo takes it all back. A room that's moved or resized takes its marks along.
 - **An opening in an outside wall stays with its room,** even if another room comes up against it.
 - **Ideas** are screened louvres in an outside wall, a high vent in an inside wall that isn't a bathroom's, or a turn. They're ranked one at a time, and never ask anyone to open what they keep shut.
 - **The samples' houses and winds are made up.** A plan has up to 16 rectangular rooms on a grid of 20 by 14 metres, and up to six winds.

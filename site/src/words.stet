@@ -39,6 +39,18 @@ pub fn stuffy_sentence(house: House, stuffy: [Size]) -> Text {
   if stuffy.size == 1 { "{names} is stuffy." } else { "{names} are stuffy." }
 }
 
+// Names the walls that take over this room's private marks when it's removed, if any do.
+pub fn inherited_marks_sentence(plan: Plan, removed: Size) -> Text? {
+  var walls = List<Text>()
+  for index, room in plan.house.rooms {
+    side = room.side_private_to(plan.house.rooms[removed]) else continue
+    walls.push("{room_name(plan.house, index)}'s {plan.outlook(side).label} wall")
+  }
+
+  if walls.is_empty() { return none }
+  "{listed(walls)} {if walls.size == 1 { "is" } else { "are" }} now private."
+}
+
 pub fn explain(refusal: Refusal) -> Text {
   match refusal {
     :overlap => "Another room is in the way."

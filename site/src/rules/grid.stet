@@ -17,6 +17,15 @@ pub table Side | bearing: Int {
 
 pub fn Side.is_upright(self) -> Bool { self is :left | :right }
 
+pub fn Side.opposite(self) -> Side {
+  match self {
+    :top => :bottom
+    :right => :left
+    :bottom => :top
+    :left => :right
+  }
+}
+
 // One metre of a grid line. It starts at the corner (x, y), and runs down if it's upright and to
 // the right if it isn't.
 pub data Edge { x: Column, y: Row, is_upright: Bool }
@@ -77,6 +86,21 @@ pub fn Rect.side_of(self, edge: Edge) -> Side? {
   if not edge.is_upright and @left <= edge.x < @right {
     if edge.y == @top { return :top }
     if edge.y == @bottom { return :bottom }
+  }
+
+  none
+}
+
+// The side that the other rectangle stands against. Meeting at a corner doesn't count.
+pub fn Rect.side_against(self, other: Rect) -> Side? {
+  if @top < other.bottom and other.top < @bottom {
+    if other.right == @left { return :left }
+    if other.left == @right { return :right }
+  }
+
+  if @left < other.right and other.left < @right {
+    if other.bottom == @top { return :top }
+    if other.top == @bottom { return :bottom }
   }
 
   none

@@ -8,6 +8,29 @@ pub const max_rooms = 16
 pub data Room { name: Text, kind: RoomKind, rect: Rect, private_sides: List<Side> = [] }
 pub Room is Json
 
+// The side of this room, if any, that touches one of the other's private sides.
+pub fn Room.side_private_to(self, other: Room) -> Side? {
+  claim if not @rect.overlaps(other.rect) {
+    every side: Side {
+      (result == some(side)) == shares_private_wall(self, side, other)
+    }
+  }
+
+  side = try @rect.side_against(other.rect)
+  spec along = if side.is_upright() { other.rect.top } else { other.rect.left }
+  prove other.rect.side_of(@rect.edge_at(side, along)) == some(side.opposite())
+  if other.private_sides.has(side.opposite()) { side } else { none }
+}
+
+// Some metre of this side is also part of a side that the other room has marked.
+spec fn shares_private_wall(room: Room, side: Side, other: Room) -> Bool {
+  any edge: Edge {
+    room.rect.side_of(edge) == some(side)
+      and other.rect.side_of(edge) is some(marked)
+      and other.private_sides.has(marked)
+  }
+}
+
 pub data Opening {
   edge: Edge,
   kind: OpeningKind,
@@ -333,17 +356,39 @@ spec fn is_unmarked(before: Room, after: Room, edge: Edge) -> Bool {
   }
 }
 
-// The openings in a neighbour's wall stay, and the room's others go with it.
+// The openings in a neighbour's wall stay, and the room's others go with it. A neighbour that
+// touched one of its private sides has its own side there marked.
 pub fn House.remove_room(edit self, index: Size) {
   require index < @rooms.size
-  claim @rooms == (old @rooms)[..index] + (old @rooms)[index + 1..]
+  claim @rooms.size == old @rooms.size - 1
+  claim every i, room in @rooms {
+    inherits_marks((old @rooms)[if i < index { i } else { i + 1 }], room, old @rooms[index])
+  }
+
   claim every opening: Opening {
     @openings.has(opening) == ((old @openings).has(opening) and is_wall(@rooms, opening.edge))
   }
 
   openings = replace(edit @openings, [])
-  _ = @rooms.remove(index)
+  removed = @rooms.remove(index)
+  @rooms = @rooms.map(room => room.with_marks_from(removed))
   @refit(openings)
+}
+
+fn Room.with_marks_from(self, removed: Room) -> Room {
+  claim if not @rect.overlaps(removed.rect) { inherits_marks(self, result, removed) }
+
+  side = @side_private_to(removed) else return self
+  Room { ..self, private_sides: @private_sides.filter(other => other != side) + [side] }
+}
+
+// The room has gained a mark on any side that shared a metre of the removed room's private walls,
+// and nothing else has changed.
+spec fn inherits_marks(before: Room, after: Room, removed: Room) -> Bool {
+  after == Room { ..before, private_sides: after.private_sides } and every side: Side {
+    after.private_sides.has(side)
+      == (before.private_sides.has(side) or shares_private_wall(before, side, removed))
+  }
 }
 
 // Puts these back, in order, wherever there's a blank wall for them.

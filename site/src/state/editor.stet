@@ -182,6 +182,10 @@ pub fn remove_selected() {
   match replace(edit @selection, :nothing) {
     :nothing => {}
     :opening(index) => project.change(it => it.house.remove_opening(index))
-    :room(index) => project.change(it => it.house.remove_room(index))
+    :room(index) => {
+      notice = words.inherited_marks_sentence(project.plan, index)
+      project.change(it => it.house.remove_room(index))
+      if notice is some(text) { toasts.show(text, duration: 10s) }
+    }
   }
 }

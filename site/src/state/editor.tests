@@ -238,3 +238,14 @@ test "a neighbour's whole side takes over a private mark, and keeps its openings
   expect tab.is_visible("Living room's east wall is now private.")
   expect tab.is_visible("Show Open doorway: Living room to Hall")
 }
+
+test "the notice names each neighbour that takes over a mark, and there's none if nobody does" {
+  var plan = Sample.three_bedroom.plan()
+  plan.house.mark_private(5, :top, true)
+  plan.turn_by(90)
+  tab = open_with(plan)
+  tab.press_in("Room: Kitchen", "delete")
+  expect not tab.has_text(css("body"), "now private")
+  tab.press_in("Room: Hall", "delete")
+  expect tab.is_visible("Bedroom 1's west wall and Bedroom 2's west wall are now private.")
+}
