@@ -249,3 +249,31 @@ test "the notice names each neighbour that takes over a mark, and there's none i
   tab.press_in("Room: Hall", "delete")
   expect tab.is_visible("Bedroom 1's west wall and Bedroom 2's west wall are now private.")
 }
+
+test "a typed size that would bring two openings together is refused" {
+  tab = open_with(Sample.three_bedroom.plan())
+  tab.press_in("Room: Living room", "enter")
+  tab.type("Width in metres", "1")
+  tab.press("enter")
+  expect saved_plan(tab) == Sample.three_bedroom.plan() and tab.count(css(".opening")) == 16
+  expect tab.is_visible("Two openings would meet.") and tab.value("Width in metres") == "6"
+}
+
+test "a drag stops short of a neighbour's window, and an arrow key hops over it" {
+  set_time_limit(120s)
+  tab = open_with(Sample.three_bedroom.plan())
+  tab.click("Rooms")
+  drag(tab, (0.5, 2.5), (1.5, 3.5))
+  tab.click("Louvres")
+  press_at(tab, 2.0, 3.5)
+  tab.click("Rooms")
+  drag(tab, (0.5, 2.5), (1.5, 2.5))
+  expect rects(tab)[8] == (1, 2, 3, 4) and tab.count(css(".opening")) == 17
+  drag(tab, (1.5, 2.5), (1.5, 3.5))
+  expect rects(tab)[8] == (1, 2, 3, 4) and tab.count(css(".opening")) == 17
+  tab.press("down")
+  expect rects(tab)[8] == (1, 4, 3, 6) and tab.count(css(".opening")) == 17
+
+  window = saved_plan(tab).house.openings[2]
+  expect window.edge == houses.upright(3, 4) and window.habit == :kept_shut
+}
