@@ -65,7 +65,7 @@ pub type House { pub readonly rooms: List<Room> = [], pub readonly openings: Lis
   }
   // What the family has said lasts through every edit, including one that's added later. Each of
   // the exceptions claims just what it changes.
-  claim every method except [set_habit, remove_opening, place_room, remove_room] {
+  claim every method except [set_habit, remove_opening, remove_room] {
     keeps_habits(old self, self)
   }
   claim every method except [mark_private, unmark_private, remove_room] {
