@@ -18,8 +18,6 @@ The plan is kept in the browser, and can be printed or saved as a file. What's t
 
 The brief doesn't answer these, and each could mislead a family as it stands.
 
-2. **Should a move be refused if two openings would meet?** Now the older one stays, and the page says that one was lost and can be undone. So a room that's pushed against a bedroom can put its open louvres in place of the bedroom's kept-shut window, even in a private wall.
-3. **Whose is a door that was put in a shared wall?** It goes with whichever room is moved or resized. Narrow the first sample's hall to 4 m, and Bedrooms 2 and 3 have no door, with no warning. It could stay with the room that isn't moved.
 4. **Should shelter fade with distance?** A wall is wholly sheltered by any room upwind of it. A shed of one square metre, 15 m away, can take a bedroom from 86 air changes an hour to none.
 5. **Is a gap among the rooms outdoors?** It counts as an open courtyard, however small, so an idea may put louvres into what was meant as a cupboard.
 6. **Is a bedroom's outside door shut at night?** It is now, even if it has a security screen and the family says that they leave it open.
@@ -33,8 +31,8 @@ These are proved for every plan, whenever the calculation finishes. That it fini
 | The air entering each room equals the air leaving it, to the litre. Each flow is a sum over unbroken routes from outside to outside. | `always_balances` in route.stet |
 | An opening that's kept shut carries nothing. Nor does one at a time when people shut it, or a bedroom door at night. Air only crosses by an open opening, from one side of it to the other. | `airflow` in airflow.stet |
 | Every other opening is in the calculation, once. | `streams` in airflow.stet |
-| Moving or refitting an opening keeps its habit. Moving, resizing or renaming a room keeps every private wall, and every opening's habit, kind and screen. It only loses an opening that lands on an older one. | `House` and its methods in house.stet, and `Grip.pull` in ../drawing/grips.stet |
-| Moving or resizing a room never carries off an opening that's another room's own, though it can replace one, as in question 2. Knowing whose it is after a run of edits is only tested. | `place_room` in house.stet |
+| Moving or refitting an opening keeps its habit. Moving, resizing or renaming a room keeps every private wall, and every opening with its habit, kind and screen. A move or a new size is refused just when rooms would overlap or two openings would meet. | `House` and its methods in house.stet, and `Grip.pull` in ../drawing/grips.stet |
+| Moving or resizing a room never carries off an opening that's another room's own. Knowing whose it is after a run of edits is only tested. | `place_room` in house.stet |
 | Setting a habit or a private wall changes nothing else. Removing an opening leaves the rest as they were. Removing a room takes only the openings that are left with no wall. | `House`'s methods |
 | After a room is removed, every metre of wall that was private and still stands is private. Only the neighbours' sides that touched its private sides gain a mark. | `House` and `remove_room` in house.stet |
 | No suggestion adds an opening to a wall that the room on either side has marked private. *Try it* refuses one that would, accepts any other that fits, and changes nothing else. | `ideas` and `with_change` in advice.stet |
@@ -42,7 +40,7 @@ These are proved for every plan, whenever the calculation finishes. That it fini
 | Every room has exactly one result for each wind and door arrangement. Its litres are the air that enters that room, and its air changes an hour follow from those and the room's size. | `survey` in survey.stet |
 | Rooms never overlap, and each opening has a metre of wall to itself. | `House` in house.stet |
 
-**The compiler checks which functions can change what the family said,** by the claims in site/src/app.stet. Of the edits to a house, one function can change a habit, two can mark or unmark a wall, and one can remove an opening or a room, which passes on the room's marks, apart from the loss in the table. That only the right controls call them is only tested.
+**The compiler checks which functions can change what the family said,** by the claims in site/src/app.stet. Of the edits to a house, one function can change a habit, two can mark or unmark a wall, and one can remove an opening or a room, which passes on the room's marks. That only the right controls call them is only tested.
 
 **A saved plan or a file is checked as it's loaded,** and is refused, with a notice, if it breaks the table's last rule.
 
@@ -65,6 +63,8 @@ The brief left these open too, and they should be checked with the provider and 
 - **A private wall** is one whole side of a room. People can still put an opening there themselves.
 - **A private mark outlasts its room.** When a room is removed, each neighbour that touched one of its private sides has its own whole side there marked, and a notice names them. One Undo takes it all back. A room that's moved or resized takes its marks along.
 - **An opening in an outside wall stays with its room,** even if another room comes up against it.
+- **Two openings can't meet.** A place where they would is treated like one where rooms would overlap: a drag stays where it last fitted, the arrow keys hop over it, and a typed size is refused.
+- **A door in a shared wall goes with whichever room is moved or resized,** since the page can't know whose it is.
 - **Ideas** are screened louvres in an outside wall, a high vent in an inside wall that isn't a bathroom's, or a turn. They're ranked one at a time, and never ask anyone to open what they keep shut.
 - **The samples' houses and winds are made up.** A plan has up to 16 rectangular rooms on a grid of 20 by 14 metres, and up to six winds.
 

@@ -54,6 +54,7 @@ pub fn inherited_marks_sentence(plan: Plan, removed: Size) -> Text? {
 pub fn explain(refusal: Refusal) -> Text {
   match refusal {
     :overlap => "Another room is in the way."
+    :openings_meet => "Two openings would meet."
     :too_many_rooms => "A plan can have up to {house.max_rooms} rooms."
     :no_wall => "Openings go in walls."
     :taken => "There's already an opening there."

@@ -79,14 +79,16 @@ pub fn slid(rect: Rect, across: Int, down: Int) -> Rect {
   Rect { left, top, right: left + rect.width(), bottom: top + rect.depth() }
 }
 
-// Where an arrow key takes a room, which is over any rooms that are in the way. If there's no space
-// beyond them, it's one metre on, for the house to refuse.
+// Where an arrow key takes a room, which is over any places that the house refuses. If there's no
+// space beyond them, it's one metre on, for the house to refuse.
 pub fn stepped(house: House, index: Size, toward: Side) -> Rect {
   (across, down) = picking.step_toward(toward)
   rect = house.rooms[index].rect
   for metres in 1..grid_width {
     next = slid(rect, across * metres, down * metres)
-    if not house.rooms.any(room => room.rect != rect and room.rect.overlaps(next)) { return next }
+    var trial = copy house
+    trial.place_room(index, next) catch _ { continue }
+    return next
   }
 
   slid(rect, across, down)

@@ -46,7 +46,7 @@ pub Opening is Json
 // Somewhere that air can be. A room is known by its place in the house's list.
 pub type Space = outside | room(Size)
 
-pub type Refusal = overlap | too_many_rooms | no_wall | taken
+pub type Refusal = overlap | openings_meet | too_many_rooms | no_wall | taken
 
 pub type House { pub readonly rooms: List<Room> = [], pub readonly openings: List<Opening> = [] }
   claim @rooms.size <= max_rooms
@@ -239,11 +239,12 @@ pub fn House.add_room(edit self, room: Room) {
   @rooms.push(room)
 }
 
-// Moves or resizes a room. It takes along the openings that it owns or shares, and where two would
-// then meet, the older one is kept.
+// Moves or resizes a room. It takes along the openings that it owns or shares, and is refused if
+// two would then meet.
 pub fn House.place_room(edit self, index: Size, rect: Rect) {
   require index < @rooms.size
-  claim succeeds == every i, it in old @rooms { i == index or not it.rect.overlaps(rect) }
+  spec is_clear = every i, it in old @rooms { i == index or not it.rect.overlaps(rect) }
+  claim succeeds == (is_clear and not would_meet(old self, old @rooms[index].rect, rect))
   claim if fails { identical(self, old self) }
   claim if succeeds {
     only_room_is(old @rooms, @rooms, index, Room { ..old @rooms[index], rect })
@@ -251,10 +252,10 @@ pub fn House.place_room(edit self, index: Size, rect: Rect) {
 
   claim if succeeds { are_carried(old self, self, index) }
 
-  // No other room is left without an opening where it had one of its own.
-  claim every opening in old @openings {
+  // Another room's own openings stay where they are.
+  claim every i, opening in old @openings {
     if belongs_elsewhere(old self, opening, old @rooms[index].rect) {
-      @openings.any(it => it.edge == opening.edge)
+      @openings[i].edge == opening.edge
     }
   }
 
@@ -264,15 +265,12 @@ pub fn House.place_room(edit self, index: Size, rect: Rect) {
   }
 
   carried = @openings.map(it => @carried(it, @rooms[index].rect, rect))
-  @openings.clear()
-  @rooms[index].rect = rect
-  prove every i, opening in old @openings {
-    if belongs_elsewhere(old self, opening, old @rooms[index].rect) {
-      carried[i].edge == opening.edge and is_wall(@rooms, opening.edge)
-    }
+  for later, opening in carried {
+    if carried[..later].any(it => it.edge == opening.edge) { fail Refusal.openings_meet }
   }
 
-  @refit(carried)
+  @rooms[index].rect = rect
+  @openings = carried
 }
 
 // What becomes of an opening when the room at `from` is moved to `to`.
@@ -283,19 +281,27 @@ fn House.carried(self, opening: Opening, from: Rect, to: Rect) -> Opening {
   Opening { ..opening, edge, noted_owner: owner }
 }
 
-// The room at `index` has carried the openings, each with its kind, screen and habit, and one is
-// only lost to an older one in the same place.
+// The room at `index` has carried the openings, each with its kind, screen and habit, and none is
+// lost.
 pub spec fn are_carried(before: House, after: House, index: Size) -> Bool {
   (from, to) = (before.rooms[index].rect, after.rooms[index].rect)
   if from == to { return after.openings == before.openings }
-  carried = before.openings.map(it => {
-    edge = if belongs_elsewhere(before, it, from) { it.edge } else { from.carry(it.edge, to) }
-    Opening { ..it, edge, noted_owner: before.owner_of(it) }
+  after.openings == before.openings.map(it => {
+    Opening { ..it, edge: destination(before, it, from, to), noted_owner: before.owner_of(it) }
   })
+}
 
-  after.openings.all(it => carried.has(it)) and every i, it in carried {
-    after.openings.has(it) or any older in 0..i { carried[older].edge == it.edge }
+// Two openings would be in one place if the room at `from` were moved to `to`.
+spec fn would_meet(house: House, from: Rect, to: Rect) -> Bool {
+  any i, one in house.openings {
+    any j, other in house.openings {
+      i != j and destination(house, one, from, to) == destination(house, other, from, to)
+    }
   }
+}
+
+spec fn destination(house: House, opening: Opening, from: Rect, to: Rect) -> Edge {
+  if belongs_elsewhere(house, opening, from) { opening.edge } else { from.carry(opening.edge, to) }
 }
 
 // The opening has an owner, and it isn't the room at `rect`.
@@ -369,10 +375,9 @@ pub fn House.remove_room(edit self, index: Size) {
     @openings.has(opening) == ((old @openings).has(opening) and is_wall(@rooms, opening.edge))
   }
 
-  openings = replace(edit @openings, [])
   removed = @rooms.remove(index)
   @rooms = @rooms.map(room => room.with_marks_from(removed))
-  @refit(openings)
+  @openings = @openings.filter(it => is_wall(@rooms, it.edge))
 }
 
 fn Room.with_marks_from(self, removed: Room) -> Room {
@@ -388,25 +393,5 @@ spec fn inherits_marks(before: Room, after: Room, removed: Room) -> Bool {
   after == Room { ..before, private_sides: after.private_sides } and every side: Side {
     after.private_sides.has(side)
       == (before.private_sides.has(side) or shares_private_wall(before, side, removed))
-  }
-}
-
-// Puts these back, in order, wherever there's a blank wall for them.
-fn House.refit(edit self, openings: [Opening]) {
-  proved require @openings.is_empty()
-  claim identical(@rooms, old @rooms)
-  claim every opening in @openings { openings.has(opening) }
-  claim every opening in openings {
-    if is_wall(@rooms, opening.edge) { @openings.any(it => it.edge == opening.edge) }
-  }
-
-  claim every i, opening in openings {
-    @openings.has(opening)
-      or not is_wall(@rooms, opening.edge)
-      or any older in 0..i { openings[older].edge == opening.edge }
-  }
-
-  for opening in openings {
-    if @is_blank(opening.edge) { @openings.push(opening) }
   }
 }

@@ -61,9 +61,7 @@ test "an opening in an outside wall stays with its room, however rooms come and 
       house.place_room(index, rect) catch _ { continue }
     }
 
-    // Where two openings meet, the page says that one was lost, and this undoes it.
-    if house.openings.size < start.openings.size { house = copy before }
-
+    expect house.openings.size == start.openings.size
     for i, opening in start.openings {
       side = start.facing(opening.edge) else continue
       owner = start.rooms.find_where(it => it.rect.side_of(opening.edge) == side)
@@ -91,11 +89,11 @@ test "a house that was saved before owners were noted still opens" {
   expect house.owner_of(house.openings[0]) == :right and house.openings[0].habit == :kept_shut
 }
 
-test "when a shrinking wall brings two openings together, the older one is kept" {
+test "when a shrinking wall would bring two openings together, it's refused" {
   var house = two_rooms()
   house.add_opening(Opening { edge: upright(9, 4), kind: :vent })
-  house.place_room(1, Rect { left: 6, top: 2, right: 9, bottom: 4 })
-  expect house.openings.map(opening => opening.kind) == [:louvres, :door, :window]
+  expect house.place_room(1, Rect { left: 6, top: 2, right: 9, bottom: 4 }) fails :openings_meet
+  expect house.openings.map(opening => opening.kind) == [:louvres, :door, :window, :vent]
 }
 
 test "a removed room leaves only the openings in its neighbour's wall" {

@@ -130,7 +130,6 @@ pub fn release(pointer: Int) {
   if held.pointer != pointer { return }
   @drag = none
   project.save(held.draft)
-  report_lost_openings(held.start.house)
   if held.grip is :new_room(_) and held.start.house.rooms.size == max_rooms {
     toasts.show(words.explain(:too_many_rooms), kind: :warning)
   }
@@ -151,18 +150,7 @@ pub fn nudge(toward: Side) {
   }
 }
 
-pub fn reshape(index: Size, rect: Rect) {
-  before = copy project.plan.house
-  project.change(it => it.house.place_room(index, rect))
-  report_lost_openings(before)
-}
-
-fn report_lost_openings(before: House) {
-  lost = before.openings.size - project.plan.house.openings.size
-  if lost <= 0 { return }
-  them = if lost == 1 { "it" } else { "them" }
-  toasts.show("{lost.with_noun("opening", "openings")} no longer fitted. Undo brings {them} back.")
-}
+pub fn reshape(index: Size, rect: Rect) { project.change(it => it.house.place_room(index, rect)) }
 
 pub fn add_room() {
   house = copy project.plan.house

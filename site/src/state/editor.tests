@@ -38,15 +38,16 @@ test "a room that's dragged onto another stays where it last fitted" {
   expect rects(tab) == [(2, 2, 6, 5), (6, 6, 9, 9)] and tab.count(css(".opening")) == 3
 }
 
-test "a room is resized by a corner, and says if that cost an opening" {
+test "a room is resized by a corner, and stays as it last fitted if two openings would meet" {
   tab = open_two_rooms()
   tab.click("High vent")
   press_at(tab, 9.0, 4.5)
   tab.click("Rooms")
   press_at(tab, 7.5, 3.5)
-  drag(tab, (9.0, 5.0), (11.0, 4.0))
-  expect rects(tab)[1] == (6, 2, 11, 4)
-  expect tab.is_visible("1 opening no longer fitted. Undo brings it back.")
+  start_drag(tab, (9.0, 5.0), (11.0, 5.0))
+  point_to(tab, 11.0, 4.0)
+  tab.pointer_up()
+  expect rects(tab)[1] == (6, 2, 11, 5) and tab.count(css(".opening")) == 4
 }
 
 test "Escape while a room is being drawn leaves nothing behind" {
@@ -276,4 +277,16 @@ test "a drag stops short of a neighbour's window, and an arrow key hops over it"
 
   window = saved_plan(tab).house.openings[2]
   expect window.edge == houses.upright(3, 4) and window.habit == :kept_shut
+}
+
+test "an arrow key that has nowhere to hop to says that two openings would meet" {
+  var house = House.empty()
+  house.add_room(houses.room(:living, 0, 0, 2, 3))
+  house.add_room(houses.room(:bedroom, 2, 1, 4, 3))
+  house.add_opening(Opening { edge: houses.upright(2, 0), kind: :window })
+  house.add_opening(Opening { edge: houses.upright(2, 1), kind: :vent })
+  tab = open_with(houses.plan_of(house))
+  tab.click("Rooms")
+  tab.press_in("Room: Bedroom", "up")
+  expect tab.is_visible("Two openings would meet.") and tab.is_disabled("Undo")
 }
