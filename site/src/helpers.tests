@@ -3,6 +3,7 @@ import json
 import test_tabs { BrowserTab, css, open_blank_tab }
 import ./rules/helpers { plan_of, two_rooms }
 import ./rules/plan { Plan }
+import ./rules/samples { Sample }
 
 pub fn open_with(start: Plan) -> BrowserTab {
   tab = open_blank_tab()
@@ -14,6 +15,16 @@ pub fn open_with(start: Plan) -> BrowserTab {
 
 // The rules' tests work out this house's flows by hand.
 pub fn open_two_rooms() -> BrowserTab { open_with(plan_of(two_rooms())) }
+
+// The first sample with its hall 4 m wide, which leaves a closed gap of 2 m² at the hall's end.
+pub fn open_with_narrow_hall() -> BrowserTab {
+  tab = open_with(Sample.three_bedroom.plan())
+  tab.press_in("Room: Hall", "enter")
+  tab.type("Width in metres", "4")
+  tab.press("enter")
+  tab.click("Done")
+  tab
+}
 
 pub fn saved_plan(tab: BrowserTab) -> Plan {
   json.try_decode<Plan>(tab.stored(:local, "plan") else "") else panic("no plan is saved")

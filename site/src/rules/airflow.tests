@@ -1,4 +1,7 @@
-import ./helpers { RoomCount, Sketch, level, plan_of, rambling_plan, two_rooms, upright, westerly }
+import ./helpers {
+  RoomCount, Sketch, first_room_changes, level, lone_bedroom, plan_of, rambling_plan, two_rooms,
+  upright, westerly,
+}
 
 fn blow(built: House, arrangement: Arrangement) -> Airflow {
   airflow(plan_of(built), westerly(), arrangement)
@@ -172,4 +175,15 @@ test "the grid can be full of rooms, with every metre of wall open" {
   for edge in house.walls() { house.add_opening(Opening { edge, kind: :doorway }) }
   gale = Wind { ..westerly(), from: each(:west, :north, :south_east), speed: 60 }
   expect expect_model_flows(Plan { ..plan_of(house), shelter: :open_ground }, gale, :day) > 100_000
+}
+
+test "a window lets air out into a courtyard of nine square metres, but not into a smaller gap" {
+  (width, depth, changes) = each((3, 3, 97), (2, 4, 0))
+  var house = lone_bedroom(2, 4)
+  (right, bottom) = (5 + width, 4 + depth)
+  house.add_room(helpers.room(:hall, 5, 3, right, 4))
+  house.add_room(helpers.room(:hall, right, 4, right + 1, bottom))
+  house.add_room(helpers.room(:hall, 5, bottom, right, bottom + 1))
+  if depth == 4 { house.add_room(helpers.room(:hall, 4, 7, 5, 8)) }
+  expect first_room_changes(plan_of(house)) == [changes, changes]
 }

@@ -3,6 +3,7 @@ import ./grid { Edge, Rect, Side }
 import ./house { House, Opening, Room }
 import ./parts { Habit, OpeningKind, RoomKind, Screen }
 import ./plan { Plan, Turn }
+import ./survey { survey }
 import ./wind { Compass, Frequency, Shelter, Wind }
 
 pub fn upright(x: Int, y: Int) -> Edge { Edge { x, y, is_upright: true } }
@@ -22,6 +23,20 @@ pub fn two_rooms() -> House {
   built.add_opening(Opening { edge: upright(6, 3), kind: :door })
   built.add_opening(Opening { edge: upright(9, 3), kind: :window })
   built
+}
+
+// A bedroom of 3 by 3 metres, with louvres in the middle of its left wall and a window opposite.
+pub fn lone_bedroom(left: Int, top: Int) -> House {
+  var built = House.empty()
+  built.add_room(room(:bedroom, left, top, left + 3, top + 3))
+  built.add_opening(Opening { edge: upright(left, top + 1), kind: :louvres })
+  built.add_opening(Opening { edge: upright(left + 3, top + 1), kind: :window })
+  built
+}
+
+// The first room's air changes an hour in the first wind, by day and at night.
+pub fn first_room_changes(plan: Plan) -> List<Int> {
+  survey(plan).readings.filter(it => it.room == 0 and it.occasion.wind == 0).map(it => it.changes)
 }
 
 // It reaches the walls at 2.5 metres a second.

@@ -1,5 +1,7 @@
 import test_tabs { BrowserTab, becomes_true, css }
-import ../helpers { open_two_rooms, open_with, press_at, results, saved_plan }
+import ../helpers {
+  open_two_rooms, open_with, open_with_narrow_hall, press_at, results, saved_plan,
+}
 import ../rules/advice
 import ../rules/grid { Side }
 import ../rules/helpers as houses
@@ -103,4 +105,11 @@ test "a wall stays private when the room that marked it is removed" {
   expect rooms[2].private_sides == [:left, :right] and rooms[4].private_sides.is_empty()
   tab.click("Undo")
   expect saved_plan(tab) == Sample.three_bedroom.plan() and tab.is_disabled("Undo")
+}
+
+test "the gap that a narrower hall leaves gives no air, and gets no idea" {
+  tab = open_with_narrow_hall()
+  expect titles(tab)[0] == "Screened louvres: Bedroom 2, east wall"
+  expect tab.texts(css(".new-score"))[0] == "Score 46" and tab.texts(css("#score")) == ["31"]
+  expect results(tab)[0] == "Breezy · 36" and results(tab)[2] == "Some air · 16"
 }
