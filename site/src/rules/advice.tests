@@ -53,11 +53,13 @@ test "a bathroom is never vented into another room" {
 // All that README.md says may be suggested, found without the search's own helpers.
 fn every_change(plan: Plan) -> List<Change> {
   var found = List.filled_by(24, i => Change.turn_to((plan.turn + 15 * i) % 360))
+  closed = helpers.closed_ground(plan.house)
   for x in 0..=grid.grid_width {
     for y in 0..=grid.grid_depth {
       for edge in [upright(x, y), level(x, y)] {
         beside = plan.house.rooms.filter(it => it.rect.side_of(edge) is not none)
         if plan.house.openings.any(it => it.edge == edge) { continue }
+        if helpers.is_beside(edge, closed) { continue }
         if beside.any(it => it.private_sides.any(side => it.rect.side_of(edge) == side)) {
           continue
         }
@@ -118,6 +120,11 @@ test "no metre of wall and no turn does better than the first idea" (sketch: Ske
 test "the ideas are the best in houses with wings and several winds" (seed: u64, rooms: RoomCount) {
   set_time_limit(120s)
   expect_best_ideas(rambling_plan(seed, rooms))
+}
+
+test "the ideas are the best that keep out of the closed gaps" (seed: u64) {
+  set_time_limit(120s)
+  expect_best_ideas(Plan { ..helpers.patchwork_plan(seed), winds: [westerly()] })
 }
 
 test "a place that only the second wind can tell from its neighbours is found" {

@@ -76,6 +76,7 @@ test "the routes account for all that the solver found, but for rounding" (
 // room, so checking those two things shows that the guess is right.
 fn model_flows(plan: Plan, wind: Wind, arrangement: Arrangement) -> List<F64> {
   var gaps = List<Gap>(), places = List<Size>()
+  closed = helpers.closed_ground(plan.house)
   for index, opening in plan.house.openings {
     var from = End.outdoors(plan.pressure_at(opening.edge, wind.from) else 0.0), to = from
     var is_shut = opening.habit == :kept_shut
@@ -86,7 +87,7 @@ fn model_flows(plan: Plan, wind: Wind, arrangement: Arrangement) -> List<F64> {
       if (room.kind, opening.kind, arrangement) is (:bedroom, :door, :night) { is_shut = true }
     }
 
-    if is_shut { continue }
+    if is_shut or helpers.is_beside(opening.edge, closed) { continue }
     gaps.push(Gap { from, to, area: 0.6 * opening.kind.area * opening.screen.passes })
     places.push(index)
   }
@@ -143,6 +144,14 @@ test "in a house of any shape, each opening carries what the model says" (
   for wind in plan.winds {
     for arrangement in Arrangement.all { _ = expect_model_flows(plan, wind, arrangement) }
   }
+}
+
+test "in a house full of gaps, air goes through the courtyards and not the closed ones" (
+  seed: u64,
+) {
+  set_time_limit(120s)
+  plan = helpers.patchwork_plan(seed)
+  for arrangement in Arrangement.all { _ = expect_model_flows(plan, westerly(), arrangement) }
 }
 
 test "a strong wind blows through sixteen rooms, by day and at night" {

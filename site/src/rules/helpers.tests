@@ -109,6 +109,38 @@ pub fn rambling_plan(seed: u64, room_count: RoomCount) -> Plan {
     built.add_room(Room { name: "Room {built.rooms.size + 1}", kind, rect, private_sides })
   }
 
+  furnished(edit rng, built)
+}
+
+// Rooms in a patchwork with some of its pieces left out, which makes gaps of many sizes and shapes.
+// Some touch others at a corner, and some are at the edge of the grid.
+pub fn patchwork_plan(seed: u64) -> Plan {
+  var rng = random.new(seed), built = House.empty()
+  (xs, ys) = (seams(edit rng, 5, grid.grid_width), seams(edit rng, 4, grid.grid_depth))
+  for i in 0..20 {
+    (column, row) = (i % 5, i / 5)
+    is_inner = 0 < column < 4 and 0 < row < 3
+    if rng.below(if is_inner { 2 } else { 8 }) == 0 or built.rooms.size == house.max_rooms {
+      continue
+    }
+
+    kind = pick(edit rng, RoomKind.all)
+    built.add_room(room(kind, xs[column], ys[row], xs[column + 1], ys[row + 1]))
+  }
+
+  furnished(edit rng, built)
+}
+
+// The lines between some pieces of 1 to 3 metres, at the start, the middle or the end of the grid.
+fn seams(edit rng: random.Rng, pieces: Int, length: Int) -> List<Int> {
+  var lines: List<Int> = [0]
+  for i in 0..pieces { lines.push(lines[i] + 1 + rng.below(3)) }
+  start = (length - lines[pieces]) * rng.below(3) / 2
+  lines.map(line => start + line)
+}
+
+// Gives the rooms some openings, some winds and a turn.
+fn furnished(edit rng: random.Rng, take built: House) -> Plan {
   metres_per_opening = pick(edit rng, [2, 3, 4, 6])
   for edge in built.walls() {
     if rng.below(metres_per_opening) > 0 { continue }
@@ -163,3 +195,36 @@ fn next_rect(edit rng: random.Rng, built: House) -> Rect? {
 }
 
 fn pick<T: Copy>(edit rng: random.Rng, choices: [T]) -> T { choices[rng.below(choices.size)] }
+
+// The squares in closed gaps, found the slow way. Each square of bare ground starts with a number
+// of its own, and takes any lower one from its neighbours, until each patch has just one.
+pub fn closed_ground(built: House) -> Set<(Int, Int)> {
+  var patches = Map<(Int, Int), Int>()
+  for y in 0..grid.grid_depth {
+    for x in 0..grid.grid_width {
+      is_on_rim = x == 0 or y == 0 or x == grid.grid_width - 1 or y == grid.grid_depth - 1
+      if built.rooms.any(it => it.rect.covers(x, y)) { continue }
+      patches[(x, y)] = if is_on_rim { 0 } else { y * grid.grid_width + x }
+    }
+  }
+
+  loop {
+    last = copy patches
+    for (x, y) in last.keys() {
+      near = [(x, y), (x - 1, y), (x + 1, y), (x, y - 1), (x, y + 1)]
+      patches[(x, y)] = near.filter_map(it => patches.get(it)).min() else panic("it has a number")
+    }
+
+    if patches == last { break }
+  }
+
+  numbers = patches.values()
+  Set.of(patches.keys().filter(square => {
+    patches.get(square) != 0 and numbers.count(it => patches.get(square) == it) < 9
+  }))
+}
+
+pub fn is_beside(edge: Edge, squares: Set<(Int, Int)>) -> Bool {
+  squares.has((edge.x, edge.y))
+    or squares.has(if edge.is_upright { (edge.x - 1, edge.y) } else { (edge.x, edge.y - 1) })
+}
