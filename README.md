@@ -19,7 +19,6 @@ The plan is kept in the browser, and can be printed or saved as a file. What's t
 The brief doesn't answer these, and each could mislead a family as it stands.
 
 4. **Should shelter fade with distance?** A wall is wholly sheltered by any room upwind of it. A shed of one square metre, 15 m away, can take a bedroom from 86 air changes an hour to none.
-5. **Is a gap among the rooms outdoors?** It counts as an open courtyard, however small, so an idea may put louvres into what was meant as a cupboard.
 6. **Is a bedroom's outside door shut at night?** It is now, even if it has a security screen and the family says that they leave it open.
 
 ## The rules that it keeps
@@ -30,6 +29,7 @@ These are proved for every plan, whenever the calculation finishes. That it fini
 |-|-|
 | The air entering each room equals the air leaving it, to the litre. Each flow is a sum over unbroken routes from outside to outside. | `always_balances` in route.stet |
 | An opening that's kept shut carries nothing. Nor does one at a time when people shut it, or a bedroom door at night. Air only crosses by an open opening, from one side of it to the other. | `airflow` in airflow.stet |
+| No air passes, and no idea goes, into a closed gap. Ground is taken for one just when rooms enclose it and it's under 9 m². | `airflow` in airflow.stet, `ideas` in advice.stet, and `is_in_closed_gap` in gaps.stet |
 | Every other opening is in the calculation, once. | `streams` in airflow.stet |
 | Moving or refitting an opening keeps its habit. Moving, resizing or renaming a room keeps every private wall, and every opening with its habit, kind and screen. A move or a new size is refused just when rooms would overlap or two openings would meet. | `House` and its methods in house.stet, and `Grip.pull` in ../drawing/grips.stet |
 | Moving or resizing a room never carries off an opening that's another room's own. Knowing whose it is after a run of edits is only tested. | `place_room` in house.stet |
@@ -65,6 +65,7 @@ The brief left these open too, and they should be checked with the provider and 
 - **An opening in an outside wall stays with its room,** even if another room comes up against it.
 - **Two openings can't meet.** A place where they would is treated like one where rooms would overlap: a drag stays where it last fitted, the arrow keys hop over it, and a typed size is refused.
 - **A door in a shared wall goes with whichever room is moved or resized,** since the page can't know whose it is.
+- **A closed gap isn't outdoors.** That's ground which rooms enclose on every side, and that's under 9 m². Ground that only touches at a corner isn't joined, and the grid's edge encloses nothing. An opening into one carries nothing, and no idea goes there. An enclosed gap of 9 m² or more is a courtyard, and is outdoors.
 - **Ideas** are screened louvres in an outside wall, a high vent in an inside wall that isn't a bathroom's, or a turn. They're ranked one at a time, and never ask anyone to open what they keep shut.
 - **The samples' houses and winds are made up.** A plan has up to 16 rectangular rooms on a grid of 20 by 14 metres, and up to six winds.
 

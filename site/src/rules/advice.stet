@@ -1,5 +1,6 @@
 // Finds the extra opening, or the turn of the house, that would help most, by trying each of them.
 import ./airflow
+import ./gaps { is_beside_closed_gap }
 import ./grid { Edge }
 import ./house { House, Opening, Space }
 import ./plan { Plan, Turn }
@@ -17,6 +18,10 @@ pub data Idea { change: Change, score: Score }
 // turn.
 pub fn ideas(plan: Plan) -> List<Idea> {
   claim every idea in result { spares_private_walls(plan.house, idea.change) }
+  claim every idea in result {
+    if idea.change is :add(opening) { not is_beside_closed_gap(plan.house.rooms, opening.edge) }
+  }
+
   claim every i in 1..result.size { result[i - 1].score.hundredths >= result[i].score.hundredths }
 
   // Each is on offer, gives the score that it promises, and adds at least a point.
@@ -72,7 +77,10 @@ spec fn is_on_offer(plan: Plan, change: Change) -> Bool {
         opening == Opening { edge, kind: :vent } and not plan.house.is_wall_of(:bathroom, edge)
       }
 
-      suits_wall and plan.house.is_blank(edge) and spares_private_walls(plan.house, change)
+      suits_wall
+        and not is_beside_closed_gap(plan.house.rooms, edge)
+        and plan.house.is_blank(edge)
+        and spares_private_walls(plan.house, change)
     }
   }
 }
@@ -288,9 +296,10 @@ fn candidates(plan: Plan) -> List<Opening> {
 }
 
 // An outside wall is offered louvres, with a security screen so that they can stay open at night.
-// An inside wall is offered a high vent, unless it's a bathroom's.
+// An inside wall is offered a high vent, unless it's a bathroom's. A closed gap's is neither.
 fn opening_for(house: House, edge: Edge) -> Opening? {
   if not house.is_blank(edge) or house.is_private(edge) { return none }
+  if is_beside_closed_gap(house.rooms, edge) { return none }
   if house.facing(edge) is not none { return Opening { edge, kind: :louvres, screen: :security } }
   if house.is_wall_of(:bathroom, edge) { return none }
   Opening { edge, kind: :vent }

@@ -1,4 +1,5 @@
 // Works out how a wind moves air through a house.
+import ./gaps { is_beside_closed_gap }
 import ./house { House, Opening, Space }
 import ./network { End, Gap }
 import ./parts { Arrangement }
@@ -26,14 +27,20 @@ pub fn airflow(plan: Plan, wind: Wind, arrangement: Arrangement) -> Airflow {
     if is_shut_for_now(plan.house, opening, arrangement) { result.through(index) == 0 }
   }
 
+  claim every index, opening in plan.house.openings {
+    if is_beside_closed_gap(plan.house.rooms, opening.edge) { result.through(index) == 0 }
+  }
+
   Airflow { routes: trace_routes(streams(plan, wind, arrangement)) }
 }
 
-// The crossing goes through an opening that's open, from one side of it to the other.
+// The crossing goes through an opening that's open and has no closed gap behind it, from one side
+// of it to the other.
 spec fn is_passable(house: House, arrangement: Arrangement, crossing: Crossing) -> Bool {
   opening = house.openings.get(crossing.opening) else return false
   sides = house.spaces_beside(opening.edge)
   house.is_open(opening, arrangement)
+    and not is_beside_closed_gap(house.rooms, opening.edge)
     and (sides == (crossing.from, crossing.to) or sides == (crossing.to, crossing.from))
 }
 
@@ -59,6 +66,8 @@ pub spec fn are_alike(one: Plan, other: Plan, wind: Wind) -> Bool {
       twin = other.house.openings[i]
       twin == Opening { ..opening, edge: twin.edge }
         and one.house.spaces_beside(opening.edge) == other.house.spaces_beside(twin.edge)
+        and is_beside_closed_gap(one.house.rooms, opening.edge)
+          == is_beside_closed_gap(other.house.rooms, twin.edge)
         and identical(
           one.pressure_at(opening.edge, wind.from) else 0.0,
           other.pressure_at(twin.edge, wind.from) else 0.0,
@@ -82,9 +91,11 @@ pub proof fn alike_plans_blow_alike(one: Plan, other: Plan, wind: Wind, arrangem
 fn streams(plan: Plan, wind: Wind, arrangement: Arrangement) -> List<Stream> {
   claim every stream in result { is_passable(plan.house, arrangement, stream.crossing) }
 
-  // No opening that people leave open is left out of the calculation, or counted twice.
+  // No opening that people leave open is counted twice, or left out unless it's into a closed gap.
   claim every index, opening in plan.house.openings {
-    if opening.habit != :kept_shut and not is_shut_for_now(plan.house, opening, arrangement) {
+    if opening.habit != :kept_shut
+        and not is_shut_for_now(plan.house, opening, arrangement)
+        and not is_beside_closed_gap(plan.house.rooms, opening.edge) {
       result.count(stream => stream.crossing.opening == index) == 1
     }
   }
@@ -114,7 +125,7 @@ fn open_crossings(house: House, arrangement: Arrangement) -> List<Crossing> {
   claim every crossing in result { is_passable(house, arrangement, crossing) }
   claim every index: Size {
     result.count(it => it.opening == index)
-      == if index < house.openings.size and house.is_open(house.openings[index], arrangement) {
+      == if index < house.openings.size and lets_air_by(house, house.openings[index], arrangement) {
         1
       } else {
         0
@@ -134,11 +145,19 @@ fn open_crossings(house: House, arrangement: Arrangement) -> List<Crossing> {
   crossings
 }
 
-// It's none if the opening is shut.
+pub fn lets_air_by(house: House, opening: Opening, arrangement: Arrangement) -> Bool {
+  house.is_open(opening, arrangement) and not is_beside_closed_gap(house.rooms, opening.edge)
+}
+
+// It's none if no air can get by.
 fn crossing_at(house: House, arrangement: Arrangement, index: Size) -> Crossing? {
   opening = house.openings[index]
   (from, to) = house.spaces_beside(opening.edge)
-  if house.is_open(opening, arrangement) { Crossing { opening: index, from, to } } else { none }
+  if lets_air_by(house, opening, arrangement) {
+    Crossing { opening: index, from, to }
+  } else {
+    none
+  }
 }
 
 fn gap_for(plan: Plan, wind: Wind, crossing: Crossing) -> Gap {
