@@ -1,4 +1,5 @@
 // Positions in the drawing, which is measured in centimetres.
+import ../rules/gaps
 import ../rules/grid { Edge, Rect, Side }
 import ../rules/house { House }
 
@@ -93,6 +94,13 @@ pub fn wall_path(house: House) -> Text {
   }
 
   path
+}
+
+// An SVG path round each square of the closed gaps.
+pub fn gap_path(house: House) -> Text {
+  gaps.closed_squares(house.rooms)
+    .map(it => "M{corner(it.x, it.y).spelled()}h{metre}v{metre}h{-metre}Z")
+    .join("")
 }
 
 // An SVG path that runs just inside one of a room's walls.

@@ -145,7 +145,7 @@ fn open_crossings(house: House, arrangement: Arrangement) -> List<Crossing> {
   crossings
 }
 
-pub fn lets_air_by(house: House, opening: Opening, arrangement: Arrangement) -> Bool {
+fn lets_air_by(house: House, opening: Opening, arrangement: Arrangement) -> Bool {
   house.is_open(opening, arrangement) and not is_beside_closed_gap(house.rooms, opening.edge)
 }
 

@@ -1,4 +1,5 @@
 // A room's result, with the air that comes in and goes out by each of its openings.
+import ../rules/gaps { is_beside_closed_gap }
 import ../rules/route { Crossing }
 import ../state/scene
 import ../words
@@ -27,10 +28,15 @@ pub view Balance(room: Size) {
 fn why_still(room: Size) -> Text {
   house = scene.plan.house
   rect = house.rooms[room].rect
-  ways = house.openings.count(
+  ways = house.openings.filter(
     it => rect.side_of(it.edge) is not none and house.is_open(it, scene.arrangement)
   )
-  match ways {
+  blocked = ways.count(it => is_beside_closed_gap(house.rooms, it.edge))
+  if blocked > 0 and ways.size - blocked < 2 {
+    return "An opening into a closed gap carries nothing. A breeze needs a way in and a way out."
+  }
+
+  match ways.size {
     0 => "Nothing is open, so no air can get in."
     1 => "Only one thing is open. A breeze needs a way in and a way out."
     else => "This wind has no way to push air in at one opening and out at another."

@@ -5,7 +5,7 @@ import ../rules/house { House, Opening }
 import ../state/editor { Selection }
 import ../state/scene
 import ../words
-import ./symbols { Symbol }
+import ./symbols { ClosedGap, Symbol }
 
 pub view Area(rect: Rect, inset: F64 = 0.0, ...rect) {
   <rect
@@ -19,6 +19,7 @@ pub view Area(rect: Rect, inset: F64 = 0.0, ...rect) {
 
 pub view Floors() {
   for index, room in scene.plan.house.rooms key index { <Area rect={room.rect} class="shadow"/> }
+  <ClosedGap outline={geometry.gap_path(scene.plan.house)} pattern="plan-hatching"/>
   for index, room in scene.plan.house.rooms key index {
     <Choosable choice={:room(index)} label="Room: {words.room_name(scene.plan.house, index)}">
       <Area

@@ -1,5 +1,5 @@
 import test_tabs { css }
-import ../helpers { open_two_rooms, open_with }
+import ../helpers { open_two_rooms, open_with, open_with_narrow_hall }
 import ../rules/grid { Side }
 import ../rules/helpers as houses
 
@@ -26,4 +26,13 @@ test "a private wall's mark runs just inside that wall" {
   for line in ["M600 215H900", "M885 200V500", "M600 485H900", "M615 200V500"] {
     expect tab.count(css(`.private-wall[d="` + line + `"]`)) == 1
   }
+}
+
+test "a closed gap is hatched for as long as it's there, and the key explains it" {
+  tab = open_with_narrow_hall()
+  gap = css("#plan .closed-gap")
+  expect tab.attribute(gap, "d") == "M1300 600h100v100h-100ZM1300 700h100v100h-100Z"
+  expect tab.texts(css(".key li:has(.closed-gap)")) == ["Closed gap (under 9 m², so no air)"]
+  tab.click("Undo")
+  expect tab.attribute(gap, "d") == ""
 }

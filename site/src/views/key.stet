@@ -1,6 +1,7 @@
 // What the marks on the plan mean.
+import ../rules/gaps { courtyard_from }
 import ../state/scene
-import ./symbols { Symbol }
+import ./symbols { ClosedGap, Symbol }
 
 pub view Key() {
   <ul class="key" aria-label="Key">
@@ -11,6 +12,10 @@ pub view Key() {
     <li><Sample><Symbol kind={:door} is_open={false}/></Sample>"Shut"</li>
     <li><Sample><Symbol kind={:window} screen={:security}/></Sample>"With a screen"</li>
     <li><Sample><path class="private" d="M-46 0H46"/></Sample>"Private wall"</li>
+    <li>
+      <Sample><ClosedGap outline="M-46 -22H46V22H-46Z" pattern="key-hatching"/></Sample>
+      "Closed gap (under {courtyard_from} m², so no air)"
+    </li>
     <li>"Numbers are air changes an hour."</li>
     <li class="motion">
       <label>

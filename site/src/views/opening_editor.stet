@@ -1,4 +1,5 @@
 // The panel for the selected opening.
+import ../rules/gaps { courtyard_from, is_beside_closed_gap }
 import ../rules/house { Opening }
 import ../rules/parts { Habit, OpeningKind, Screen }
 import ../state/project
@@ -54,7 +55,9 @@ pub view OpeningEditor(index: Size) {
 
 fn air_through(index: Size, opening: Opening) -> Text {
   litres = scene.air.through(index)
-  if opening.habit == :kept_shut {
+  if is_beside_closed_gap(scene.plan.house.rooms, opening.edge) {
+    "It opens into a closed gap, so it carries nothing. Rooms enclose the gap, and it's under {courtyard_from} m²."
+  } else if opening.habit == :kept_shut {
     "It's kept shut, so it carries nothing."
   } else if not scene.plan.house.is_open(opening, scene.arrangement) {
     "It's shut {scene.arrangement.phrase}, so it carries nothing."

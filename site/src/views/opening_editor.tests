@@ -1,5 +1,5 @@
 import test_tabs { BrowserTab, css }
-import ../helpers { drag, open_two_rooms, press_at, results, saved_plan }
+import ../helpers { drag, open_two_rooms, open_with_narrow_hall, press_at, results, saved_plan }
 import ../rules/helpers as houses { upright }
 
 with test_tabs
@@ -74,4 +74,15 @@ test "an opening that's kept shut stays so when it's dragged, moved by a key or 
   tab.reload()
   expect saved_plan(tab).house.openings[2] == Opening { ..shut, kind: :louvres }
   expect results(tab) == ["Stuffy · 0", "Stuffy · 0"]
+}
+
+test "a door into a closed gap carries nothing in any wind, and says why" {
+  tab = open_with_narrow_hall()
+  press_at(tab, 13.0, 7.5)
+  for wind in ["Steady wind", "Light breeze", "Storm wind"] {
+    tab.click(wind)
+    expect air(tab)
+      == "It opens into a closed gap, so it carries nothing. Rooms enclose the gap, and it's under 9 m²."
+    expect tab.texts(css(`tr:has([aria-label="Show Door: Hall, east wall"]) .litres`)) == ["0"]
+  }
 }

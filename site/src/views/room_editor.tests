@@ -63,6 +63,15 @@ test "a stuffy room says why" {
   expect air(tab).ends_with("no way to push air in at one opening and out at another.")
 }
 
+test "a room whose way out leads into a closed gap says so" {
+  var house = houses.lone_bedroom(2, 4)
+  for (x, y) in [(5, 4), (6, 5), (5, 6)] { house.add_room(houses.room(:hall, x, y, x + 1, y + 1)) }
+  tab = open_with(houses.plan_of(house))
+  press_at(tab, 3.5, 5.5)
+  expect air(tab)
+    == "Stuffy by day. An opening into a closed gap carries nothing. A breeze needs a way in and a way out."
+}
+
 test "a room that's no longer a bedroom keeps its door open at night" {
   tab = open_two_rooms()
   tab.click("Night")

@@ -1,6 +1,16 @@
-// How each kind of opening is drawn. The wall runs from x = -50 to 50, along y = 0.
+// The marks that the plan shares with its key.
 import ../rules/parts { OpeningKind, Screen }
 
+// Fills an outline with the hatching that marks a closed gap. Each use needs its own `pattern` id.
+pub view ClosedGap(outline: Str, pattern: Literal) {
+  <pattern id={pattern} width="20" height="20" patternUnits="userSpaceOnUse" patternTransform="rotate(45)">
+    <path class="hatch-back" d="M0 0H20V20H0Z"/>
+    <path class="hatch" d="M10 0V20"/>
+  </pattern>
+  <path class="closed-gap" d={outline} fill="url(#{pattern})"/>
+}
+
+// An opening, in a wall that runs from x = -50 to 50, along y = 0.
 pub view Symbol(kind: OpeningKind, screen: Screen = :bare, is_open: Bool = true) {
   <g class="symbol" class.shut={not is_open}>
     if not is_open {
