@@ -1,5 +1,9 @@
-import ./helpers { RoomCount, level, plan_of, rambling_plan, room, two_rooms, upright }
+import ./helpers {
+  RoomCount, first_room_changes, level, lone_bedroom, plan_of, rambling_plan, room, two_rooms,
+  upright, westerly,
+}
 import ./grid { Rect }
+import ./house { Opening }
 
 test "turning the house turns its walls into the wind" {
   var plan = plan_of(two_rooms())
@@ -28,6 +32,30 @@ test "a wing in the far corner of the grid still gives shelter" {
   expect plan.pressure_at(upright(19, 12), :north_west) == wind.pressure_coefficient(30)
   plan.house.add_room(room(:laundry, 0, 1, 1, 3))
   expect plan.pressure_at(upright(19, 12), :north_west) == wind.pressure_coefficient(180)
+}
+
+test "a shed only stops the air when it's nearer than three times its longer side" {
+  (depth, between, changes) = each((1, 15, 97), (1, 3, 97), (1, 2, 0), (4, 12, 97), (4, 11, 0))
+  var house = lone_bedroom(16, 5)
+  house.add_room(room(:laundry, 15 - between, 6, 16 - between, 6 + depth))
+  expect first_room_changes(plan_of(house)) == [changes, changes]
+}
+
+test "the shed's reach is the same in a wind from any side" {
+  (between, changes) = each((3, 97), (2, 0))
+  (from, louvres, window, x, y) = each(
+    (Compass.north, level(9, 5), level(9, 8), 9, 4 - between),
+    (Compass.east, upright(11, 6), upright(8, 6), 11 + between, 6),
+    (Compass.south, level(9, 8), level(9, 5), 9, 8 + between),
+  )
+
+  var house = House.empty()
+  house.add_room(room(:bedroom, 8, 5, 11, 8))
+  house.add_room(room(:laundry, x, y, x + 1, y + 1))
+  house.add_opening(Opening { edge: louvres, kind: :louvres })
+  house.add_opening(Opening { edge: window, kind: :window })
+  plan = Plan { ..plan_of(house), winds: [Wind { ..westerly(), from }] }
+  expect first_room_changes(plan) == [changes, changes]
 }
 
 // How many metres of a line, from the middle of the edge toward the bearing, are over this floor.
