@@ -58,25 +58,23 @@ test "the shed's reach is the same in a wind from any side" {
   expect first_room_changes(plan) == [changes, changes]
 }
 
-// How many metres of a line, from the middle of the edge toward the bearing, are over this floor.
-fn metres_over(rect: Rect, edge: Edge, bearing: Int) -> F64 {
+// How far a line goes, from the middle of the edge toward the bearing, before it crosses each of
+// this room's walls. That's rounded to a thousandth of a millimetre, so that a tie is a tie.
+fn metres_to_walls(rect: Rect, edge: Edge, bearing: Int) -> List<F64> {
   angle = F64(bearing).to_radians()
-  var enters = 0.0, leaves = F64.infinity()
-  for (start, step, low, high) in [
-    (F64(edge.x) + if edge.is_upright { 0.0 } else { 0.5 }, angle.sin(), rect.left, rect.right),
-    (F64(edge.y) + if edge.is_upright { 0.5 } else { 0.0 }, -angle.cos(), rect.top, rect.bottom),
-  ] {
-    (at_low, at_high) = ((F64(low) - start) / step, (F64(high) - start) / step)
-    enters = max(enters, min(at_low, at_high))
-    leaves = min(leaves, max(at_low, at_high))
-  }
-
-  leaves - enters
+  (east, south) = (angle.sin(), -angle.cos())
+  x = F64(edge.x) + if edge.is_upright { 0.0 } else { 0.5 }
+  y = F64(edge.y) + if edge.is_upright { 0.5 } else { 0.0 }
+  to_upright = [rect.left, rect.right]
+    .map(line => (F64(line) - x) / east)
+    .filter(metres => F64(rect.top) < y + south * metres < F64(rect.bottom))
+  to_level = [rect.top, rect.bottom]
+    .map(line => (F64(line) - y) / south)
+    .filter(metres => F64(rect.left) < x + east * metres < F64(rect.right))
+  (to_upright + to_level).map(metres => metres.round_to(6))
 }
 
-// The page looks upwind every half metre, so a corner that's thinner than that may or may not
-// count.
-test "a wall that faces the wind is sheltered just when a room stands upwind of it" (
+test "a wall that faces the wind is sheltered just when a room upwind of it is near for its size" (
   seed: u64,
   rooms: RoomCount,
   from: Compass,
@@ -93,14 +91,12 @@ test "a wall that faces the wind is sheltered just when a room stands upwind of 
 
     (exposed, sheltered) =
       (wind.pressure_coefficient(bearing - side.bearing), wind.pressure_coefficient(180))
-    cover = plan.house.rooms.map(it => metres_over(it.rect, edge, bearing))
-    if exposed <= 0.0 or cover.all(metres => metres < -1e-9 or metres == 0.0) {
-      expect found == exposed
-    } else if cover.any(metres => metres > 0.501) {
-      expect found == sheltered
-    } else {
-      expect found == exposed or found == sheltered
-    }
+    is_covered = plan.house.rooms.any(it => {
+      reach = 3.0 * F64(max(it.rect.right - it.rect.left, it.rect.bottom - it.rect.top))
+      metres_to_walls(it.rect, edge, bearing).any(metres => 0.0 < metres < reach)
+    })
+
+    expect found == if exposed > 0.0 and is_covered { sheltered } else { exposed }
   }
 }
 
