@@ -18,7 +18,6 @@ The plan is kept in the browser, and can be printed or saved as a file. What's t
 
 The brief doesn't answer these, and each could mislead a family as it stands.
 
-4. **Should shelter fade with distance?** A wall is wholly sheltered by any room upwind of it. A shed of one square metre, 15 m away, can take a bedroom from 86 air changes an hour to none.
 6. **Is a bedroom's outside door shut at night?** It is now, even if it has a security screen and the family says that they leave it open.
 
 ## The rules that it keeps
@@ -54,11 +53,12 @@ These are proved for every plan, whenever the calculation finishes. That it fini
 
 ## The model
 
-It's a sketch for comparing plans, and hasn't been checked against a real house. Wind presses on each outside wall by Swami and Chandra's fit for low buildings, and a wall behind another part of the house counts as sheltered. Each opening passes air by the square root of the pressure across it. Heat, sun, fans, gusts and verandahs are left out, so a room with only one thing open gets no air here. Where streams meet in a room they really mix, and the routes show one way of pairing them.
+It's a sketch for comparing plans, and hasn't been checked against a real house. Wind presses on each outside wall by Swami and Chandra's fit for low buildings, and a wall close behind another part of the house counts as sheltered. Each opening passes air by the square root of the pressure across it. Heat, sun, fans, gusts and verandahs are left out, so a room with only one thing open gets no air here. Where streams meet in a room they really mix, and the routes show one way of pairing them.
 
 The brief left these open too, and they should be checked with the provider and the families:
 
 - **Stuffy** is under 10 air changes an hour, and **breezy** is 30 or more. Those limits, the sizes of the openings, the screens' effect and the score's weights are rules of thumb.
+- **Shelter fades with distance, by a rule of thumb.** A room shelters a metre of wall only when it's nearer than three times its own longer side, measured along the wind from the middle of that metre to where it first meets the room. Any one such room is enough.
 - **There are two door arrangements,** day and night. At night every door in a bedroom's wall is shut, whatever its habit says. An open doorway isn't.
 - **A private wall** is one whole side of a room. People can still put an opening there themselves.
 - **A private mark outlasts its room.** When a room is removed, each neighbour that touched one of its private sides has its own whole side there marked, and a notice names them. One Undo takes it all back. A room that's moved or resized takes its marks along.

@@ -1,10 +1,16 @@
 // A house on its site, which is all that's saved.
 import json { Json }
-import ./grid { Edge, Side, grid_depth, grid_width }
+import ./grid { Edge, Side }
 import ./house { House }
 import ./wind { Compass, Shelter, Wind }
 
 pub const max_winds = 6
+
+// A rule of thumb: the calm behind a room reaches this many times its longer side.
+const lee_lengths = 3
+
+// In metres. Sines are rounded, so a room that's exactly at its limit can come out a hair nearer.
+const hair = 1e-9
 
 // Degrees clockwise. At 0, the top of the plan looks north.
 pub type Turn = Int where 0 <= it < 360
@@ -36,19 +42,25 @@ pub fn Plan.pressure_at(self, edge: Edge, from: Compass) -> F64? {
   pressure
 }
 
-// Whether another part of the house stands between this edge and the wind.
+// Whether a room stands between the middle of this edge and the wind, and is near enough to shelter
+// it.
 fn is_in_lee(house: House, edge: Edge, bearing: Int) -> Bool {
   angle = F64(bearing).to_radians()
   (east, south) = (angle.sin(), -angle.cos())
   x = F64(edge.x) + if edge.is_upright { 0.0 } else { 0.5 }
   y = F64(edge.y) + if edge.is_upright { 0.5 } else { 0.0 }
-  for half_metres in 1..=2 * (grid_width + grid_depth) {
-    distance = F64(half_metres) / 2.0
-    column = (x + east * distance).floor().to_int_clamped()
-    row = (y + south * distance).floor().to_int_clamped()
-    if not (0 <= column < grid_width and 0 <= row < grid_depth) { break }
-    if house.space_at(column, row) != :outside { return true }
-  }
+  house.rooms.any(room => {
+    rect = room.rect
+    across = span(x, east, rect.left, rect.right)
+    down = span(y, south, rect.top, rect.bottom)
+    (enters, leaves) = (max(across.0, down.0), min(across.1, down.1))
+    0.0 < enters < leaves and enters + hair < F64(lee_lengths * max(rect.width(), rect.depth()))
+  })
+}
 
-  false
+// How far along a line it comes between two grid lines, and how far along it leaves them. If it
+// runs alongside them, those are infinite.
+fn span(start: F64, step: F64, low: Int, high: Int) -> (F64, F64) {
+  (at_low, at_high) = ((F64(low) - start) / step, (F64(high) - start) / step)
+  (min(at_low, at_high), max(at_low, at_high))
 }

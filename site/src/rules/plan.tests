@@ -25,12 +25,14 @@ test "a wall behind another part of the house is in its lee" {
   expect plan.pressure_at(upright(11, 5), :west) == wind.pressure_coefficient(0)
 }
 
-test "a wing in the far corner of the grid still gives shelter" {
+test "a wing in the far corner of the grid gives shelter if it's long enough" {
   // The laundry is 21 metres upwind.
   var plan = Plan { ..plan_of(House.empty()), turn: 15 }
   plan.house.add_room(room(:bedroom, 19, 12, 20, 13))
   expect plan.pressure_at(upright(19, 12), :north_west) == wind.pressure_coefficient(30)
   plan.house.add_room(room(:laundry, 0, 1, 1, 3))
+  expect plan.pressure_at(upright(19, 12), :north_west) == wind.pressure_coefficient(30)
+  plan.house.place_room(1, Rect { left: 0, top: 1, right: 1, bottom: 9 })
   expect plan.pressure_at(upright(19, 12), :north_west) == wind.pressure_coefficient(180)
 }
 
@@ -56,6 +58,21 @@ test "the shed's reach is the same in a wind from any side" {
   house.add_opening(Opening { edge: window, kind: :window })
   plan = Plan { ..plan_of(house), winds: [Wind { ..westerly(), from }] }
   expect first_room_changes(plan) == [changes, changes]
+}
+
+test "a shed that's exactly at its limit on a slant gives no shelter" {
+  // The line slants by 30°, so it meets the shed's wall, 1.5 m to one side, after just 3 m.
+  (turn, y) = each((330, 4), (30, 8))
+  var plan = Plan { ..plan_of(lone_bedroom(8, 5)), turn }
+  plan.house.add_room(room(:laundry, 5, y, 6, y + 1))
+  expect plan.pressure_at(upright(8, 6), :west) == wind.pressure_coefficient(30)
+}
+
+test "a long room gives shelter from behind a shed that doesn't" {
+  var house = lone_bedroom(16, 5)
+  house.add_room(room(:laundry, 10, 6, 11, 7))
+  house.add_room(room(:hall, 2, 6, 7, 7))
+  expect first_room_changes(plan_of(house)) == [0, 0]
 }
 
 // How far a line goes, from the middle of the edge toward the bearing, before it crosses each of
