@@ -196,3 +196,23 @@ test "a window lets air out into a courtyard of nine square metres, but not into
   if depth == 4 { house.add_room(helpers.room(:hall, 4, 7, 5, 8)) }
   expect first_room_changes(plan_of(house)) == [changes, changes]
 }
+
+test "a bedroom's outside door follows its habit at night if it has a security screen" {
+  (screen, habit, by_day, at_night) = each(
+    (parts.Screen.security, parts.Habit.left_open, 92, 92),
+    (parts.Screen.security, parts.Habit.day_only, 92, 0),
+    (parts.Screen.fly, parts.Habit.left_open, 99, 0),
+  )
+
+  var house = lone_bedroom(2, 4)
+  house.set_fitting(0, :door, screen)
+  house.set_habit(0, habit)
+  expect first_room_changes(plan_of(house)) == [by_day, at_night]
+}
+
+test "a security door between a bedroom and a hall is still shut at night" {
+  var house = two_rooms()
+  house.describe_room(0, "Hall", :hall)
+  house.set_fitting(1, :door, :security)
+  expect blow(house, :day).through(1) > 0 and blow(house, :night).through(1) == 0
+}
