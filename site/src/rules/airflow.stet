@@ -50,9 +50,13 @@ spec fn is_shut_for_now(house: House, opening: Opening, arrangement: Arrangement
     room.kind == :bedroom and room.rect.side_of(opening.edge) is not none
   }
 
+  sides = house.spaces_beside(opening.edge)
+  is_secure_way_out = opening.screen == :security
+    and (sides.0 == :outside or sides.1 == :outside)
+    and not is_beside_closed_gap(house.rooms, opening.edge)
   match arrangement {
     :day => opening.habit == :night_only
-    :night => opening.habit == :day_only or is_bedroom_door
+    :night => opening.habit == :day_only or (is_bedroom_door and not is_secure_way_out)
   }
 }
 

@@ -81,10 +81,15 @@ fn model_flows(plan: Plan, wind: Wind, arrangement: Arrangement) -> List<F64> {
     var from = End.outdoors(plan.pressure_at(opening.edge, wind.from) else 0.0), to = from
     var is_shut = opening.habit == :kept_shut
       or (opening.habit, arrangement) is (:day_only, :night) | (:night_only, :day)
+    is_secure_way_out = opening.screen == :security
+      and plan.house.rooms.count(it => it.rect.side_of(opening.edge) is not none) == 1
     for number, room in plan.house.rooms {
       side = room.rect.side_of(opening.edge) else continue
       if side is :right | :bottom { from = :indoors(number) } else { to = :indoors(number) }
-      if (room.kind, opening.kind, arrangement) is (:bedroom, :door, :night) { is_shut = true }
+      if (room.kind, opening.kind, arrangement) is (:bedroom, :door, :night)
+          and not is_secure_way_out {
+        is_shut = true
+      }
     }
 
     if is_shut or helpers.is_beside(opening.edge, closed) { continue }
