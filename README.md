@@ -14,12 +14,6 @@ The plan is kept in the browser, and can be printed or saved as a file. What's t
     stet prove          # proves the claims
     stet release        # writes the site to site/dist
 
-## Questions to settle before a release
-
-The brief doesn't answer these, and each could mislead a family as it stands.
-
-6. **Is a bedroom's outside door shut at night?** It is now, even if it has a security screen and the family says that they leave it open.
-
 ## The rules that it keeps
 
 These are proved for every plan, whenever the calculation finishes. That it finishes without a panic is only tested.
@@ -27,7 +21,7 @@ These are proved for every plan, whenever the calculation finishes. That it fini
 | Rule | Where, in site/src/rules |
 |-|-|
 | The air entering each room equals the air leaving it, to the litre. Each flow is a sum over unbroken routes from outside to outside. | `always_balances` in route.stet |
-| An opening that's kept shut carries nothing. Nor does one at a time when people shut it, or a bedroom door at night. Air only crosses by an open opening, from one side of it to the other. | `airflow` in airflow.stet |
+| An opening that's kept shut carries nothing. Nor does one at a time when people shut it, or a bedroom door at night, unless that's an outside door with a security screen. Air only crosses by an open opening, from one side of it to the other. | `airflow` in airflow.stet |
 | No air passes, and no idea goes, into a closed gap. Ground is taken for one just when rooms enclose it and it's under 9 m². | `airflow` in airflow.stet, `ideas` in advice.stet, and `is_in_closed_gap` in gaps.stet |
 | Every other opening is in the calculation, once. | `streams` in airflow.stet |
 | Moving or refitting an opening keeps its habit. Moving, resizing or renaming a room keeps every private wall, and every opening with its habit, kind and screen. A move or a new size is refused just when rooms would overlap or two openings would meet. | `House` and its methods in house.stet, and `Grip.pull` in ../drawing/grips.stet |
@@ -59,7 +53,7 @@ The brief left these open too, and they should be checked with the provider and 
 
 - **Stuffy** is under 10 air changes an hour, and **breezy** is 30 or more. Those limits, the sizes of the openings, the screens' effect and the score's weights are rules of thumb.
 - **Shelter fades with distance, by a rule of thumb.** A room shelters a metre of wall only when it's nearer than three times its own longer side, measured along the wind from the middle of that metre to where it first meets the room. Any one such room is enough.
-- **There are two door arrangements,** day and night. At night every door in a bedroom's wall is shut, whatever its habit says. An open doorway isn't.
+- **There are two door arrangements,** day and night. A bedroom's door in an outside wall, with a security screen, follows its habit. Every other door in a bedroom's wall is shut at night, whatever its habit says, including one into a closed gap. An open doorway isn't.
 - **A private wall** is one whole side of a room. People can still put an opening there themselves.
 - **A private mark outlasts its room.** When a room is removed, each neighbour that touched one of its private sides has its own whole side there marked, and a notice names them. One Undo takes it all back. A room that's moved or resized takes its marks along.
 - **An opening in an outside wall stays with its room,** even if another room comes up against it.

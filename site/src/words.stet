@@ -2,6 +2,7 @@
 import unicode
 import ./rules/grid { Edge }
 import ./rules/house { House, Opening, Refusal, Space }
+import ./rules/parts { Arrangement }
 import ./rules/plan { Plan }
 import ./rules/wind { Wind }
 
@@ -30,6 +31,13 @@ pub fn wall_name(plan: Plan, edge: Edge) -> Text {
 
 pub fn opening_name(plan: Plan, opening: Opening) -> Text {
   "{opening.kind.label}: {wall_name(plan, opening.edge)}"
+}
+
+// The night's heading says that the bedroom doors are shut, which may need an exception.
+pub fn heading(house: House, arrangement: Arrangement) -> Text {
+  has_exception = arrangement == :night
+    and house.openings.any(it => house.is_bedroom_door(it) and house.is_open(it, :night))
+  "{arrangement.heading}{if has_exception { " except outside security doors" } else { "" }}"
 }
 
 pub fn stuffy_sentence(house: House, stuffy: [Size]) -> Text {

@@ -1,5 +1,6 @@
 // A house's rooms, and the openings in their walls.
 import json { Json }
+import ./gaps { is_beside_closed_gap }
 import ./grid { Edge, Rect, Side }
 import ./parts { Arrangement, Habit, OpeningKind, RoomKind, Screen }
 
@@ -159,8 +160,17 @@ pub fn House.is_bedroom_door(self, opening: Opening) -> Bool {
   opening.kind == :door and @is_wall_of(:bedroom, opening.edge)
 }
 
+// A bedroom's door is shut at night whatever its habit, unless it leads outdoors and has a security
+// screen.
+pub fn House.is_always_shut_at_night(self, opening: Opening) -> Bool {
+  if not @is_bedroom_door(opening) { return false }
+  opening.screen != :security
+    or @facing(opening.edge) is none
+    or is_beside_closed_gap(@rooms, opening.edge)
+}
+
 pub fn House.is_open(self, opening: Opening, arrangement: Arrangement) -> Bool {
-  if arrangement == :night and @is_bedroom_door(opening) { return false }
+  if arrangement == :night and @is_always_shut_at_night(opening) { return false }
   parts.leaves_open(opening.habit, arrangement)
 }
 

@@ -110,6 +110,17 @@ test "a bedroom's door is shut at night, but its window and an open doorway aren
   expect house.is_open(Opening { edge: level(3, 2), kind: :door }, :night)
 }
 
+test "a bedroom's security door into a closed gap isn't an outside door" {
+  var house = helpers.lone_bedroom(2, 4)
+  house.set_fitting(1, :door, :security)
+  for (x, y) in [(5, 4), (6, 5), (5, 6)] {
+    expect house.is_open(house.openings[1], :night)
+    house.add_room(room(:hall, x, y, x + 1, y + 1))
+  }
+
+  expect not house.is_open(house.openings[1], :night)
+}
+
 test "a shared wall is private if either room has marked it" {
   var house = two_rooms()
   house.mark_private(1, :left, true)

@@ -1,6 +1,6 @@
 // The kinds of room and opening, and the ways that people use an opening.
 
-// The two door arrangements. At night, the bedroom doors are shut.
+// The two door arrangements. At night, the bedroom doors are shut, but for outside security doors.
 pub table Arrangement | label: Str | phrase: Str | heading: Str {
   day                 | "Day"      | "by day"    | "By day"
   night               | "Night"    | "at night"  | "At night, with bedroom doors shut"

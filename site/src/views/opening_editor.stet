@@ -39,7 +39,9 @@ pub view OpeningEditor(index: Size) {
       }
     </fieldset>
     if scene.plan.house.is_bedroom_door(opening) {
-      <small>"A bedroom door always counts as shut at night."</small>
+      <small>
+        "A bedroom door counts as shut at night, unless it leads outdoors and has a security screen."
+      </small>
     }
     <div class="pairs">
       <label>

@@ -1,5 +1,7 @@
 import test_tabs { BrowserTab, css }
-import ../helpers { drag, open_two_rooms, open_with_narrow_hall, press_at, results, saved_plan }
+import ../helpers {
+  drag, open_two_rooms, open_with, open_with_narrow_hall, press_at, results, saved_plan,
+}
 import ../rules/helpers as houses { upright }
 
 with test_tabs
@@ -30,7 +32,9 @@ test "a bedroom door says that it's shut at night, and the window behind it that
   tab.click("Night")
   press_at(tab, 6.0, 3.5)
   expect air(tab) == "It's shut at night, so it carries nothing."
-  expect tab.is_visible("A bedroom door always counts as shut at night.")
+  expect tab.is_visible(
+    "A bedroom door counts as shut at night, unless it leads outdoors and has a security screen."
+  )
   press_at(tab, 9.0, 3.5)
   expect air(tab) == "It's open, but no air goes through it in this wind."
 }
@@ -85,4 +89,22 @@ test "a door into a closed gap carries nothing in any wind, and says why" {
       == "It opens into a closed gap, so it carries nothing. Rooms enclose the gap, and it's under 9 m²."
     expect tab.texts(css(`tr:has([aria-label="Show Door: Hall, east wall"]) .litres`)) == ["0"]
   }
+}
+
+test "the page never calls a bedroom's security door shut while it's open" {
+  var house = houses.lone_bedroom(2, 4)
+  house.set_fitting(0, :door, :security)
+  tab = open_with(houses.plan_of(house))
+  tab.click("Night")
+  heading = "At night, with bedroom doors shut"
+  expect results(tab) == ["Breezy · 92"] and tab.count(css(".opening .shut")) == 0
+  expect tab.texts(css(".finding small"))[1] == "{heading} except outside security doors"
+  expect tab.texts(css("#results h3")) == ["By day", "{heading} except outside security doors"]
+  expect not tab.has_text(css("#openings"), "always shut at night")
+
+  tab.type("Screen on Door: Bedroom, west wall", "Fly screen")
+  expect results(tab) == ["Stuffy · 0"] and tab.count(css(".opening .shut")) == 1
+  expect tab.texts(css(".finding small"))[1] == heading
+  expect tab.texts(css("#results h3")) == ["By day", heading]
+  expect tab.has_text(css("#openings"), "always shut at night")
 }

@@ -57,7 +57,7 @@ view Cell(row: OpeningRow, field: Str) {
     }
     "kind" => {
       {row.kind}
-      if scene.plan.house.is_bedroom_door(opening) {
+      if scene.plan.house.is_always_shut_at_night(opening) {
         <small class="muted">" (always shut at night)"</small>
       }
     }

@@ -35,10 +35,11 @@ view ResultsTable(arrangement: Arrangement) {
     })
 
   live table = data_table.table(@rows, row => "{row.index}", @columns, is_paged: false)
+  live heading = words.heading(scene.plan.house, arrangement)
 
   <div>
-    <h3>{arrangement.heading}</h3>
-    <data_table.Table table={@table} label={arrangement.heading} empty="There are no rooms yet.">
+    <h3>{@heading}</h3>
+    <data_table.Table table={@table} label={@heading} empty="There are no rooms yet.">
       view cell(row, field) {
         if field.to_int() is some(wind) {
           <Result row={row} occasion={Occasion { wind, arrangement }}/>

@@ -39,7 +39,7 @@ view Finding(arrangement: Arrangement) {
     <Icon name={if arrangement == :day { icons.sun } else { icons.moon }}/>
     <span>
       <small>
-        {arrangement.heading}
+        {words.heading(scene.plan.house, arrangement)}
         if scene.wind.frequency(arrangement) == :not_at_all { " (if this wind blew then)" }
       </small>
       <b>{words.stuffy_sentence(scene.plan.house, stuffy)}</b>
