@@ -56,6 +56,34 @@ test "a file that isn't a sound plan is refused" {
   }
 }
 
+// The text with the first use of this key spelt another way.
+fn misspelt(text: Str, key: Str, wrong: Str) -> Text {
+  (before, after) = text.cut_text(key)
+  before + wrong + (after else panic("there's no {key}"))
+}
+
+test "a file or a saved plan with a habit or a list of private walls misspelt is refused" {
+  set_time_limit(120s)
+  (key, wrong) = each(("habit", "habbit"), ("private_sides", "private_side"))
+  office = open_tab("/", browser: "office")
+  office.click("Save a copy")
+  sound = office.downloads()[0].text()
+
+  tab = open_with(Sample.breezeway.plan())
+  open_file(tab, misspelt(sound, key, wrong))
+  expect tab.is_visible("That file isn't a plan that this page can read.")
+  expect saved_plan(tab) == Sample.breezeway.plan() and tab.count(css(".floor")) == 5
+  open_file(tab, sound)
+  expect saved_plan(tab) == Sample.three_bedroom.plan()
+
+  tab.reload()
+  expect tab.count(role(:alert)) == 0
+  tab.store(:local, "plan", misspelt(sound, key, wrong))
+  tab.reload()
+  expect tab.texts(role(:alert))
+    == ["The plan that was saved in this browser couldn't be read, so this is a sample house."]
+}
+
 data FakePrinter {}
 
 FakePrinter is Printer {
