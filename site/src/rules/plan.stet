@@ -20,6 +20,9 @@ pub type Winds = List<Wind> where 1 <= it.size <= max_winds
 pub data Plan { name: Text, house: House, turn: Turn, winds: Winds, shelter: Shelter }
 pub Plan is Json
 
+// Reads a file, or what's saved in the browser.
+pub fn Plan.read(text: Str) -> Plan? { json.try_decode<Plan>(text) }
+
 pub fn Plan.turn_by(edit self, degrees: Int) { @turn = (@turn + degrees).floor_mod(360) }
 
 // The way that a wall on this side of a room looks.

@@ -122,5 +122,25 @@ test "any plan reads back as it was saved, with its habits and private walls" (
   rooms: RoomCount,
 ) {
   plan = rambling_plan(seed, rooms)
-  expect json.try_decode<Plan>(json.encode(plan)) == plan
+  expect Plan.read(json.encode(plan)) == plan
+}
+
+// Whether each opening has its habit from the saved plan, and each room its private walls.
+fn says_the_same(found: House, saved: House) -> Bool {
+  found.openings.all(it => saved.openings.any(was => was.edge == it.edge and was.habit == it.habit))
+    and found.rooms.all(it => saved.rooms.has(it))
+}
+
+test "whichever key is misspelt or made null, no habit or private wall is read differently" (
+  seed: u64,
+) {
+  set_time_limit(120s)
+  plan = rambling_plan(seed, 3)
+  pieces = json.encode(plan).split_text(`":`).list()
+  for at in 1..pieces.size {
+    for slip in [`x":`, `":null,"was":`] {
+      damaged = pieces[..at].join(`":`) + slip + pieces[at..].join(`":`)
+      if Plan.read(damaged) is some(found) { expect says_the_same(found.house, plan.house) }
+    }
+  }
 }

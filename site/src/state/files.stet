@@ -23,7 +23,7 @@ pub action open(file: File) {
   queue if running
 
   text = if Files.size(file) > max_file_bytes { none } else { await Files.read_text(file) }
-  next = json.try_decode<Plan>(text else "") else {
+  next = Plan.read(text else "") else {
     toasts.show("That file isn't a plan that this page can read.", kind: :error)
     return
   }

@@ -9,7 +9,7 @@ import ../words
 import ./editor
 
 live saved =
-  storage.slot("plan", Sample.three_bedroom.plan(), on.outside_change: follow_other_tab())
+  storage.slot("plan", Sample.three_bedroom.plan(), from_text: Plan.read, on.outside_change: follow_other_tab())
 
 var history = undo.History<Plan>.new(max_steps: 200)
 
