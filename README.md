@@ -14,6 +14,10 @@ The plan is kept in the browser, and can be printed or saved as a file. What's t
     stet prove          # proves the claims
     stet release        # writes the site to site/dist
 
+## A question to settle
+
+**Should a file be refused for other missing keys too?** Only a missing habit or list of private walls is. In a file that's been edited by hand, a misspelt `screen` is read as no screen, and a misspelt `openings` as a house with none.
+
 ## The rules that it keeps
 
 These are proved for every plan, whenever the calculation finishes. That it finishes without a panic is only tested.
@@ -35,7 +39,7 @@ These are proved for every plan, whenever the calculation finishes. That it fini
 
 **The compiler checks which functions can change what the family said,** by the claims in site/src/app.stet. Of the edits to a house, one function can change a habit, two can mark or unmark a wall, and one can remove an opening or a room, which passes on the room's marks. That only the right controls call them is only tested.
 
-**A saved plan or a file is checked as it's loaded,** and is refused, with a notice, if it breaks the table's last rule.
+**A saved plan or a file is checked as it's loaded,** and is refused, with a notice, if it breaks the table's last rule, if an opening has no habit, or if a room has no list of private walls. Those last two checks are only tested.
 
 **How much air moves is only tested,** and a house with no air moving would still keep every proved rule. The tests use houses worked out by hand, up to 16 rooms in a row, and generated plans with up to 16 rooms, wings and six winds. In those, each opening has to carry what the flow law gives, but for rounding, and each wall's shelter is compared with exact geometry. These are also only tested:
 

@@ -2,6 +2,7 @@
 import json { Json }
 import ./grid { Edge, Side }
 import ./house { House }
+import ./parts { Habit }
 import ./wind { Compass, Shelter, Wind }
 
 pub const max_winds = 6
@@ -20,8 +21,18 @@ pub type Winds = List<Wind> where 1 <= it.size <= max_winds
 pub data Plan { name: Text, house: House, turn: Turn, winds: Winds, shelter: Shelter }
 pub Plan is Json
 
+// What the family has said, which has to be spelt out in anything that's read. Room and Opening
+// have defaults for it, which would open a window or unmark a wall if a key were misspelt.
+data StatedPlan is Json { house: StatedHouse }
+data StatedHouse is Json { rooms: List<StatedRoom> = [], openings: List<StatedOpening> = [] }
+data StatedRoom is Json { private_sides: List<Side> }
+data StatedOpening is Json { habit: Habit }
+
 // Reads a file, or what's saved in the browser.
-pub fn Plan.read(text: Str) -> Plan? { json.try_decode<Plan>(text) }
+pub fn Plan.read(text: Str) -> Plan? {
+  _ = try json.try_decode<StatedPlan>(text)
+  json.try_decode<Plan>(text)
+}
 
 pub fn Plan.turn_by(edit self, degrees: Int) { @turn = (@turn + degrees).floor_mod(360) }
 

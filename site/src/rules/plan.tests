@@ -125,6 +125,16 @@ test "any plan reads back as it was saved, with its habits and private walls" (
   expect Plan.read(json.encode(plan)) == plan
 }
 
+test "a plan that the first version of the page saved still opens" {
+  saved = `{"name":"Lot 12","house":{"rooms":[{"name":"Hall","kind":"hall","rect":{"left":0,`
+    + `"top":0,"right":1,"bottom":1},"private_sides":[]}],"openings":[{"edge":{"x":1,"y":0,`
+    + `"is_upright":true},"kind":"vent","screen":"bare","habit":"left_open"}]},"turn":0,"winds":[`
+    + `{"name":"","from":"west","speed":18,"by_day":"often","at_night":"often"}],`
+    + `"shelter":"scattered"}`
+  plan = Plan.read(saved) else panic("it should open")
+  expect json.encode(plan) == saved
+}
+
 // Whether each opening has its habit from the saved plan, and each room its private walls.
 fn says_the_same(found: House, saved: House) -> Bool {
   found.openings.all(it => saved.openings.any(was => was.edge == it.edge and was.habit == it.habit))

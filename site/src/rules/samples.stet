@@ -143,6 +143,6 @@ fn build(rooms: [Room], openings: [Opening]) -> House {
 
 test "each sample can be built, saved and read back" {
   for sample in Sample.all {
-    expect json.try_decode<Plan>(json.encode(sample.plan())) == sample.plan()
+    expect Plan.read(json.encode(sample.plan())) == sample.plan()
   }
 }
