@@ -35,6 +35,7 @@ These are proved for every plan, whenever the calculation finishes. That it fini
 | No suggestion adds an opening to a wall that the room on either side has marked private. *Try it* refuses one that would, accepts any other that fits, and changes nothing else. | `ideas` and `with_change` in advice.stet |
 | The first idea is the best by the page's score, over all the winds: no allowed metre of wall and no 15° turn beats it. If one of those would add a point, there is an idea. Each idea gives the score that it promises. | `ideas` in advice.stet |
 | Every room has exactly one result for each wind and door arrangement. Its litres are the air that enters that room, and its air changes an hour follow from those and the room's size. | `survey` in survey.stet |
+| The rooms that are found to have no door are just those with no door or open doorway in their walls. | `doorless_rooms` in house.stet |
 | Rooms never overlap, and each opening has a metre of wall to itself. | `House` in house.stet |
 
 **The compiler checks which functions can change what the family said,** by the claims in site/src/app.stet. Of the edits to a house, one function can change a habit, two can mark or unmark a wall, and one can remove an opening or a room, which passes on the room's marks. That only the right controls call them is only tested.
@@ -47,7 +48,7 @@ These are proved for every plan, whenever the calculation finishes. That it fini
 - That the later ideas are the next best. They're compared with trying every allowed metre of wall and every turn, on the same kind of generated plans.
 - That each control acts on the opening or room that was chosen, and that ideas and results are worked out for the plan on show.
 - The steps that swap in a whole plan: the end of a drag, undo, saving, files and another tab's changes.
-- All that the page draws and says. On paper, only the ideas, the plan's name and the width of the results are tested.
+- All that the page draws and says. On paper, only the ideas, the rooms with no door, the plan's name and the width of the results are tested.
 
 ## The model
 
@@ -62,7 +63,7 @@ The brief left these open too, and they should be checked with the provider and 
 - **A private mark outlasts its room.** When a room is removed, each neighbour that touched one of its private sides has its own whole side there marked, and a notice names them. One Undo takes it all back. A room that's moved or resized takes its marks along.
 - **An opening in an outside wall stays with its room,** even if another room comes up against it.
 - **Two openings can't meet.** A place where they would is treated like one where rooms would overlap: a drag stays where it last fitted, the arrow keys hop over it, and a typed size is refused.
-- **A door in a shared wall goes with whichever room is moved or resized,** since the page can't know whose it is.
+- **A door in a shared wall goes with whichever room is moved or resized,** since the page can't know whose it is. Any room with no door or open doorway in its walls, whatever the habits, is named beside the stuffy rooms and on paper.
 - **A closed gap isn't outdoors.** That's ground which rooms enclose on every side, and that's under 9 m². Ground that only touches at a corner isn't joined, and the grid's edge encloses nothing. It's drawn hatched. An opening into one carries nothing, and its panel says why. No idea goes there. An enclosed gap of 9 m² or more is a courtyard, and is outdoors.
 - **Ideas** are screened louvres in an outside wall, a high vent in an inside wall that isn't a bathroom's, or a turn. They're ranked one at a time, and never ask anyone to open what they keep shut.
 - **The samples' houses and winds are made up.** A plan has up to 16 rectangular rooms on a grid of 20 by 14 metres, and up to six winds.

@@ -47,6 +47,11 @@ pub fn stuffy_sentence(house: House, stuffy: [Size]) -> Text {
   if stuffy.size == 1 { "{names} is stuffy." } else { "{names} are stuffy." }
 }
 
+pub fn doorless_sentence(house: House, doorless: [Size]) -> Text {
+  names = listed(doorless.map(index => room_name(house, index)))
+  if doorless.size == 1 { "{names} has no door." } else { "{names} have no door." }
+}
+
 // Names the walls that take over this room's private marks when it's removed, if any do.
 pub fn inherited_marks_sentence(plan: Plan, removed: Size) -> Text? {
   var walls = List<Text>()

@@ -1,4 +1,5 @@
-// Names the stuffy rooms for the chosen wind, and gives the house its score.
+// Names the stuffy rooms for the chosen wind and any rooms with no door, and gives the house its
+// score.
 import icons { Icon }
 import ../rules/parts { Arrangement }
 import ../rules/survey { Occasion }
@@ -17,6 +18,7 @@ pub view Verdict() {
       </p>
     } else {
       for arrangement in Arrangement.all { <Finding arrangement={arrangement}/> }
+      <Doorless/>
       <div class="score">
         <span>"Breeze score, over all the winds"</span>
         <strong id="score">{scene.score.points()}</strong>
@@ -24,6 +26,17 @@ pub view Verdict() {
       </div>
     }
   </section>
+}
+
+view Doorless() {
+  rooms = scene.plan.house.doorless_rooms()
+
+  if rooms.is_empty() { return }
+
+  <p id="doorless" class="alert warning" role="status">
+    <Icon name={icons.door_closed}/>
+    <b>{words.doorless_sentence(scene.plan.house, rooms)}</b>
+  </p>
 }
 
 view Finding(arrangement: Arrangement) {
