@@ -36,3 +36,20 @@ test "a closed gap is hatched for as long as it's there, and the key explains it
   tab.click("Undo")
   expect tab.attribute(gap, "d") == ""
 }
+
+test "a room one metre wide has a name and a result that can be read, inside its walls" {
+  set_time_limit(120s)
+  depth = each(1, 2, 6)
+  var house = houses.two_rooms()
+  house.add_room(houses.room(:hall, 12, 2, 13, 2 + depth))
+  house.describe_room(2, each("WC", "Living room", "Nana and the grandkids' corner"), :hall)
+  tab = open_with(houses.plan_of(house))
+  floor = tab.bounding_boxes(css(".floor"))[2]
+  for line in [".room-name", ".room-result"] {
+    // A line's thickness is about the height of its letters, whichever way it runs.
+    box = tab.bounding_boxes(css(line))[2]
+    expect min(box.width, box.height) >= floor.width / 4.0
+    expect box.x >= floor.x - 2.0 and box.x + box.width <= floor.x + floor.width + 2.0
+    expect box.y >= floor.y - 2.0 and box.y + box.height <= floor.y + floor.height + 2.0
+  }
+}
