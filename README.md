@@ -66,6 +66,7 @@ The brief left these open too, and they should be checked with the provider and 
 - **A door in a shared wall goes with whichever room is moved or resized,** since the page can't know whose it is. Any room with no door or open doorway in its walls, whatever the habits, is named beside the stuffy rooms and on paper.
 - **A closed gap isn't outdoors.** That's ground which rooms enclose on every side, and that's under 9 m². Ground that only touches at a corner isn't joined, and the grid's edge encloses nothing. It's drawn hatched. An opening into one carries nothing, and its panel says why. No idea goes there. An enclosed gap of 9 m² or more is a courtyard, and is outdoors.
 - **Ideas** are screened louvres in an outside wall, a high vent in an inside wall that isn't a bathroom's, or a turn. They're ranked one at a time, and never ask anyone to open what they keep shut.
+- **In a room one metre wide,** the label runs up the room, or takes three lines if the room is square. A name that can't be squeezed in is cut short on the plan, and is whole everywhere else.
 - **The samples' houses and winds are made up.** A plan has up to 16 rectangular rooms on a grid of 20 by 14 metres, and up to six winds.
 
 ## The code

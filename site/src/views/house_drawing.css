@@ -25,7 +25,7 @@
 }
 
 .room-name { fill: var(--wall); font-size: min(var(--fits), 38px); font-weight: 650 }
-.room-result { fill: var(--ink); font-size: min(var(--fits), 32px); font-weight: 600 }
+.room-result, .room-changes { fill: var(--ink); font-size: min(var(--fits), 32px); font-weight: 600 }
 
 @media (max-width: 600px) {
   .room-name { font-size: min(var(--fits), 58px) }

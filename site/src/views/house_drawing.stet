@@ -1,5 +1,6 @@
 // The layers that draw the house itself.
 import ../drawing/geometry { centre_of, metre, middle_of }
+import ../drawing/labels { Layout, Line }
 import ../rules/grid { Rect, Side }
 import ../rules/house { House, Opening }
 import ../state/editor { Selection }
@@ -106,21 +107,32 @@ fn swing_angle(house: House, opening: Opening) -> Int {
 pub view Labels() {
   for index, room in scene.plan.house.rooms key index {
     reading = scene.results.reading(scene.occasion, index)
-    name = words.room_name(scene.plan.house, index)
-    result = "{reading.rating().label} · {reading.changes}"
+    name = labels.fit(words.room_name(scene.plan.house, index), room.rect)
+    rating = reading.rating()
+    layout = Layout.of(room.rect)
     centre = centre_of(room.rect)
-    <g class="room-label {reading.rating().name}" transform="translate({centre.x} {centre.y})">
-      <text class="room-name" y="-0.18em" style.--fits="{size_to_fit(name, room.rect)}px">
-        {name}
-      </text>
-      <text class="room-result" y="1.05em" style.--fits="{size_to_fit(result, room.rect)}px">
-        {result}
-      </text>
+    turn = if layout == :upright { " rotate(-90)" } else { "" }
+    <g class="room-label {rating.name}" transform="translate({centre.x} {centre.y}){turn}">
+      if layout == :stacked {
+        <Fitted class="room-name" y="-0.7em" line={name}/>
+        <Fitted class="room-result" y="0.35em" line={labels.fit(rating.label, room.rect)}/>
+        <Fitted class="room-changes" y="1.3em" line={labels.fit("{reading.changes}", room.rect)}/>
+      } else {
+        result = labels.fit("{rating.label} · {reading.changes}", room.rect)
+        <Fitted class="room-name" y="-0.18em" line={name}/>
+        <Fitted class="room-result" y="1.05em" line={result}/>
+      }
     </g>
   }
 }
 
-// A letter is a little over half as wide as it's high.
-fn size_to_fit(text: Str, rect: Rect) -> F64 {
-  ((F64(rect.width()) * metre - 24.0) / (0.58 * F64(text.char_count()))).round()
+view Fitted(line: Line, ...text) {
+  <text
+    style.--fits="{line.size}px"
+    textLength={line.squeezed_to}
+    lengthAdjust="spacingAndGlyphs"
+    ...
+  >
+    {line.text}
+  </text>
 }

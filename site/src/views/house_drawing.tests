@@ -37,6 +37,14 @@ test "a closed gap is hatched for as long as it's there, and the key explains it
   expect tab.attribute(gap, "d") == ""
 }
 
+test "a room of one square metre has its result on two lines, and a long name cut short" {
+  var house = houses.two_rooms()
+  house.add_room(houses.room(:hall, 12, 2, 13, 3))
+  house.describe_room(2, "Nana’s sewing corner", :hall)
+  tab = open_with(houses.plan_of(house))
+  expect tab.texts(css(".room-label.stuffy text")) == ["Nana’s sew…", "Stuffy", "0"]
+}
+
 test "a room one metre wide has a name and a result that can be read, inside its walls" {
   set_time_limit(120s)
   depth = each(1, 2, 6)
