@@ -1,0 +1,21 @@
+import test_tabs { css }
+import ../helpers { open_with }
+import ../rules/helpers as houses
+import ../rules/plan { Plan }
+import ../rules/wind { Compass, Wind }
+
+with test_tabs
+
+test "no wind's button is alone on a row, whatever the number of winds and the width" {
+  set_time_limit(120s)
+  name = each("Steady wind", "The hot wind off the sea")
+  winds = Compass.all[..each(2..=6)].map(from => Wind { ..houses.westerly(), name, from })
+  tab = open_with(Plan { ..houses.plan_of(houses.two_rooms()), winds })
+  for width in [390, 620, 718, 910, 1100, 1280, 1440, 1680] {
+    tab.resize(width, 860)
+    boxes = tab.bounding_boxes(css(".winds button"))
+    expect boxes.all(box => boxes.count(other => other.y.is_near(box.y, 2.0)) > 1)
+    expect not tab.overflows_horizontally(css(".occasions"))
+    expect not tab.overflows_horizontally(css(".winds button:last-child"))
+  }
+}
