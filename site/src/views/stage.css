@@ -16,10 +16,11 @@
   flex-wrap: wrap;
   gap: 8px 16px;
   justify-content: space-between;
+  align-items: start;
   padding: 12px 12px 0;
 }
 
-.winds { flex-wrap: wrap; max-width: 100%; height: auto }
+.winds { display: grid; grid-template-columns: repeat(var(--across), auto); max-width: 100%; height: auto }
 .winds small { font-weight: 400; color: var(--muted-foreground) }
 
 .ground { position: relative; flex: 1; min-height: 0 }
@@ -28,7 +29,11 @@
   .ground { flex: none; aspect-ratio: 4 / 3 }
 }
 
+@media (min-width: 601px) {
+  .winds button { flex-wrap: wrap; row-gap: 0; height: auto; white-space: normal; overflow-wrap: anywhere }
+}
+
 @media (max-width: 600px) {
-  .winds { flex-wrap: nowrap; width: 100%; overflow-x: auto }
+  .winds { display: flex; width: 100%; overflow-x: auto }
   .winds button { flex: 1 0 auto; flex-direction: column; gap: 0; height: auto }
 }

@@ -7,6 +7,11 @@ import ./air_drawing { CompassRose }
 import ./plan_drawing { PlanDrawing }
 import ./toolbar { Toolbar }
 
+// More than three winds are shared evenly between two rows, so that none is left alone.
+fn buttons_across(winds: Int) -> Int {
+  if winds <= 3 { winds } else { winds.ceil_div(2) }
+}
+
 pub view Stage() {
   <section
     id="stage"
@@ -27,7 +32,12 @@ pub view Stage() {
           </button>
         }
       </div>
-      <div class="segmented winds" role="group" aria-label="Wind">
+      <div
+        class="segmented winds"
+        role="group"
+        aria-label="Wind"
+        style.--across={buttons_across(scene.plan.winds.size)}
+      >
         for index, wind in scene.plan.winds key index {
           <button
             aria-label={words.wind_name(wind)}
