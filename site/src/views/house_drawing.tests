@@ -1,7 +1,9 @@
+import codec
 import test_tabs { css }
 import ../helpers { open_two_rooms, open_with, open_with_narrow_hall }
 import ../rules/grid { Side }
 import ../rules/helpers as houses
+import ../rules/survey { Rating }
 
 with test_tabs
 
@@ -59,5 +61,23 @@ test "a room one metre wide has a name and a result that can be read, inside its
     expect min(box.width, box.height) >= floor.width / 4.0
     expect box.x >= floor.x - 2.0 and box.x + box.width <= floor.x + floor.width + 2.0
     expect box.y >= floor.y - 2.0 and box.y + box.height <= floor.y + floor.height + 2.0
+  }
+}
+
+// A page test can't read a colour from the plan, so this takes it from the style sheet.
+const style_sheet: [u8] = embed "../../style.css"
+
+fn night_floor(rating: Rating) -> List<Int> {
+  rule = style_sheet.cut_bytes(".{rating.name} \{ --tint: light-dark(").1 else panic("no such rule")
+  hex = rule.cut_bytes(", #").1 else panic("no colour for the night")
+  (codec.from_hex(hex[..6]) else panic("not a colour")).map(part => Int(part))
+}
+
+test "at night, each rating's floor is far in colour from the others" {
+  for one in Rating.all {
+    for other in Rating.all.filter(it => it != one) {
+      apart = List.filled_by(3, i => night_floor(one)[i] - night_floor(other)[i])
+      expect F64(apart.sum(it => it * it)).sqrt() >= 60.0
+    }
   }
 }
