@@ -18,8 +18,8 @@
   --air: light-dark(#0f8db3, #58cdf0);
 }
 
-.stuffy { --tint: light-dark(#ffc4a3, #63301f); --ink: light-dark(#93280c, #ffbfa1) }
-.some_air { --tint: light-dark(#fff5d6, #4c452b); --ink: light-dark(#6e5600, #f1df9b) }
+.stuffy { --tint: light-dark(#ffc4a3, #7d1430); --ink: light-dark(#93280c, #ffd3c4) }
+.some_air { --tint: light-dark(#fff5d6, #6a6812); --ink: light-dark(#6e5600, #fffbc9) }
 .breezy { --tint: light-dark(#d9f3f0, #17444e); --ink: light-dark(#075f6b, #9fe8ee) }
 
 .app { max-width: 1680px; margin: 0 auto; padding: 0 20px 48px }
