@@ -11,7 +11,6 @@ test "no wind's button is alone on a row, whatever the number of winds and the w
   name = each("Steady wind", "The hot wind off the sea")
   winds = Compass.all[..each(2..=6)].map(from => Wind { ..houses.westerly(), name, from })
   tab = open_with(Plan { ..houses.plan_of(houses.two_rooms()), winds })
-  tab.set_reduced_motion(true)
   for width in [390, 620, 718, 910, 1100, 1280, 1440, 1680] {
     tab.resize(width, 860)
     boxes = tab.bounding_boxes(css(".winds button"))
