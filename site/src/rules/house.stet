@@ -159,9 +159,10 @@ pub fn House.is_wall_of(self, kind: RoomKind, edge: Edge) -> Bool {
 // The rooms with no door or open doorway in their walls, whatever the habits.
 pub fn House.doorless_rooms(self) -> List<Size> {
   claim every index: Size {
-    result.has(index) == (index < @rooms.size and every it in @openings {
-      @rooms[index].rect.side_of(it.edge) is none or it.kind is :window | :louvres | :vent
-    })
+    result.has(index)
+      == (index < @rooms.size and every it in @openings {
+        @rooms[index].rect.side_of(it.edge) is none or it.kind is :window | :louvres | :vent
+      })
   }
 
   doors = @openings.filter(it => it.kind is :door | :doorway)

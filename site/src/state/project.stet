@@ -8,8 +8,12 @@ import ../rules/samples { Sample }
 import ../words
 import ./editor
 
-live saved =
-  storage.slot("plan", Sample.three_bedroom.plan(), from_text: Plan.read, on.outside_change: follow_other_tab())
+live saved = storage.slot(
+  "plan",
+  Sample.three_bedroom.plan(),
+  from_text: Plan.read,
+  on.outside_change: follow_other_tab(),
+)
 
 var history = undo.History<Plan>.new(max_steps: 200)
 

@@ -3,7 +3,13 @@ import ../rules/parts { OpeningKind, Screen }
 
 // Fills an outline with the hatching that marks a closed gap. Each use needs its own `pattern` id.
 pub view ClosedGap(outline: Str, pattern: Literal) {
-  <pattern id={pattern} width="20" height="20" patternUnits="userSpaceOnUse" patternTransform="rotate(45)">
+  <pattern
+    id={pattern}
+    width="20"
+    height="20"
+    patternUnits="userSpaceOnUse"
+    patternTransform="rotate(45)"
+  >
     <path class="hatch-back" d="M0 0H20V20H0Z"/>
     <path class="hatch" d="M10 0V20"/>
   </pattern>
