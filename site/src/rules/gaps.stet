@@ -5,18 +5,21 @@ import ./house { Room }
 // In square metres. An enclosed gap of this size or more is a courtyard, and is outdoors.
 pub const courtyard_from = 9
 
-// The ground goes on past the grid, so the grid's edge encloses nothing.
+// The ground goes on past the grid, so a square may be off it.
 pub data Square { x: Int, y: Int }
+
+fn Square.is_on_grid(self) -> Bool { 0 <= @x < grid_width and 0 <= @y < grid_depth }
 
 fn is_ground(rooms: [Room], square: Square) -> Bool {
   not rooms.any(room => room.rect.covers(square.x, square.y))
 }
 
-// These are under nine squares of ground, and all the ground that shares a side with them is among
-// them.
+// These are under nine squares of the grid's ground, and all the ground that shares a side with
+// them is among them. So the grid's edge encloses nothing.
 spec fn is_closed_gap(rooms: [Room], gap: [Square]) -> Bool {
-  gap.size < 9
-    and every square in gap { is_ground(rooms, square) and is_shut_in(rooms, gap, square) }
+  gap.size < 9 and every square in gap {
+    square.is_on_grid() and is_ground(rooms, square) and is_shut_in(rooms, gap, square)
+  }
 }
 
 spec fn is_shut_in(rooms: [Room], gap: [Square], square: Square) -> Bool {
@@ -29,26 +32,31 @@ spec fn is_shut_in(rooms: [Room], gap: [Square], square: Square) -> Bool {
 
 // Spreads out from the square, until it runs out of ground or has found enough for a courtyard.
 fn is_in_closed_gap(rooms: [Room], start: Square) -> Bool {
-  proved require -1 <= start.x <= grid_width and -1 <= start.y <= grid_depth
   claim result == any gap: List<Square> { gap.has(start) and is_closed_gap(rooms, gap) }
   claim never panics
   claim terminates
 
-  if not is_ground(rooms, start) { return false }
+  prove every gap: List<Square> {
+    if gap.has(start) and is_closed_gap(rooms, gap) { is_hemmed_in(rooms, start) }
+  } by {
+    if gap.has(start) and is_closed_gap(rooms, gap) { closed_gap_is_hemmed_in(rooms, gap, start) }
+  }
+
+  if not is_ground(rooms, start) or not is_hemmed_in(rooms, start) { return false }
   var found: List<Square> = [start], done = 0
   while done < found.size < courtyard_from {
     decreases courtyard_from - done
     invariant 0 <= done <= found.size and found.has(start) and found.all_distinct(it => it)
     invariant done < courtyard_from and found.size < courtyard_from + 4
-    invariant every it in found { (it.x - start.x).abs() + (it.y - start.y).abs() <= done }
     invariant every it in found { is_ground(rooms, it) }
-    invariant every it in found[..done] { is_shut_in(rooms, found, it) }
+    invariant every it in found[..done] { it.is_on_grid() and is_shut_in(rooms, found, it) }
     invariant every gap: List<Square> {
       if gap.has(start) and is_closed_gap(rooms, gap) {
         every it in found { gap.has(it) }
       }
     }
 
+    if not found[done].is_on_grid() { return false }
     found.append(ground_beside(rooms, found[done]).filter(it => not found.has(it)))
     done += 1
   }
@@ -61,6 +69,40 @@ fn is_in_closed_gap(rooms: [Room], start: Square) -> Bool {
 
   prove if found.size < courtyard_from { is_closed_gap(rooms, found) }
   found.size < courtyard_from
+}
+
+// Whether there's a room somewhere in each of the four directions. That rules out most ground
+// quickly, which matters because the search for ideas asks about every opening in every trial.
+fn is_hemmed_in(rooms: [Room], start: Square) -> Bool {
+  Square { x, y } = start
+  rooms.any(it => it.rect.top <= y < it.rect.bottom and it.rect.left < x)
+    and rooms.any(it => it.rect.top <= y < it.rect.bottom and it.rect.right > x)
+    and rooms.any(it => it.rect.left <= x < it.rect.right and it.rect.top < y)
+    and rooms.any(it => it.rect.left <= x < it.rect.right and it.rect.bottom > y)
+}
+
+// Just past each end of the gap's row, and of its column, there's a room.
+proof fn closed_gap_is_hemmed_in(rooms: [Room], gap: [Square], start: Square) {
+  require gap.has(start) and is_closed_gap(rooms, gap)
+  claim is_hemmed_in(rooms, start)
+
+  spec row = gap.filter(it => it.y == start.y)
+  spec column = gap.filter(it => it.x == start.x)
+  if row.min_by(it => it.x) is some(end) {
+    prove not is_ground(rooms, Square { ..end, x: end.x - 1 })
+  }
+
+  if row.max_by(it => it.x) is some(end) {
+    prove not is_ground(rooms, Square { ..end, x: end.x + 1 })
+  }
+
+  if column.min_by(it => it.y) is some(end) {
+    prove not is_ground(rooms, Square { ..end, y: end.y - 1 })
+  }
+
+  if column.max_by(it => it.y) is some(end) {
+    prove not is_ground(rooms, Square { ..end, y: end.y + 1 })
+  }
 }
 
 fn ground_beside(rooms: [Room], square: Square) -> List<Square> {
