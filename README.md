@@ -26,7 +26,7 @@ These are proved for every plan, whenever the calculation finishes. That it fini
 |-|-|
 | The air entering each room equals the air leaving it, to the litre. Each flow is a sum over unbroken routes from outside to outside. | `always_balances` in route.stet |
 | An opening that's kept shut carries nothing. Nor does one at a time when people shut it, or a bedroom door at night, unless that's an outside door with a security screen. Air only crosses by an open opening, from one side of it to the other. | `airflow` in airflow.stet |
-| No air passes, and no idea goes, into a closed gap. Ground is taken for one just when rooms enclose it and it's under 9 m². | `airflow` in airflow.stet, `ideas` in advice.stet, and `is_in_closed_gap` in gaps.stet |
+| No air passes, and no idea goes, into a closed gap. Ground is taken for one just when rooms enclose it and it's under 9 m². | `airflow` in airflow.stet, `ideas` in advice.stet, and `is_beside_closed_gap` in gaps.stet |
 | Every other opening is in the calculation, once. | `streams` in airflow.stet |
 | Moving or refitting an opening keeps its habit. Moving, resizing or renaming a room keeps every private wall, and every opening with its habit, kind and screen. A move or a new size is refused just when rooms would overlap or two openings would meet. | `House` and its methods in house.stet, and `Grip.pull` in ../drawing/grips.stet |
 | Moving or resizing a room never carries off an opening that's another room's own. Knowing whose it is after a run of edits is only tested. | `place_room` in house.stet |
@@ -38,7 +38,7 @@ These are proved for every plan, whenever the calculation finishes. That it fini
 | The rooms that are found to have no door are just those with no door or open doorway in their walls. | `doorless_rooms` in house.stet |
 | Rooms never overlap, and each opening has a metre of wall to itself. | `House` in house.stet |
 
-**The compiler checks which functions can change what the family said,** by the claims in site/src/app.stet. Of the edits to a house, one function can change a habit, two can mark or unmark a wall, and one can remove an opening or a room, which passes on the room's marks. That only the right controls call them is only tested.
+**The compiler checks which functions can change what the family said,** by the claims in site/src/app.stet. Of the edits to a house, one function can change a habit, two can mark or unmark a wall, and one can remove an opening or a room, and so pass on that room's marks. That only the right controls call them is only tested.
 
 **A saved plan or a file is checked as it's loaded,** and is refused, with a notice, if it breaks the table's last rule, if an opening has no habit, or if a room has no list of private walls. Those last two checks are only tested.
 

@@ -117,9 +117,21 @@ fn ground_beside(rooms: [Room], square: Square) -> List<Square> {
 
 // Whether there's a closed gap on either side of this edge.
 pub fn is_beside_closed_gap(rooms: [Room], edge: Edge) -> Bool {
+  claim result == any gap: List<Square> {
+    is_closed_gap(rooms, gap) and any square in gap { is_edge_of(square, edge) }
+  }
+
   (x, y) = if edge.is_upright { (edge.x - 1, edge.y) } else { (edge.x, edge.y - 1) }
   is_in_closed_gap(rooms, Square { x, y })
     or is_in_closed_gap(rooms, Square { x: edge.x, y: edge.y })
+}
+
+spec fn is_edge_of(square: Square, edge: Edge) -> Bool {
+  if edge.is_upright {
+    edge.y == square.y and square.x <= edge.x <= square.x + 1
+  } else {
+    edge.x == square.x and square.y <= edge.y <= square.y + 1
+  }
 }
 
 pub fn closed_squares(rooms: [Room]) -> List<Square> {
