@@ -6,6 +6,7 @@ A house plan that shows which rooms get a breeze, by day and at night when the b
 - **Put in the local winds** under *Winds and site*, where you can also turn the house.
 - **See what happens.** The plan draws the air's routes and names the stuffy rooms. Press a room to see what comes in and what goes out.
 - **Try an idea** from *What would help*. Each shows its two main gains and its greatest loss, with the wind that they come in.
+- **Ask for help for one room.** A stuffy room's panel offers *Help this room*, which looks for up to three changes that would air it.
 
 The plan is kept in the browser, and can be printed or saved as a file. What's typed in a field is kept on Enter or on leaving the field, and not on Escape or a reload. There's no server. The page is written in Stet, whose pages are experimental, and it has only been tried in Chromium.
 
@@ -13,10 +14,6 @@ The plan is kept in the browser, and can be printed or saved as a file. What's t
     stet test           # runs the tests, some of them in Chromium
     stet prove          # proves the claims
     stet release        # writes the site to site/dist
-
-## A question to settle
-
-**Should a file be refused for other missing keys too?** Only a missing habit or list of private walls is. In a file that's been edited by hand, a misspelt `screen` is read as no screen, and a misspelt `openings` as a house with none.
 
 ## The rules that it keeps
 
@@ -40,7 +37,7 @@ These are proved for every plan, whenever the calculation finishes. That it fini
 
 **The compiler checks which functions can change what the family said,** by the claims in site/src/app.stet. Of the edits to a house, one function can change a habit, two can mark or unmark a wall, and one can remove an opening or a room, and so pass on that room's marks. That only the right controls call them is only tested.
 
-**A saved plan or a file is checked as it's loaded,** and is refused, with a notice, if it breaks the table's last rule, if an opening has no habit, or if a room has no list of private walls. Those last two checks are only tested.
+**A saved plan or a file is checked as it's loaded,** and is refused, with a notice, if it breaks the table's last rule, if it has no list of rooms or of openings, if an opening's habit or screen isn't stated, or if a room has no list of private walls. The checks for what's missing are only tested.
 
 **How much air moves is only tested,** and a house with no air moving would still keep every proved rule. The tests use houses worked out by hand, up to 16 rooms in a row, and generated plans with up to 16 rooms, wings and six winds. In those, each opening has to carry what the flow law gives, but for rounding, and each wall's shelter is compared with exact geometry. These are also only tested:
 
@@ -68,6 +65,17 @@ The brief left these open too, and they should be checked with the provider and 
 - **Ideas** are screened louvres in an outside wall, a high vent in an inside wall that isn't a bathroom's, or a turn. They're ranked one at a time, and never ask anyone to open what they keep shut.
 - **In a room one metre wide,** the label runs up the room, or takes three lines if the room is square. A name that can't be squeezed in is cut short on the plan, and is whole everywhere else.
 - **The samples' houses and winds are made up.** A plan has up to 16 rectangular rooms on a grid of 20 by 14 metres, and up to six winds.
+
+## Help this room
+
+Here a wind *counts* by day, or at night, unless it never blows then. A room that's stuffy in a wind that counts offers help, for day and for night separately.
+
+- **The answer is one to three changes, in any rooms.** Each is a new opening, just as an idea may add one, or a swap of a sliding window in an outside wall for louvres with the same screen and habit. A window that's kept shut, in a private wall or facing a closed gap is never swapped. No habit changes, and the house isn't turned.
+- **No room pays for it.** A set is ruled out if any room that isn't stuffy would become so, by day or at night, in a wind that counts.
+- **The room has to come out of stuffy in at least one more wind that counts.** The answer has the most time out of stuffy (Mostly is 6, Often 3, and Now and then 1), then the fewest changes, then the fewest new openings, and then the highest score before rounding, even if that's below today's. Of sets that still tie, it's the one whose new openings are nearest the middles of their walls.
+- **Any change to the plan, or choosing another room, ends the search and clears the answer.** So does asking for the other time, or pressing *Stop* or *Close*. Looking at another wind or time doesn't. Nor does *Done*, after which it's at the top of *What would help*.
+- **Its changes are lettered,** in the list and on the plan, where they replace the ideas' numbers. *Try these* makes them all, and one Undo takes them back.
+- **An answer is printed with the plan, and isn't saved.** Print doesn't wait for a search that's still going.
 
 ## The code
 
