@@ -2,7 +2,7 @@
 import json { Json }
 import ./grid { Edge, Side }
 import ./house { House }
-import ./parts { Habit }
+import ./parts { Habit, Screen }
 import ./wind { Compass, Shelter, Wind }
 
 pub const max_winds = 6
@@ -21,12 +21,13 @@ pub type Winds = List<Wind> where 1 <= it.size <= max_winds
 pub data Plan { name: Text, house: House, turn: Turn, winds: Winds, shelter: Shelter }
 pub Plan is Json
 
-// What the family has said, which has to be spelt out in anything that's read. Room and Opening
-// have defaults for it, which would open a window or unmark a wall if a key were misspelt.
+// What the family has said, which has to be spelt out in anything that's read. House, Room and
+// Opening have defaults for it, which would open a window, drop a screen or unmark a wall if a key
+// were misspelt.
 data StatedPlan is Json { house: StatedHouse }
-data StatedHouse is Json { rooms: List<StatedRoom> = [], openings: List<StatedOpening> = [] }
+data StatedHouse is Json { rooms: List<StatedRoom>, openings: List<StatedOpening> }
 data StatedRoom is Json { private_sides: List<Side> }
-data StatedOpening is Json { habit: Habit }
+data StatedOpening is Json { screen: Screen, habit: Habit }
 
 // Reads a file, or what's saved in the browser.
 pub fn Plan.read(text: Str) -> Plan? {

@@ -135,22 +135,20 @@ test "a plan that the first version of the page saved still opens" {
   expect json.encode(plan) == saved
 }
 
-// Whether each opening has its habit from the saved plan, and each room its private walls.
-fn says_the_same(found: House, saved: House) -> Bool {
-  found.openings.all(it => saved.openings.any(was => was.edge == it.edge and was.habit == it.habit))
-    and found.rooms.all(it => saved.rooms.has(it))
-}
-
-test "whichever key is misspelt or made null, no habit or private wall is read differently" (
-  seed: u64,
-) {
+test "whichever key is misspelt or made null, the plan is refused" (seed: u64) {
   set_time_limit(120s)
   plan = rambling_plan(seed, 3)
   pieces = json.encode(plan).split_text(`":`).list()
   for at in 1..pieces.size {
     for slip in [`x":`, `":null,"was":`] {
       damaged = pieces[..at].join(`":`) + slip + pieces[at..].join(`":`)
-      if Plan.read(damaged) is some(found) { expect says_the_same(found.house, plan.house) }
+      expect Plan.read(damaged) is none
     }
   }
+}
+
+test "even an empty site has to have its lists of rooms and openings" {
+  saved = json.encode(plan_of(House.empty()))
+  expect Plan.read(saved) == plan_of(House.empty())
+  expect Plan.read(saved.replace(each("rooms", "openings"), "other")) is none
 }

@@ -62,9 +62,16 @@ fn misspelt(text: Str, key: Str, wrong: Str) -> Text {
   before + wrong + (after else panic("there's no {key}"))
 }
 
-test "a file or a saved plan with a habit or a list of private walls misspelt is refused" {
+test "a file or a saved plan with a habit, a screen or one of its lists misspelt is refused" {
   set_time_limit(120s)
-  (key, wrong) = each(("habit", "habbit"), ("private_sides", "private_side"))
+  (key, wrong) = each(
+    ("habit", "habbit"),
+    ("private_sides", "private_side"),
+    ("screen", "scren"),
+    ("openings", "opennings"),
+    ("rooms", "roms"),
+  )
+
   office = open_tab("/", browser: "office")
   office.click("Save a copy")
   sound = office.downloads()[0].text()
@@ -82,6 +89,19 @@ test "a file or a saved plan with a habit or a list of private walls misspelt is
   tab.reload()
   expect tab.texts(role(:alert))
     == ["The plan that was saved in this browser couldn't be read, so this is a sample house."]
+}
+
+test "the empty site opens again, from a saved copy and after a reload" {
+  office = open_tab("/", browser: "office")
+  office.click("New")
+  office.click("Empty site")
+  office.reload()
+  expect office.count(role(:alert)) == 0 and office.count(css(".floor")) == 0
+  office.click("Save a copy")
+
+  tab = open_tab("/")
+  open_file(tab, office.downloads()[0].text())
+  expect saved_plan(tab) == Sample.empty.plan()
 }
 
 data FakePrinter {}
