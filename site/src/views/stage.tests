@@ -19,3 +19,19 @@ test "no wind's button is alone on a row, whatever the number of winds and the w
     expect not tab.overflows_horizontally(css(".winds button:last-child"))
   }
 }
+
+test "every tool is whole and on the stage, whatever the width" {
+  set_time_limit(120s)
+  tab = open_with(houses.plan_of(houses.two_rooms()))
+  for width in [320, 390, 600, 601, 900, 901, 920, 950, 980, 1040, 1041, 1100, 1280] {
+    tab.resize(width, 860)
+    stage = tab.bounding_box(css("#stage"))
+    for box in tab.bounding_boxes(css(".tool, .hint")) {
+      expect stage.x <= box.x and box.x + box.width <= stage.x + stage.width
+    }
+
+    for number in 1..=8 {
+      expect not tab.overflows_horizontally(css(".tool:nth-child({number})"))
+    }
+  }
+}

@@ -30,6 +30,12 @@
 .tool:hover { background: var(--muted) }
 .tool[aria-pressed="true"] { background: var(--muted); box-shadow: inset 0 0 0 2px var(--primary) }
 
+/* The panel is still beside the plan, so the tools have to share what's left. */
+@media (900px < width <= 1040px) {
+  .tools { width: 100% }
+  .tool { flex: 1 1 0; min-width: min-content; padding-inline: 2px }
+}
+
 @media (max-width: 600px) {
   .tools { display: grid; grid-template-columns: repeat(4, 1fr); width: 100% }
   .tool { min-width: 0; padding: 5px 0; font-size: 0.72rem }
