@@ -65,7 +65,7 @@ spec fn is_as_good(plan: Plan, idea: Idea?, change: Change) -> Bool {
 }
 
 // What may be suggested. This is worded apart from the search, so that a slip there can't hide.
-spec fn is_on_offer(plan: Plan, change: Change) -> Bool {
+pub spec fn is_on_offer(plan: Plan, change: Change) -> Bool {
   match change {
     :turn_to(turn) => turn != plan.turn and (turn - plan.turn) % 15 == 0
     :add(opening) => {
@@ -297,7 +297,7 @@ fn candidates(plan: Plan) -> List<Opening> {
 
 // An outside wall is offered louvres, with a security screen so that they can stay open at night.
 // An inside wall is offered a high vent, unless it's a bathroom's. A closed gap's is neither.
-fn opening_for(house: House, edge: Edge) -> Opening? {
+pub fn opening_for(house: House, edge: Edge) -> Opening? {
   if not house.is_blank(edge) or house.is_private(edge) { return none }
   if is_beside_closed_gap(house.rooms, edge) { return none }
   if house.facing(edge) is not none { return Opening { edge, kind: :louvres, screen: :security } }
@@ -306,7 +306,7 @@ fn opening_for(house: House, edge: Edge) -> Opening? {
 }
 
 // In half metres, along the wall, added up for the rooms that share it.
-fn distance_from_middle(house: House, edge: Edge) -> Int {
+pub fn distance_from_middle(house: House, edge: Edge) -> Int {
   house.rooms.filter(room => room.rect.side_of(edge) is not none).sum(room => {
     rect = room.rect
     if edge.is_upright {

@@ -52,30 +52,8 @@ test "a bathroom is never vented into another room" {
 
 // All that README.md says may be suggested, found without the search's own helpers.
 fn every_change(plan: Plan) -> List<Change> {
-  var found = List.filled_by(24, i => Change.turn_to((plan.turn + 15 * i) % 360))
-  closed = helpers.closed_ground(plan.house)
-  for x in 0..=grid.grid_width {
-    for y in 0..=grid.grid_depth {
-      for edge in [upright(x, y), level(x, y)] {
-        beside = plan.house.rooms.filter(it => it.rect.side_of(edge) is not none)
-        if plan.house.openings.any(it => it.edge == edge) { continue }
-        if helpers.is_beside(edge, closed) { continue }
-        if beside.any(it => it.private_sides.any(side => it.rect.side_of(edge) == side)) {
-          continue
-        }
-
-        if beside.size == 1 {
-          found.push(:add(Opening { edge, kind: :louvres, screen: :security }))
-        }
-
-        if beside.size == 2 and beside.all(it => it.kind != :bathroom) {
-          found.push(:add(Opening { edge, kind: :vent }))
-        }
-      }
-    }
-  }
-
-  found
+  List.filled_by(24, i => Change.turn_to((plan.turn + 15 * i) % 360))
+    + helpers.every_new_opening(plan).map(opening => Change.add(opening))
 }
 
 fn score_after(plan: Plan, change: Change) -> Score {

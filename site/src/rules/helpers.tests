@@ -1,4 +1,5 @@
 import random
+import ./alterations { Alteration }
 import ./grid { Edge, Rect, Side }
 import ./house { House, Opening, Room }
 import ./parts { Habit, OpeningKind, RoomKind, Screen }
@@ -227,4 +228,44 @@ pub fn closed_ground(built: House) -> Set<(Int, Int)> {
 pub fn is_beside(edge: Edge, squares: Set<(Int, Int)>) -> Bool {
   squares.has((edge.x, edge.y))
     or squares.has(if edge.is_upright { (edge.x - 1, edge.y) } else { (edge.x, edge.y - 1) })
+}
+
+// The rooms that have this metre of wall. There are none if it's private or has a closed gap behind.
+fn rooms_to_cut(plan: Plan, closed: Set<(Int, Int)>, edge: Edge) -> List<Room> {
+  beside = plan.house.rooms.filter(it => it.rect.side_of(edge) is not none)
+  is_private = beside.any(it => it.private_sides.any(side => it.rect.side_of(edge) == side))
+  if is_private or is_beside(edge, closed) { [] } else { beside }
+}
+
+// Each opening that README.md says may be suggested, found without the search's own helpers.
+pub fn every_new_opening(plan: Plan) -> List<Opening> {
+  var found = List<Opening>()
+  closed = closed_ground(plan.house)
+  for x in 0..=grid.grid_width {
+    for y in 0..=grid.grid_depth {
+      for edge in [upright(x, y), level(x, y)] {
+        if plan.house.openings.any(it => it.edge == edge) { continue }
+        beside = rooms_to_cut(plan, closed, edge)
+        if beside.size == 1 { found.push(Opening { edge, kind: :louvres, screen: :security }) }
+        if beside.size == 2 and beside.all(it => it.kind != :bathroom) {
+          found.push(Opening { edge, kind: :vent })
+        }
+      }
+    }
+  }
+
+  found
+}
+
+// Those, and each swap that it allows.
+pub fn every_alteration(plan: Plan) -> List<Alteration> {
+  var found = every_new_opening(plan).map(opening => Alteration.add(opening))
+  closed = closed_ground(plan.house)
+  for index, it in plan.house.openings {
+    if it.kind == :window and it.habit != :kept_shut and rooms_to_cut(plan, closed, it.edge).size == 1 {
+      found.push(:swap(index))
+    }
+  }
+
+  found
 }
