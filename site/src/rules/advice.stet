@@ -224,16 +224,16 @@ fn best_openings(plan: Plan) -> List<Idea> {
 }
 
 // A stretch of wall that has the same things on each side of it all along.
-data Wall { spaces: (Space, Space), is_upright: Bool }
+pub data Wall { spaces: (Space, Space), is_upright: Bool }
 
 fn wall_of(house: House, edge: Edge) -> Wall {
   Wall { spaces: house.spaces_beside(edge), is_upright: edge.is_upright }
 }
 
 // Two places in one wall do the same job if each wind presses on them alike.
-data Job { wall: Wall, pressures: List<u64> }
+pub data Job { wall: Wall, pressures: List<u64> }
 
-fn job_at(plan: Plan, edge: Edge) -> Job {
+pub fn job_at(plan: Plan, edge: Edge) -> Job {
   pressures = plan.winds.map(wind => (plan.pressure_at(edge, wind.from) else 0.0).bits())
   Job { wall: wall_of(plan.house, edge), pressures }
 }
