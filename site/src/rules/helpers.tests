@@ -269,3 +269,14 @@ pub fn every_alteration(plan: Plan) -> List<Alteration> {
 
   found
 }
+
+// A bedroom of 4 by 4 metres in a faint westerly, with a window for the night on that side and
+// louvres opposite.
+pub fn faint_wind_plan() -> Plan {
+  var built = House.empty()
+  built.add_room(room(:bedroom, 2, 2, 6, 6))
+  built.add_opening(Opening { edge: upright(2, 3), kind: :window, screen: :security, habit: :night_only })
+  built.add_opening(Opening { edge: upright(6, 3), kind: :louvres, screen: :security })
+  faint = Wind { ..westerly(), speed: 5, by_day: :mostly, at_night: :mostly }
+  Plan { ..plan_of(built), winds: [faint] }
+}

@@ -76,7 +76,7 @@ fn read_wind(plan: Plan, wind: Size) -> List<Reading> {
     + read_rooms(plan, Occasion { wind, arrangement: :night })
 }
 
-fn read_rooms(plan: Plan, occasion: Occasion) -> List<Reading> {
+pub fn read_rooms(plan: Plan, occasion: Occasion) -> List<Reading> {
   claim every other: Occasion, room: Size {
     result.count(it => it.occasion == other and it.room == room)
       == if other == occasion and room < plan.house.rooms.size { 1 } else { 0 }
@@ -129,14 +129,13 @@ pub data Score { hundredths: Int }
 pub fn Score.points(self) -> Int { @hundredths / 100 }
 
 pub fn Survey.score(self, plan: Plan) -> Score {
-  var earned = 0, possible = 0
-  for reading in @readings {
-    weight = reading.weight(plan)
-    earned += weight * comfort(reading.changes)
-    possible += weight
-  }
+  possible = @readings.sum(it => it.weight(plan))
+  Score { hundredths: if possible == 0 { 0 } else { @earned(plan) * 100 / possible } }
+}
 
-  Score { hundredths: if possible == 0 { 0 } else { earned * 100 / possible } }
+// The score before it's divided and rounded, for comparing plans with the same rooms and winds.
+pub fn Survey.earned(self, plan: Plan) -> Int {
+  @readings.sum(it => it.weight(plan) * comfort(it.changes))
 }
 
 // Moving an opening to a place that every wind treats alike changes no result.
