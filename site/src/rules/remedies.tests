@@ -1,7 +1,10 @@
+import random
 import ../words
-import ./helpers { faint_wind_plan, upright }
+import ./grid { Side }
+import ./helpers { RoomCount, Sketch, faint_wind_plan, upright }
 import ./house { Opening }
 import ./samples { Sample }
+import ./wind { Wind }
 
 const living_room = 0
 const kitchen = 1
@@ -135,4 +138,104 @@ test "a room with no openings gets a way in and a way out" {
   expect found.changes.size == 2 and found.changes.all(it => it.starts_with("Louvres"))
   expect found.changes.count(it => it == "Louvres: Bedroom, west wall") == 1
   expect found.figures == [12]
+}
+
+// A set's time out of stuffy, its changes and new openings as negatives, and its unrounded score.
+type Rank = (Int, Int, Int, Int)
+
+// How the ticket ranks a set for each room and time that it helps. There are none if a room pays.
+fn ranks(plan: Plan, now: Survey, set: [Alteration]) -> Map<Need, Rank> {
+  var next = copy plan, new_openings = 0
+  for alteration in set {
+    match alteration {
+      :swap(index) => next.house.set_fitting(index, :louvres, plan.house.openings[index].screen)
+      :add(opening) => {
+        next.house.add_opening(opening)
+        new_openings += 1
+      }
+    }
+  }
+
+  var times = Map<Need, Int>(), helped = Set<Need>(), score = 0
+  for i, after in survey(next).readings {
+    (wind, arrangement) = (plan.winds[after.occasion.wind], after.occasion.arrangement)
+    time = match if arrangement == :day { wind.by_day } else { wind.at_night } {
+      :mostly => 6
+      :often => 3
+      :now_and_then => 1
+      :not_at_all => continue
+    }
+
+    need = Need { room: after.room, arrangement }
+    (was_stuffy, is_stuffy) = (now.readings[i].changes < 10, after.changes < 10)
+    if is_stuffy and not was_stuffy { return Map() }
+    if was_stuffy and not is_stuffy { helped.add(need) }
+    if not is_stuffy { times.get_or_insert(need, 0) += time }
+    score += time * plan.house.rooms[after.room].kind.weight(arrangement)
+      * survey.comfort(after.changes)
+  }
+
+  Map.of(helped.keys(), need => (need, (times.get(need) else 0, -set.size, -new_openings, score)))
+}
+
+// Tries every one, two and three places in the house, and compares the best for each room and time.
+fn expect_best_remedies(plan: Plan) {
+  (now, choices) = (survey(plan), helpers.every_alteration(plan))
+  var best = Map<Need, Rank>()
+  for i, first in choices {
+    var sets: List<List<Alteration>> = [[first]]
+    for j, second in choices[..i] {
+      sets.push([first, second])
+      for third in choices[..j] { sets.push([first, second, third]) }
+    }
+
+    for set in sets {
+      for need, rank in ranks(plan, now, set) { best[need] = max(rank, best.get(need) else rank) }
+    }
+  }
+
+  for room in 0..plan.house.rooms.size {
+    for arrangement in Arrangement.all {
+      need = Need { room, arrangement }
+      found = best_remedy(plan, need)?.alterations else []
+      expect found.size <= 3 and found.all(it => choices.has(it))
+      expect ranks(plan, now, found).get(need) == best.get(need)
+      expect found.is_empty() == not best.has(need)
+    }
+  }
+}
+
+// Marks walls private until there are few enough places left to try every three of them.
+fn with_few_choices(take plan: Plan, seed: u64) -> Plan {
+  var rng = random.new(seed)
+  while alterations.choices(plan.house).size > 16 {
+    plan.house.mark_private(rng.below(plan.house.rooms.size), Side.all[rng.below(4)], true)
+  }
+
+  plan
+}
+
+test "no three places do better, in houses with wings and several winds" (
+  seed: u64,
+  rooms: RoomCount,
+) {
+  set_time_limit(120s)
+  expect_best_remedies(with_few_choices(helpers.rambling_plan(seed, rooms), seed))
+}
+
+test "no three places do better, in houses with a window in every wall" (
+  sketch: Sketch,
+  seed: u64,
+) {
+  set_time_limit(120s)
+  plan = sketch.build()
+
+  // In a light wind, a swap is often just enough.
+  winds = plan.winds.map(wind => Wind { ..wind, speed: wind.speed % 8 })
+  expect_best_remedies(with_few_choices(Plan { ..plan, winds }, seed))
+}
+
+test "no three places do better in the samples" {
+  set_time_limit(120s)
+  expect_best_remedies(each(Sample.three_bedroom, :breezeway).plan())
 }
