@@ -1,5 +1,7 @@
 // What the page calls things.
 import unicode
+import ./rules/alterations { Alteration }
+import ./rules/effects { Effect }
 import ./rules/grid { Edge }
 import ./rules/house { House, Opening, Refusal, Space }
 import ./rules/parts { Arrangement }
@@ -31,6 +33,28 @@ pub fn wall_name(plan: Plan, edge: Edge) -> Text {
 
 pub fn opening_name(plan: Plan, opening: Opening) -> Text {
   "{opening.kind.label}: {wall_name(plan, opening.edge)}"
+}
+
+// As in "Add a high vent between Bedroom 1 and Hall".
+pub fn instruction(plan: Plan, alteration: Alteration) -> Text {
+  (house, edge) = (plan.house, alteration.edge(plan.house))
+  (first, second) = house.spaces_beside(edge)
+  side = house.facing(edge)
+    else return "Add a high vent between {space_name(house, first)} and {space_name(house, second)}"
+  inside = if first == :outside { second } else { first }
+  wall = "{space_name(house, inside)}'s {plan.outlook(side).label} wall"
+  match alteration {
+    :add(_) => "Add screened louvres to {wall}"
+    :swap(_) => "Swap the sliding window in {wall} for louvres"
+  }
+}
+
+// As in "But Bedroom 1 at night (Light breeze): 31 → 24".
+pub fn effect_line(plan: Plan, effect: Effect) -> Text {
+  (winds, time) = (plan.winds, effect.occasion.arrangement.phrase)
+  wind = if winds.size == 1 { "" } else { " ({wind_name(winds[effect.occasion.wind])})" }
+  line = "{room_name(plan.house, effect.room)} {time}{wind}: {effect.before} → {effect.after}"
+  if effect.worth < 0 { "But {line}" } else { line }
 }
 
 // The night's heading says that the bedroom doors are shut, which may need an exception.

@@ -18,8 +18,14 @@ pub fn main_effects(plan: Plan, change: Change) -> List<Effect> {
     if not chosen.any(it => it.is_for_same_room_and_time(effect)) { chosen.push(effect) }
   }
 
-  if felt.last() is some(worst) and worst.worth < 0 { chosen.push(worst) }
+  if loss_among(felt) is some(worst) { chosen.push(worst) }
   chosen
+}
+
+pub fn greatest_loss(plan: Plan, next: Plan) -> Effect? { loss_among(effects(plan, next)) }
+
+fn loss_among(felt: [Effect]) -> Effect? {
+  felt.filter(it => it.worth < 0).sorted_by(it => -it.worth).last()
 }
 
 fn Effect.is_for_same_room_and_time(self, other: Effect) -> Bool {

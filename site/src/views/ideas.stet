@@ -1,7 +1,6 @@
 // What would help most, as a list beside the plan and as numbered marks on it.
 import ../drawing/geometry { middle_of }
 import ../rules/advice { Change }
-import ../rules/effects { Effect }
 import ../state/project
 import ../state/scene
 import ../state/suggestions { Suggestion }
@@ -45,10 +44,7 @@ view Card(number: Int, suggestion: Suggestion) {
       <h3>{title}</h3>
       <ul>
         for index, effect in suggestion.effects key index {
-          <li class.loss={effect.worth < 0}>
-            if effect.worth < 0 { "But " }
-            "{where_and_when(effect)}: {effect.before} → {effect.after}"
-          </li>
+          <li class.loss={effect.worth < 0}>{words.effect_line(project.plan, effect)}</li>
         }
       </ul>
     </div>
@@ -64,13 +60,6 @@ view Card(number: Int, suggestion: Suggestion) {
       <small class="new-score">"Score {suggestion.idea.score.points()}"</small>
     </div>
   </li>
-}
-
-// As in "Bedroom 1 at night (Light breeze)".
-fn where_and_when(effect: Effect) -> Text {
-  (winds, time) = (project.plan.winds, effect.occasion.arrangement.phrase)
-  wind = if winds.size == 1 { "" } else { " ({words.wind_name(winds[effect.occasion.wind])})" }
-  "{words.room_name(project.plan.house, effect.room)} {time}{wind}"
 }
 
 fn title_of(change: Change) -> Text {

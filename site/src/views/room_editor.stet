@@ -10,6 +10,7 @@ import ../state/scene
 import ../words
 import ./balance { Balance }
 import ./inspector { Inspector }
+import ./room_help { HelpOffers, RoomHelp }
 
 fn describe(index: Size, name: Str, kind: RoomKind) {
   project.change(it => it.house.describe_room(index, name, kind))
@@ -37,6 +38,8 @@ pub view RoomEditor(index: Size) {
     removal="Remove this room"
   >
     <Balance room={index}/>
+    <HelpOffers room={index}/>
+    <RoomHelp/>
     <div class="pairs">
       <label>
         "Room name"

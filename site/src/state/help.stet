@@ -1,0 +1,66 @@
+// The help that's been asked for one room. Finding it takes thousands of trials, so a worker does
+// it. It isn't saved.
+import worker
+import widgets/toasts
+import ../rules/alterations { altered }
+import ../rules/plan { Plan }
+import ../rules/remedies { Need, Remedy, best_remedy }
+import ./editor
+import ./project
+
+pub type Answer = looking | nothing | found(Remedy)
+
+pub data Inquiry { plan: Plan, need: Need, answer: Answer }
+
+var latest: Inquiry? = none
+
+// An answer for an earlier plan or another room is never shown.
+pub live current: Inquiry? = if @latest is some(it)
+    and it.plan == project.plan
+    and (editor.selected_room is none or editor.selected_room == it.need.room) {
+  it
+} else {
+  none
+}
+
+// Nor does it come back after an Undo, or when its room is chosen again.
+task forget {
+  run while @latest is not none and @current is none
+
+  close()
+}
+
+pub fn ask(need: Need) {
+  if @current?.need != need { search(need) }
+}
+
+action search(need: Need) {
+  restart if running
+
+  plan = copy project.plan
+  @latest = Inquiry { plan, need, answer: :looking }
+
+  // Without a worker the search would freeze the page, and couldn't be stopped.
+  answer = (await worker.run(() => answer_to(plan, need))) else {
+    @latest = none
+    toasts.show("The search couldn't start. Check the connection, and try again.", kind: :error)
+    return
+  }
+
+  @latest = Inquiry { plan, need, answer }
+}
+
+fn answer_to(plan: Plan, need: Need) -> Answer {
+  if best_remedy(plan, need) is some(remedy) { :found(remedy) } else { :nothing }
+}
+
+pub fn close() {
+  search.stop()
+  @latest = none
+}
+
+pub fn adopt() {
+  if @current?.answer is some(:found(remedy)) and altered(project.plan, remedy.alterations) is some(next) {
+    project.save(next)
+  }
+}

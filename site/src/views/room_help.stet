@@ -1,0 +1,91 @@
+// Help for one room: the buttons that ask for it, and the answer.
+import icons { Icon }
+import ../rules/alterations { altered }
+import ../rules/effects { greatest_loss }
+import ../rules/parts { Arrangement }
+import ../rules/plan { Plan }
+import ../rules/remedies { Need, Remedy }
+import ../rules/survey { stuffy_below, survey }
+import ../state/help
+import ../state/scene
+import ../words
+
+// The ideas are numbered, so these have letters.
+const letters = ["A", "B", "C"]
+
+pub view HelpOffers(room: Size) {
+  needs = Arrangement.all
+    .map(arrangement => Need { room, arrangement })
+    .filter(need => not need.stuffy_occasions(scene.plan, scene.results).is_empty())
+
+  if needs.is_empty() { return }
+
+  <div class="help-offers row">
+    for need in needs key need.arrangement {
+      <button
+        class="small"
+        on.click={
+          help.ask(need)
+          Window.focus("help")
+        }
+      >
+        <Icon name={if need.arrangement == :day { icons.sun } else { icons.moon }}/>
+        "Help this room {need.arrangement.phrase}"
+      </button>
+    }
+  </div>
+}
+
+pub view RoomHelp() {
+  inquiry = help.current else return
+  (plan, need) = (inquiry.plan, inquiry.need)
+
+  <section id="help" class.looking={inquiry.answer is :looking} tabindex="-1" aria-live="polite">
+    <header>
+      <h3>"Help for {words.room_name(plan.house, need.room)} {need.arrangement.phrase}"</h3>
+      if inquiry.answer is :looking {
+        <button class="small" on.click={help.close()}>"Stop"</button>
+      } else {
+        <button class="small ghost" on.click={help.close()}>"Close"</button>
+      }
+    </header>
+    match inquiry.answer {
+      :looking => <p class="row">
+        <span class="spinner" aria-hidden="true"></span>"Looking for up to three changes…"
+      </p>
+      :nothing => <p>
+        "No three changes would do it without making another room stuffy, or touching what's private "
+        "or kept shut."
+      </p>
+      :found(remedy) => <Found plan={plan} need={need} remedy={remedy}/>
+    }
+  </section>
+}
+
+view Found(plan: Plan, need: Need, remedy: Remedy) {
+  live now = survey(plan)
+  live loss = altered(plan, remedy.alterations).map(next => greatest_loss(plan, next)) else none
+
+  <ol>
+    for index, alteration in remedy.alterations key index {
+      <li>
+        <span class="letter" aria-hidden="true">{letters[index]}</span>
+        <span class="change">{words.instruction(plan, alteration)}</span>
+      </li>
+    }
+  </ol>
+  <ul aria-label="Air changes an hour, before and after">
+    for after in need.readings(plan, remedy.after) key after.occasion.wind {
+      before = @now.reading(after.occasion, after.room)
+      <li class="figure">
+        "{words.wind_name(plan.winds[after.occasion.wind])}: {before.changes} → {after.changes}"
+        if after.changes < stuffy_below { ", " <b>"still stuffy"</b> }
+      </li>
+    }
+    if @loss is some(effect) { <li class="loss">{words.effect_line(plan, effect)}</li> }
+  </ul>
+  <footer>
+    <b id="help-score">"Score {remedy.after.score(plan).points()}"</b>
+    <button class="small primary" on.click={help.adopt()}>"Try these"</button>
+  </footer>
+}
