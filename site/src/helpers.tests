@@ -4,6 +4,13 @@ import test_tabs { BrowserTab, css, open_blank_tab }
 import ./rules/helpers { plan_of, two_rooms }
 import ./rules/plan { Plan }
 import ./rules/samples { Sample }
+import ./state/printer { Printer }
+
+pub data FakePrinter {}
+
+pub FakePrinter is Printer {
+  fn print(self) {}
+}
 
 pub fn open_with(start: Plan) -> BrowserTab {
   tab = open_blank_tab()

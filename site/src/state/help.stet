@@ -23,7 +23,9 @@ pub live current: Inquiry? = if @latest is some(it)
   none
 }
 
-// Nor does it come back after an Undo, or when its room is chosen again.
+pub live remedy: Remedy? = if @current?.answer is some(:found(it)) { it } else { none }
+
+// An answer that's gone doesn't come back after an Undo, or when its room is chosen again.
 task forget {
   run while @latest is not none and @current is none
 
@@ -51,7 +53,7 @@ action search(need: Need) {
 }
 
 fn answer_to(plan: Plan, need: Need) -> Answer {
-  if best_remedy(plan, need) is some(remedy) { :found(remedy) } else { :nothing }
+  if best_remedy(plan, need) is some(it) { :found(it) } else { :nothing }
 }
 
 pub fn close() {
@@ -60,7 +62,6 @@ pub fn close() {
 }
 
 pub fn adopt() {
-  if @current?.answer is some(:found(remedy)) and altered(project.plan, remedy.alterations) is some(next) {
-    project.save(next)
-  }
+  found = @remedy else return
+  if altered(project.plan, found.alterations) is some(next) { project.save(next) }
 }

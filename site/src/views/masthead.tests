@@ -1,6 +1,6 @@
 import json
 import test_tabs { BrowserTab, becomes_true, css, open_tab, role, wait }
-import ../helpers { drag, open_two_rooms, open_with, press_at, results, saved_plan }
+import ../helpers { FakePrinter, drag, open_two_rooms, open_with, press_at, results, saved_plan }
 import ../rules/helpers as houses
 import ../rules/plan { Plan }
 import ../rules/samples { Sample }
@@ -102,12 +102,6 @@ test "the empty site opens again, from a saved copy and after a reload" {
   tab = open_tab("/")
   open_file(tab, office.downloads()[0].text())
   expect saved_plan(tab) == Sample.empty.plan()
-}
-
-data FakePrinter {}
-
-FakePrinter is Printer {
-  fn print(self) {}
 }
 
 test "a plan that's named and then printed has its ideas on the paper"

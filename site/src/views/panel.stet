@@ -1,10 +1,13 @@
 // The column beside the plan.
 import browser
 import widgets/tabs
+import ../rules/remedies { Need }
 import ../state/editor
+import ../state/help
 import ./ideas { Ideas }
 import ./opening_editor { OpeningEditor }
 import ./room_editor { RoomEditor }
+import ./room_help { RoomHelp }
 import ./routes_list { RoutesList }
 import ./site_editor { SiteEditor }
 import ./verdict { Verdict }
@@ -18,10 +21,18 @@ table Topic | label: Str {
 var topic = Topic.ideas
 
 pub live shows_ideas = @topic == :ideas and editor.selection == :nothing
+pub live shows_help = @shows_ideas or editor.selected_room is not none
 
 pub fn show_ideas() {
   editor.pick_up(:select)
   @topic = :ideas
+}
+
+// The answer is above the ideas, so it stays in sight when the room's panel is closed.
+pub fn ask_for_help(need: Need) {
+  @topic = :ideas
+  help.ask(need)
+  Window.focus("help")
 }
 
 // The button or tick box that's being pressed, if a field has the focus.
@@ -67,7 +78,13 @@ view Topics() {
   </tabs.Tabs>
   <tabs.Panel id="topics" class="topic">
     match @topic {
-      :ideas => <Ideas/>
+      :ideas => {
+        if help.current is not none {
+          <RoomHelp/>
+          <h3>"For the whole house"</h3>
+        }
+        <Ideas/>
+      }
       :site => <SiteEditor/>
       :routes => <RoutesList/>
     }

@@ -4,12 +4,14 @@ import ../drawing/geometry { Frame, Point }
 import ../drawing/grips
 import ../drawing/picking
 import ../state/editor
+import ../state/help
 import ../state/project
 import ../state/scene
 import ./air_drawing { Gusts, Ribbons }
 import ./house_drawing { Floors, Labels, Openings, Placed, Walls }
 import ./ideas { IdeaMarks }
 import ./panel
+import ./room_help { RemedyMarks }
 
 // The frame goes by the saved plan, so that it holds still during a drag.
 live frame = if editor.tool == :rooms {
@@ -83,11 +85,20 @@ pub view PlanDrawing() {
       <Walls/>
       <Openings/>
       <Labels/>
-      if panel.shows_ideas and not editor.is_dragging { <IdeaMarks/> }
+      if not editor.is_dragging { <Marks/> }
       if editor.tool == :rooms and editor.selected_room is some(index) { <Handles room={index}/> }
       if not editor.is_dragging and editor.hover is some(point) { <Ghost point={point}/> }
     </g>
   </svg>
+}
+
+// These match what the panel lists.
+view Marks() {
+  if panel.shows_help and help.remedy is some(remedy) {
+    <RemedyMarks house={project.plan.house} remedy={remedy}/>
+  } else if panel.shows_ideas {
+    <IdeaMarks/>
+  }
 }
 
 view Handles(room: Size) {

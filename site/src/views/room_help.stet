@@ -1,7 +1,9 @@
 // Help for one room: the buttons that ask for it, and the answer.
 import icons { Icon }
+import ../drawing/geometry { middle_of }
 import ../rules/alterations { altered }
 import ../rules/effects { greatest_loss }
+import ../rules/house { House }
 import ../rules/parts { Arrangement }
 import ../rules/plan { Plan }
 import ../rules/remedies { Need, Remedy }
@@ -9,6 +11,7 @@ import ../rules/survey { stuffy_below, survey }
 import ../state/help
 import ../state/scene
 import ../words
+import ./panel
 
 // The ideas are numbered, so these have letters.
 const letters = ["A", "B", "C"]
@@ -22,13 +25,7 @@ pub view HelpOffers(room: Size) {
 
   <div class="help-offers row">
     for need in needs key need.arrangement {
-      <button
-        class="small"
-        on.click={
-          help.ask(need)
-          Window.focus("help")
-        }
-      >
+      <button class="small" on.click={panel.ask_for_help(need)}>
         <Icon name={if need.arrangement == :day { icons.sun } else { icons.moon }}/>
         "Help this room {need.arrangement.phrase}"
       </button>
@@ -88,4 +85,14 @@ view Found(plan: Plan, need: Need, remedy: Remedy) {
     <b id="help-score">"Score {remedy.after.score(plan).points()}"</b>
     <button class="small primary" on.click={help.adopt()}>"Try these"</button>
   </footer>
+}
+
+pub view RemedyMarks(house: House, remedy: Remedy) {
+  for index, alteration in remedy.alterations key index {
+    middle = middle_of(alteration.edge(house))
+    <g class="remedy-mark" transform="translate({middle.x} {middle.y})" aria-hidden="true">
+      <circle r="27"/>
+      <text>{letters[index]}</text>
+    </g>
+  }
 }

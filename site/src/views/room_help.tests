@@ -1,9 +1,10 @@
 import json
 import test_tabs { BrowserTab, becomes_true, css, wait }
-import ../helpers { open_with, results, saved_plan }
+import ../helpers { FakePrinter, open_with, press_at, results, saved_plan }
 import ../rules/helpers as houses
 import ../rules/house { Opening }
 import ../rules/samples { Sample }
+import ../state/printer { Printer }
 
 with test_tabs
 
@@ -161,4 +162,40 @@ test "a change to the plan, another room, Stop or Close ends it for good" {
   expect tab.count(css("#help")) == 0
   wait(1s)
   expect offers(tab, "Bedroom").size == 1 and tab.count(css("#help")) == 0
+}
+
+fn mark_at(tab: BrowserTab, x: Int, y: Int) -> List<Text> {
+  tab.texts(css(`.remedy-mark[transform="translate(` + "{x} {y}" + `)"]`))
+}
+
+test "the answer's marks replace the ideas' until it's closed, even after Done" {
+  tab = open_sample()
+  expect becomes_true(10s, () => tab.count(css(".idea-mark")) == 3)
+  ideas = tab.texts(css(".idea"))
+  tab.click("Routes")
+  ask(tab, "Kitchen")
+  expect tab.texts(css("#help .letter")) == ["A", "B"] and tab.count(css(".remedy-mark")) == 2
+  expect mark_at(tab, 550, 1100) == ["A"] and mark_at(tab, 1400, 650) == ["B"]
+
+  tab.click("Done")
+  expect tab.is_visible("Help for Kitchen at night") and tab.texts(css(".idea")) == ideas
+  expect tab.count(css(".remedy-mark")) == 2 and tab.count(css(".idea-mark")) == 0
+  tab.click("Close")
+  expect tab.count(css(".remedy-mark")) == 0 and tab.count(css(".idea-mark")) == 3
+}
+
+test "the answer is printed with the plan, and goes when a wall is marked private"
+    with Printer = FakePrinter {} {
+  tab = open_sample()
+  ask(tab, "Bedroom 1")
+  tab.click("Print")
+  expect becomes_true(10s, () => Printer.print.calls.size == 1)
+  tab.set_printing(true)
+  expect for_bedroom_1.all(line => tab.is_visible(line)) and tab.is_visible(css(".remedy-mark"))
+  expect tab.count(css(".idea")) == 4 and not tab.is_visible("Try these")
+
+  tab.set_printing(false)
+  tab.click("Private wall")
+  press_at(tab, 3.0, 9.5)
+  expect tab.count(css("#help, .remedy-mark")) == 0
 }
