@@ -18,6 +18,7 @@ p, li { margin: 0 }
 ol, ul { margin: 0; padding: 0; list-style: none }
 ol { display: grid; gap: 6px }
 ol li { display: flex; align-items: center; gap: 10px }
+small { margin-bottom: -6px; color: inherit }
 ul li { font-size: 0.85rem; color: var(--muted-foreground) }
 ul b, ul .loss { color: light-dark(#93280c, #ffbfa1) }
 

@@ -1,4 +1,5 @@
 // Help for one room: the buttons that ask for it, and the answer.
+import browser
 import icons { Icon }
 import ../drawing/geometry { middle_of }
 import ../rules/alterations { altered }
@@ -34,6 +35,13 @@ pub view HelpOffers(room: Size) {
 }
 
 pub view RoomHelp() {
+  // The panel may be too short for the answer. Whoever has gone on to something else is left there.
+  task bring_into_sight {
+    restart on help.current
+
+    if document.active_element?.id == "help" { Window.scroll_into_view("help") }
+  }
+
   inquiry = help.current else return
   (plan, need) = (inquiry.plan, inquiry.need)
 
@@ -71,7 +79,8 @@ view Found(plan: Plan, need: Need, remedy: Remedy) {
       </li>
     }
   </ol>
-  <ul aria-label="Air changes an hour, before and after">
+  <small>"Its air changes an hour, now and after:"</small>
+  <ul>
     for after in need.readings(plan, remedy.after) key after.occasion.wind {
       before = @now.reading(after.occasion, after.room)
       <li class="figure">

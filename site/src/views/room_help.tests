@@ -199,3 +199,26 @@ test "the answer is printed with the plan, and goes when a wall is marked privat
   press_at(tab, 3.0, 9.5)
   expect tab.count(css("#help, .remedy-mark")) == 0
 }
+
+test "the second half of a double click doesn't land on what takes the answer's place" {
+  set_time_limit(120s)
+  tab = open_sample()
+  (room, openings) = each(("Bedroom 1", 17), ("Kitchen", 18))
+  ask(tab, room)
+  tab.double_click("Try these")
+  house = saved_plan(tab).house
+  expect house.openings.size == openings and house.rooms == Sample.three_bedroom.plan().house.rooms
+
+  // A press of its own still counts, however soon it comes.
+  tab.click("The north wall is private")
+  expect tab.is_checked("The north wall is private")
+}
+
+test "on a phone, the answer is brought into sight when it comes" {
+  tab = open_sample()
+  tab.resize(390, 800)
+  ask(tab, "Kitchen")
+  (panel, card) = (tab.bounding_box(css("#inspector")), tab.bounding_box(css("#help")))
+  expect panel.y <= card.y and card.y + card.height <= 800.0
+  expect not tab.overflows_horizontally(css("#inspector"))
+}
