@@ -295,9 +295,23 @@ fn candidates(plan: Plan) -> List<Opening> {
   found
 }
 
+// Every opening that's on offer, with those nearest the middles of their walls first.
+pub fn openings_on_offer(plan: Plan) -> List<Opening> {
+  claim every opening: Opening { result.has(opening) == is_on_offer(plan, :add(opening)) }
+
+  edges = plan.house.walls().sorted_by(edge => distance_from_middle(plan.house, edge))
+  prove every opening: Opening {
+    if is_on_offer(plan, :add(opening)) {
+      edges.has(opening.edge) and opening_for(plan.house, opening.edge) == some(opening)
+    }
+  }
+
+  edges.filter_map(edge => opening_for(plan.house, edge))
+}
+
 // An outside wall is offered louvres, with a security screen so that they can stay open at night.
 // An inside wall is offered a high vent, unless it's a bathroom's. A closed gap's is neither.
-pub fn opening_for(house: House, edge: Edge) -> Opening? {
+fn opening_for(house: House, edge: Edge) -> Opening? {
   if not house.is_blank(edge) or house.is_private(edge) { return none }
   if is_beside_closed_gap(house.rooms, edge) { return none }
   if house.facing(edge) is not none { return Opening { edge, kind: :louvres, screen: :security } }

@@ -2,7 +2,7 @@
 import ./advice
 import ./gaps { is_beside_closed_gap }
 import ./grid { Edge }
-import ./house { House, Opening }
+import ./house { House, Opening, keeps_habits }
 import ./plan { Plan }
 
 // A swap gives louvres to the window at that place in the house's list.
@@ -15,19 +15,43 @@ pub fn Alteration.edge(self, house: House) -> Edge {
   }
 }
 
+// What may be asked. This is worded apart from the search, so that a slip there can't hide.
+pub spec fn is_on_offer(plan: Plan, alteration: Alteration) -> Bool {
+  match alteration {
+    :add(opening) => advice.is_on_offer(plan, :add(opening))
+    :swap(index) => {
+      window = plan.house.openings.get(index) else return false
+      sides = plan.house.spaces_beside(window.edge)
+      window.kind == :window
+        and window.habit != :kept_shut
+        and (sides.0 == :outside or sides.1 == :outside)
+        and advice.spares_private_walls(plan.house, :add(window))
+        and not is_beside_closed_gap(plan.house.rooms, window.edge)
+    }
+  }
+}
+
+// Each is on offer, and none comes twice.
+pub spec fn are_on_offer(plan: Plan, set: [Alteration]) -> Bool {
+  every later, it in set { is_on_offer(plan, it) and not set[..later].has(it) }
+}
+
 // All that may be done to the house, with the new openings nearest the middles of their walls
 // first.
-pub fn choices(house: House) -> List<Alteration> {
+pub fn choices(plan: Plan) -> List<Alteration> {
+  claim every it: Alteration { result.has(it) == is_on_offer(plan, it) }
+
+  house = plan.house
   var found = List<Alteration>()
   for index in 0..house.openings.size {
+    invariant every it: Alteration {
+      found.has(it) == (it is :swap(done) and done < index and is_on_offer(plan, it))
+    }
+
     if can_swap(house, index) { found.push(:swap(index)) }
   }
 
-  for edge in house.walls().sorted_by(edge => advice.distance_from_middle(house, edge)) {
-    if advice.opening_for(house, edge) is some(opening) { found.push(:add(opening)) }
-  }
-
-  found
+  found + advice.openings_on_offer(plan).map(opening => Alteration.add(opening))
 }
 
 fn can_swap(house: House, index: Size) -> Bool {
@@ -41,8 +65,17 @@ fn can_swap(house: House, index: Size) -> Bool {
 
 // The plan with all of them made. It's none if any doesn't fit, or isn't allowed.
 pub fn altered(plan: Plan, alterations: [Alteration]) -> Plan? {
+  claim if are_on_offer(plan, alterations) {
+    result is some(next) and are_made(plan, alterations, next)
+  }
+
+  claim if result is some(next) { respects_the_family(plan.house, next.house) }
+
   var next = copy plan
-  for alteration in alterations {
+  for at, alteration in alterations {
+    invariant if are_on_offer(plan, alterations) { are_made(plan, alterations[..at], next) }
+    invariant respects_the_family(plan.house, next.house)
+
     match alteration {
       :swap(index) if not can_swap(next.house, index) => return none
       :swap(index) => next.house.set_fitting(index, :louvres, next.house.openings[index].screen)
@@ -52,4 +85,33 @@ pub fn altered(plan: Plan, alterations: [Alteration]) -> Plan? {
   }
 
   next
+}
+
+// The windows that are swapped are louvres, the new openings come last, and the rest is as it was.
+pub spec fn are_made(plan: Plan, set: [Alteration], next: Plan) -> Bool {
+  (before, after) = (plan.house.openings, next.house.openings)
+  next == Plan { ..plan, house: next.house }
+    and next.house.rooms == plan.house.rooms
+    and after.size >= before.size
+    and after[before.size..] == new_openings(set)
+    and every i, it in before {
+      after[i] == if set.has(:swap(i)) { Opening { ..it, kind: :louvres } } else { it }
+    }
+}
+
+pub spec fn new_openings(set: [Alteration]) -> [Opening] {
+  set.filter_map(it => if it is :add(opening) { some(opening) } else { none })
+}
+
+// Every habit and mark is kept, whatever is kept shut is just as it was, and a private wall has
+// nothing new or different in it.
+pub spec fn respects_the_family(before: House, after: House) -> Bool {
+  after.rooms == before.rooms
+    and keeps_habits(before, after)
+    and (every i, it in before.openings {
+      after.openings[i] == it or (it.habit != :kept_shut and not before.is_private(it.edge))
+    })
+    and every i, it in after.openings {
+      before.openings.get(i) == some(it) or advice.spares_private_walls(before, :add(it))
+    }
 }

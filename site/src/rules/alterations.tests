@@ -1,7 +1,7 @@
 import ./helpers { level, lone_bedroom, patchwork_plan, plan_of, room, two_rooms, upright }
 import ./parts { Habit, Screen }
 
-fn swaps(house: House) -> List<Alteration> { choices(house).filter(it => it is :swap(_)) }
+fn swaps(house: House) -> List<Alteration> { choices(plan_of(house)).filter(it => it is :swap(_)) }
 
 test "a swapped window keeps its screen and habit, and nothing else changes" {
   (screen, habit) = (Screen.all[each(0..3)], each(Habit.left_open, :day_only, :night_only))
@@ -43,6 +43,6 @@ test "several openings may go in one wall, but not in one place or in a private 
 test "the choices are just those that README.md allows, once each" (seed: u64) {
   set_time_limit(120s)
   plan = patchwork_plan(seed)
-  (found, expected) = (choices(plan.house), helpers.every_alteration(plan))
+  (found, expected) = (choices(plan), helpers.every_alteration(plan))
   expect found.size == expected.size and expected.all(it => found.has(it))
 }

@@ -230,7 +230,8 @@ pub fn is_beside(edge: Edge, squares: Set<(Int, Int)>) -> Bool {
     or squares.has(if edge.is_upright { (edge.x - 1, edge.y) } else { (edge.x, edge.y - 1) })
 }
 
-// The rooms that have this metre of wall. There are none if it's private or has a closed gap behind.
+// The rooms that have this metre of wall. There are none if it's private or has a closed gap
+// behind.
 fn rooms_to_cut(plan: Plan, closed: Set<(Int, Int)>, edge: Edge) -> List<Room> {
   beside = plan.house.rooms.filter(it => it.rect.side_of(edge) is not none)
   is_private = beside.any(it => it.private_sides.any(side => it.rect.side_of(edge) == side))
@@ -246,7 +247,10 @@ pub fn every_new_opening(plan: Plan) -> List<Opening> {
       for edge in [upright(x, y), level(x, y)] {
         if plan.house.openings.any(it => it.edge == edge) { continue }
         beside = rooms_to_cut(plan, closed, edge)
-        if beside.size == 1 { found.push(Opening { edge, kind: :louvres, screen: :security }) }
+        if beside.size == 1 {
+          found.push(Opening { edge, kind: :louvres, screen: :security })
+        }
+
         if beside.size == 2 and beside.all(it => it.kind != :bathroom) {
           found.push(Opening { edge, kind: :vent })
         }
@@ -262,7 +266,9 @@ pub fn every_alteration(plan: Plan) -> List<Alteration> {
   var found = every_new_opening(plan).map(opening => Alteration.add(opening))
   closed = closed_ground(plan.house)
   for index, it in plan.house.openings {
-    if it.kind == :window and it.habit != :kept_shut and rooms_to_cut(plan, closed, it.edge).size == 1 {
+    if it.kind == :window
+        and it.habit != :kept_shut
+        and rooms_to_cut(plan, closed, it.edge).size == 1 {
       found.push(:swap(index))
     }
   }
@@ -275,7 +281,13 @@ pub fn every_alteration(plan: Plan) -> List<Alteration> {
 pub fn faint_wind_plan() -> Plan {
   var built = House.empty()
   built.add_room(room(:bedroom, 2, 2, 6, 6))
-  built.add_opening(Opening { edge: upright(2, 3), kind: :window, screen: :security, habit: :night_only })
+  built.add_opening(Opening {
+    edge: upright(2, 3),
+    kind: :window,
+    screen: :security,
+    habit: :night_only,
+  })
+
   built.add_opening(Opening { edge: upright(6, 3), kind: :louvres, screen: :security })
   faint = Wind { ..westerly(), speed: 5, by_day: :mostly, at_night: :mostly }
   Plan { ..plan_of(built), winds: [faint] }

@@ -208,7 +208,7 @@ fn expect_best_remedies(plan: Plan) {
 // Marks walls private until there are few enough places left to try every three of them.
 fn with_few_choices(take plan: Plan, seed: u64) -> Plan {
   var rng = random.new(seed)
-  while alterations.choices(plan.house).size > 16 {
+  while alterations.choices(plan).size > 16 {
     plan.house.mark_private(rng.below(plan.house.rooms.size), Side.all[rng.below(4)], true)
   }
 

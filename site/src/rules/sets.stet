@@ -37,7 +37,7 @@ data Group { role: Role, members: List<Alteration> }
 pub type Sets { groups: List<Group> }
 
 pub fn Sets.new(plan: Plan) -> Sets {
-  choices = alterations.choices(plan.house)
+  choices = alterations.choices(plan)
   roles = Set.of(choices.map(it => role_of(plan, it))).keys()
   Sets {
     groups: roles.map(role => Group {
