@@ -40,8 +40,8 @@ pub fn best_remedy(plan: Plan, need: Need) -> Remedy? {
   search = Search { plan, room: need.room, now, stuffy: need.stuffy_occasions(plan, now) }
   sets = Sets(plan)
   var best: Remedy? = none
-  for start in sets.starts(plan) {
-    for set in sets.longer(plan, start) {
+  for start in sets.starts() {
+    for set in sets.longer(start) {
       if not search.could_match(set, best) { continue }
       found = search.try_out(set) else continue
       if best is some(rival) and not found.beats(rival, plan) { continue }

@@ -4,7 +4,7 @@ import ./grid
 
 fn all_sets(plan: Plan) -> List<List<Alteration>> {
   sets = Sets(plan)
-  sets.starts(plan).flat_map(start => sets.longer(plan, start))
+  sets.starts().flat_map(start => sets.longer(start))
 }
 
 test "a wall is used up to three times, from its middle outward" {
