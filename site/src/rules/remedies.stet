@@ -1,9 +1,9 @@
 // Finds the few changes that would best get one room out of being stuffy, by trying each set.
 import ./advice
-import ./alterations { Alteration, altered }
+import ./alterations { Alteration, altered, are_on_offer, respects_the_family }
 import ./parts { Arrangement }
 import ./plan { Plan }
-import ./sets { Sets }
+import ./sets { Sets, goes_on_from, have_same_roles, is_in_order }
 import ./survey { Occasion, Reading, Survey, stuffy_below, survey }
 
 // A room that wants air, by day or at night.
@@ -18,6 +18,13 @@ pub fn Need.readings(self, plan: Plan, results: Survey) -> List<Reading> {
 
 // The winds that count, and that the room is stuffy in. It's offered help if there are any.
 pub fn Need.stuffy_occasions(self, plan: Plan, results: Survey) -> List<Occasion> {
+  claim every occasion: Occasion {
+    result.has(occasion)
+      == (occasion.arrangement == @arrangement
+        and share(plan, occasion) > 0
+        and results.is_stuffy(occasion, @room))
+  }
+
   @readings(plan, results).filter(it => it.changes < stuffy_below).map(it => it.occasion)
 }
 
@@ -31,63 +38,287 @@ fn time_in(plan: Plan, occasion: Occasion) -> Int {
 // which the room then comes out of being stuffy.
 pub data Remedy { alterations: List<Alteration>, after: Survey, time_gained: Int }
 
-// What's known before any set is tried.
-data Search { plan: Plan, room: Size, now: Survey, stuffy: List<Occasion> }
-
 // It's none if no allowed set would help.
 pub fn best_remedy(plan: Plan, need: Need) -> Remedy? {
+  require need.room < plan.house.rooms.size
+  spec before = survey(plan)
+
+  // It's allowed, it spares what the family said, and it gives the results that it promises.
+  claim if result is some(remedy) {
+    is_allowed(plan, remedy.alterations)
+      and altered(plan, remedy.alterations) is some(next)
+      and respects_the_family(plan.house, next.house)
+      and remedy.after == survey(next)
+  }
+
+  // It makes no room stuffy, and brings this one out in at least one wind.
+  claim if result is some(remedy) {
+    no_room_pays(plan, before, remedy.after) and time_gained(plan, need, before, remedy.after) > 0
+  }
+
+  // No allowed set beats it, and there's one if any set would do.
+  claim every set: List<Alteration> {
+    if is_allowed(plan, set) and is_in_order(plan, set) {
+      is_as_good(plan, need, before, result, set)
+    }
+  }
+
   now = survey(plan)
-  search = Search { plan, room: need.room, now, stuffy: need.stuffy_occasions(plan, now) }
+  search = Search { plan, need, now, stuffy: need.stuffy_occasions(plan, now) }
   sets = Sets(plan)
+  starts = sets.starts()
   var best: Remedy? = none
-  for start in sets.starts() {
-    for set in sets.longer(start) {
-      if not search.could_match(set, best) { continue }
-      found = search.try_out(set) else continue
-      if best is some(rival) and not found.beats(rival, plan) { continue }
-      best = found
+  for at, start in starts {
+    invariant search.is_sound(best)
+    invariant every set: List<Alteration> {
+      if any done in starts[..at] { goes_on_from(plan, done, set) } {
+        is_as_good(plan, need, before, best, set)
+      }
+    }
+
+    best = search.best_of(sets.longer(start), best)
+  }
+
+  prove every set: List<Alteration> {
+    if is_allowed(plan, set) and is_in_order(plan, set) {
+      any start in starts { goes_on_from(plan, start, set) }
+    }
+  } by {
+    if is_allowed(plan, set) and is_in_order(plan, set) {
+      spec most = set[..set.size - 1]
+      prove are_on_offer(plan, most) and is_in_order(plan, most)
+      prove any start in starts { have_same_roles(plan, most, start) }
     }
   }
 
   best
 }
 
-// It's none if the set wouldn't help, or if a room would pay for it.
-fn Search.try_out(self, set: [Alteration]) -> Remedy? {
-  after = survey(try altered(@plan, set))
-  for it in @now.readings {
-    if counts(@plan, it.occasion)
-        and it.changes >= stuffy_below
-        and after.reading(it.occasion, it.room).changes < stuffy_below {
-      return none
+// The rules that follow are worded apart from the search, so that a slip there can't hide.
+spec fn is_allowed(plan: Plan, set: [Alteration]) -> Bool {
+  1 <= set.size <= 3 and are_on_offer(plan, set)
+}
+
+spec fn no_room_pays(plan: Plan, before: Survey, after: Survey) -> Bool {
+  every was in before.readings {
+    every it in after.readings {
+      if it.occasion == was.occasion and it.room == was.room and share(plan, was.occasion) > 0 {
+        was.changes < 10 or it.changes >= 10
+      }
+    }
+  }
+}
+
+spec fn time_gained(plan: Plan, need: Need, before: Survey, after: Survey) -> Int {
+  before.readings.sum(was => {
+    comes_out = was.room == need.room
+      and was.occasion.arrangement == need.arrangement
+      and was.changes < 10
+      and not after.is_stuffy(was.occasion, was.room)
+    if comes_out { share(plan, was.occasion) } else { 0 }
+  })
+}
+
+spec fn share(plan: Plan, occasion: Occasion) -> Int {
+  wind = plan.winds.get(occasion.wind) else return 0
+  match if occasion.arrangement == :day { wind.by_day } else { wind.at_night } {
+    :mostly => 6
+    :often => 3
+    :now_and_then => 1
+    :not_at_all => 0
+  }
+}
+
+// If the set would help and no room would pay, the remedy does at least as well.
+spec fn is_as_good(
+  plan: Plan,
+  need: Need,
+  before: Survey,
+  remedy: Remedy?,
+  set: [Alteration],
+) -> Bool {
+  if altered(plan, set) returns some(next)
+      and survey(next) returns after
+      and no_room_pays(plan, before, after)
+      and time_gained(plan, need, before, after) > 0 {
+    remedy is some(it)
+      and rank(plan, need, before, it.alterations, it.after) >= rank(plan, need, before, set, after)
+  }
+}
+
+// The most time, then the fewest changes, then the fewest new openings, and then the highest score.
+spec fn rank(
+  plan: Plan,
+  need: Need,
+  before: Survey,
+  set: [Alteration],
+  after: Survey,
+) -> (Int, Int, Int, Int) {
+  (
+    time_gained(plan, need, before, after),
+    -set.size,
+    -set.count(it => it is :add(_)),
+    after.earned(plan),
+  )
+}
+
+// What's known before any set is tried. Each set that's tried stands for its twins, which have the
+// same roles.
+type Search { plan: Plan, need: Need, now: Survey, stuffy: List<Occasion> }
+  claim @need.room < @plan.house.rooms.size
+  claim every it in @now.readings { it.occasion.wind < @plan.winds.size }
+  claim every it in @stuffy { it.wind < @plan.winds.size }
+  claim every after: Survey {
+    gain(@plan, @need.room, @stuffy, after) == time_gained(@plan, @need, @now, after)
+  }
+
+spec fn gain(plan: Plan, room: Size, occasions: [Occasion], after: Survey) -> Int {
+  occasions.sum(it => if after.is_stuffy(it, room) { 0 } else { share(plan, it) })
+}
+
+// The remedy, if there is one, keeps every rule, though it may not be the best.
+spec fn Search.is_sound(self, remedy: Remedy?) -> Bool {
+  it = remedy else return true
+  is_allowed(@plan, it.alterations)
+    and altered(@plan, it.alterations) is some(next)
+    and it.after == survey(next)
+    and no_room_pays(@plan, @now, it.after)
+    and it.time_gained == time_gained(@plan, @need, @now, it.after)
+    and it.time_gained > 0
+}
+
+// The best of these sets and an earlier remedy.
+fn Search.best_of(self, sets: [List<Alteration>], take earlier: Remedy?) -> Remedy? {
+  proved require @is_sound(earlier) and every set in sets { is_allowed(@plan, set) }
+  claim @is_sound(result)
+  claim every set: List<Alteration> {
+    if @is_as_good(old earlier, set) or any twin in sets { @are_twins(set, twin) } {
+      @is_as_good(result, set)
     }
   }
 
-  time_gained = @stuffy.sum(it => {
-    if after.reading(it, @room).changes < stuffy_below { 0 } else { time_in(@plan, it) }
-  })
+  var best = earlier
+  for at, twin in sets {
+    invariant @is_sound(best)
+    invariant every set: List<Alteration> {
+      if @is_as_good(old earlier, set) or any done in sets[..at] { @are_twins(set, done) } {
+        @is_as_good(best, set)
+      }
+    }
 
-  if time_gained == 0 { none } else { Remedy { alterations: set, after, time_gained } }
+    if not @could_match(twin, best) { continue }
+    found = @try_out(twin) else continue
+    if best is some(rival) and not found.beats(rival, @plan) { continue }
+    best = found
+  }
+
+  best
 }
 
-// Most sets can be dropped after a wind or two, once they can't gain enough time in the rest.
-fn Search.could_match(self, set: [Alteration], best: Remedy?) -> Bool {
+spec fn Search.is_as_good(self, remedy: Remedy?, set: [Alteration]) -> Bool {
+  is_as_good(@plan, @need, @now, remedy, set)
+}
+
+spec fn Search.are_twins(self, set: [Alteration], twin: [Alteration]) -> Bool {
+  are_on_offer(@plan, set) and have_same_roles(@plan, set, twin)
+}
+
+// It's none if the set wouldn't help, or if a room would pay for it.
+fn Search.try_out(self, twin: [Alteration]) -> Remedy? {
+  proved require is_allowed(@plan, twin)
+  claim @is_sound(result)
+  claim every set: List<Alteration> {
+    if @are_twins(set, twin) { @is_as_good(result, set) }
+  }
+
+  next = try altered(@plan, twin)
+  after = survey(next)
+  prove every set: List<Alteration> {
+    if @are_twins(set, twin)
+        and altered(@plan, set) returns some(other)
+        and survey(other) returns results {
+      results == after and work_of(set) == work_of(twin)
+    }
+  } by {
+    if @are_twins(set, twin)
+        and altered(@plan, set) returns some(other)
+        and survey(other) returns _ {
+      sets.same_roles_are_alike(@plan, set, twin, other, next)
+      sets.same_roles_cut_alike(@plan, set, twin)
+      survey.alike_plans_survey_alike(other, next)
+    }
+  }
+
+  is_paid_for = @now.readings.any(it => {
+    counts(@plan, it.occasion)
+      and it.changes >= stuffy_below
+      and after.is_stuffy(it.occasion, it.room)
+  })
+
+  gained = @stuffy.sum(it => if after.is_stuffy(it, @need.room) { 0 } else { time_in(@plan, it) })
+  if is_paid_for or gained == 0 { return none }
+  Remedy { alterations: twin, after, time_gained: gained }
+}
+
+// It's false if the set can't gain the time that it would need to do as well as the best so far.
+fn Search.could_match(self, twin: [Alteration], best: Remedy?) -> Bool {
+  proved require is_allowed(@plan, twin) and @is_sound(best)
+  claim every set: List<Alteration> {
+    if not result and @are_twins(set, twin) { @is_as_good(best, set) }
+  }
+
   needed = match best {
     none => 1
-    some(it) => it.time_gained + if work_of(set) > work_of(it.alterations) { 1 } else { 0 }
+    some(it) => it.time_gained + if work_of(twin) > work_of(it.alterations) { 1 } else { 0 }
+  }
+
+  prove every set: List<Alteration> {
+    if @are_twins(set, twin) { work_of(set) == work_of(twin) }
+  } by {
+    if @are_twins(set, twin) { sets.same_roles_cut_alike(@plan, set, twin) }
+  }
+
+  @could_gain(twin, needed)
+}
+
+// Most sets can be dropped after a wind or two, once there's too little time in the rest.
+fn Search.could_gain(self, twin: [Alteration], needed: Int) -> Bool {
+  proved require are_on_offer(@plan, twin)
+  claim every set: List<Alteration> {
+    if not result
+        and @are_twins(set, twin)
+        and altered(@plan, set) returns some(other)
+        and survey(other) returns after {
+      time_gained(@plan, @need, @now, after) < needed
+    }
   }
 
   var within_reach = @stuffy.sum(it => time_in(@plan, it))
   if within_reach < needed { return false }
-  next = altered(@plan, set) else return false
-  for occasion in @stuffy {
-    if survey.read_rooms(next, occasion)[@room].changes < stuffy_below {
-      within_reach -= time_in(@plan, occasion)
-      if within_reach < needed { return false }
+  next = altered(@plan, twin) else return false
+  prove every set: List<Alteration> {
+    if @are_twins(set, twin) and altered(@plan, set) returns some(other) {
+      survey.are_alike(next, other)
+    }
+  } by {
+    if @are_twins(set, twin) and altered(@plan, set) returns some(other) {
+      sets.same_roles_are_alike(@plan, twin, set, next, other)
     }
   }
 
-  true
+  for at, occasion in @stuffy {
+    invariant every other: Plan {
+      if survey.are_alike(next, other) and survey(other) returns after {
+        gain(@plan, @need.room, @stuffy[..at], after) + @stuffy[at..].sum(it => time_in(@plan, it))
+          <= within_reach
+      }
+    }
+
+    if within_reach < needed { return false }
+    if survey.is_stuffy_in(next, occasion, @need.room) { within_reach -= time_in(@plan, occasion) }
+  }
+
+  within_reach >= needed
 }
 
 fn Remedy.beats(self, other: Remedy, plan: Plan) -> Bool {

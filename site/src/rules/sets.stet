@@ -191,6 +191,15 @@ pub proof fn same_roles_are_alike(
   same_roles_add_alike(plan, set, twin)
 }
 
+pub proof fn same_roles_cut_alike(plan: Plan, set: [Alteration], twin: [Alteration]) {
+  require have_same_roles(plan, set, twin)
+  claim set.count(it => it is :add(_)) == twin.count(it => it is :add(_))
+
+  if set.size > 0 {
+    same_roles_cut_alike(plan, set[..set.size - 1], twin[..set.size - 1])
+  }
+}
+
 proof fn same_roles_add_alike(plan: Plan, set: [Alteration], twin: [Alteration]) {
   require are_on_offer(plan, set) and are_on_offer(plan, twin) and have_same_roles(plan, set, twin)
   claim new_openings(set).size == new_openings(twin).size

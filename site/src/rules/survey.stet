@@ -76,7 +76,7 @@ fn read_wind(plan: Plan, wind: Size) -> List<Reading> {
     + read_rooms(plan, Occasion { wind, arrangement: :night })
 }
 
-pub fn read_rooms(plan: Plan, occasion: Occasion) -> List<Reading> {
+fn read_rooms(plan: Plan, occasion: Occasion) -> List<Reading> {
   claim every other: Occasion, room: Size {
     result.count(it => it.occasion == other and it.room == room)
       == if other == occasion and room < plan.house.rooms.size { 1 } else { 0 }
@@ -101,6 +101,37 @@ pub fn read_rooms(plan: Plan, occasion: Occasion) -> List<Reading> {
   readings
 }
 
+// This takes one calculation, where a survey takes two for each wind.
+pub fn is_stuffy_in(plan: Plan, occasion: Occasion, room: Size) -> Bool {
+  require occasion.wind < plan.winds.size and room < plan.house.rooms.size
+  claim every other: Plan {
+    if result and are_alike(plan, other) and survey(other) returns results {
+      results.is_stuffy(occasion, room)
+    }
+  }
+
+  air = airflow(plan, plan.winds[occasion.wind], occasion.arrangement)
+  prove every other: Plan {
+    if are_alike(plan, other) and survey(other) returns results {
+      any it in results.readings {
+        it.occasion == occasion and it.room == room and it.litres == air.entering(:room(room))
+      }
+    }
+  } by {
+    if are_alike(plan, other) and survey(other) returns results {
+      prove results.readings.count(it => it.occasion == occasion and it.room == room) == 1
+      airflow.alike_plans_blow_alike(plan, other, plan.winds[occasion.wind], occasion.arrangement)
+    }
+  }
+
+  air_changes(plan.house.rooms[room], air.entering(:room(room))) < stuffy_below
+}
+
+// The plans have the same winds, and none of those can tell them apart.
+pub spec fn are_alike(one: Plan, other: Plan) -> Bool {
+  one.winds == other.winds and every wind in one.winds { airflow.are_alike(one, other, wind) }
+}
+
 // A square metre of floor has a litre of air for each millimetre of height. This rounds down.
 fn air_changes(room: Room, litres: Int) -> Int {
   litres * 3600 / (room.rect.area() * ceiling_millimetres)
@@ -111,6 +142,10 @@ pub fn Survey.reading(self, occasion: Occasion, room: Size) -> Reading {
 
   @readings.first_where(it => it.occasion == occasion and it.room == room)
     else panic("the survey has no such wind or room")
+}
+
+pub fn Survey.is_stuffy(self, occasion: Occasion, room: Size) -> Bool {
+  @readings.any(it => it.occasion == occasion and it.room == room and it.changes < stuffy_below)
 }
 
 pub fn Survey.stuffy_rooms(self, occasion: Occasion) -> List<Size> {
