@@ -199,6 +199,7 @@ fn Search.best_of(self, sets: [List<Alteration>], take earlier: Remedy?) -> Reme
 
   var best = earlier
   for at, twin in sets {
+    // The best so far keeps every rule, and nothing that's been tried beats it.
     invariant @is_sound(best)
     invariant every set: List<Alteration> {
       if @is_as_good(old earlier, set) or any done in sets[..at] { @are_twins(set, done) } {
@@ -274,8 +275,6 @@ fn Search.could_match(self, twin: [Alteration], best: Remedy?) -> Bool {
 
   prove every set: List<Alteration> {
     if @are_twins(set, twin) { work_of(set) == work_of(twin) }
-  } by {
-    if @are_twins(set, twin) { sets.same_roles_cut_alike(@plan, set, twin) }
   }
 
   @could_gain(twin, needed)

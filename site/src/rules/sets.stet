@@ -85,7 +85,6 @@ pub fn Sets.starts(self) -> List<List<Alteration>> {
     }
   } by {
     if set.size == 2 and are_on_offer(@plan, set) and is_in_order(@plan, set) {
-      prove goes_on_from(@plan, [], [set[0]])
       if singles.first_where(it => have_same_roles(@plan, [set[0]], it)) is some(start) {
         prove goes_on_from(@plan, start, set)
         prove any twin in @longer(start) { have_same_roles(@plan, set, twin) }
@@ -117,13 +116,7 @@ pub fn Sets.longer(self, start: [Alteration]) -> List<List<Alteration>> {
       any twin in found { have_same_roles(@plan, set, twin) }
     }
   } by {
-    if goes_on_from(@plan, start, set) {
-      one_is_spare(@plan, start, set)
-      prove any it in nexts { role_of(@plan, it) == role_of(@plan, set[start.size]) }
-      if nexts.find_where(it => role_of(@plan, it) == role_of(@plan, set[start.size])) is some(at) {
-        prove have_same_roles(@plan, set, found[at])
-      }
-    }
+    if goes_on_from(@plan, start, set) { one_is_spare(@plan, start, set) }
   }
 
   found
