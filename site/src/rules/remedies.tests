@@ -1,6 +1,6 @@
 import random
 import ../words
-import ./grid { Side }
+import ./grid { Edge, Side }
 import ./helpers { RoomCount, Sketch, faint_wind_plan, upright }
 import ./house { Opening }
 import ./samples { Sample }
@@ -26,6 +26,7 @@ fn answer(plan: Plan, room: Size) -> Answer {
   found = best_remedy(plan, at_night(room)) else panic("there should be a remedy")
   next = altered(plan, found.alterations) else panic("it should fit")
   expect found.after == survey(next)
+  expect plan.house.openings.all(it => it.habit != :kept_shut or next.house.openings.has(it))
   changes = found.alterations.map(it => match it {
     :add(opening) => words.opening_name(plan, opening)
     :swap(index) => "Swap: {words.wall_name(plan, plan.house.openings[index].edge)}"
@@ -36,6 +37,11 @@ fn answer(plan: Plan, room: Size) -> Answer {
     figures: figures(next, at_night(room)),
     score: survey(next).score(next).points(),
   }
+}
+
+fn with_louvres(plan: Plan, edges: [Edge]) -> Plan {
+  set = edges.map(edge => Alteration.add(Opening { edge, kind: :louvres, screen: :security }))
+  altered(plan, set) else panic("they should fit")
 }
 
 test "one vent airs Bedroom 1 in two of its three winds" {
@@ -63,13 +69,7 @@ test "a set that the living room would pay for gives way to a larger one" {
     score: 44,
   }
 
-  pair = [8, 9].map(y => Alteration.add(Opening {
-    edge: upright(3, y),
-    kind: :louvres,
-    screen: :security,
-  }))
-
-  next = altered(plan, pair) else panic("they should fit")
+  next = with_louvres(plan, [upright(3, 8), upright(3, 9)])
   expect figures(next, at_night(kitchen)).all(it => it >= 10)
   expect (figures(plan, at_night(living_room))[0], figures(next, at_night(living_room))[0])
     == (15, 7)
@@ -98,7 +98,10 @@ test "a wind that never blows by day is no reason for help by day" {
 }
 
 test "more time out of stuffy comes before fewer changes" {
-  expect answer(Sample.breezeway.plan(), 4) == Answer {
+  plan = Sample.breezeway.plan()
+  expect figures(with_louvres(plan, [upright(16, 8)]), at_night(4)).map(it => it >= 10)
+    == [false, true, false]
+  expect answer(plan, 4) == Answer {
     changes: ["Louvres: Bedroom 2, east wall", "Louvres: Bedroom 2, west wall"],
     figures: [36, 22, 22],
     score: 85,
@@ -107,7 +110,8 @@ test "more time out of stuffy comes before fewer changes" {
 
 test "a swap comes before a new opening that would score more" {
   plan = faint_wind_plan()
-  expect figures(plan, at_night(0)) == [7]
+  cut = with_louvres(plan, [upright(2, 4)])
+  expect figures(plan, at_night(0)) == [7] and survey(cut).score(cut).points() == 67
   expect answer(plan, 0)
     == Answer { changes: ["Swap: Bedroom, west wall"], figures: [12], score: 48 }
 }

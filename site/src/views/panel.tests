@@ -1,4 +1,4 @@
-import test_tabs { BrowserTab, css }
+import test_tabs { BrowserTab, becomes_true, css }
 import ../helpers { open_with, saved_plan }
 import ../rules/samples { Sample }
 
@@ -52,4 +52,10 @@ test "a drag that starts in a field and ends on a button leaves the typing as it
   tab.point_at("Done", 8.0, 8.0)
   tab.pointer_up()
   expect hall_width(tab) == 5 and tab.is_focused("Width in metres")
+}
+
+test "help that's asked for straight after typing is for the plan with what was typed" {
+  tab = typing_narrow_hall()
+  press_slowly(tab, "Help this room at night")
+  expect hall_width(tab) == 4 and becomes_true(10s, () => tab.is_visible("Close"))
 }
