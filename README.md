@@ -31,6 +31,9 @@ These are proved for every plan, whenever the calculation finishes. That it fini
 | After a room is removed, every metre of wall that was private and still stands is private. Only the neighbours' sides that touched its private sides gain a mark. | `House` and `remove_room` in house.stet |
 | No suggestion adds an opening to a wall that the room on either side has marked private. *Try it* refuses one that would, accepts any other that fits, and changes nothing else. | `ideas` and `with_change` in advice.stet |
 | The first idea is the best by the page's score, over all the winds: no allowed metre of wall and no 15° turn beats it. If one of those would add a point, there is an idea. Each idea gives the score that it promises. | `ideas` in advice.stet |
+| A room's help makes no room stuffy, by day or at night, in a wind that counts. It brings that room out of stuffy in at least one. | `best_remedy` in remedies.stet |
+| Its changes are one to three of those that are allowed. Making them changes no habit, no mark, nothing in a private wall and nothing that's kept shut, and gives just the results that were promised. | `best_remedy`, and `altered` in alterations.stet |
+| No allowed set beats it, in any metres of wall, by time out of stuffy, then changes, then new openings, then score. If any set would do, there is an answer. Each set is judged with its changes made in one fixed order, since the order of a house's openings can tip a result's rounding. | `best_remedy`, and `is_in_order` in sets.stet |
 | Every room has exactly one result for each wind and door arrangement. Its litres are the air that enters that room, and its air changes an hour follow from those and the room's size. | `survey` in survey.stet |
 | The rooms that are found to have no door are just those with no door or open doorway in their walls. | `doorless_rooms` in house.stet |
 | Rooms never overlap, and each opening has a metre of wall to itself. | `House` in house.stet |
@@ -41,11 +44,12 @@ These are proved for every plan, whenever the calculation finishes. That it fini
 
 **How much air moves is only tested,** and a house with no air moving would still keep every proved rule. The tests use houses worked out by hand, up to 16 rooms in a row, and generated plans with up to 16 rooms, wings and six winds. In those, each opening has to carry what the flow law gives, but for rounding, and each wall's shelter is compared with exact geometry. These are also only tested:
 
-- How the score weighs rooms and winds, and each idea's gains and losses. The proof about the first idea takes the score as given.
+- How the score weighs rooms and winds, each idea's gains and losses, and the greatest loss from a room's help. The proofs about the first idea and about a room's help take the score as given.
 - That the later ideas are the next best. They're compared with trying every allowed metre of wall and every turn, on the same kind of generated plans.
-- That each control acts on the opening or room that was chosen, and that ideas and results are worked out for the plan on show.
+- That a room's help keeps near the middles of its walls. The rest of its ranking is also compared with trying every three places, on the samples and on generated plans with most of their walls private.
+- That each control acts on the opening or room that was chosen, and that ideas, help and results are worked out for the plan on show. That includes when help is offered, stopped and cleared.
 - The steps that swap in a whole plan: the end of a drag, undo, saving, files and another tab's changes.
-- All that the page draws and says. On paper, only the ideas, the rooms with no door, the plan's name and the width of the results are tested.
+- All that the page draws and says. On paper, only the ideas, a room's help, the rooms with no door, the plan's name and the width of the results are tested.
 
 ## The model
 
@@ -76,6 +80,14 @@ Here a wind *counts* by day, or at night, unless it never blows then. A room tha
 - **Any change to the plan, or choosing another room, ends the search and clears the answer.** So does asking for the other time, or pressing *Stop* or *Close*. Looking at another wind or time doesn't. Nor does *Done*, after which it's at the top of *What would help*.
 - **Its changes are lettered,** in the list and on the plan, where they replace the ideas' numbers. *Try these* makes them all, and one Undo takes them back.
 - **An answer is printed with the plan, and isn't saved.** Print doesn't wait for a search that's still going.
+
+The search runs in a worker, so the page stays usable. If the browser can't start one, a notice says so. These times are from Chromium, on one core of a server. It's slowest when some wind can't be helped, since every set of three is then tried.
+
+| Plan | Time |
+|-|-|
+| The samples | Under a second |
+| 16 rooms in one block, with six winds | Under a second when one change does it all, and up to about 50 seconds |
+| 16 separate rooms, with six winds too faint to help | About 5 minutes |
 
 ## The code
 
