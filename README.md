@@ -2,7 +2,7 @@
 
 A house plan that shows which rooms get a breeze, by day and at night when the bedroom doors are shut. It's for a housing provider and a family to look at together.
 
-- **Change the house.** Drag windows, vents and doors along the walls, add more from the toolbar, or draw your own rooms. Press an opening to give it a screen, and to say whether people really leave it open.
+- **Change the house.** Drag windows, vents and doors along the walls, add more from the toolbar, or draw your own rooms. Press an opening to give it a screen, and to say whether people really leave it open. A door can have a grille too.
 - **Put in the local winds** under *Winds and site*, where you can also turn the house.
 - **See what happens.** The plan draws the air's routes and names the stuffy rooms. Press a room to see what comes in and what goes out.
 - **Try an idea** from *What would help*. Each shows its two main gains and its greatest loss, with the wind that they come in.
@@ -69,6 +69,16 @@ The brief left these open too, and they should be checked with the provider and 
 - **Ideas** are screened louvres in an outside wall, a high vent in an inside wall that isn't a bathroom's, or a turn. They're ranked one at a time, and never ask anyone to open what they keep shut.
 - **In a room one metre wide,** the label runs up the room, or takes three lines if the room is square. A name that can't be squeezed in is cut short on the plan, and is whole everywhere else.
 - **The samples' houses and winds are made up.** A plan has up to 16 rectangular rooms on a grid of 20 by 14 metres, and up to six winds.
+
+## A grille in a door
+
+A door's panel has a tick box, *Has a grille*. Ticking or unticking it changes nothing else, and is one Undo. A plan with no grille gives the results that it always did.
+
+- **While its door is shut for the night or for the day, a grille passes air as a high vent would** in that place, with the door's screen. That goes for inside and outside doors. While the door is open, it adds nothing.
+- **A door that's kept shut carries nothing, even with a grille,** since the brief says that of every opening that residents keep shut. Its panel says so. This should be checked with the provider. Nor does a grille pass air into a closed gap.
+- **It goes wherever its door goes.** Changing the door to another kind drops it, and changing back doesn't restore it.
+- **It's saved with the plan.** A door has none unless the file says so, which is how older plans open. A file with a grille in anything but a door is refused.
+- **Ideas and a room's help** allow for the grilles that are there, and never suggest one.
 
 ## Help this room
 
