@@ -40,7 +40,8 @@ pub data Opening {
   // A shared wall doesn't show whose opening this is, so that's noted before a room is added or
   // moved. Read it by `House.owner_of`.
   noted_owner: Side? = none,
-}
+  has_grille: Bool = false,
+} where kind == :door or not has_grille
 
 pub Opening is Json
 
@@ -220,12 +221,27 @@ pub fn House.move_opening(edit self, index: Size, edge: Edge) {
   @openings[index].noted_owner = none
 }
 
+// A door that becomes another kind loses its grille.
 pub fn House.set_fitting(edit self, index: Size, kind: OpeningKind, screen: Screen) {
   require index < @openings.size
-  claim only_opening_is(old self, self, index, Opening { ..old @openings[index], kind, screen })
+  spec before = old @openings[index]
+  claim only_opening_is(old self, self, index, Opening {
+    ..before,
+    kind,
+    screen,
+    has_grille: before.has_grille and kind == :door,
+  })
 
+  if kind != :door { @openings[index].has_grille = false }
   @openings[index].kind = kind
   @openings[index].screen = screen
+}
+
+pub fn House.set_grille(edit self, index: Size, has_grille: Bool) {
+  require index < @openings.size and @openings[index].kind == :door
+  claim only_opening_is(old self, self, index, Opening { ..old @openings[index], has_grille })
+
+  @openings[index].has_grille = has_grille
 }
 
 pub fn House.set_habit(edit self, index: Size, habit: Habit) {
@@ -309,8 +325,8 @@ fn House.carried(self, opening: Opening, from: Rect, to: Rect) -> Opening {
   Opening { ..opening, edge, noted_owner: owner }
 }
 
-// The room at `index` has carried the openings, each with its kind, screen and habit, and none is
-// lost.
+// The room at `index` has carried the openings, each with its kind, screen, habit and grille, and
+// none is lost.
 pub spec fn are_carried(before: House, after: House, index: Size) -> Bool {
   (from, to) = (before.rooms[index].rect, after.rooms[index].rect)
   if from == to { return after.openings == before.openings }

@@ -121,6 +121,28 @@ test "a bedroom's security door into a closed gap isn't an outside door" {
   expect not house.is_open(house.openings[1], :night)
 }
 
+test "a grille goes wherever its door goes, and is dropped when that becomes another kind" {
+  var house = two_rooms()
+  house.set_grille(1, true)
+  house.move_opening(1, upright(6, 4))
+  house.place_room(1, Rect { left: 7, top: 6, right: 10, bottom: 9 })
+  house.set_fitting(1, :door, :fly)
+  door = Opening { edge: upright(7, 8), kind: :door, screen: :fly }
+  expect house.openings[1] == Opening { ..door, has_grille: true }
+
+  house.set_fitting(1, each(OpeningKind.window, :louvres, :vent, :doorway), :fly)
+  house.set_fitting(1, :door, :fly)
+  expect house.openings[1] == door
+}
+
+test "a saved house may have a grille in a door, and in nothing else" {
+  var house = two_rooms()
+  house.set_grille(1, true)
+  saved = json.encode(house)
+  expect json.try_decode<House>(saved) == house
+  expect json.try_decode<House>(saved.replace(`"door"`, `"doorway"`)) is none
+}
+
 test "a shared wall is private if either room has marked it" {
   var house = two_rooms()
   house.mark_private(1, :left, true)

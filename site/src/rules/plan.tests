@@ -132,17 +132,29 @@ test "a plan that the first version of the page saved still opens" {
     + `{"name":"","from":"west","speed":18,"by_day":"often","at_night":"often"}],`
     + `"shelter":"scattered"}`
   plan = Plan.read(saved) else panic("it should open")
-  expect json.encode(plan) == saved
+  expect json.encode(plan) == saved.replace(`"left_open"`, `"left_open","has_grille":false`)
 }
 
-test "whichever key is misspelt or made null, the plan is refused" (seed: u64) {
+test "whichever key is misspelt or made null, the plan is refused, unless it's a grille's" (
+  seed: u64,
+) {
   set_time_limit(120s)
   plan = rambling_plan(seed, 3)
   pieces = json.encode(plan).split_text(`":`).list()
+  var index = 0
   for at in 1..pieces.size {
+    // Older plans have no such key, so without it that opening has no grille.
+    var expected: Plan? = none
+    if pieces[at - 1].ends_with("has_grille") {
+      var next = copy plan
+      if plan.house.openings[index].has_grille { next.house.set_grille(index, false) }
+      expected = next
+      index += 1
+    }
+
     for slip in [`x":`, `":null,"was":`] {
       damaged = pieces[..at].join(`":`) + slip + pieces[at..].join(`":`)
-      expect Plan.read(damaged) is none
+      expect Plan.read(damaged) == expected
     }
   }
 }
