@@ -2,7 +2,7 @@
 import ./gaps { is_beside_closed_gap }
 import ./house { House, Opening, Space }
 import ./network { End, Gap }
-import ./parts { Arrangement }
+import ./parts { Arrangement, OpeningKind }
 import ./plan { Plan }
 import ./route { Airflow, Crossing, Route }
 import ./wind { Wind }
@@ -24,7 +24,9 @@ pub fn airflow(plan: Plan, wind: Wind, arrangement: Arrangement) -> Airflow {
   }
 
   claim every index, opening in plan.house.openings {
-    if is_shut_for_now(plan.house, opening, arrangement) { result.through(index) == 0 }
+    if is_shut_for_now(plan.house, opening, arrangement) and not opening.has_grille {
+      result.through(index) == 0
+    }
   }
 
   claim every index, opening in plan.house.openings {
@@ -34,12 +36,12 @@ pub fn airflow(plan: Plan, wind: Wind, arrangement: Arrangement) -> Airflow {
   Airflow { routes: trace_routes(streams(plan, wind, arrangement)) }
 }
 
-// The crossing goes through an opening that's open and has no closed gap behind it, from one side
-// of it to the other.
+// The crossing goes through an opening that's open, or the grille of a door that isn't kept shut,
+// from one side of it to the other. There's no closed gap behind it.
 spec fn is_passable(house: House, arrangement: Arrangement, crossing: Crossing) -> Bool {
   opening = house.openings.get(crossing.opening) else return false
   sides = house.spaces_beside(opening.edge)
-  house.is_open(opening, arrangement)
+  (house.is_open(opening, arrangement) or (opening.has_grille and opening.habit != :kept_shut))
     and not is_beside_closed_gap(house.rooms, opening.edge)
     and (sides == (crossing.from, crossing.to) or sides == (crossing.to, crossing.from))
 }
@@ -95,17 +97,18 @@ pub proof fn alike_plans_blow_alike(one: Plan, other: Plan, wind: Wind, arrangem
 fn streams(plan: Plan, wind: Wind, arrangement: Arrangement) -> List<Stream> {
   claim every stream in result { is_passable(plan.house, arrangement, stream.crossing) }
 
-  // No opening that people leave open is counted twice, or left out unless it's into a closed gap.
+  // No opening that people leave open, and no grille in a door that they use, is counted twice, or
+  // left out unless it's into a closed gap.
   claim every index, opening in plan.house.openings {
     if opening.habit != :kept_shut
-        and not is_shut_for_now(plan.house, opening, arrangement)
+        and (opening.has_grille or not is_shut_for_now(plan.house, opening, arrangement))
         and not is_beside_closed_gap(plan.house.rooms, opening.edge) {
       result.count(stream => stream.crossing.opening == index) == 1
     }
   }
 
   crossings = open_crossings(plan.house, arrangement)
-  gaps = crossings.map(crossing => gap_for(plan, wind, crossing))
+  gaps = crossings.map(crossing => gap_for(plan, wind, arrangement, crossing))
   flows = network.solve(gaps, plan.house.rooms.size).flows
 
   // The network is solved for a wind of one metre a second, and each flow grows in step with it.
@@ -150,7 +153,7 @@ fn open_crossings(house: House, arrangement: Arrangement) -> List<Crossing> {
 }
 
 fn lets_air_by(house: House, opening: Opening, arrangement: Arrangement) -> Bool {
-  house.is_open(opening, arrangement) and not is_beside_closed_gap(house.rooms, opening.edge)
+  house.is_way_through(opening, arrangement) and not is_beside_closed_gap(house.rooms, opening.edge)
 }
 
 // It's none if no air can get by.
@@ -164,10 +167,16 @@ fn crossing_at(house: House, arrangement: Arrangement, index: Size) -> Crossing?
   }
 }
 
-fn gap_for(plan: Plan, wind: Wind, crossing: Crossing) -> Gap {
+fn gap_for(plan: Plan, wind: Wind, arrangement: Arrangement, crossing: Crossing) -> Gap {
   opening = plan.house.openings[crossing.opening]
   pressure = plan.pressure_at(opening.edge, wind.from) else 0.0
-  area = discharge * opening.kind.area * opening.screen.passes
+  kind: OpeningKind = if plan.house.uses_grille(opening, arrangement) {
+    :vent
+  } else {
+    opening.kind
+  }
+
+  area = discharge * kind.area * opening.screen.passes
   Gap { from: end_in(crossing.from, pressure), to: end_in(crossing.to, pressure), area }
 }
 

@@ -25,6 +25,30 @@ test "the shut bedroom door stops it at night, and a vent lets it through again"
   expect [0, 1, 2, 3].map(opening => air.through(opening)) == [368, 0, 368, 368]
 }
 
+test "a grille lets a vent's air through a door that's shut for a time, but not one that's kept shut" {
+  // These are the flows through the open door and through the vent, above.
+  (habit, by_day, at_night) = each(
+    (parts.Habit.left_open, 636, 368),
+    (parts.Habit.day_only, 636, 368),
+    (parts.Habit.night_only, 368, 368),
+    (parts.Habit.kept_shut, 0, 0),
+  )
+
+  var house = two_rooms()
+  house.set_grille(1, true)
+  house.set_habit(1, habit)
+  expect Arrangement.all.map(it => blow(house, it).through(1)) == [by_day, at_night]
+}
+
+test "an outside door's grille has the door's screen" {
+  // The gaps of 0.15 and 0.5 m² in a row act as 0.1437 m².
+  var house = lone_bedroom(2, 4)
+  house.set_fitting(0, :door, :security)
+  house.set_grille(0, true)
+  house.set_habit(0, :day_only)
+  expect blow(house, :night).through(0) == 212
+}
+
 test "a security screen halves an opening" {
   // The gaps of 1, 1.6 and 0.25 m² in a row act as 0.2398 m².
   var house = two_rooms()
@@ -92,8 +116,10 @@ fn model_flows(plan: Plan, wind: Wind, arrangement: Arrangement) -> List<F64> {
       }
     }
 
-    if is_shut or helpers.is_beside(opening.edge, closed) { continue }
-    gaps.push(Gap { from, to, area: 0.6 * opening.kind.area * opening.screen.passes })
+    is_sealed = opening.habit == :kept_shut or (is_shut and not opening.has_grille)
+    if is_sealed or helpers.is_beside(opening.edge, closed) { continue }
+    area = if is_shut { 0.3 } else { opening.kind.area }
+    gaps.push(Gap { from, to, area: 0.6 * area * opening.screen.passes })
     places.push(index)
   }
 

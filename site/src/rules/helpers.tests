@@ -57,6 +57,7 @@ pub data Sketch {
   kinds: List<RoomKind?>,
   openings: List<(u8, OpeningKind, Screen, Habit)>,
   private_walls: List<(u8, Side)>,
+  grilles: List<u8>,
   turn: Turn,
   wind: Wind,
 }
@@ -84,6 +85,11 @@ pub fn Sketch.build(self) -> Plan {
     put(edit built, Opening { edge: walls[place % walls.size], kind, screen, habit })
   }
 
+  doors = doors_of(built)
+  for place in @grilles {
+    if not doors.is_empty() { built.set_grille(doors[place % doors.size], true) }
+  }
+
   Plan { ..plan_of(built), turn: @turn, winds: [@wind] }
 }
 
@@ -94,6 +100,16 @@ fn put(edit built: House, opening: Opening) {
   } else {
     built.add_opening(opening)
   }
+}
+
+pub fn doors_of(built: House) -> List<Int> {
+  List.filled_by(built.openings.size, i => i).filter(i => built.openings[i].kind == :door)
+}
+
+pub fn without_grilles(take plan: Plan) -> Plan {
+  for door in doors_of(plan.house) { plan.house.set_grille(door, false) }
+
+  plan
 }
 
 pub type RoomCount = Int where 1 <= it <= house.max_rooms
@@ -140,7 +156,7 @@ fn seams(edit rng: random.Rng, pieces: Int, length: Int) -> List<Int> {
   lines.map(line => start + line)
 }
 
-// Gives the rooms some openings, some winds and a turn.
+// Gives the rooms some openings, some winds and a turn, and half the doors a grille.
 fn furnished(edit rng: random.Rng, take built: House) -> Plan {
   metres_per_opening = pick(edit rng, [2, 3, 4, 6])
   for edge in built.walls() {
@@ -167,7 +183,10 @@ fn furnished(edit rng: random.Rng, take built: House) -> Plan {
   }
 
   turn = rng.below(24) * 15 + if rng.below(4) == 0 { rng.below(15) } else { 0 }
-  Plan { name: "Rambling", house: built, turn, winds, shelter: pick(edit rng, Shelter.all) }
+  shelter = pick(edit rng, Shelter.all)
+  for door in doors_of(built) { built.set_grille(door, rng.below(2) == 0) }
+
+  Plan { name: "Rambling", house: built, turn, winds, shelter }
 }
 
 // Sixteen rooms in six strong winds, for the page's tests.

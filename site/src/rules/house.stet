@@ -193,6 +193,16 @@ pub fn House.is_open(self, opening: Opening, arrangement: Arrangement) -> Bool {
   parts.leaves_open(opening.habit, arrangement)
 }
 
+// A grille takes over while its door is shut for the day or the night. A door that's kept shut
+// carries nothing at all.
+pub fn House.uses_grille(self, opening: Opening, arrangement: Arrangement) -> Bool {
+  opening.has_grille and opening.habit != :kept_shut and not @is_open(opening, arrangement)
+}
+
+pub fn House.is_way_through(self, opening: Opening, arrangement: Arrangement) -> Bool {
+  @is_open(opening, arrangement) or @uses_grille(opening, arrangement)
+}
+
 pub fn House.add_opening(edit self, opening: Opening) {
   claim succeeds == (old self).is_blank(opening.edge)
   claim @openings == if succeeds { old @openings + [opening] } else { old @openings }

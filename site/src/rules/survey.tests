@@ -39,6 +39,15 @@ test "listing the winds in another order changes no score" (seed: u64, rooms: Ro
   expect found.score(plan) == twin.score(other)
 }
 
+test "plans with no grille get the results that they got before there were grilles" {
+  totals = List.filled_by(12, seed => {
+    plan = helpers.without_grilles(rambling_plan(u64(seed), 16))
+    survey(plan).readings.sum(it => it.litres)
+  })
+
+  expect totals == [12405, 4319, 1096, 18250, 0, 9314, 21499, 4903, 118622, 7368, 28107, 36358]
+}
+
 test "a plan with no rooms has no readings and scores nothing" {
   plan = plan_of(House.empty())
   expect survey(plan).readings.is_empty() and survey(plan).score(plan).points() == 0
