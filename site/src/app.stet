@@ -27,6 +27,9 @@ claim never uses House.remove_opening except [editor.remove_selected]
 claim never uses House.remove_room except [editor.remove_selected]
 claim never uses House.empty except [Sample.plan]
 
+// Only its tick box gives a door a grille.
+claim never uses House.set_grille except [opening_editor.choose_grille]
+
 with Printer = BrowserPrinter {}
 
 view Page() {

@@ -1,6 +1,6 @@
 // Steps for page tests, with places given in metres on the plan.
 import json
-import test_tabs { BrowserTab, css, open_blank_tab }
+import test_tabs { BrowserTab, css, open_blank_tab, wait }
 import ./rules/helpers { plan_of, two_rooms }
 import ./rules/plan { Plan }
 import ./rules/samples { Sample }
@@ -31,6 +31,12 @@ pub fn open_with_narrow_hall() -> BrowserTab {
   tab.press("enter")
   tab.click("Done")
   tab
+}
+
+pub fn open_file(tab: BrowserTab, text: Str) {
+  tab.add_file("plan.json", "application/json", text.bytes)
+  tab.type(css("input[type=file]"), "plan.json")
+  wait(100ms)
 }
 
 pub fn saved_plan(tab: BrowserTab) -> Plan {

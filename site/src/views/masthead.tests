@@ -1,18 +1,14 @@
 import json
-import test_tabs { BrowserTab, becomes_true, css, open_tab, role, wait }
-import ../helpers { FakePrinter, drag, open_two_rooms, open_with, press_at, results, saved_plan }
+import test_tabs { becomes_true, css, open_tab, role }
+import ../helpers {
+  FakePrinter, drag, open_file, open_two_rooms, open_with, press_at, results, saved_plan,
+}
 import ../rules/helpers as houses
 import ../rules/plan { Plan }
 import ../rules/samples { Sample }
 import ../state/printer { Printer }
 
 with test_tabs
-
-fn open_file(tab: BrowserTab, text: Str) {
-  tab.add_file("plan.json", "application/json", text.bytes)
-  tab.type(css("input[type=file]"), "plan.json")
-  wait(100ms)
-}
 
 test "work is only replaced by consent, and Undo brings it back" {
   tab = open_two_rooms()

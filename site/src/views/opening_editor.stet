@@ -15,6 +15,10 @@ fn fit(index: Size, kind: OpeningKind, screen: Screen) {
   project.change(it => it.house.set_fitting(index, kind, screen))
 }
 
+fn choose_grille(index: Size, has_grille: Bool) {
+  project.change(it => it.house.set_grille(index, has_grille))
+}
+
 pub view OpeningEditor(index: Size) {
   opening = scene.plan.house.openings[index]
 
@@ -52,6 +56,16 @@ pub view OpeningEditor(index: Size) {
       </label>
       <label>"Screen" <ScreenSelect index={index} opening={opening}/></label>
     </div>
+    if opening.kind == :door {
+      <label>
+        <input
+          type="checkbox"
+          checked={opening.has_grille}
+          on.change={choose_grille(index, checked)}
+        />
+        "Has a grille"
+      </label>
+    }
   </Inspector>
 }
 
@@ -60,7 +74,10 @@ fn air_through(index: Size, opening: Opening) -> Text {
   if is_beside_closed_gap(scene.plan.house.rooms, opening.edge) {
     "It opens into a closed gap, so it carries nothing. Rooms enclose the gap, and it's under {courtyard_from} m²."
   } else if opening.habit == :kept_shut {
-    "It's kept shut, so it carries nothing."
+    "It's kept shut, so it carries nothing{if opening.has_grille { ", even with a grille" } else { "" }}."
+  } else if scene.plan.house.uses_grille(opening, scene.arrangement) {
+    amount = if litres == 0 { "no air" } else { "{words.litres(litres)} a second" }
+    "It's shut {scene.arrangement.phrase}, and its grille carries {amount} in this wind."
   } else if not scene.plan.house.is_open(opening, scene.arrangement) {
     "It's shut {scene.arrangement.phrase}, so it carries nothing."
   } else if litres == 0 {

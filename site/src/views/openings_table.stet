@@ -12,7 +12,8 @@ OpeningRow is fields.Fields
 live rows = List.filled_by(scene.plan.house.openings.size, index => {
   opening = scene.plan.house.openings[index]
   place = words.wall_name(scene.plan, opening.edge)
-  OpeningRow { index, place, kind: opening.kind.label, litres: scene.air.through(index) }
+  kind = "{opening.kind.label}{if opening.has_grille { " with a grille" } else { "" }}"
+  OpeningRow { index, place, kind, litres: scene.air.through(index) }
 })
 
 pub view OpeningsTable() {
