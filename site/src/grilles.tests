@@ -57,6 +57,42 @@ test "a grille airs Bedroom 1 at night, changes nothing by day, and is one Undo"
   expect saved_plan(tab) == Sample.three_bedroom.plan() and tab.is_disabled("Undo")
 }
 
+test "the plan shows a grille in a door that's open or shut, with a route through the shut one" {
+  tab = open_sample()
+  expect tab.count(css("#plan .grille")) == 0
+  expect tab.texts(css(".key li:has(.grille)")) == ["Grille (lets air through a shut door)"]
+
+  tick_grille(tab, bedroom_1_door)
+  door = `.opening[aria-label="Door: Bedroom 1 to Hall"]`
+  expect tab.is_visible(css("{door} .grille")) and tab.count(css("{door} .shut")) == 0
+  tab.click("Night")
+  expect tab.is_visible(css("{door} .grille")) and tab.is_visible(css("{door} .shutter"))
+  expect tab.count(css("#plan .grille")) == 1 and tab.count(css(`.band[d*=" 1050 600 "]`)) == 1
+}
+
+test "a room's panel and the routes say when the air goes by a grille" {
+  tab = sample_with_grille("Laundry, south wall")
+  tab.click("Night")
+  tab.press_in("Room: Laundry", "enter")
+  expect tab.texts(css(".inward li")) == ["114 by the door's grille"]
+  tab.click("Done")
+  tab.click("Routes")
+  expect tab.texts(css(".routes small"))
+    .has("In by the south door's grille, out by the north louvres")
+
+  tab.click("Day")
+  expect tab.has_text(css(".routes"), "south door,") and not tab.has_text(css(".routes"), "grille")
+}
+
+test "a still room's panel counts its grille as a way in" {
+  tab = sample_with_grille(bedroom_1_door)
+  tab.click("Night")
+  tab.click("Light breeze")
+  tab.press_in("Room: Bedroom 1", "enter")
+  expect tab.texts(css("#room-air"))
+    == ["Stuffy at night. This wind has no way to push air in at one opening and out at another."]
+}
+
 test "unticking gives back the sample, and is one Undo too" {
   tab = sample_with_grille(bedroom_1_door)
   ticked = saved_plan(tab)

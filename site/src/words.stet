@@ -35,6 +35,11 @@ pub fn opening_name(plan: Plan, opening: Opening) -> Text {
   "{opening.kind.label}: {wall_name(plan, opening.edge)}"
 }
 
+// What the air goes through, as in "louvres" or "door's grille".
+pub fn way_name(house: House, opening: Opening, arrangement: Arrangement) -> Text {
+  if house.uses_grille(opening, arrangement) { "door's grille" } else { opening.kind.name }
+}
+
 // As in "Add a high vent between Bedroom 1 and Hall".
 pub fn instruction(plan: Plan, alteration: Alteration) -> Text {
   (house, edge) = (plan.house, alteration.edge(plan.house))

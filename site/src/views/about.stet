@@ -17,6 +17,10 @@ pub view About() {
         {OpeningKind.all.map(kind => "{kind.label} {kind.area.to_fixed(1)} m²").join(" · ")}
       </p>
       <p>
+        "A door's grille counts as a high vent while the door is shut for the day or the night. It adds "
+        "nothing to a door that's open, or one that's kept shut."
+      </p>
+      <p>
         "The score is 100 when every room is breezy in every wind that blows. Common winds count most, "
         "and so do bedrooms at night and living rooms by day. For ideas, the page tries screened louvres "
         "in the outside walls, a vent in the inside walls except a bathroom's, and a turn of every "

@@ -29,7 +29,7 @@ fn why_still(room: Size) -> Text {
   house = scene.plan.house
   rect = house.rooms[room].rect
   ways = house.openings.filter(
-    it => rect.side_of(it.edge) is not none and house.is_open(it, scene.arrangement)
+    it => rect.side_of(it.edge) is not none and house.is_way_through(it, scene.arrangement)
   )
   blocked = ways.count(it => is_beside_closed_gap(house.rooms, it.edge))
   if blocked > 0 and ways.size - blocked < 2 {
@@ -60,7 +60,7 @@ view Flows(room: Size, is_inward: Bool, total: Int) {
         litres = scene.air.making(if is_inward { inward } else { outward })
         if litres > 0 {
           way = if other == :outside {
-            "by the {opening.kind.name}"
+            "by the {words.way_name(house, opening, scene.arrangement)}"
           } else {
             "{direction} {words.space_name(house, other)}"
           }

@@ -89,6 +89,7 @@ pub view Placed(house: House, opening: Opening) {
       kind={opening.kind}
       screen={opening.screen}
       is_open={house.is_open(opening, scene.arrangement)}
+      has_grille={opening.has_grille}
     />
   </g>
 }

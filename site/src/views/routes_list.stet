@@ -43,5 +43,5 @@ fn rooms_along(route: Route) -> Text {
 fn way(crossing: Crossing) -> Text {
   opening = scene.plan.house.openings[crossing.opening]
   side = scene.plan.house.facing(opening.edge) else panic("a route's ends are in outside walls")
-  "{scene.plan.outlook(side).label} {opening.kind.name}"
+  "{scene.plan.outlook(side).label} {words.way_name(scene.plan.house, opening, scene.arrangement)}"
 }

@@ -17,7 +17,7 @@ pub view ClosedGap(outline: Str, pattern: Literal) {
 }
 
 // An opening, in a wall that runs from x = -50 to 50, along y = 0.
-pub view Symbol(kind: OpeningKind, screen: Screen = :bare, is_open: Bool = true) {
+pub view Symbol(kind: OpeningKind, screen: Screen = :bare, is_open: Bool = true, has_grille: Bool = false) {
   <g class="symbol" class.shut={not is_open}>
     if not is_open {
       <rect class="shutter" x="-41" y="-10" width="82" height="20" rx="3"/>
@@ -44,6 +44,17 @@ pub view Symbol(kind: OpeningKind, screen: Screen = :bare, is_open: Bool = true)
         :doorway => <path class="swing" d="M-41 0H41"/>
       }
     }
+    // The grille is on the door's leaf, and swings with it.
+    if has_grille {
+      <Grille transform={if is_open { "translate(-39 42) rotate(90)" } else { "translate(0 21)" }}/>
+    }
     if screen != :bare { <path class="screen {screen.name}" d="M-40 -20H40"/> }
+  </g>
+}
+
+pub view Grille(...g) {
+  <g class="symbol grille" ...>
+    <rect class="glass" x="-26" y="-12" width="52" height="24"/>
+    <path d="M-26 0H26M-13 -12V12M0 -12V12M13 -12V12"/>
   </g>
 }
