@@ -30,7 +30,13 @@
 }
 
 @media (min-width: 601px) {
-  .winds button { flex-wrap: wrap; row-gap: 0; height: auto; white-space: normal; overflow-wrap: anywhere }
+  .winds button { row-gap: 0; height: auto; white-space: normal; overflow-wrap: anywhere }
+  .winds small { flex: none }
+}
+
+/* The panel leaves too little room for a speed beside each name, so they all go underneath. */
+@media (900px < width <= 1040px) {
+  .winds button { flex-direction: column }
 }
 
 @media (max-width: 600px) {
