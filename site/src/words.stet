@@ -54,12 +54,12 @@ pub fn instruction(plan: Plan, alteration: Alteration) -> Text {
   }
 }
 
-// As in "But Bedroom 1 at night (Light breeze): 31 → 24".
-pub fn effect_line(plan: Plan, effect: Effect) -> Text {
+// As in "But Bedroom 1 at night (Light breeze)".
+pub fn effect_label(plan: Plan, effect: Effect) -> Text {
   (winds, time) = (plan.winds, effect.occasion.arrangement.phrase)
   wind = if winds.size == 1 { "" } else { " ({wind_name(winds[effect.occasion.wind])})" }
-  line = "{room_name(plan.house, effect.room)} {time}{wind}: {effect.before} → {effect.after}"
-  if effect.worth < 0 { "But {line}" } else { line }
+  label = "{room_name(plan.house, effect.room)} {time}{wind}"
+  if effect.worth < 0 { "But {label}" } else { label }
 }
 
 // The night's heading says that the bedroom doors are shut, which may need an exception.

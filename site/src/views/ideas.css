@@ -27,6 +27,7 @@ ol { margin-bottom: 6px }
 h3 { margin: 2px 0; font-family: var(--font-sans); font-size: 0.92rem; letter-spacing: 0 }
 ul li { margin: 0; font-size: 0.85rem; color: var(--muted-foreground) }
 ul .loss { color: light-dark(#93280c, #ffbfa1) }
+.before-after { white-space: nowrap }
 
 .offer { display: grid; align-content: start; justify-items: center; gap: 2px }
 

@@ -44,7 +44,13 @@ view Card(number: Int, suggestion: Suggestion) {
       <h3>{title}</h3>
       <ul>
         for index, effect in suggestion.effects key index {
-          <li class.loss={effect.worth < 0}>{words.effect_line(project.plan, effect)}</li>
+          <li class.loss={effect.worth < 0}>
+            <Comparison
+              label={words.effect_label(project.plan, effect)}
+              before={effect.before}
+              after={effect.after}
+            />
+          </li>
         }
       </ul>
     </div>
@@ -60,6 +66,11 @@ view Card(number: Int, suggestion: Suggestion) {
       <small class="new-score">"Score {suggestion.idea.score.points()}"</small>
     </div>
   </li>
+}
+
+// As in "Kitchen at night: 17 → 10", with the two figures on one line.
+pub view Comparison(label: Str, before: Int, after: Int) {
+  "{label}: " <span class="before-after">"{before} → {after}"</span>
 }
 
 fn title_of(change: Change) -> Text {

@@ -77,6 +77,17 @@ test "a loss in a light wind isn't hidden by a gale" {
   expect tab.texts(css(".idea:first-child .loss")) == ["But Bedroom by day (Light): 31 → 24"]
 }
 
+test "an idea's two figures stay on one line, wherever the words before them end" {
+  set_time_limit(120s)
+  tab = open_with(Sample.three_bedroom.plan())
+  expect titles(tab).size == 4
+  line_height = tab.bounding_boxes(css(".before-after"))[0].height
+  for width in 320..=400 by 8 {
+    tab.resize(width, 860)
+    expect tab.bounding_boxes(css(".before-after")).all(it => it.height.is_near(line_height, 2.0))
+  }
+}
+
 test "each of the breezeway house's ideas names a room that gains" {
   tab = open_with(Sample.breezeway.plan())
   expect titles(tab).size == 4 and tab.count(css(".idea:has(li:not(.loss))")) == 4

@@ -12,6 +12,7 @@ import ../rules/survey { stuffy_below, survey }
 import ../state/help
 import ../state/scene
 import ../words
+import ./ideas { Comparison }
 import ./panel
 
 // The ideas are numbered, so these have letters.
@@ -84,11 +85,23 @@ view Found(plan: Plan, need: Need, remedy: Remedy) {
     for after in need.readings(plan, remedy.after) key after.occasion.wind {
       before = @now.reading(after.occasion, after.room)
       <li class="figure">
-        "{words.wind_name(plan.winds[after.occasion.wind])}: {before.changes} → {after.changes}"
+        <Comparison
+          label={words.wind_name(plan.winds[after.occasion.wind])}
+          before={before.changes}
+          after={after.changes}
+        />
         if after.changes < stuffy_below { ", " <b>"still stuffy"</b> }
       </li>
     }
-    if @loss is some(effect) { <li class="loss">{words.effect_line(plan, effect)}</li> }
+    if @loss is some(effect) {
+      <li class="loss">
+        <Comparison
+          label={words.effect_label(plan, effect)}
+          before={effect.before}
+          after={effect.after}
+        />
+      </li>
+    }
   </ul>
   <footer>
     <b id="help-score">"Score {remedy.after.score(plan).points()}"</b>
