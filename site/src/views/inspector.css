@@ -27,3 +27,7 @@ hgroup p { margin: 0; color: var(--muted-foreground) }
     box-shadow: 0 -4px 20px #0003;
   }
 }
+
+@media print {
+  header button { display: none }
+}

@@ -34,6 +34,18 @@ test "Done keeps a typed width and closes the panel, though a warning comes abov
   expect tab.count(css("#doorless")) == 1
 }
 
+test "a room's panel or an opening's is printed without Done and the bin" {
+  (part, bin) =
+    each(("Room: Hall", "Remove this room"), ("Door: Hall to Bathroom", "Remove this opening"))
+  tab = open_with(Sample.three_bedroom.plan())
+  tab.press_in(part, "enter")
+  expect tab.is_visible("Done") and tab.is_visible(bin)
+  tab.set_printing(true)
+  expect tab.is_visible(css("#inspector h2"))
+    and not tab.is_visible("Done")
+    and not tab.is_visible(bin)
+}
+
 test "the panel's other controls take a press after typing too, and get the focus" {
   tab = typing_narrow_hall()
   press_slowly(tab, "The north wall is private")
