@@ -1,6 +1,6 @@
 // Works out how a wind moves air through a house.
 import ./gaps { is_beside_closed_gap }
-import ./house { House, Opening, Space }
+import ./house { House, Opening, Space, only_opening_is }
 import ./network { End, Gap }
 import ./parts { Arrangement, OpeningKind }
 import ./plan { Plan }
@@ -94,6 +94,69 @@ pub proof fn alike_plans_blow_alike(one: Plan, other: Plan, wind: Wind, arrangem
     == places.map(i => crossing_at(other.house, arrangement, i))
 }
 
+// A grille makes no difference at a time when its door is open, or to a door that's kept shut.
+pub proof fn idle_grille_changes_nothing(
+  plan: Plan,
+  other: Plan,
+  index: Size,
+  wind: Wind,
+  arrangement: Arrangement,
+) {
+  require index < plan.house.openings.size
+
+  spec door = plan.house.openings[index]
+
+  require door.habit == :kept_shut or not is_shut_for_now(plan.house, door, arrangement)
+  require differ_only_in(plan, other, index, Opening { ..door, has_grille: false })
+
+  claim blow_alike(plan, other, wind, arrangement)
+
+  spec places = range_list(0, plan.house.openings.size)
+  prove places.map(i => crossing_at(plan.house, arrangement, i))
+    == places.map(i => crossing_at(other.house, arrangement, i))
+}
+
+// While its door is shut for the day or the night, it's a high vent there, with the door's screen.
+pub proof fn grille_works_as_vent(
+  plan: Plan,
+  other: Plan,
+  index: Size,
+  wind: Wind,
+  arrangement: Arrangement,
+) {
+  require index < plan.house.openings.size
+
+  spec door = plan.house.openings[index]
+
+  require door.has_grille
+    and door.habit != :kept_shut
+    and is_shut_for_now(plan.house, door, arrangement)
+  require differ_only_in(plan, other, index, Opening {
+    edge: door.edge,
+    kind: :vent,
+    screen: door.screen,
+  })
+
+  claim blow_alike(plan, other, wind, arrangement)
+
+  spec places = range_list(0, plan.house.openings.size)
+  prove places.map(i => crossing_at(plan.house, arrangement, i))
+    == places.map(i => crossing_at(other.house, arrangement, i))
+}
+
+// The other plan is the same, but that it has `opening` at `index`.
+spec fn differ_only_in(plan: Plan, other: Plan, index: Size, opening: Opening) -> Bool {
+  other == Plan { ..plan, house: other.house }
+    and only_opening_is(plan.house, other.house, index, opening)
+}
+
+spec fn blow_alike(one: Plan, other: Plan, wind: Wind, arrangement: Arrangement) -> Bool {
+  if airflow(one, wind, arrangement) returns air
+      and airflow(other, wind, arrangement) returns twin {
+    air == twin
+  }
+}
+
 fn streams(plan: Plan, wind: Wind, arrangement: Arrangement) -> List<Stream> {
   claim every stream in result { is_passable(plan.house, arrangement, stream.crossing) }
 
@@ -168,6 +231,11 @@ fn crossing_at(house: House, arrangement: Arrangement, index: Size) -> Crossing?
 }
 
 fn gap_for(plan: Plan, wind: Wind, arrangement: Arrangement, crossing: Crossing) -> Gap {
+  // An opening with no grille has its own kind's area.
+  claim if plan.house.openings.get(crossing.opening) is some(it) and not it.has_grille {
+    identical(result.area, 0.6 * it.kind.area * it.screen.passes)
+  }
+
   opening = plan.house.openings[crossing.opening]
   pressure = plan.pressure_at(opening.edge, wind.from) else 0.0
   kind: OpeningKind = if plan.house.uses_grille(opening, arrangement) {

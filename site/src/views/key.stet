@@ -11,7 +11,9 @@ pub view Key() {
     </li>
     <li><Sample><Symbol kind={:door} is_open={false}/></Sample>"Shut"</li>
     <li><Sample><Symbol kind={:window} screen={:security}/></Sample>"With a screen"</li>
-    <li><Sample><Grille transform="scale(1.4)"/></Sample>"Grille (lets air through a shut door)"</li>
+    <li>
+      <Sample><Grille transform="scale(1.4)"/></Sample>"Grille (lets air through a shut door)"
+    </li>
     <li><Sample><path class="private" d="M-46 0H46"/></Sample>"Private wall"</li>
     <li>
       <Sample><ClosedGap outline="M-46 -22H46V22H-46Z" pattern="key-hatching"/></Sample>

@@ -17,7 +17,12 @@ pub view ClosedGap(outline: Str, pattern: Literal) {
 }
 
 // An opening, in a wall that runs from x = -50 to 50, along y = 0.
-pub view Symbol(kind: OpeningKind, screen: Screen = :bare, is_open: Bool = true, has_grille: Bool = false) {
+pub view Symbol(
+  kind: OpeningKind,
+  screen: Screen = :bare,
+  is_open: Bool = true,
+  has_grille: Bool = false,
+) {
   <g class="symbol" class.shut={not is_open}>
     if not is_open {
       <rect class="shutter" x="-41" y="-10" width="82" height="20" rx="3"/>
