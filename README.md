@@ -22,9 +22,11 @@ These are proved for every plan, whenever the calculation finishes. That it fini
 | Rule | Where, in site/src/rules |
 |-|-|
 | The air entering each room equals the air leaving it, to the litre. Each flow is a sum over unbroken routes from outside to outside. | `always_balances` in route.stet |
-| An opening that's kept shut carries nothing. Nor does one at a time when people shut it, or a bedroom door at night, unless that's an outside door with a security screen. Air only crosses by an open opening, from one side of it to the other. | `airflow` in airflow.stet |
+| An opening that's kept shut carries nothing, even with a grille. Nor does one with no grille at a time when people shut it, or a bedroom door with none at night, unless that's an outside door with a security screen. Air only crosses by an open opening or a grille, from one side of it to the other. | `airflow` in airflow.stet |
 | No air passes, and no idea goes, into a closed gap. Ground is taken for one just when rooms enclose it and it's under 9 m². | `airflow` in airflow.stet, `ideas` in advice.stet, and `is_beside_closed_gap` in gaps.stet |
-| Every other opening is in the calculation, once. | `streams` in airflow.stet |
+| Every other opening is in the calculation, once. One with no grille has its own kind's area, less its screen. | `streams` and `gap_for` in airflow.stet |
+| A grille makes no difference at a time when its door is open, or to a door that's kept shut. While its door is shut for the day or the night, the air moves just as it would with a high vent in that place, with the door's screen. | `idle_grille_changes_nothing` and `grille_works_as_vent` in airflow.stet |
+| Only a door has a grille. Setting or clearing one changes nothing else in the house. It stays with its door when that or its room is moved, and is dropped when the door becomes another kind. No idea and no room's help adds or removes one. | `Opening` and `House`'s methods in house.stet, `ideas` and `with_change` in advice.stet, `best_remedy`, and `altered` in alterations.stet |
 | Moving or refitting an opening keeps its habit. Moving, resizing or renaming a room keeps every private wall, and every opening with its habit, kind and screen. A move or a new size is refused just when rooms would overlap or two openings would meet. | `House` and its methods in house.stet, and `Grip.pull` in ../drawing/grips.stet |
 | Moving or resizing a room never carries off an opening that's another room's own. Knowing whose it is after a run of edits is only tested. | `place_room` in house.stet |
 | Setting a habit or a private wall changes nothing else. Removing an opening leaves the rest as they were. Removing a room takes only the openings that are left with no wall. | `House`'s methods |
@@ -38,18 +40,19 @@ These are proved for every plan, whenever the calculation finishes. That it fini
 | The rooms that are found to have no door are just those with no door or open doorway in their walls. | `doorless_rooms` in house.stet |
 | Rooms never overlap, and each opening has a metre of wall to itself. | `House` in house.stet |
 
-**The compiler checks which functions can change what the family said,** by the claims in site/src/app.stet. Of the edits to a house, one function can change a habit, two can mark or unmark a wall, and one can remove an opening or a room, and so pass on that room's marks. That only the right controls call them is only tested.
+**The compiler checks which functions can change what the family said,** by the claims in site/src/app.stet. Of the edits to a house, one function can change a habit, two can mark or unmark a wall, one can set a door's grille, and one can remove an opening or a room, and so pass on that room's marks. That only the right controls call them is only tested.
 
 **A saved plan or a file is checked as it's loaded,** and is refused, with a notice, if it breaks the table's last rule, if it has no list of rooms or of openings, if an opening's habit or screen isn't stated, or if a room has no list of private walls. The checks for what's missing are only tested.
 
-**How much air moves is only tested,** and a house with no air moving would still keep every proved rule. The tests use houses worked out by hand, up to 16 rooms in a row, and generated plans with up to 16 rooms, wings and six winds. In those, each opening has to carry what the flow law gives, but for rounding, and each wall's shelter is compared with exact geometry. These are also only tested:
+**How much air moves is only tested,** and a house with no air moving would still keep every proved rule. The tests use houses worked out by hand, up to 16 rooms in a row, and generated plans with up to 16 rooms, wings, grilles and six winds. In those, each opening has to carry what the flow law gives, but for rounding, and each wall's shelter is compared with exact geometry. These are also only tested:
 
+- That a plan with no grille gets the figures that it got before there were grilles. That's compared on the samples and on twelve generated plans.
 - How the score weighs rooms and winds, each idea's gains and losses, and the greatest loss from a room's help. The proofs about the first idea and about a room's help take the score as given.
 - That the later ideas are the next best. They're compared with trying every allowed metre of wall and every turn, on the same kind of generated plans.
 - That a room's help keeps near the middles of its walls. The rest of its ranking is also compared with trying every three places, on the samples and on generated plans with most of their walls private.
 - That each control acts on the opening or room that was chosen, and that ideas, help and results are worked out for the plan on show. That includes when help is offered, stopped and cleared.
 - The steps that swap in a whole plan: the end of a drag, undo, saving, files and another tab's changes.
-- All that the page draws and says. On paper, only the ideas, a room's help, the rooms with no door, the plan's name and the width of the results are tested.
+- All that the page draws and says. On paper, only the ideas, a room's help, the rooms with no door, the list's grilles, the plan's name, the width of the results, and that Done and the bin are left off are tested.
 
 ## The model
 
@@ -77,7 +80,7 @@ A door's panel has a tick box, *Has a grille*. Ticking or unticking it changes n
 - **While its door is shut for the night or for the day, a grille passes air as a high vent would** in that place, with the door's screen. That goes for inside and outside doors. While the door is open, it adds nothing.
 - **A door that's kept shut carries nothing, even with a grille,** since the brief says that of every opening that residents keep shut. Its panel says so. This should be checked with the provider. Nor does a grille pass air into a closed gap.
 - **It goes wherever its door goes.** Changing the door to another kind drops it, and changing back doesn't restore it.
-- **It's saved with the plan.** A door has none unless the file says so, which is how older plans open. A file with a grille in anything but a door is refused.
+- **It's saved with the plan.** A door has none unless the file says so, which is how older plans open, and so a misspelt `has_grille` isn't noticed. A file with a grille in anything but a door is refused.
 - **Ideas and a room's help** allow for the grilles that are there, and never suggest one.
 
 ## Help this room
