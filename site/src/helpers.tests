@@ -20,6 +20,19 @@ pub fn open_with(start: Plan) -> BrowserTab {
   tab
 }
 
+pub fn open_touch_screen(
+  width: Int,
+  height: Int,
+  start: Plan = Sample.three_bedroom.plan(),
+) -> BrowserTab {
+  tab = open_blank_tab(browser: "touch screen")
+  tab.add_touch_screen()
+  tab.resize(width, height)
+  tab.store(:local, "plan", json.encode(start))
+  tab.visit("/")
+  tab
+}
+
 // The rules' tests work out this house's flows by hand.
 pub fn open_two_rooms() -> BrowserTab { open_with(plan_of(two_rooms())) }
 
@@ -45,6 +58,15 @@ pub fn saved_plan(tab: BrowserTab) -> Plan {
 
 pub fn results(tab: BrowserTab) -> List<Text> { tab.texts(css(".room-result")) }
 
+pub fn score(tab: BrowserTab) -> Text { tab.texts(css("#score")).join("") }
+
+// The heading of the panel that's open, as in "Door: Hall to Bathroom". It's blank if none is.
+pub fn open_panel(tab: BrowserTab) -> Text { tab.texts(css("#inspector hgroup > *")).join(": ") }
+
+pub fn is_untouched_sample(tab: BrowserTab) -> Bool {
+  saved_plan(tab) == Sample.three_bedroom.plan() and score(tab) == "39" and tab.is_disabled("Undo")
+}
+
 pub fn point_to(tab: BrowserTab, x: F64, y: F64) {
   tab.point_at(css("#plan"), x * 100.0, y * 100.0)
 }
@@ -60,4 +82,14 @@ pub fn start_drag(tab: BrowserTab, from: (F64, F64), to: (F64, F64)) {
   point_to(tab, from.0, from.1)
   tab.pointer_down()
   point_to(tab, to.0, to.1)
+}
+
+pub fn touch_at(tab: BrowserTab, x: F64, y: F64) {
+  tab.finger_down(css("#plan"), x * 100.0, y * 100.0)
+}
+
+pub fn tap_at(tab: BrowserTab, x: F64, y: F64, held: Duration = 0ms) {
+  touch_at(tab, x, y)
+  wait(held)
+  tab.finger_up()
 }
