@@ -88,8 +88,19 @@ pub fn touch_at(tab: BrowserTab, x: F64, y: F64) {
   tab.finger_down(css("#plan"), x * 100.0, y * 100.0)
 }
 
-pub fn tap_at(tab: BrowserTab, x: F64, y: F64, held: Duration = 0ms) {
+// The finger slips east, by a number of pixels.
+pub fn tap_at(tab: BrowserTab, x: F64, y: F64, held: Duration = 0ms, slip: F64 = 0.0) {
+  metre = pixels_in_metre(tab)
   touch_at(tab, x, y)
   wait(held)
+  if slip != 0.0 { slide_to(tab, x + slip / metre, y) }
   tab.finger_up()
+}
+
+pub fn slide_to(tab: BrowserTab, x: F64, y: F64) {
+  tab.finger_move(css("#plan"), x * 100.0, y * 100.0)
+}
+
+pub fn pixels_in_metre(tab: BrowserTab) -> F64 {
+  tab.bounding_boxes(css(".floor"))[0].width / F64(saved_plan(tab).house.rooms[0].rect.width())
 }

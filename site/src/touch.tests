@@ -1,8 +1,14 @@
 // Using the plan with a finger, in windows where a part's panel rises over it.
-import test_tabs { css }
-import ./helpers { is_untouched_sample, open_panel, open_touch_screen, saved_plan, score, tap_at }
+import random
+import test_tabs { BrowserTab, css }
+import ./drawing/geometry { middle_of }
+import ./helpers {
+  is_untouched_sample, open_panel, open_touch_screen, open_with, press_at, saved_plan, score,
+  tap_at,
+}
 import ./rules/helpers as houses
 import ./rules/house { Opening }
+import ./rules/samples { Sample }
 
 with test_tabs
 
@@ -37,4 +43,46 @@ test "a tap with Louvres puts in louvres, and does nothing to them" {
   expect open_panel(tab) == "Louvres: Bedroom 3, south wall" and score(tab) == "48"
   tab.tap("Undo")
   expect is_untouched_sample(tab)
+}
+
+fn close_panel(tab: BrowserTab) {
+  if open_panel(tab) != "" { tab.press_in("Done", "enter") }
+}
+
+const windows: List<(Int, Int)> = [
+  (320, 568), (375, 553), (390, 664), (768, 954), (800, 700), (844, 390), (1180, 740),
+]
+
+test "with any tool and in any window, a tap does just what a click does in a wide one" {
+  set_time_limit(5m)
+  window = each(0..windows.size)
+  phone = open_touch_screen(windows[window].0, windows[window].1)
+  desk = open_with(Sample.three_bedroom.plan())
+  var rng = random.new(window)
+  for tool in ["Move", "Louvres", "Private wall", "Rooms"] {
+    for tab in [phone, desk] { tab.press_in(tool, "enter") }
+    for _ in 0..8 {
+      // The panel covers the south of the house. No spot is as near to one wall as to another.
+      (x, y) = (F64(rng.between(3, 17)), F64(rng.between(6, 11)))
+      spot = if rng.chance(0.5) { (x + 0.5, y + 0.2) } else { (x + 0.2, y + 0.5) }
+      tap_at(phone, spot.0, spot.1)
+      press_at(desk, spot.0, spot.1)
+      expect open_panel(phone) == open_panel(desk) and saved_plan(phone) == saved_plan(desk)
+      for tab in [phone, desk] { close_panel(tab) }
+    }
+  }
+}
+
+test "with Move, a tap that slips never changes the plan, even at the very end of an opening" {
+  set_time_limit(5m)
+  window = each(0..windows.size)
+  tab = open_touch_screen(windows[window].0, windows[window].1)
+  var rng = random.new(window)
+  for opening in Sample.three_bedroom.plan().house.openings {
+    middle = middle_of(opening.edge).scaled(0.01)
+    way = if rng.chance(0.5) { 1.0 } else { -1.0 }
+    tap_at(tab, middle.x + way * 0.4, middle.y, slip: way * F64(rng.between(1, 12)))
+    expect open_panel(tab).starts_with("{opening.kind.label}: ") and is_untouched_sample(tab)
+    close_panel(tab)
+  }
 }
