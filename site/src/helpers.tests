@@ -27,6 +27,7 @@ pub fn open_touch_screen(
 ) -> BrowserTab {
   tab = open_blank_tab(browser: "touch screen")
   tab.add_touch_screen()
+  tab.set_reduced_motion(true)
   tab.resize(width, height)
   tab.store(:local, "plan", json.encode(start))
   tab.visit("/")

@@ -1,10 +1,10 @@
 // Using the plan with a finger, in windows where a part's panel rises over it.
 import random
-import test_tabs { BrowserTab, css }
+import test_tabs { BrowserTab, css, wait }
 import ./drawing/geometry { middle_of }
 import ./helpers {
-  is_untouched_sample, open_panel, open_touch_screen, open_with, press_at, saved_plan, score,
-  tap_at,
+  is_untouched_sample, open_panel, open_touch_screen, open_with, pixels_in_metre, press_at,
+  saved_plan, score, tap_at,
 }
 import ./rules/helpers as houses
 import ./rules/house { Opening }
@@ -45,8 +45,17 @@ test "a tap with Louvres puts in louvres, and does nothing to them" {
   expect is_untouched_sample(tab)
 }
 
-fn close_panel(tab: BrowserTab) {
+// Puts away any panel or notice, which could cover the next spot.
+fn clear_the_plan(tab: BrowserTab) {
   if open_panel(tab) != "" { tab.press_in("Done", "enter") }
+  while tab.count(css(".toasts button")) > 0 { wait(2s) }
+}
+
+// Scrolls as far as it can toward having this row of the plan near the foot of the window.
+fn show_row(tab: BrowserTab, y: F64, height: Int) {
+  living_room = tab.bounding_boxes(css(".floor"))[0]
+  at = living_room.y + (y - 2.0) * pixels_in_metre(tab)
+  if not (20.0 < at < F64(height - 20)) { tab.scroll_by(css("#plan"), 0.0, at - F64(height - 60)) }
 }
 
 const windows: List<(Int, Int)> = [
@@ -58,6 +67,7 @@ test "with any tool and in any window, a tap does just what a click does in a wi
   window = each(0..windows.size)
   phone = open_touch_screen(windows[window].0, windows[window].1)
   desk = open_with(Sample.three_bedroom.plan())
+  desk.set_reduced_motion(true)
   var rng = random.new(window)
   for tool in ["Move", "Louvres", "Private wall", "Rooms"] {
     for tab in [phone, desk] { tab.press_in(tool, "enter") }
@@ -65,10 +75,11 @@ test "with any tool and in any window, a tap does just what a click does in a wi
       // The panel covers the south of the house. No spot is as near to one wall as to another.
       (x, y) = (F64(rng.between(3, 17)), F64(rng.between(6, 11)))
       spot = if rng.chance(0.5) { (x + 0.5, y + 0.2) } else { (x + 0.2, y + 0.5) }
+      show_row(phone, spot.1, windows[window].1)
       tap_at(phone, spot.0, spot.1)
       press_at(desk, spot.0, spot.1)
       expect open_panel(phone) == open_panel(desk) and saved_plan(phone) == saved_plan(desk)
-      for tab in [phone, desk] { close_panel(tab) }
+      for tab in [phone, desk] { clear_the_plan(tab) }
     }
   }
 }
@@ -80,9 +91,10 @@ test "with Move, a tap that slips never changes the plan, even at the very end o
   var rng = random.new(window)
   for opening in Sample.three_bedroom.plan().house.openings {
     middle = middle_of(opening.edge).scaled(0.01)
+    show_row(tab, middle.y, windows[window].1)
     way = if rng.chance(0.5) { 1.0 } else { -1.0 }
     tap_at(tab, middle.x + way * 0.4, middle.y, slip: way * F64(rng.between(1, 12)))
     expect open_panel(tab).starts_with("{opening.kind.label}: ") and is_untouched_sample(tab)
-    close_panel(tab)
+    clear_the_plan(tab)
   }
 }

@@ -6,6 +6,17 @@ import ./geometry { Frame, Point, metre, middle_of }
 // How far from a wall or an opening a press can land and still count, in centimetres.
 const reach = 55.0
 
+// How far a press can slip and still be a tap or a click, in pixels. Chromium allows a finger 15.
+const finger_slip = 15.0
+const mouse_slip = 5.0
+
+// `point` is on the plan, and `pixel` is in the window. A pen counts as a finger.
+pub data Pointer { id: Int, is_finger: Bool, point: Point, pixel: Point }
+
+pub fn Pointer.has_left(self, start: Pointer) -> Bool {
+  @pixel.distance_to(start.pixel) > if @is_finger { finger_slip } else { mouse_slip }
+}
+
 // The frame is drawn as large as fits, in the middle of an element of this size.
 pub fn point_in(frame: Frame, pixel: Point, width: F64, height: F64) -> Point {
   scale = max(frame.width / width, frame.height / height)

@@ -2,7 +2,7 @@
 import widgets/toasts
 import ../drawing/geometry { Point }
 import ../drawing/grips { Grip }
-import ../drawing/picking
+import ../drawing/picking { Pointer }
 import ../rules/grid { Edge, Rect, Side }
 import ../rules/house { House, Opening, max_rooms }
 import ../rules/parts { OpeningKind }
@@ -16,8 +16,8 @@ pub type Tool = select | add(OpeningKind) | private_wall | rooms
 pub type Selection = nothing | opening(Size) | room(Size)
 
 // A drag works on a draft, which is only saved when the pointer is lifted. `start` is the plan with
-// whatever the press itself added.
-data Drag { pointer: Int, grip: Grip, start: Plan, draft: Plan }
+// whatever the press itself added. Nothing is pulled until the pointer has done more than slip.
+data Drag { pointer: Pointer, is_pulling: Bool = false, grip: Grip, start: Plan, draft: Plan }
 
 pub var tool = Tool.select
 pub var selection = Selection.nothing
@@ -45,8 +45,9 @@ pub fn cancel_drag() {
   if @drag.take() is not none { @selection = :nothing }
 }
 
-pub fn press(pointer: Int, point: Point) {
+pub fn press(pointer: Pointer) {
   if @is_dragging { return }
+  point = pointer.point
   was_selected = @selected_room
   @selection = :nothing
   house = project.plan.house
@@ -54,7 +55,7 @@ pub fn press(pointer: Int, point: Point) {
     (:private_wall, _) => toggle_private(point)
     (:rooms, _) => grab(pointer, grips.room_grip(house, was_selected, point), project.plan)
     (_, some(index)) => grab(pointer, :opening(index), project.plan)
-    (:add(kind), none) => start_adding(pointer, kind, point)
+    (:add(kind), none) => start_adding(pointer, kind)
     (:select, none) => if picking.room_at(house, point) is some(index) { @selection = :room(index) }
   }
 }
@@ -72,9 +73,9 @@ fn toggle_private(point: Point) {
   })
 }
 
-fn start_adding(pointer: Int, kind: OpeningKind, point: Point) {
+fn start_adding(pointer: Pointer, kind: OpeningKind) {
   house = project.plan.house
-  edge = picking.wall_at(house, point) else {
+  edge = picking.wall_at(house, pointer.point) else {
     toasts.show("Openings go in walls. Press on a wall to add one.")
     return
   }
@@ -104,7 +105,7 @@ pub fn new_opening(house: House, edge: Edge, kind: OpeningKind) -> Opening {
   Opening { edge, kind, screen: if house.facing(edge) is none { :bare } else { :fly } }
 }
 
-fn grab(pointer: Int, grip: Grip, start: Plan) {
+fn grab(pointer: Pointer, grip: Grip, start: Plan) {
   @drag = Drag { pointer, grip, start, draft: start }
   @selection = match grip {
     :opening(index) => :opening(index)
@@ -113,21 +114,25 @@ fn grab(pointer: Int, grip: Grip, start: Plan) {
   }
 }
 
-pub fn move_to(pointer: Int, point: Point) {
-  @hover = point
+pub fn move_to(pointer: Pointer) {
+  @hover = pointer.point
+  if edit @drag is some(it) and it.pointer.id == pointer.id and pointer.has_left(it.pointer) {
+    it.is_pulling = true
+  }
+
   held = @drag else return
-  if held.pointer != pointer { return }
+  if held.pointer.id != pointer.id or not held.is_pulling { return }
 
   // Over a place that's refused, the draft stays where it last fitted.
-  house = (held.grip.pull(held.start.house, point) catch _ { none }) else return
+  house = (held.grip.pull(held.start.house, pointer.point) catch _ { none }) else return
   if house == held.draft.house { return }
   if held.grip is :new_room(_) { @selection = :room(house.rooms.size - 1) }
   @drag = Drag { ..held, draft: Plan { ..held.draft, house } }
 }
 
-pub fn release(pointer: Int) {
+pub fn release(id: Int) {
   held = @drag else return
-  if held.pointer != pointer { return }
+  if held.pointer.id != id { return }
   @drag = none
   project.save(held.draft)
   if held.grip is :new_room(_) and held.start.house.rooms.size == max_rooms {

@@ -2,7 +2,7 @@
 import browser
 import ../drawing/geometry { Frame, Point }
 import ../drawing/grips
-import ../drawing/picking
+import ../drawing/picking { Pointer }
 import ../state/editor
 import ../state/help
 import ../state/project
@@ -20,20 +20,23 @@ live frame = if editor.tool == :rooms {
   Frame.fitting(project.plan.house)
 }
 
-fn point_of(event: PointerEvent) -> Point {
-  picking.point_in(@frame, Point { x: event.x, y: event.y }, event.width, event.height)
+fn pointer_of(event: PointerEvent) -> Pointer {
+  Pointer {
+    id: event.id,
+    is_finger: event.touch or event.pen,
+    point: picking.point_in(@frame, Point { x: event.x, y: event.y }, event.width, event.height),
+    pixel: Point { x: event.client_x, y: event.client_y },
+  }
 }
 
 // A finger's press comes before a field's change, unlike a mouse's, and may take the field away.
-action press(pointer: Int, point: Point) {
+action press(pointer: Pointer) {
   queue if running
 
-  if document.active_element is some(focused) and focused.tag_name == "INPUT" {
-    focused.blur()
-    await next_draw()
-  }
-
-  editor.press(pointer, point)
+  was_typing = document.active_element?.tag_name == "INPUT"
+  document.element("svg#plan").focus(prevent_scroll: true, focus_visible: false)
+  if was_typing { await next_draw() }
+  editor.press(pointer)
 }
 
 fn press_key(event: KeyEvent) {
@@ -67,11 +70,14 @@ pub view PlanDrawing() {
     role="group"
     aria-label="House plan"
     tabindex="-1"
-    on.pointerdown={if event.button == 0 { press(event.id, point_of(event)) }}
-    on.pointermove={editor.move_to(event.id, point_of(event))}
+    on.pointerdown={if event.button == 0 { press(pointer_of(event)) }}
+    on.pointermove={editor.move_to(pointer_of(event))}
     on.pointerup={editor.release(event.id)}
     on.pointercancel={editor.cancel_drag()}
     on.pointerleave={editor.leave()}
+    // The browser would follow a tap with a click, on the panel that may by now be under the
+    // finger.
+    on.touchend={event.prevent_default()}
     on.keydown={press_key(event)}
   >
     <g class="layers" class.paused={not scene.is_animated}>
