@@ -1,0 +1,75 @@
+// Getting past the plan with a finger, in windows that it would fill.
+import test_tabs { BrowserTab, css }
+import ./helpers {
+  is_untouched_sample, open_panel, open_touch_screen, saved_plan, score, slide_to, touch_at,
+}
+import ./rules/helpers as houses
+
+with test_tabs
+
+fn scrolled(tab: BrowserTab) -> F64 { -tab.bounding_box(css("html")).y }
+
+fn scroll_to(tab: BrowserTab, y: F64) { tab.scroll_by(css("#stage"), 0.0, y - scrolled(tab)) }
+
+// A phone on its side, with the plan's top at the top of the window.
+fn open_on_plan(width: Int, height: Int) -> BrowserTab {
+  tab = open_touch_screen(width, height)
+  scroll_to(tab, tab.bounding_box(css("#plan")).y)
+  tab
+}
+
+// Swipes up or down from a pixel of the window, and says how far the page scrolled.
+fn swipe(tab: BrowserTab, x: F64, y: F64, down: F64) -> F64 {
+  before = scrolled(tab)
+  tab.finger_down(css("html"), x, before + y)
+  tab.finger_move(css("html"), x, before + y + down)
+  tab.finger_up()
+  scrolled(tab) - before
+}
+
+fn slide(tab: BrowserTab, from: (F64, F64), to: (F64, F64)) {
+  touch_at(tab, from.0, from.1)
+  slide_to(tab, to.0, to.1)
+  tab.finger_up()
+}
+
+fn is_in_sight(tab: BrowserTab, target: Str, height: Int) -> Bool {
+  0.0 <= tab.bounding_box(target).y < F64(height - 20)
+}
+
+test "on a phone on its side, swipes from a floor reach the rest of the page and change nothing" {
+  set_time_limit(120s)
+  (width, height) = each((844, 390), (667, 375), (740, 360))
+  tab = open_on_plan(width, height)
+  start = scrolled(tab)
+  slide(tab, (6.5, 5.5), (6.5, 3.0))
+  expect scrolled(tab) > start + 40.0
+
+  // This runs down the living room and the kitchen, a metre clear of their openings.
+  x = F64(width) * 0.29
+  for target in [css(".tools"), css(".verdict"), css("#ideas")] {
+    while not is_in_sight(tab, target, height) { expect swipe(tab, x, 300.0, -200.0) > 0.0 }
+  }
+
+  while not is_in_sight(tab, "Undo", height) { expect swipe(tab, x, 60.0, 250.0) < 0.0 }
+  expect open_panel(tab) == "" and is_untouched_sample(tab)
+}
+
+test "a finger still drags openings, and draws, moves and resizes rooms, while the page stays put" {
+  set_time_limit(120s)
+  tab = open_on_plan(844, 390)
+  start = scrolled(tab)
+  slide(tab, (11.5, 2.0), (12.5, 2.0))
+  slide(tab, (3.0, 4.5), (3.0, 6.5))
+  openings = saved_plan(tab).house.openings
+  expect openings[6].edge == houses.level(12, 2) and openings[2].edge == houses.upright(3, 6)
+  expect scrolled(tab) == start and score(tab) == "39"
+
+  tab.press_in("Rooms", "enter")
+  scroll_to(tab, start)
+  slide(tab, (0.5, 1.5), (1.5, 3.5))
+  slide(tab, (0.5, 2.5), (0.5, 1.5))
+  slide(tab, (2.0, 3.0), (2.0, 2.0))
+  rect = saved_plan(tab).house.rooms[8].rect
+  expect (rect.left, rect.top, rect.right, rect.bottom) == (0, 0, 2, 2) and scrolled(tab) == start
+}
