@@ -1,9 +1,12 @@
 // Getting past the plan with a finger, in windows that it would fill.
-import test_tabs { BrowserTab, css }
+import random
+import test_tabs { BoundingBox, BrowserTab, css }
+import ./drawing/geometry { Point, middle_of }
 import ./helpers {
   is_untouched_sample, open_panel, open_touch_screen, saved_plan, score, slide_to, touch_at,
 }
 import ./rules/helpers as houses
+import ./rules/samples { Sample }
 
 with test_tabs
 
@@ -72,4 +75,79 @@ test "a finger still drags openings, and draws, moves and resizes rooms, while t
   slide(tab, (2.0, 3.0), (2.0, 2.0))
   rect = saved_plan(tab).house.rooms[8].rect
   expect (rect.left, rect.top, rect.right, rect.bottom) == (0, 0, 2, 2) and scrolled(tab) == start
+}
+
+test "with Move, a swipe in any direction from clear of the openings changes and opens nothing" {
+  set_time_limit(120s)
+  (width, height) = each((390, 664), (768, 954), (844, 390), (1180, 740))
+  tab = open_touch_screen(width, height)
+  openings = Sample.three_bedroom.plan().house.openings
+  var rng = random.new(width)
+  for _ in 0..12 {
+    (x, y) = (2.0 + 16.0 * rng.float(), 1.0 + 6.0 * rng.float())
+    from = Point { x, y }.scaled(100.0)
+    if openings.any(it => middle_of(it.edge).distance_to(from) < 80.0) { continue }
+    (across, down) = rng.choice([(0.0, -2.0), (0.0, 2.0), (-2.0, 0.0), (2.0, 0.0), (1.0, -2.0)])
+      else panic("there are five ways")
+    scroll_to(tab, 50.0)
+    slide(tab, (x, y), (x + across, y + down))
+    expect open_panel(tab) == "" and is_untouched_sample(tab)
+    if down != 0.0 { expect (scrolled(tab) - 50.0) * down < 0.0 }
+  }
+}
+
+// The two long edges of a strip 44 pixels across that's beside, above or below the plan, and that a
+// part's panel doesn't cover. Each is given by its middle.
+fn free_strip(tab: BrowserTab, width: F64, height: F64) -> List<(F64, F64)> {
+  plan = tab.bounding_box(css("#plan"))
+  stage = tab.bounding_box(css("#stage"))
+  is_covered = open_panel(tab) != "" and tab.bounding_box(css("#inspector")).x < plan.x
+  foot = if is_covered { tab.bounding_box(css("#inspector")).y } else { height }
+  (right, below) = (plan.x + plan.width, max(plan.y + plan.height, 0.0))
+  if stage.x + stage.width - right >= 44.0 {
+    return [(right + 1.0, foot / 2.0), (right + 43.0, foot / 2.0)]
+  }
+
+  if plan.y >= 44.0 {
+    return [(width / 3.0, plan.y - 43.0), (width / 3.0, plan.y - 1.0)]
+  }
+
+  if foot - below >= 44.0 {
+    return [(width / 3.0, below + 1.0), (width / 3.0, below + 43.0)]
+  }
+
+  []
+}
+
+test "with any tool, in any window and wherever it's scrolled to, a strip of 44 pixels scrolls" {
+  set_time_limit(5m)
+  (width, height) = each(
+    (320, 540),
+    (375, 553),
+    (390, 664),
+    (568, 320),
+    (768, 954),
+    (844, 390),
+    (932, 430),
+    (1024, 600),
+  )
+  tab = open_touch_screen(width, height)
+  for tool in ["Move", "Door", "Private wall", "Rooms"] {
+    tab.press_in(tool, "enter")
+    if tool is "Door" | "Rooms" { tab.press_in("Room: Hall", "enter") }
+    scroll_to(tab, 0.0)
+    plan = tab.bounding_box(css("#plan"))
+    for y in [plan.y - 43.0, plan.y, plan.y + plan.height / 3.0] {
+      scroll_to(tab, y)
+      edges = free_strip(tab, F64(width), F64(height))
+      expect edges.size == 2
+      for index, (from_x, from_y) in edges {
+        scroll_to(tab, y)
+        down = if index == 0 { 60.0 } else { -40.0 }
+        expect swipe(tab, from_x, from_y, down) * down < 0.0
+      }
+    }
+  }
+
+  expect is_untouched_sample(tab)
 }
