@@ -84,15 +84,20 @@ test "with Move, a swipe in any direction from clear of the openings changes and
   openings = Sample.three_bedroom.plan().house.openings
   var rng = random.new(width)
   for _ in 0..12 {
-    (x, y) = (2.0 + 16.0 * rng.float(), 1.0 + 6.0 * rng.float())
+    (x, y) = (3.5 + 13.0 * rng.float(), 1.0 + 6.0 * rng.float())
     from = Point { x, y }.scaled(100.0)
     if openings.any(it => middle_of(it.edge).distance_to(from) < 80.0) { continue }
     (across, down) = rng.choice([(0.0, -2.0), (0.0, 2.0), (-2.0, 0.0), (2.0, 0.0), (1.0, -2.0)])
       else panic("there are five ways")
     scroll_to(tab, 50.0)
-    slide(tab, (x, y), (x + across, y + down))
+
+    // A test's finger scrolls to a spot that's out of sight before it lands there.
+    touch_at(tab, x, y)
+    start = scrolled(tab)
+    slide_to(tab, x + across, y + down)
+    tab.finger_up()
     expect open_panel(tab) == "" and is_untouched_sample(tab)
-    if down != 0.0 { expect (scrolled(tab) - 50.0) * down < 0.0 }
+    if down != 0.0 { expect (scrolled(tab) - start) * down < 0.0 }
   }
 }
 

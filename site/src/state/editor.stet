@@ -24,6 +24,9 @@ pub var selection = Selection.nothing
 pub var hover: Point? = none
 var drag: Drag? = none
 
+// A finger that's down with nothing to drag. It's only a tap if it's lifted without scrolling.
+var resting: Pointer? = none
+
 pub live draft = @drag?.draft
 pub live is_dragging = @drag is not none
 pub live selected_room: Size? = if @selection is :room(index) { index } else { none }
@@ -35,6 +38,7 @@ pub fn pick_up(next: Tool) {
 
 // A choice that's made during a drag may be of something in the draft, so it only ends the drag.
 pub fn select(next: Selection) {
+  @resting = none
   if @is_dragging { cancel_drag() } else { @selection = next }
 }
 
@@ -42,11 +46,25 @@ pub fn let_go() { select(:nothing) }
 
 // What was being dragged may only have been in the draft, so it doesn't stay selected.
 pub fn cancel_drag() {
+  @resting = none
   if @drag.take() is not none { @selection = :nothing }
 }
 
 pub fn press(pointer: Pointer) {
-  if @is_dragging { return }
+  if @is_dragging or @resting is not none { return }
+  if pointer.is_finger and not takes_hold(pointer.point) { @resting = pointer } else { use_tool(pointer) }
+}
+
+fn takes_hold(point: Point) -> Bool {
+  match @tool {
+    :select => picking.opening_at(project.plan.house, point) is not none
+    :add(_) => picking.wall_at(project.plan.house, point) is not none
+    :private_wall => false
+    :rooms => true
+  }
+}
+
+fn use_tool(pointer: Pointer) {
   point = pointer.point
   was_selected = @selected_room
   @selection = :nothing
@@ -116,10 +134,8 @@ fn grab(pointer: Pointer, grip: Grip, start: Plan) {
 
 pub fn move_to(pointer: Pointer) {
   @hover = pointer.point
-  if edit @drag is some(it) and it.pointer.id == pointer.id and pointer.has_left(it.pointer) {
-    it.is_pulling = true
-  }
-
+  if @resting is some(start) and pointer.has_left(start) { @resting = none }
+  if edit @drag is some(it) and pointer.has_left(it.pointer) { it.is_pulling = true }
   held = @drag else return
   if held.pointer.id != pointer.id or not held.is_pulling { return }
 
@@ -131,6 +147,11 @@ pub fn move_to(pointer: Pointer) {
 }
 
 pub fn release(id: Int) {
+  if @resting is some(finger) and finger.id == id {
+    @resting = none
+    use_tool(finger)
+  }
+
   held = @drag else return
   if held.pointer.id != id { return }
   @drag = none

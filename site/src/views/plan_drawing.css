@@ -6,7 +6,13 @@
   overflow: visible;
   outline: none;
   user-select: none;
-  touch-action: none;
+  touch-action: manipulation;
+}
+
+/* Where the plan could fill the window, or all of it above a part's panel, the ground on its right
+   is kept for scrolling, since a finger on the plan may be drawing. */
+@media screen and (max-height: 560px), screen and (max-width: 900px) and (min-aspect-ratio: 3 / 5) {
+  #plan { width: calc(100% - 44px) }
 }
 
 .layers { pointer-events: none }

@@ -29,6 +29,11 @@ fn pointer_of(event: PointerEvent) -> Pointer {
   }
 }
 
+// The browser also sends the plan a finger that's just beside it, where the page has to scroll.
+fn is_inside(event: PointerEvent) -> Bool {
+  0.0 <= event.x <= event.width and 0.0 <= event.y <= event.height
+}
+
 // A finger's press comes before a field's change, unlike a mouse's, and may take the field away.
 action press(pointer: Pointer) {
   queue if running
@@ -70,11 +75,13 @@ pub view PlanDrawing() {
     role="group"
     aria-label="House plan"
     tabindex="-1"
-    on.pointerdown={if event.button == 0 { press(pointer_of(event)) }}
+    on.pointerdown={if event.button == 0 and is_inside(event) { press(pointer_of(event)) }}
     on.pointermove={editor.move_to(pointer_of(event))}
     on.pointerup={editor.release(event.id)}
     on.pointercancel={editor.cancel_drag()}
     on.pointerleave={editor.leave()}
+    // A finger scrolls the page, unless its press has taken hold of something.
+    on.touchstart={if editor.is_dragging { event.prevent_default() }}
     // The browser would follow a tap with a click, on the panel that may by now be under the
     // finger.
     on.touchend={event.prevent_default()}
