@@ -1,11 +1,15 @@
 // What becomes of text that's been typed without Enter, and of the press that follows it.
-import test_tabs { BrowserTab, becomes_true, css }
+import test_tabs { BrowserTab, becomes_true, css, wait }
+import ./drawing/geometry { centre_of, middle_of }
 import ./helpers {
-  is_untouched_sample, open_panel, open_touch_screen, open_with, press_at, saved_plan, score,
-  tap_at,
+  is_untouched_sample, open_panel, open_touch_screen, open_with, pixels_in_metre, point_to,
+  press_at, saved_plan, score, tap_at, touch_at,
 }
+import ./rules/helpers as houses
 import ./rules/plan { Plan }
 import ./rules/samples { Sample }
+import ./words
+import ./rules/house { Opening }
 
 with test_tabs
 
@@ -69,4 +73,166 @@ test "another wind can be chosen straight after one is given a long name" {
   click_slowly(tab, "Light breeze")
   expect saved_plan(tab).winds[2].name == "Wet season monsoon wind"
   expect tab.value("What people call it") == "Light breeze"
+}
+
+fn open_for(is_finger: Bool) -> BrowserTab {
+  if is_finger { open_touch_screen(1366, 768) } else { open_laptop() }
+}
+
+fn type_in_room(tab: BrowserTab, room: Str, field: Str, text: Str) {
+  tab.press_in("Room: {room}", "enter")
+  tab.type(field, text)
+}
+
+// Presses at one spot and lets go at another, both in metres on the plan as it's drawn beforehand.
+fn stroke(tab: BrowserTab, is_finger: Bool, from: (F64, F64), to: (F64, F64)) {
+  metre = pixels_in_metre(tab)
+  living_room = tab.bounding_boxes(css(".floor"))[0]
+  (x, y) = (living_room.x + (to.0 - 3.0) * metre, living_room.y + (to.1 - 2.0) * metre)
+  if is_finger {
+    touch_at(tab, from.0, from.1)
+    tab.finger_move(css("html"), x + 1.0, y)
+    tab.finger_up()
+  } else {
+    point_to(tab, from.0, from.1)
+    tab.pointer_down()
+    tab.point_at(css("html"), x + 1.0, y)
+    tab.pointer_up()
+  }
+}
+
+// These sizes change the house's outline, or take openings along, or both.
+test "after any size is typed, a press on any part opens that part and changes nothing else" {
+  set_time_limit(5m)
+  (room, field, text, expected) = each(
+    ("Bedroom 3", "Width in metres", "6", resized(4, 6, 5)),
+    ("Kitchen", "Depth in metres", "6", resized(1, 5, 6)),
+    ("Hall", "Width in metres", "3", resized(5, 3, 2)),
+  )
+
+  var parts = List<(F64, F64, Text)>()
+  for index, opening in sample().house.openings {
+    middle = middle_of(opening.edge)
+    parts.push((middle.x, middle.y, words.opening_name(expected, expected.house.openings[index])))
+  }
+
+  for it in sample().house.rooms {
+    parts.push((centre_of(it.rect).x + 60.0, centre_of(it.rect).y, "{it.name}: "))
+  }
+
+  is_finger = each(false, true)
+  tab = open_for(is_finger)
+  for (x, y, panel) in parts {
+    type_in_room(tab, room, field, text)
+    stroke(tab, is_finger, (x / 100.0, y / 100.0), (x / 100.0, y / 100.0))
+    expect open_panel(tab).starts_with(panel) and saved_plan(tab) == expected
+    tab.press("ctrl+z")
+    expect tab.is_disabled("Undo")
+  }
+}
+
+test "after a size is typed, each tool acts on what was pressed, even if that has moved since" {
+  set_time_limit(120s)
+  var expected = resized(4, 5, 5)
+  (tool, from, to) = match each(0..6) {
+    0 => {
+      expected.house.move_opening(6, houses.level(12, 2))
+      ("Move", (11.5, 2.0), (12.5, 2.0))
+    }
+    1 => {
+      expected.house.add_opening(Opening { edge: houses.upright(19, 7), kind: :vent, screen: :fly })
+
+      ("High vent", (17.0, 7.5), (17.0, 7.5))
+    }
+    2 => {
+      expected.house.mark_private(4, :right, true)
+      ("Private wall", (17.0, 7.5), (17.0, 7.5))
+    }
+    3 => ("Rooms", (17.0, 11.0), (17.0, 11.0))
+    4 => {
+      expected = resized(4, 4, 7)
+      ("Rooms", (17.0, 11.0), (18.0, 13.0))
+    }
+    else => {
+      expected.house.place_room(1, houses.room(:kitchen, 1, 8, 6, 11).rect)
+      ("Rooms", (5.5, 9.5), (3.5, 9.5))
+    }
+  }
+
+  is_finger = each(false, true)
+  tab = open_for(is_finger)
+  tab.press_in(tool, "enter")
+  type_in_room(tab, "Bedroom 3", "Width in metres", "5")
+  stroke(tab, is_finger, from, to)
+  expect saved_plan(tab) == expected
+}
+
+// Each of these texts moves or redraws the control beside it as it's saved.
+const typed_then_pressed: List<(Str, Text, Text)> = [
+  ("Name of this plan", "Smith", css(".idea:nth-child(2) button")),
+  ("What people call it", "Wet season monsoon wind", "Storm wind"),
+  ("What people call it", "Wet season monsoon wind", "Routes"),
+  ("What people call it", "Wet season monsoon wind", "Add a wind"),
+  ("What people call it", "Wet season monsoon wind", "Bedroom 2, Night: Storm wind, Stuffy, 0"),
+  ("Speed in km/h", "1", "Turn left"),
+  ("Room name", "A long name for the passage", "Show Door: Laundry, south wall"),
+  ("Room name", "A long name for the passage", css(`[aria-label$=" to Bathroom"].link`)),
+  ("Room name", "A long name for the passage", "Remove this room"),
+  ("Width in metres", "4", "The north wall is private"),
+  ("Width in metres", "4", "Louvres"),
+]
+
+// The plan and all that the page shows, after typing in a field and pressing a control.
+fn outcome(is_finger: Bool, field: Str, text: Str, press: fn(BrowserTab)) -> (Plan, Text) {
+  tab = open_for(is_finger)
+  expect becomes_true(10s, () => tab.count(css(".idea")) > 0)
+  if field is "What people call it" | "Speed in km/h" { tab.click("Winds and site") }
+  if not tab.is_visible(field) { tab.press_in("Room: Hall", "enter") }
+  tab.type(field, text)
+  press(tab)
+  wait(1s)
+  found = (saved_plan(tab), tab.screen())
+  tab.close()
+  found
+}
+
+test "a press on a control straight after typing does just what it does after Enter" {
+  set_time_limit(120s)
+  (field, text, control) = typed_then_pressed[each(0..typed_then_pressed.size)]
+  is_finger = each(false, true)
+  expected = outcome(is_finger, field, text, tab => {
+    tab.press("enter")
+    wait(1s)
+    tab.click(control)
+  })
+
+  expect expected == outcome(is_finger, field, text, tab => {
+    if is_finger { tab.tap(control) } else { click_slowly(tab, control) }
+  })
+}
+
+fn ask_for_help(tab: BrowserTab) {
+  tab.press_in("Room: Bedroom 1", "enter")
+  tab.click("Help this room at night")
+  expect becomes_true(10s, () => tab.is_visible("Try these"))
+}
+
+test "Try these works straight after a name is typed" {
+  set_time_limit(120s)
+  tab = open_laptop()
+  ask_for_help(tab)
+  tab.type(each("Room name", "Name of this plan"), "Nana's")
+  if each(false, true) { tab.tap("Try these") } else { click_slowly(tab, "Try these") }
+  plan = saved_plan(tab)
+  expect [plan.name, plan.house.rooms[2].name].has("Nana's")
+  expect plan.house.openings.size == 17 and score(tab) == "44"
+}
+
+test "Try these straight after a size is typed keeps the size, and says that the help is out of date" {
+  tab = open_laptop()
+  ask_for_help(tab)
+  tab.type("Depth in metres", "3")
+  click_slowly(tab, "Try these")
+  expect saved_plan(tab) == resized(2, 4, 3)
+  expect tab.is_visible("That help was for the plan as it was, so it wasn't tried. Ask again.")
 }

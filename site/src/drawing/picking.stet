@@ -15,7 +15,8 @@ pub data Pointer { id: Int, is_finger: Bool, point: Point, pixel: Point }
 
 // Whether this is the pointer that was pressed at `start`, and has done more than slip.
 pub fn Pointer.has_left(self, start: Pointer) -> Bool {
-  @id == start.id and @pixel.distance_to(start.pixel) > if @is_finger { finger_slip } else { mouse_slip }
+  @id == start.id
+    and @pixel.distance_to(start.pixel) > if @is_finger { finger_slip } else { mouse_slip }
 }
 
 // The frame is drawn as large as fits, in the middle of an element of this size.

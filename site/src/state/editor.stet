@@ -52,7 +52,11 @@ pub fn cancel_drag() {
 
 pub fn press(pointer: Pointer) {
   if @is_dragging or @resting is not none { return }
-  if pointer.is_finger and not takes_hold(pointer.point) { @resting = pointer } else { use_tool(pointer) }
+  if pointer.is_finger and not takes_hold(pointer.point) {
+    @resting = pointer
+  } else {
+    use_tool(pointer)
+  }
 }
 
 fn takes_hold(point: Point) -> Bool {
