@@ -6,11 +6,11 @@ import ./picking
 
 const handle_reach = 45.0
 
-// A `corner` grip remembers the opposite corner, which stays put.
+// A `corner` grip remembers which of the room's `corners` is opposite, and stays put.
 pub type Grip =
   | opening(index: Size)
   | room(index: Size, from: Point)
-  | corner(index: Size, fixed: (Int, Int))
+  | corner(index: Size, fixed: Size)
   | new_room(square: (Int, Int))
 
 pub fn corners(rect: Rect) -> List<(Int, Int)> {
@@ -27,7 +27,7 @@ pub fn room_grip(house: House, selected: Size?, point: Point) -> Grip {
   if selected is some(index) {
     handles = corners(house.rooms[index].rect)
     held = handles.find_where(((x, y)) => corner(x, y).distance_to(point) < handle_reach)
-    if held is some(at) { return :corner(index, handles[(at + 2) % 4]) }
+    if held is some(at) { return :corner(index, (at + 2) % 4) }
   }
 
   index = picking.room_at(house, point) else return :new_room(square_on_grid(point))
@@ -54,7 +54,8 @@ pub fn Grip.pull(self, house: House, point: Point) -> House? {
       rect = slid(house.rooms[index].rect, in_metres(point.x - from.x), in_metres(point.y - from.y))
       next.place_room(index, rect)
     }
-    :corner(index, (x, y)) => {
+    :corner(index, fixed) => {
+      (x, y) = corners(house.rooms[index].rect)[fixed]
       (to_x, to_y) =
         (in_metres(point.x).clamp(0, grid_width), in_metres(point.y).clamp(0, grid_depth))
       rect = try Rect.between(min(x, to_x), min(y, to_y), max(x, to_x), max(y, to_y))

@@ -49,15 +49,22 @@ pub fn room_at(house: House, point: Point) -> Size? {
   if house.space_at(x, y) is :room(index) { index } else { none }
 }
 
+// A metre of one room's wall. `along` is its x, or its y if the wall is upright.
+pub data RoomWall { room: Size, side: Side, along: Int }
+
+// If the room has been resized, this is the nearest metre of the same side.
+pub fn RoomWall.edge_in(self, house: House) -> Edge { house.rooms[@room].rect.edge_at(@side, @along) }
+
 // A shared wall belongs to the room that the point is in.
-pub fn room_side_at(house: House, point: Point) -> (Size, Side)? {
+pub fn room_wall_at(house: House, point: Point) -> RoomWall? {
   edge = try wall_at(house, point)
-  if room_at(house, point) is some(index) and house.rooms[index].rect.side_of(edge) is some(side) {
-    return (index, side)
+  along = if edge.is_upright { edge.y } else { edge.x }
+  if room_at(house, point) is some(room) and house.rooms[room].rect.side_of(edge) is some(side) {
+    return RoomWall { room, side, along }
   }
 
-  index = try house.rooms.find_where(room => room.rect.side_of(edge) is not none)
-  (index, try house.rooms[index].rect.side_of(edge))
+  room = try house.rooms.find_where(it => it.rect.side_of(edge) is not none)
+  RoomWall { room, side: try house.rooms[room].rect.side_of(edge), along }
 }
 
 // Where an opening that's being dragged from `home` should sit.

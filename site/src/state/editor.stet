@@ -2,7 +2,7 @@
 import widgets/toasts
 import ../drawing/geometry { Point }
 import ../drawing/grips { Grip }
-import ../drawing/picking { Pointer }
+import ../drawing/picking { Pointer, RoomWall }
 import ../rules/grid { Edge, Rect, Side }
 import ../rules/house { House, Opening, max_rooms }
 import ../rules/parts { OpeningKind }
@@ -15,6 +15,16 @@ pub type Tool = select | add(OpeningKind) | private_wall | rooms
 // Each is a place in one of the house's lists.
 pub type Selection = nothing | opening(Size) | room(Size)
 
+// It names a part and not a spot, since saving what's being typed may move the part before the
+// press takes effect.
+pub type Aim =
+  | ground
+  | floor(Size)
+  | grip(Grip)
+  | privacy(RoomWall)
+  | new_opening(wall: RoomWall, kind: OpeningKind)
+  | no_wall
+
 // A drag works on a draft, which is only saved when the pointer is lifted. `start` is the plan with
 // whatever the press itself added. Nothing is pulled until the pointer has done more than slip.
 data Drag { pointer: Pointer, is_pulling: Bool = false, grip: Grip, start: Plan, draft: Plan }
@@ -25,7 +35,7 @@ pub var hover: Point? = none
 var drag: Drag? = none
 
 // A finger that's down with nothing to drag. It's only a tap if it's lifted without scrolling.
-var resting: Pointer? = none
+var resting: (Pointer, Aim)? = none
 
 pub live draft = @drag?.draft
 pub live is_dragging = @drag is not none
@@ -50,60 +60,60 @@ pub fn cancel_drag() {
   if @drag.take() is not none { @selection = :nothing }
 }
 
-pub fn press(pointer: Pointer) {
-  if @is_dragging or @resting is not none { return }
-  if pointer.is_finger and not takes_hold(pointer.point) {
-    @resting = pointer
-  } else {
-    use_tool(pointer)
-  }
-}
-
-fn takes_hold(point: Point) -> Bool {
-  match @tool {
-    :select => picking.opening_at(project.plan.house, point) is not none
-    :add(_) => picking.wall_at(project.plan.house, point) is not none
-    :private_wall => false
-    :rooms => true
-  }
-}
-
-fn use_tool(pointer: Pointer) {
-  point = pointer.point
-  was_selected = @selected_room
-  @selection = :nothing
+// What a press here is on, for the tool in hand.
+pub fn aim_at(point: Point) -> Aim {
   house = project.plan.house
+  wall = picking.room_wall_at(house, point)
   match (@tool, picking.opening_at(house, point)) {
-    (:private_wall, _) => toggle_private(point)
-    (:rooms, _) => grab(pointer, grips.room_grip(house, was_selected, point), project.plan)
-    (_, some(index)) => grab(pointer, :opening(index), project.plan)
-    (:add(kind), none) => start_adding(pointer, kind)
-    (:select, none) => if picking.room_at(house, point) is some(index) { @selection = :room(index) }
+    (:private_wall, _) => if wall is some(it) { :privacy(it) } else { :ground }
+    (:rooms, _) => :grip(grips.room_grip(house, @selected_room, point))
+    (_, some(index)) => :grip(:opening(index))
+    (:add(kind), none) => if wall is some(it) { :new_opening(it, kind) } else { :no_wall }
+    (:select, none) => if picking.room_at(house, point) is some(index) {
+      :floor(index)
+    } else {
+      :ground
+    }
   }
 }
 
-fn toggle_private(point: Point) {
-  house = project.plan.house
-  edge = picking.wall_at(house, point) else return
-  (index, side) = picking.room_side_at(house, point) else return
+pub fn press(pointer: Pointer, aim: Aim) {
+  if @is_dragging or @resting is not none { return }
+  can_drag = aim is :grip(_) | :new_opening(_, _)
+  if pointer.is_finger and not can_drag { @resting = (pointer, aim) } else { act(pointer, aim) }
+}
+
+fn act(pointer: Pointer, aim: Aim) {
+  @selection = :nothing
+  match aim {
+    :ground => {}
+    :floor(index) => @selection = :room(index)
+    :grip(grip) => grab(pointer, grip, project.plan)
+    :privacy(wall) => toggle_private(wall)
+    :new_opening(wall, kind) => start_adding(pointer, wall, kind)
+    :no_wall => toasts.show("Openings go in walls. Press on a wall to add one.")
+  }
+}
+
+fn toggle_private(wall: RoomWall) {
   project.change(it => {
+    edge = wall.edge_in(it.house)
     if it.house.is_private(edge) {
       it.house.unmark_private(edge)
     } else {
-      it.house.mark_private(index, side, true)
+      it.house.mark_private(wall.room, wall.side, true)
     }
   })
 }
 
-fn start_adding(pointer: Pointer, kind: OpeningKind) {
+fn start_adding(pointer: Pointer, wall: RoomWall, kind: OpeningKind) {
   house = project.plan.house
-  edge = picking.wall_at(house, pointer.point) else {
-    toasts.show("Openings go in walls. Press on a wall to add one.")
+  var next = copy project.plan
+  next.house.add_opening(new_opening(house, wall.edge_in(house), kind)) catch refusal {
+    toasts.show(words.explain(refusal), kind: :warning)
     return
   }
 
-  var next = copy project.plan
-  next.house.add_opening(new_opening(house, edge, kind)) catch _ { panic("the wall was blank") }
   grab(pointer, :opening(house.openings.size), next)
 }
 
@@ -138,7 +148,7 @@ fn grab(pointer: Pointer, grip: Grip, start: Plan) {
 
 pub fn move_to(pointer: Pointer) {
   @hover = pointer.point
-  if @resting is some(start) and pointer.has_left(start) { @resting = none }
+  if @resting is some((start, _)) and pointer.has_left(start) { @resting = none }
   if edit @drag is some(it) and pointer.has_left(it.pointer) { it.is_pulling = true }
   held = @drag else return
   if held.pointer.id != pointer.id or not held.is_pulling { return }
@@ -151,9 +161,9 @@ pub fn move_to(pointer: Pointer) {
 }
 
 pub fn release(id: Int) {
-  if @resting is some(finger) and finger.id == id {
+  if @resting is some((finger, aim)) and finger.id == id {
     @resting = none
-    use_tool(finger)
+    act(finger, aim)
   }
 
   held = @drag else return

@@ -12,36 +12,61 @@ import ./house_drawing { Floors, Labels, Openings, Placed, Walls }
 import ./ideas { IdeaMarks }
 import ./panel
 import ./room_help { RemedyMarks }
+import ./typing
 
-// The frame goes by the saved plan, so that it holds still during a drag.
-live frame = if editor.tool == :rooms {
+// The frame as it was at the latest press. It holds still during a drag.
+var pressed_frame = Frame.whole_grid()
+
+live frame = if editor.is_dragging {
+  @pressed_frame
+} else if editor.tool == :rooms {
   Frame.whole_grid()
 } else {
   Frame.fitting(project.plan.house)
 }
 
-fn pointer_of(event: PointerEvent) -> Pointer {
-  Pointer {
-    id: event.id,
-    is_finger: event.touch or event.pen,
-    point: picking.point_in(@frame, Point { x: event.x, y: event.y }, event.width, event.height),
-    pixel: Point { x: event.client_x, y: event.client_y },
-  }
+fn pointer_of(event: browser.PointerEvent, drawing: Element) -> Pointer {
+  box = drawing.get_bounding_client_rect()
+  pixel = Point { x: event.client_x, y: event.client_y }
+  point = picking.point_in(
+    @frame,
+    Point { x: pixel.x - box.x, y: pixel.y - box.y },
+    box.width,
+    box.height,
+  )
+  Pointer { id: event.pointer_id, is_finger: event.pointer_type != "mouse", point, pixel }
 }
 
 // The browser also sends the plan a finger that's just beside it, where the page has to scroll.
-fn is_inside(event: PointerEvent) -> Bool {
-  0.0 <= event.x <= event.width and 0.0 <= event.y <= event.height
+fn is_inside(event: browser.PointerEvent, drawing: Element) -> Bool {
+  box = drawing.get_bounding_client_rect()
+  box.left <= event.client_x <= box.right and box.top <= event.client_y <= box.bottom
 }
 
-// A finger's press comes before a field's change, unlike a mouse's, and may take the field away.
-action press(pointer: Pointer) {
+// Stet saves what's being typed before it runs an `on.pointerdown`, which would then see a plan
+// that nobody has been shown. The browser's own listener comes first.
+fn follow_pointer(drawing: Element) {
+  drawing.on_pointerdown(event => {
+    if event.button == 0 and is_inside(event, drawing) {
+      press(pointer_of(event, drawing), drawing)
+    }
+  })
+
+  drawing.on_pointermove(event => editor.move_to(pointer_of(event, drawing)))
+}
+
+action press(pointer: Pointer, drawing: Element) {
   queue if running
 
-  was_typing = document.active_element?.tag_name == "INPUT"
-  document.element("svg#plan").focus(prevent_scroll: true, focus_visible: false)
+  aim = editor.aim_at(pointer.point)
+  @pressed_frame = @frame
+  drawing.set_pointer_capture(pointer.id)
+
+  // The press may take a field away, so it's saved first, as it loses the focus.
+  was_typing = typing.is_under_way()
+  drawing.focus(prevent_scroll: true, focus_visible: false)
   if was_typing { await next_draw() }
-  editor.press(pointer)
+  editor.press(pointer, aim)
 }
 
 fn press_key(event: KeyEvent) {
@@ -75,8 +100,7 @@ pub view PlanDrawing() {
     role="group"
     aria-label="House plan"
     tabindex="-1"
-    on.pointerdown={if event.button == 0 and is_inside(event) { press(pointer_of(event)) }}
-    on.pointermove={editor.move_to(pointer_of(event))}
+    on.mount={follow_pointer(element)}
     on.pointerup={editor.release(event.id)}
     on.pointercancel={editor.cancel_drag()}
     on.pointerleave={editor.leave()}
@@ -131,7 +155,7 @@ view Ghost(point: Point) {
       <Placed house={house} opening={editor.new_opening(house, edge, kind)}/>
     </g>
   }
-  if editor.tool == :private_wall and picking.room_side_at(house, point) is some((index, side)) {
-    <path class="ghost-private" d={geometry.lining(house.rooms[index].rect, side)}/>
+  if editor.tool == :private_wall and picking.room_wall_at(house, point) is some(wall) {
+    <path class="ghost-private" d={geometry.lining(house.rooms[wall.room].rect, wall.side)}/>
   }
 }
