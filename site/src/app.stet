@@ -1,4 +1,5 @@
 // A house plan that shows which rooms get a breeze. README.md says how the files fit together.
+import browser
 import widgets/dialog
 import widgets/shortcuts
 import widgets/toasts
@@ -17,6 +18,7 @@ import ./views/panel { Panel }
 import ./views/results_table { ResultsTables }
 import ./views/room_editor
 import ./views/stage { Stage }
+import ./views/typing
 
 // Only the controls that ask about a habit or a private wall can change one. Nor can any other
 // handler get round that by taking something out and putting it back, or by building a new house.
@@ -37,6 +39,7 @@ view Page() {
 
   <div
     class="app"
+    on.mount={typing.guard_presses(element)}
     on.keydown={if @listener.press(event, commands.all) is some(id) { commands.run(id) }}
   >
     <Masthead/>

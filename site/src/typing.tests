@@ -236,3 +236,13 @@ test "Try these straight after a size is typed keeps the size, and says that the
   expect saved_plan(tab) == resized(2, 4, 3)
   expect tab.is_visible("That help was for the plan as it was, so it wasn't tried. Ask again.")
 }
+
+test "help isn't looked for when the size that's just been typed airs the room" {
+  var plan = houses.plan_of(houses.lone_bedroom(2, 4))
+  plan.house.place_room(0, houses.room(:bedroom, 2, 4, 20, 14).rect)
+  plan.winds[0].speed = 6
+  tab = open_with(plan)
+  type_in_room(tab, plan.house.rooms[0].name, "Depth in metres", "1")
+  click_slowly(tab, "Help this room by day")
+  expect tab.count(css(".floor.stuffy")) == 0 and tab.count(css("#help")) == 0
+}

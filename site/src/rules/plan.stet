@@ -37,6 +37,13 @@ pub fn Plan.read(text: Str) -> Plan? {
 
 pub fn Plan.turn_by(edit self, degrees: Int) { @turn = (@turn + degrees).floor_mod(360) }
 
+// The plan without its own name or its rooms', which make no difference to the air.
+pub fn Plan.unnamed(self) -> Plan {
+  var next = Plan { ..self, name: "" }
+  for index, room in @house.rooms { next.house.describe_room(index, "", room.kind) }
+  next
+}
+
 // The way that a wall on this side of a room looks.
 pub fn Plan.outlook(self, side: Side) -> Compass { Compass.nearest(side.bearing + @turn) }
 

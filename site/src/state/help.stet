@@ -61,7 +61,13 @@ pub fn close() {
   @latest = none
 }
 
-pub fn adopt() {
-  found = @remedy else return
+// `plan` is the one that the answer was for. The press may since have saved a name, or a size, after
+// which the answer's promises don't hold.
+pub fn adopt(plan: Plan, found: Remedy) {
+  if plan.unnamed() != project.plan.unnamed() {
+    toasts.show("That help was for the plan as it was, so it wasn't tried. Ask again.", kind: :warning)
+    return
+  }
+
   if altered(project.plan, found.alterations) is some(next) { project.save(next) }
 }

@@ -1,5 +1,4 @@
 // The column beside the plan.
-import browser
 import widgets/tabs
 import ../rules/remedies { Need }
 import ../state/editor
@@ -35,28 +34,9 @@ pub fn ask_for_help(need: Need) {
   Window.focus("help")
 }
 
-// The button or tick box that's being pressed, if a field has the focus.
-fn pressed_after_typing(event: PointerEvent) -> HTMLElement? {
-  if document.active_element?.tag_name != "INPUT" { return none }
-  target = try browser.event_of(event.handle)?.target?.as<Element>()
-  target.closest("button, label:has([type=checkbox])")?.as<HTMLElement>()
-}
-
 // During a drag the panel shows the draft, which a second finger mustn't edit.
 pub view Panel() {
-  // A field is saved as it loses the focus, and the new results can push a button out from under
-  // the pointer. So the focus only moves once the press is over.
-  var pressed: HTMLElement? = none
-
-  <aside
-    class="panel"
-    inert={editor.is_dragging}
-    on.mousedown={
-      @pressed = pressed_after_typing(event)
-      if @pressed is not none { event.prevent_default() }
-    }
-    on.mouseup={if @pressed.take() is some(control) { control.focus(focus_visible: false) }}
-  >
+  <aside class="panel" inert={editor.is_dragging}>
     <Verdict/>
     match editor.selection {
       :opening(index) => <OpeningEditor key={index} index={index}/>

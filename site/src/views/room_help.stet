@@ -18,16 +18,20 @@ import ./panel
 // The ideas are numbered, so these have letters.
 const letters = ["A", "B", "C"]
 
+fn is_felt(need: Need) -> Bool {
+  not need.stuffy_occasions(scene.plan, scene.results).is_empty()
+}
+
 pub view HelpOffers(room: Size) {
-  needs = Arrangement.all
-    .map(arrangement => Need { room, arrangement })
-    .filter(need => not need.stuffy_occasions(scene.plan, scene.results).is_empty())
+  needs =
+    Arrangement.all.map(arrangement => Need { room, arrangement }).filter(need => is_felt(need))
 
   if needs.is_empty() { return }
 
   <div class="help-offers row">
     for need in needs key need.arrangement {
-      <button class="small" on.click={panel.ask_for_help(need)}>
+      // The press may save a size that airs the room.
+      <button class="small" on.click={if is_felt(need) { panel.ask_for_help(need) }}>
         <Icon name={if need.arrangement == :day { icons.sun } else { icons.moon }}/>
         "Help this room {need.arrangement.phrase}"
       </button>
@@ -105,7 +109,7 @@ view Found(plan: Plan, need: Need, remedy: Remedy) {
   </ul>
   <footer>
     <b id="help-score">"Score {remedy.after.score(plan).points()}"</b>
-    <button class="small primary" on.click={help.adopt()}>"Try these"</button>
+    <button class="small primary" on.click={help.adopt(plan, remedy)}>"Try these"</button>
   </footer>
 }
 
