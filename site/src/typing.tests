@@ -246,3 +246,23 @@ test "help isn't looked for when the size that's just been typed airs the room" 
   click_slowly(tab, "Help this room by day")
   expect tab.count(css(".floor.stuffy")) == 0 and tab.count(css("#help")) == 0
 }
+
+test "Escape drops a wind's speed or name, or the plan's name" {
+  set_time_limit(120s)
+  (field, text, before) = each(
+    ("Speed in km/h", "3", "16"),
+    ("What people call it", "Sea", "Steady wind"),
+    ("Name of this plan", "Smith", "Three-bedroom house"),
+  )
+
+  tab = open_laptop()
+  tab.click("Winds and site")
+  tab.type(field, text)
+  tab.press("escape")
+  tab.click("Night")
+  expect tab.value(field) == before and is_untouched_sample(tab)
+
+  tab.type("Speed in km/h", "3")
+  tab.press("enter")
+  expect tab.value("Speed in km/h") == "3" and score(tab) == "24"
+}
