@@ -1,5 +1,5 @@
 // What becomes of text that's been typed without Enter, and of the press that follows it.
-import test_tabs { BrowserTab, becomes_true, css, wait }
+import test_tabs { BrowserTab, becomes_true, css, role, wait }
 import ./drawing/geometry { centre_of, middle_of }
 import ./helpers {
   is_untouched_sample, open_panel, open_touch_screen, open_with, pixels_in_metre, point_to,
@@ -265,4 +265,33 @@ test "Escape drops a wind's speed or name, or the plan's name" {
   tab.type("Speed in km/h", "3")
   tab.press("enter")
   expect tab.value("Speed in km/h") == "3" and score(tab) == "24"
+}
+
+// It finds the fields on the page, so it covers any that's added later.
+test "in every field, Escape puts back the last thing that was saved, and saves nothing" {
+  set_time_limit(120s)
+  view_with_fields = each("Winds and site", "Room: Hall", "Door: Hall to Bathroom")
+  is_finger = each(false, true)
+  tab = open_for(is_finger)
+  tab.press_in(view_with_fields, "enter")
+  fields = ["Name of this plan"] + tab.texts(css("label:has(input:read-write)"))
+  expect fields.size == tab.count(css("input:read-write"))
+  for field in fields {
+    tab.press_in(view_with_fields, "enter")
+    kept = if field == "Depth in metres" { "1" } else { "4" }
+    tab.type(field, kept)
+    tab.press("enter")
+    saved = saved_plan(tab)
+    for text in ["3", "", "99"] {
+      tab.type(field, text)
+      tab.press("escape")
+      if tab.is_visible(field) { expect tab.value(field) == kept }
+      stroke(tab, is_finger, (6.0, 1.0), (6.0, 1.0))
+      tab.press_in(view_with_fields, "enter")
+      expect tab.value(field) == kept and saved_plan(tab) == saved and tab.count(role(:alert)) == 0
+    }
+
+    tab.click("Undo")
+    expect is_untouched_sample(tab)
+  }
 }
