@@ -270,7 +270,8 @@ test "Escape drops a wind's speed or name, or the plan's name" {
 // It finds the fields on the page, so it covers any that's added later.
 test "in every field, Escape puts back the last thing that was saved, and saves nothing" {
   set_time_limit(120s)
-  view_with_fields = each("Winds and site", "Room: Hall", "Door: Hall to Bathroom")
+  hall = css(`[role=button]:has(.floor[x="900"][y="600"])`)
+  view_with_fields = each(Text("Winds and site"), hall, "Door: Hall to Bathroom")
   is_finger = each(false, true)
   tab = open_for(is_finger)
   tab.press_in(view_with_fields, "enter")

@@ -8,6 +8,7 @@ import ../state/printer { Printer }
 import ../state/project
 import ../state/suggestions
 import ./panel
+import ./typing
 
 action print_report() {
   skip if running
@@ -30,6 +31,7 @@ pub view Masthead() {
       maxlength="60"
       value={project.plan.name}
       on.change={project.change(it => it.name = copy value)}
+      on.keydown.escape={typing.put_back(project.plan.name)}
     />
     <div class="row commands">
       <button class="ghost" disabled={not project.can_undo} on.click={project.undo_change()}>

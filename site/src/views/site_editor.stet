@@ -7,6 +7,7 @@ import ../rules/wind { Compass, Frequency, Shelter, Wind }
 import ../state/project
 import ../state/scene
 import ../words
+import ./typing
 
 fn set(next: Wind) {
   index = scene.occasion.wind
@@ -73,6 +74,7 @@ view WindFields(wind: Wind) {
         maxlength="24"
         value={wind.name}
         on.change={set(Wind { ..wind, name: value })}
+        on.keydown.escape={typing.put_back(wind.name)}
       />
     </label>
     <label>
@@ -83,6 +85,7 @@ view WindFields(wind: Wind) {
         max="60"
         value={wind.speed}
         on.change={set(Wind { ..wind, speed: value })}
+        on.keydown.escape={typing.put_back("{wind.speed}")}
       />
     </label>
     <label>

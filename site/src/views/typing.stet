@@ -1,7 +1,9 @@
 // Text that's been typed in a field, and hasn't been saved yet.
 import browser
 
-pub fn is_under_way() -> Bool { document.query_selector("input:read-write:focus") is not none }
+fn field() -> HTMLInputElement? { document.query_selector("input:read-write:focus")?.as<HTMLInputElement>() }
+
+pub fn is_under_way() -> Bool { field() is not none }
 
 // A field is saved as it loses the focus, and the new results can move a control out from under the
 // pointer, or take it away. So the focus stays put until the click, which is by then bound for that
@@ -16,4 +18,9 @@ fn pressed_while_typing(event: Event) -> Element? {
   target = try event.target?.as<Element>()
   if not is_under_way() or target.closest("input:read-write, select") is not none { return none }
   target.closest("button, label")
+}
+
+// For Escape in a field that stays on the page. The browser then has no change to report.
+pub fn put_back(saved: Str) {
+  if field() is some(it) { it.value = saved }
 }
