@@ -1,5 +1,5 @@
-import test_tabs { css }
-import ../helpers { open_two_rooms, open_with, open_with_narrow_hall }
+import test_tabs { BrowserTab, css }
+import ../helpers { drag, open_two_rooms, open_with, open_with_narrow_hall, press_at, score }
 import ../rules/samples { Sample }
 
 with test_tabs
@@ -24,4 +24,57 @@ test "a door that's kept shut counts, and so does a doorway, but a window doesn'
   tab.press_in("Louvres: Living room, west wall", "enter")
   tab.type("Kind", "Open doorway")
   expect tab.texts(css("#doorless")) == ["Bedroom has no door."]
+}
+
+fn bed_warning(tab: BrowserTab) -> List<Text> { tab.texts(css("#not-bedrooms")) }
+
+// What the day's table gives each room as, and then the night's.
+fn uses(tab: BrowserTab) -> List<Text> { tab.texts(css("#results .used-as")) }
+
+fn rename(tab: BrowserTab, room: Str, name: Str) {
+  tab.press_in("Room: {room}", "enter")
+  tab.type("Room name", name)
+  tab.press("enter")
+}
+
+test "a new room that's only called a bedroom is warned of, on paper too, until it's used as one" {
+  set_time_limit(120s)
+  tab = open_with(Sample.empty.plan())
+  tab.click("Rooms")
+  drag(tab, (5.5, 4.5), (8.5, 7.5))
+  rename(tab, "Room 1", "Bedroom 1")
+  tab.click("Sliding window")
+  press_at(tab, 6.5, 4.0)
+  tab.click("Door")
+  press_at(tab, 6.5, 8.0)
+  for is_printing in [true, false] {
+    tab.set_printing(is_printing)
+    expect bed_warning(tab)
+      == ["Bedroom 1 isn't used as a bedroom, so its door may be open at night."]
+    expect uses(tab) == ["Living room", "Living room"] and score(tab) == "78"
+    expect tab.texts(css(".result b"))[3..] == ["34", "0", "47"]
+  }
+
+  tab.press_in("Room: Bedroom 1", "enter")
+  tab.type("Used as", "Bedroom")
+  expect bed_warning(tab).is_empty() and uses(tab) == ["Bedroom", "Bedroom"]
+  expect tab.texts(css(".result b"))[3..] == ["0", "0", "0"] and score(tab) == "23"
+}
+
+test "no sample starts with a room that's only called a bedroom" {
+  expect bed_warning(open_with(each(Sample.three_bedroom, :breezeway).plan())).is_empty()
+}
+
+test "one warning names every room with bed in its name, and a bedroom can be called anything" {
+  tab = open_with(Sample.three_bedroom.plan())
+  for (room, name) in [
+    ("Living room", "Spare BED"), ("Laundry", "Bedding store"), ("Bedroom 1", "Front room"),
+  ] {
+    rename(tab, room, name)
+    expect score(tab) == "39"
+  }
+
+  expect bed_warning(tab)
+    == ["Spare BED and Bedding store aren't used as bedrooms, so their doors may be open at night."]
+  expect uses(tab)[2] == "Bedroom" and uses(tab)[10] == "Bedroom"
 }
