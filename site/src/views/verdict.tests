@@ -1,5 +1,8 @@
+import random
 import test_tabs { BrowserTab, css }
 import ../helpers { drag, open_two_rooms, open_with, open_with_narrow_hall, press_at, score }
+import ../rules/helpers as houses
+import ../rules/parts { RoomKind }
 import ../rules/samples { Sample }
 
 with test_tabs
@@ -77,4 +80,34 @@ test "one warning names every room with bed in its name, and a bedroom can be ca
   expect bed_warning(tab)
     == ["Spare BED and Bedding store aren't used as bedrooms, so their doors may be open at night."]
   expect uses(tab)[2] == "Bedroom" and uses(tab)[10] == "Bedroom"
+}
+
+// Each name, and whether someone would read "bed" in it.
+const names: List<(Str, Bool)> = [
+  ("Bedroom", true), ("BED", true), ("Nana's bEd", true), ("Sunbeds", true), ("Ébed", true),
+  ("Sleepout", false), ("B ed", false), ("Be", false), ("Kitchen", false),
+]
+
+test "whatever rooms are called and used as, the tables give the use, and names change no figure" {
+  set_time_limit(120s)
+  var rng = random.new(each(0..4))
+  var plan = houses.largest_plan()
+  var warned = List<Text>()
+  for index in 0..16 {
+    (start, has_bed) = names[rng.below(names.size)]
+    (name, kind) = ("{start} {index}.", RoomKind.all[rng.below(RoomKind.all.size)])
+    plan.house.describe_room(index, name, kind)
+    if has_bed and kind != :bedroom { warned.push(name) }
+  }
+
+  tab = open_with(plan)
+  tab.resize(718, 1000)
+  tab.set_printing(each(false, true))
+  labels = plan.house.rooms.map(it => Text(it.kind.label))
+  expect uses(tab) == labels + labels
+  warning = bed_warning(tab).join("")
+  expect plan.house.rooms.map(it => it.name).filter(name => warning.contains(name)) == warned
+
+  figures = tab.texts(css(".result b, #score"))
+  expect open_with(plan.unnamed()).texts(css(".result b, #score")) == figures
 }
