@@ -81,6 +81,19 @@ pub fn doorless_sentence(house: House, doorless: [Size]) -> Text {
   if doorless.size == 1 { "{names} has no door." } else { "{names} have no door." }
 }
 
+// Warns of the rooms that sound like bedrooms and aren't used as them, if there are any.
+pub fn not_bedrooms_sentence(house: House) -> Text? {
+  names = house.rooms
+    .filter(room => room.kind != :bedroom and room.name.lower_ascii().contains("bed"))
+    .map(room => room.name)
+
+  match names {
+    [] => none
+    [name] => "{name} isn't used as a bedroom, so its door may be open at night."
+    else => "{listed(names)} aren't used as bedrooms, so their doors may be open at night."
+  }
+}
+
 // Names the walls that take over this room's private marks when it's removed, if any do.
 pub fn inherited_marks_sentence(plan: Plan, removed: Size) -> Text? {
   var walls = List<Text>()

@@ -13,10 +13,12 @@
 
 .result[aria-pressed="true"] { box-shadow: inset 0 0 0 1.5px var(--ink) }
 
+.used-as { color: var(--muted-foreground) }
+
 /* The day and the night sit side by side if there's room for all their winds. */
 .times {
   display: grid;
-  grid-template-columns: repeat(auto-fit, minmax(min(100%, 9rem * (var(--winds) + 1)), 1fr));
+  grid-template-columns: repeat(auto-fit, minmax(min(100%, 9rem * (var(--winds) + 1) + 3rem), 1fr));
   gap: 20px 40px;
 }
 

@@ -6,11 +6,12 @@ import ../rules/survey { Occasion }
 import ../state/scene
 import ../words
 
-data RoomRow { index: Int, name: Text }
+data RoomRow { index: Int, name: Text, used_as: Text }
 RoomRow is fields.Fields
 
 live rows = List.filled_by(scene.plan.house.rooms.size, index => {
-  RoomRow { index, name: words.room_name(scene.plan.house, index) }
+  house = scene.plan.house
+  RoomRow { index, name: words.room_name(house, index), used_as: house.rooms[index].kind.label }
 })
 
 pub view ResultsTables() {
@@ -29,7 +30,7 @@ pub view ResultsTables() {
 
 // Each wind's column is known by the wind's place in the list.
 view ResultsTable(arrangement: Arrangement) {
-  live columns = [data_table.column("name", "Room")]
+  live columns = [data_table.column("name", "Room"), data_table.column("used_as", "Used as", sortable: false)]
     + List.filled_by(scene.plan.winds.size, index => {
       data_table.column("{index}", words.wind_name(scene.plan.winds[index]), has_data: false)
     })
@@ -43,6 +44,8 @@ view ResultsTable(arrangement: Arrangement) {
       view cell(row, field) {
         if field.to_int() is some(wind) {
           <Result row={row} occasion={Occasion { wind, arrangement }}/>
+        } else if field == "used_as" {
+          <span class="used-as">{row.used_as}</span>
         } else {
           {row.name}
         }

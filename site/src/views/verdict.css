@@ -24,9 +24,14 @@ h2 small { font-family: var(--font-sans); font-size: 0.85rem; font-weight: 400; 
 .finding span { display: grid; overflow-wrap: anywhere }
 .finding small { color: inherit }
 
-#doorless { display: flex; align-items: center; gap: 10px; margin: 0; padding: 8px 12px; overflow-wrap: anywhere }
-#doorless :global(svg) { flex: none; width: 22px; height: 22px }
+#doorless, #not-bedrooms { display: flex; align-items: center; gap: 10px; margin: 0; padding: 8px 12px; overflow-wrap: anywhere }
+:is(#doorless, #not-bedrooms) :global(svg) { flex: none; width: 22px; height: 22px }
 
 .score { display: grid; grid-template-columns: 1fr auto; align-items: baseline; color: var(--muted-foreground) }
 .score strong { font-size: 1.5rem; color: var(--foreground) }
 .score meter { grid-column: span 2; width: 100% }
+
+/* Long warnings mustn't squeeze out the panel where they're put right. */
+@media screen and (width > 900px) {
+  .verdict { max-height: 70%; margin: -4px; padding: 4px; overflow-y: auto; grid-auto-rows: max-content }
+}

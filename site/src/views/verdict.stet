@@ -1,5 +1,5 @@
-// Names the stuffy rooms for the chosen wind and any rooms with no door, and gives the house its
-// score.
+// Names the stuffy rooms for the chosen wind, any rooms with no door and any that are only called
+// bedrooms, and gives the house its score.
 import icons { Icon }
 import ../rules/parts { Arrangement }
 import ../rules/survey { Occasion }
@@ -19,6 +19,7 @@ pub view Verdict() {
     } else {
       for arrangement in Arrangement.all { <Finding arrangement={arrangement}/> }
       <Doorless/>
+      <NotBedrooms/>
       <div class="score">
         <span>"Breeze score, over all the winds"</span>
         <strong id="score">{scene.score.points()}</strong>
@@ -36,6 +37,15 @@ view Doorless() {
   <p id="doorless" class="alert warning" role="status">
     <Icon name={icons.door_closed}/>
     <b>{words.doorless_sentence(scene.plan.house, rooms)}</b>
+  </p>
+}
+
+view NotBedrooms() {
+  sentence = words.not_bedrooms_sentence(scene.plan.house) else return
+
+  <p id="not-bedrooms" class="alert warning" role="status">
+    <Icon name={icons.bed}/>
+    <b>{sentence}</b>
   </p>
 }
 

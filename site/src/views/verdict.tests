@@ -2,6 +2,7 @@ import random
 import test_tabs { BrowserTab, css }
 import ../helpers { drag, open_two_rooms, open_with, open_with_narrow_hall, press_at, score }
 import ../rules/helpers as houses
+import ../rules/house { House, Room }
 import ../rules/parts { RoomKind }
 import ../rules/samples { Sample }
 
@@ -110,4 +111,21 @@ test "whatever rooms are called and used as, the tables give the use, and names 
 
   figures = tab.texts(css(".result b, #score"))
   expect open_with(plan.unnamed()).texts(css(".result b, #score")) == figures
+}
+
+test "the longest warnings leave space for the panel that puts them right" {
+  set_time_limit(120s)
+  var house = House.empty()
+  for x in 0..16 {
+    house.add_room(Room {
+      ..houses.room(:living, x, 0, x + 1, 3),
+      name: "Bed {x} for all the grandkids",
+    })
+  }
+
+  tab = open_with(houses.plan_of(house))
+  tab.resize(1366, 668)
+  tab.press_in("Room: Bed 3 for all the grandkids", "enter")
+  (panel, column) = (tab.bounding_box(css("#inspector")), tab.bounding_box(css(".panel")))
+  expect panel.height > 150.0 and panel.y + panel.height <= column.y + column.height + 1.0
 }
