@@ -1,6 +1,6 @@
 // Getting past the plan with a finger, in windows that it would fill.
 import random
-import test_tabs { BoundingBox, BrowserTab, css }
+import test_tabs { BrowserTab, css }
 import ./drawing/geometry { Point, middle_of }
 import ./helpers {
   is_untouched_sample, open_panel, open_touch_screen, saved_plan, score, slide_to, touch_at,

@@ -53,7 +53,9 @@ pub fn room_at(house: House, point: Point) -> Size? {
 pub data RoomWall { room: Size, side: Side, along: Int }
 
 // If the room has been resized, this is the nearest metre of the same side.
-pub fn RoomWall.edge_in(self, house: House) -> Edge { house.rooms[@room].rect.edge_at(@side, @along) }
+pub fn RoomWall.edge_in(self, house: House) -> Edge {
+  house.rooms[@room].rect.edge_at(@side, @along)
+}
 
 // A shared wall belongs to the room that the point is in.
 pub fn room_wall_at(house: House, point: Point) -> RoomWall? {

@@ -15,8 +15,8 @@ pub type Tool = select | add(OpeningKind) | private_wall | rooms
 // Each is a place in one of the house's lists.
 pub type Selection = nothing | opening(Size) | room(Size)
 
-// It names a part and not a spot, since saving what's being typed may move the part before the
-// press takes effect.
+// What a press is on. It names a part and not a spot, since saving what's being typed may move the
+// part before the press takes effect.
 pub type Aim =
   | ground
   | floor(Size)
@@ -60,7 +60,6 @@ pub fn cancel_drag() {
   if @drag.take() is not none { @selection = :nothing }
 }
 
-// What a press here is on, for the tool in hand.
 pub fn aim_at(point: Point) -> Aim {
   house = project.plan.house
   wall = picking.room_wall_at(house, point)

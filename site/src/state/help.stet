@@ -61,11 +61,14 @@ pub fn close() {
   @latest = none
 }
 
-// `plan` is the one that the answer was for. The press may since have saved a name, or a size, after
-// which the answer's promises don't hold.
+// `plan` is the one that the answer was for. The press may since have saved a name, or a size,
+// after which the answer's promises don't hold.
 pub fn adopt(plan: Plan, found: Remedy) {
   if plan.unnamed() != project.plan.unnamed() {
-    toasts.show("That help was for the plan as it was, so it wasn't tried. Ask again.", kind: :warning)
+    toasts.show(
+      "That help was for the plan as it was, so it wasn't tried. Ask again.",
+      kind: :warning,
+    )
     return
   }
 

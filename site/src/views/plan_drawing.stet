@@ -25,34 +25,30 @@ live frame = if editor.is_dragging {
   Frame.fitting(project.plan.house)
 }
 
-fn pointer_of(event: browser.PointerEvent, drawing: Element) -> Pointer {
-  box = drawing.get_bounding_client_rect()
-  pixel = Point { x: event.client_x, y: event.client_y }
-  point = picking.point_in(
-    @frame,
-    Point { x: pixel.x - box.x, y: pixel.y - box.y },
-    box.width,
-    box.height,
-  )
-  Pointer { id: event.pointer_id, is_finger: event.pointer_type != "mouse", point, pixel }
-}
-
-// The browser also sends the plan a finger that's just beside it, where the page has to scroll.
-fn is_inside(event: browser.PointerEvent, drawing: Element) -> Bool {
-  box = drawing.get_bounding_client_rect()
-  box.left <= event.client_x <= box.right and box.top <= event.client_y <= box.bottom
+fn pointer_of(event: PointerEvent) -> Pointer {
+  Pointer {
+    id: event.id,
+    is_finger: event.touch or event.pen,
+    point: picking.point_in(@frame, Point { x: event.x, y: event.y }, event.width, event.height),
+    pixel: Point { x: event.client_x, y: event.client_y },
+  }
 }
 
 // Stet saves what's being typed before it runs an `on.pointerdown`, which would then see a plan
-// that nobody has been shown. The browser's own listener comes first.
-fn follow_pointer(drawing: Element) {
+// that nobody has been shown. It doesn't for a listener of the browser's.
+fn hear_presses(drawing: Element) {
   drawing.on_pointerdown(event => {
-    if event.button == 0 and is_inside(event, drawing) {
-      press(pointer_of(event, drawing), drawing)
-    }
-  })
+    box = drawing.get_bounding_client_rect()
+    pixel = Point { x: event.client_x, y: event.client_y }
+    within = Point { x: pixel.x - box.x, y: pixel.y - box.y }
 
-  drawing.on_pointermove(event => editor.move_to(pointer_of(event, drawing)))
+    // The browser also sends the plan a finger that's just beside it, where the page has to scroll.
+    is_inside = 0.0 <= within.x <= box.width and 0.0 <= within.y <= box.height
+    if event.button != 0 or not is_inside { return }
+    point = picking.point_in(@frame, within, box.width, box.height)
+    is_finger = event.pointer_type != "mouse"
+    press(Pointer { id: event.pointer_id, is_finger, point, pixel }, drawing)
+  })
 }
 
 action press(pointer: Pointer, drawing: Element) {
@@ -100,14 +96,14 @@ pub view PlanDrawing() {
     role="group"
     aria-label="House plan"
     tabindex="-1"
-    on.mount={follow_pointer(element)}
+    on.mount={hear_presses(element)}
+    on.pointermove={editor.move_to(pointer_of(event))}
     on.pointerup={editor.release(event.id)}
     on.pointercancel={editor.cancel_drag()}
     on.pointerleave={editor.leave()}
     // A finger scrolls the page, unless its press has taken hold of something.
     on.touchstart={if editor.is_dragging { event.prevent_default() }}
-    // The browser would follow a tap with a click, on the panel that may by now be under the
-    // finger.
+    // The browser would follow a tap with a click, on any panel that has risen under the finger.
     on.touchend={event.prevent_default()}
     on.keydown={press_key(event)}
   >

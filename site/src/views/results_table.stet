@@ -30,7 +30,10 @@ pub view ResultsTables() {
 
 // Each wind's column is known by the wind's place in the list.
 view ResultsTable(arrangement: Arrangement) {
-  live columns = [data_table.column("name", "Room"), data_table.column("used_as", "Used as", sortable: false)]
+  live columns = [
+    data_table.column("name", "Room"),
+    data_table.column("used_as", "Used as", sortable: false),
+  ]
     + List.filled_by(scene.plan.winds.size, index => {
       data_table.column("{index}", words.wind_name(scene.plan.winds[index]), has_data: false)
     })

@@ -18,20 +18,20 @@ import ./panel
 // The ideas are numbered, so these have letters.
 const letters = ["A", "B", "C"]
 
-fn is_felt(need: Need) -> Bool {
+fn is_stuffy(need: Need) -> Bool {
   not need.stuffy_occasions(scene.plan, scene.results).is_empty()
 }
 
 pub view HelpOffers(room: Size) {
   needs =
-    Arrangement.all.map(arrangement => Need { room, arrangement }).filter(need => is_felt(need))
+    Arrangement.all.map(arrangement => Need { room, arrangement }).filter(need => is_stuffy(need))
 
   if needs.is_empty() { return }
 
   <div class="help-offers row">
     for need in needs key need.arrangement {
       // The press may save a size that airs the room.
-      <button class="small" on.click={if is_felt(need) { panel.ask_for_help(need) }}>
+      <button class="small" on.click={if is_stuffy(need) { panel.ask_for_help(need) }}>
         <Icon name={if need.arrangement == :day { icons.sun } else { icons.moon }}/>
         "Help this room {need.arrangement.phrase}"
       </button>

@@ -1,7 +1,9 @@
 // Text that's been typed in a field, and hasn't been saved yet.
 import browser
 
-fn field() -> HTMLInputElement? { document.query_selector("input:read-write:focus")?.as<HTMLInputElement>() }
+fn field() -> HTMLInputElement? {
+  document.query_selector("input:read-write:focus")?.as<HTMLInputElement>()
+}
 
 pub fn is_under_way() -> Bool { field() is not none }
 
@@ -10,7 +12,10 @@ pub fn is_under_way() -> Bool { field() is not none }
 // control, and moves before the control hears it.
 pub fn guard_presses(page: Element) {
   page.on_mousedown(event => if pressed_while_typing(event) is not none { event.prevent_default() })
-  page.on_click(event => pressed_while_typing(event)?.focus(focus_visible: false, prevent_scroll: true), capture: true)
+  page.on_click(
+    event => pressed_while_typing(event)?.focus(focus_visible: false, prevent_scroll: true),
+    capture: true,
+  )
 }
 
 // Another field or a select takes its press as the button goes down, so it needs no such care.
