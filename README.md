@@ -8,7 +8,7 @@ A house plan that shows which rooms get a breeze, by day and at night when the b
 - **Try an idea** from *What would help*. Each shows its two main gains and its greatest loss, with the wind that they come in.
 - **Ask for help for one room.** A stuffy room's panel offers *Help this room*, which looks for up to three changes that would air it.
 
-The plan is kept in the browser, and can be printed or saved as a file. What's typed in a field is kept on Enter or on leaving the field, and not on Escape or a reload. There's no server. The page is written in Stet, whose pages are experimental, and it has only been tried in Chromium.
+The plan is kept in the browser, and can be printed or saved as a file. There's no server. The page is written in Stet, whose pages are experimental, and it has only been tried in Chromium.
 
     stet run --watch    # serves the page (needs Node 22.15 or later)
     stet test           # runs the tests, some of them in Chromium
@@ -53,8 +53,9 @@ The proofs are about the calculation, and about each edit to a house by itself. 
 - That the later ideas are the next best. They're compared with trying every allowed metre of wall and every turn, on the same kind of generated plans.
 - That a room's help keeps near the middles of its walls. The rest of its ranking is also compared with trying every three places, on the samples and on generated plans with most of their walls private.
 - That each control acts on the opening or room that was chosen, and that ideas, help and results are worked out for the plan on show. That includes when help is offered, stopped and cleared.
+- All that's under *Taps, swipes and typing*, with Chromium's emulated touch, in windows from 320 pixels wide. No real phone or pen has been tried.
 - The steps that swap in a whole plan: the end of a drag, undo, saving, files and another tab's changes.
-- All that the page draws and says. On paper, only the ideas, a room's help, the rooms with no door, the list's grilles, the plan's name, the width of the results, and that Done and the bin are left off are tested.
+- All that the page draws and says. On paper, only the ideas, a room's help, the rooms with no door, the warning about "bed", what each room is used as, the list's grilles, the plan's name, the width of the results, and that Done and the bin are left off are tested.
 
 ## The model
 
@@ -69,18 +70,31 @@ The brief left these open too, and they should be checked with the provider and 
 - **A private mark outlasts its room.** When a room is removed, each neighbour that touched one of its private sides has its own whole side there marked, and a notice names them. One Undo takes it all back. A room that's moved or resized takes its marks along.
 - **An opening in an outside wall stays with its room,** even if another room comes up against it.
 - **Two openings can't meet.** A place where they would is treated like one where rooms would overlap: a drag stays where it last fitted, the arrow keys hop over it, and a typed size is refused.
-- **A door in a shared wall goes with whichever room is moved or resized,** since the page can't know whose it is. Any room with no door or open doorway in its walls, whatever the habits, is named beside the stuffy rooms and on paper.
 - **A closed gap isn't outdoors.** That's ground which rooms enclose on every side, and that's under 9 m². Ground that only touches at a corner isn't joined, and the grid's edge encloses nothing. It's drawn hatched. An opening into one carries nothing, and its panel says why. No idea goes there. An enclosed gap of 9 m² or more is a courtyard, and is outdoors.
 - **Ideas** are screened louvres in an outside wall, a high vent in an inside wall that isn't a bathroom's, or a turn. They're ranked one at a time, and never ask anyone to open what they keep shut.
 - **In a room one metre wide,** the label runs up the room, or takes three lines if the room is square. A name that can't be squeezed in is cut short on the plan, and is whole everywhere else.
 - **The samples' houses and winds are made up.** A plan has up to 16 rectangular rooms on a grid of 20 by 14 metres, and up to six winds.
+
+## Rooms and their doors
+
+- **Only *Used as* decides a room's figures,** and a new room is a living room, whatever it's then called. Both tables of results give what each room is used as.
+- **A room with "bed" in its name, in capitals or not, that isn't used as a bedroom** is named in a warning beside the stuffy rooms and on paper. No other name is noticed, so a "Sleepout" or "Nana's room" gets no warning.
+- **A door in a shared wall goes with whichever room is moved or resized,** since the page can't know whose it is. Any room with no door or open doorway in its walls, whatever the habits, is named beside the stuffy rooms and on paper.
+
+## Taps, swipes and typing
+
+- **With Move, a tap opens a part's panel and changes nothing.** With another tool it does only what that tool does. A press isn't a drag until it has gone 15 pixels with a finger or a pen, or 5 with a mouse. A second tap, however quick, goes to whatever is then under the finger, which on a small screen may be the panel.
+- **A swipe on the plan scrolls the page, unless it starts on something that the tool drags.** That's an opening with Move, any wall with a tool that adds an opening, and anywhere with Rooms. Private wall drags nothing.
+- **Some strip 44 pixels across always scrolls.** In a window that the plan could fill, or fill above a part's panel, it's the ground on the plan's right.
+- **What's typed in a field is kept on Enter or on leaving the field,** and not on a reload. Escape puts back what was there, and leaves nothing to undo. A number's up and down arrows save at once.
+- **A press straight after typing keeps what was typed, and acts on what was under it,** even if saving the text moves that. Undo then takes back the typing. *Try these* after a typed size keeps the size and isn't tried, since that help was found for another house, and a notice says so.
 
 ## A grille in a door
 
 A door's panel has a tick box, *Has a grille*. Ticking or unticking it changes nothing else, and is one Undo. A plan with no grille gives the results that it always did.
 
 - **While its door is shut for the night or for the day, a grille passes air as a high vent would** in that place, with the door's screen. That goes for inside and outside doors. While the door is open, it adds nothing.
-- **A door that's kept shut carries nothing, even with a grille,** since the brief says that of every opening that residents keep shut. Its panel says so. This should be checked with the provider. Nor does a grille pass air into a closed gap.
+- **A door that's kept shut carries nothing, even with a grille,** since the brief says that of every opening that residents keep shut. Its panel says so. Nor does a grille pass air into a closed gap.
 - **It goes wherever its door goes.** Changing the door to another kind drops it, and changing back doesn't restore it.
 - **It's saved with the plan.** A door has none unless the file says so, which is how older plans open, and so a misspelt `has_grille` isn't noticed. A file with a grille in anything but a door is refused.
 - **Ideas and a room's help** allow for the grilles that are there, and never suggest one.
