@@ -118,6 +118,14 @@ The search runs in a worker, so the page stays usable. If the browser can't star
 | 16 rooms in one block, with six winds | Under a second when one change does it all, and up to about 50 seconds |
 | 16 separate rooms, with six winds too faint to help | About 5 minutes |
 
+## Known limits
+
+- On a small phone, the second half of a double tap can land on the panel's bin. Undo brings the part back.
+- After Enter selects a part, or after *Add a room*, the arrows and Delete do nothing until the part has the focus again.
+- An idea shows only its greatest loss, so it can make a room stuffy without naming it.
+- The paper doesn't give the shelter, or how often each wind blows.
+- When the winds are too faint for any help, the page still blames other rooms and what's private or kept shut.
+
 ## The code
 
 In site/src, rules/ has the model and its claims, and drawing/ has the geometry. Neither has vars or views. state/ has the saved plan and the editor, and views/ has the markup. Tests and styles sit beside their files.
