@@ -2,8 +2,8 @@
 import json
 import test_tabs { BrowserTab, becomes_true, css, open_tab, role }
 import ./helpers { drag, open_file, open_with, open_with_narrow_hall, saved_plan }
-import ./rules/helpers as houses
 import ./rules/samples { Sample }
+import ./rules/testing/houses
 
 with test_tabs
 

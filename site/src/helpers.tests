@@ -1,9 +1,9 @@
 // Steps for page tests, with places given in metres on the plan.
 import json
 import test_tabs { BrowserTab, css, open_blank_tab, wait }
-import ./rules/helpers { plan_of, two_rooms }
 import ./rules/plan { Plan }
 import ./rules/samples { Sample }
+import ./rules/testing/houses { plan_of, two_rooms }
 import ./state/printer { Printer }
 
 pub data FakePrinter {}

@@ -5,8 +5,8 @@ import ./drawing/geometry { Point, middle_of }
 import ./helpers {
   is_untouched_sample, open_panel, open_touch_screen, saved_plan, score, slide_to, touch_at,
 }
-import ./rules/helpers as houses
 import ./rules/samples { Sample }
+import ./rules/testing/houses
 
 with test_tabs
 

@@ -6,9 +6,9 @@ import ./helpers {
   is_untouched_sample, open_panel, open_touch_screen, open_with, pixels_in_metre, press_at,
   saved_plan, score, tap_at,
 }
-import ./rules/helpers as houses
 import ./rules/house { Opening }
 import ./rules/samples { Sample }
+import ./rules/testing/houses
 
 with test_tabs
 

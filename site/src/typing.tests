@@ -5,11 +5,11 @@ import ./helpers {
   is_untouched_sample, open_panel, open_touch_screen, open_with, pixels_in_metre, point_to,
   press_at, saved_plan, score, tap_at, touch_at,
 }
-import ./rules/helpers as houses
+import ./rules/house { Opening }
 import ./rules/plan { Plan }
 import ./rules/samples { Sample }
+import ./rules/testing/houses
 import ./words
-import ./rules/house { Opening }
 
 with test_tabs
 

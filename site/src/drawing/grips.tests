@@ -1,4 +1,5 @@
-import ../rules/helpers { RoomCount, rambling_plan, room }
+import ../rules/testing/generators { RoomCount, rambling_plan }
+import ../rules/testing/houses { room }
 
 test "an arrow key takes a room to the nearest place that a drag in that direction could" (
   seed: u64,

@@ -1,4 +1,4 @@
-import ../rules/helpers { level, two_rooms, upright }
+import ../rules/testing/houses { level, two_rooms, upright }
 
 fn at(x: F64, y: F64) -> Point { Point { x, y } }
 

@@ -1,6 +1,7 @@
 import ../rules/airflow { airflow }
-import ../rules/helpers { Sketch, plan_of, two_rooms, upright, westerly }
 import ../rules/house { Opening }
+import ../rules/testing/generators { Sketch }
+import ../rules/testing/houses { plan_of, two_rooms, upright, westerly }
 import ../rules/wind { Wind }
 
 fn drawn(built: House, wind: Wind) -> List<Ribbon> {

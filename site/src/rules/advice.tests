@@ -1,7 +1,7 @@
-import ./helpers {
-  RoomCount, Sketch, level, plan_of, rambling_plan, room, two_rooms, upright, westerly,
-}
 import ./house { Room }
+import ./testing/generators { RoomCount, Sketch, rambling_plan }
+import ./testing/houses { level, plan_of, room, two_rooms, upright, westerly }
+import ./testing/models
 import ./wind { Compass, Wind }
 
 fn changes(plan: Plan) -> List<Change> { ideas(plan).map(idea => idea.change) }
@@ -53,7 +53,7 @@ test "a bathroom is never vented into another room" {
 // All that README.md says may be suggested, found without the search's own helpers.
 fn every_change(plan: Plan) -> List<Change> {
   List.filled_by(24, i => Change.turn_to((plan.turn + 15 * i) % 360))
-    + helpers.every_new_opening(plan).map(opening => Change.add(opening))
+    + models.every_new_opening(plan).map(opening => Change.add(opening))
 }
 
 fn score_after(plan: Plan, change: Change) -> Score {
@@ -102,7 +102,7 @@ test "the ideas are the best in houses with wings and several winds" (seed: u64,
 
 test "the ideas are the best that keep out of the closed gaps" (seed: u64) {
   set_time_limit(120s)
-  expect_best_ideas(Plan { ..helpers.patchwork_plan(seed), winds: [westerly()] })
+  expect_best_ideas(Plan { ..generators.patchwork_plan(seed), winds: [westerly()] })
 }
 
 test "a place that only the second wind can tell from its neighbours is found" {

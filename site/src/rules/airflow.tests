@@ -1,7 +1,8 @@
-import ./helpers {
-  RoomCount, Sketch, first_room_changes, level, lone_bedroom, plan_of, rambling_plan, two_rooms,
-  upright, westerly,
+import ./testing/generators { RoomCount, Sketch, rambling_plan }
+import ./testing/houses {
+  first_room_changes, level, lone_bedroom, plan_of, two_rooms, upright, westerly,
 }
+import ./testing/models
 
 fn blow(built: House, arrangement: Arrangement) -> Airflow {
   airflow(plan_of(built), westerly(), arrangement)
@@ -100,7 +101,7 @@ test "the routes account for all that the solver found, but for rounding" (
 // room, so checking those two things shows that the guess is right.
 fn model_flows(plan: Plan, wind: Wind, arrangement: Arrangement) -> List<F64> {
   var gaps = List<Gap>(), places = List<Size>()
-  closed = helpers.closed_ground(plan.house)
+  closed = models.closed_ground(plan.house)
   for index, opening in plan.house.openings {
     var from = End.outdoors(plan.pressure_at(opening.edge, wind.from) else 0.0), to = from
     var is_shut = opening.habit == :kept_shut
@@ -117,7 +118,7 @@ fn model_flows(plan: Plan, wind: Wind, arrangement: Arrangement) -> List<F64> {
     }
 
     is_sealed = opening.habit == :kept_shut or (is_shut and not opening.has_grille)
-    if is_sealed or helpers.is_beside(opening.edge, closed) { continue }
+    if is_sealed or models.is_beside(opening.edge, closed) { continue }
     area = if is_shut { 0.3 } else { opening.kind.area }
     gaps.push(Gap { from, to, area: 0.6 * area * opening.screen.passes })
     places.push(index)
@@ -181,7 +182,7 @@ test "in a house full of gaps, air goes through the courtyards and not the close
   seed: u64,
 ) {
   set_time_limit(120s)
-  plan = helpers.patchwork_plan(seed)
+  plan = generators.patchwork_plan(seed)
   for arrangement in Arrangement.all { _ = expect_model_flows(plan, westerly(), arrangement) }
 }
 
@@ -196,7 +197,7 @@ test "a breeze goes the whole length of sixteen rooms in a row" {
   // Seventeen doorways of 2 m² in a row act as 2 / √17 = 0.4851 m², so the flow is
   // 0.6 × 0.4851 × √0.9676 × 2.5 = 0.7157 m³/s.
   var house = House.empty()
-  for x in 0..16 { house.add_room(helpers.room(:bedroom, x, 2, x + 1, 5)) }
+  for x in 0..16 { house.add_room(houses.room(:bedroom, x, 2, x + 1, 5)) }
   for x in 0..=16 {
     house.add_opening(Opening { edge: upright(x, 3), kind: :doorway })
   }
@@ -209,7 +210,7 @@ test "the grid can be full of rooms, with every metre of wall open" {
   set_time_limit(120s)
   var house = House.empty()
   for i in 0..16 {
-    house.add_room(helpers.room(:hall, i % 4 * 5, i / 4 * 3, i % 4 * 5 + 5, i / 4 * 3 + 3))
+    house.add_room(houses.room(:hall, i % 4 * 5, i / 4 * 3, i % 4 * 5 + 5, i / 4 * 3 + 3))
   }
 
   for edge in house.walls() { house.add_opening(Opening { edge, kind: :doorway }) }
@@ -221,10 +222,10 @@ test "a window lets air out into a courtyard of nine square metres, but not into
   (width, depth, changes) = each((3, 3, 97), (2, 4, 0))
   var house = lone_bedroom(2, 4)
   (right, bottom) = (5 + width, 4 + depth)
-  house.add_room(helpers.room(:hall, 5, 3, right, 4))
-  house.add_room(helpers.room(:hall, right, 4, right + 1, bottom))
-  house.add_room(helpers.room(:hall, 5, bottom, right, bottom + 1))
-  if depth == 4 { house.add_room(helpers.room(:hall, 4, 7, 5, 8)) }
+  house.add_room(houses.room(:hall, 5, 3, right, 4))
+  house.add_room(houses.room(:hall, right, 4, right + 1, bottom))
+  house.add_room(houses.room(:hall, 5, bottom, right, bottom + 1))
+  if depth == 4 { house.add_room(houses.room(:hall, 4, 7, 5, 8)) }
   expect first_room_changes(plan_of(house)) == [changes, changes]
 }
 

@@ -1,5 +1,7 @@
-import ./helpers { level, lone_bedroom, patchwork_plan, plan_of, room, two_rooms, upright }
 import ./parts { Habit, Screen }
+import ./testing/generators { patchwork_plan }
+import ./testing/houses { level, lone_bedroom, plan_of, room, two_rooms, upright }
+import ./testing/models
 
 fn swaps(house: House) -> List<Alteration> { choices(plan_of(house)).filter(it => it is :swap(_)) }
 
@@ -43,6 +45,6 @@ test "several openings may go in one wall, but not in one place or in a private 
 test "the choices are just those that README.md allows, once each" (seed: u64) {
   set_time_limit(120s)
   plan = patchwork_plan(seed)
-  (found, expected) = (choices(plan), helpers.every_alteration(plan))
+  (found, expected) = (choices(plan), models.every_alteration(plan))
   expect found.size == expected.size and expected.all(it => found.has(it))
 }

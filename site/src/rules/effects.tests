@@ -1,6 +1,7 @@
-import ./helpers { RoomCount, plan_of, rambling_plan, two_rooms, upright, westerly }
 import ./house { Opening }
 import ./parts
+import ./testing/generators { RoomCount, rambling_plan }
+import ./testing/houses { plan_of, two_rooms, upright, westerly }
 
 fn figures(change: Change) -> List<(Size, parts.Arrangement, Int, Int)> {
   main_effects(plan_of(two_rooms()), change)

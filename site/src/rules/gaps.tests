@@ -1,5 +1,7 @@
-import ./helpers { closed_ground, patchwork_plan, room }
 import ./house { House }
+import ./testing/generators { patchwork_plan }
+import ./testing/houses { room }
+import ./testing/models { closed_ground }
 
 // Each # is a room of one square metre. The picture's top left corner is the grid's.
 fn closed_in(picture: [Str]) -> Int {

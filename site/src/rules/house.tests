@@ -1,5 +1,6 @@
 import random
-import ./helpers { RoomCount, level, rambling_plan, room, two_rooms, upright }
+import ./testing/generators { RoomCount, rambling_plan }
+import ./testing/houses { level, room, two_rooms, upright }
 
 fn edges(house: House) -> List<Edge> { house.openings.map(opening => opening.edge) }
 
@@ -111,7 +112,7 @@ test "a bedroom's door is shut at night, but its window and an open doorway aren
 }
 
 test "a bedroom's security door into a closed gap isn't an outside door" {
-  var house = helpers.lone_bedroom(2, 4)
+  var house = houses.lone_bedroom(2, 4)
   house.set_fitting(1, :door, :security)
   for (x, y) in [(5, 4), (6, 5), (5, 6)] {
     expect house.is_open(house.openings[1], :night)

@@ -1,9 +1,9 @@
-import ./helpers {
-  RoomCount, first_room_changes, level, lone_bedroom, plan_of, rambling_plan, room, two_rooms,
-  upright, westerly,
-}
 import ./grid { Rect }
 import ./house { Opening }
+import ./testing/generators { RoomCount, rambling_plan }
+import ./testing/houses {
+  first_room_changes, level, lone_bedroom, plan_of, room, two_rooms, upright, westerly,
+}
 
 test "turning the house turns its walls into the wind" {
   var plan = plan_of(two_rooms())

@@ -1,9 +1,11 @@
 import random
 import ../words
 import ./grid { Edge, Side }
-import ./helpers { RoomCount, Sketch, faint_wind_plan, upright }
 import ./house { Opening }
 import ./samples { Sample }
+import ./testing/generators { RoomCount, Sketch }
+import ./testing/houses { faint_wind_plan, upright }
+import ./testing/models
 import ./wind { Wind }
 
 const living_room = 0
@@ -147,7 +149,7 @@ test "a room with no openings gets a way in and a way out" {
 // A set's time out of stuffy, its changes and new openings as negatives, and its unrounded score.
 type Rank = (Int, Int, Int, Int)
 
-// How the ticket ranks a set for each room and time that it helps. There are none if a room pays.
+// How README.md ranks a set for each room and time that it helps. There are none if a room pays.
 fn ranks(plan: Plan, now: Survey, set: [Alteration]) -> Map<Need, Rank> {
   var next = copy plan, new_openings = 0
   for alteration in set {
@@ -184,7 +186,7 @@ fn ranks(plan: Plan, now: Survey, set: [Alteration]) -> Map<Need, Rank> {
 
 // Tries every one, two and three places in the house, and compares the best for each room and time.
 fn expect_best_remedies(plan: Plan) {
-  (now, choices) = (survey(plan), helpers.every_alteration(plan))
+  (now, choices) = (survey(plan), models.every_alteration(plan))
   var best = Map<Need, Rank>()
   for i, first in choices {
     var sets: List<List<Alteration>> = [[first]]
@@ -224,7 +226,7 @@ test "no three places do better, in houses with wings and several winds" (
   rooms: RoomCount,
 ) {
   set_time_limit(120s)
-  expect_best_remedies(with_few_choices(helpers.rambling_plan(seed, rooms), seed))
+  expect_best_remedies(with_few_choices(generators.rambling_plan(seed, rooms), seed))
 }
 
 test "no three places do better, in houses with a window in every wall" (

@@ -1,6 +1,6 @@
-import ./helpers { level, lone_bedroom, plan_of, room, upright }
-import ./house { Room, House }
 import ./grid
+import ./house { House, Room }
+import ./testing/houses { level, lone_bedroom, plan_of, room, upright }
 
 fn all_sets(plan: Plan) -> List<List<Alteration>> {
   sets = Sets(plan)

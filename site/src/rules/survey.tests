@@ -1,5 +1,6 @@
-import ./helpers { RoomCount, Sketch, plan_of, rambling_plan, two_rooms, westerly }
 import ./house { House }
+import ./testing/generators { RoomCount, Sketch, rambling_plan }
+import ./testing/houses { plan_of, two_rooms, westerly }
 import ./wind { Wind }
 
 const day = Occasion { wind: 0, arrangement: :day }
@@ -41,7 +42,7 @@ test "listing the winds in another order changes no score" (seed: u64, rooms: Ro
 
 test "plans with no grille get the results that they got before there were grilles" {
   totals = List.filled_by(12, seed => {
-    plan = helpers.without_grilles(rambling_plan(u64(seed), 16))
+    plan = generators.without_grilles(rambling_plan(u64(seed), 16))
     survey(plan).readings.sum(it => it.litres)
   })
 

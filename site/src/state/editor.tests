@@ -2,9 +2,9 @@ import test_tabs { BrowserTab, css }
 import ../helpers {
   drag, open_two_rooms, open_with, point_to, press_at, results, saved_plan, start_drag,
 }
-import ../rules/helpers as houses
 import ../rules/parts { Habit }
 import ../rules/samples { Sample }
+import ../rules/testing/houses
 
 with test_tabs
 

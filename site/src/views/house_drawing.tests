@@ -2,8 +2,8 @@ import codec
 import test_tabs { css }
 import ../helpers { open_two_rooms, open_with, open_with_narrow_hall }
 import ../rules/grid { Side }
-import ../rules/helpers as houses
 import ../rules/survey { Rating }
+import ../rules/testing/houses
 
 with test_tabs
 

@@ -4,9 +4,10 @@ import ../helpers {
 }
 import ../rules/advice
 import ../rules/grid { Side }
-import ../rules/helpers as houses
 import ../rules/plan { Plan }
 import ../rules/samples { Sample }
+import ../rules/testing/generators
+import ../rules/testing/houses
 import ../rules/wind { Wind }
 
 with test_tabs
@@ -95,7 +96,7 @@ test "each of the breezeway house's ideas names a room that gains" {
 
 test "the ideas on the page are for the whole plan, with all its winds" {
   set_time_limit(120s)
-  plan = houses.largest_plan()
+  plan = generators.largest_plan()
   expected = advice.ideas(plan)
   tab = open_with(plan)
   expect titles(tab).size == expected.size

@@ -3,9 +3,10 @@ import test_tabs { becomes_true, css, open_tab, role }
 import ../helpers {
   FakePrinter, drag, open_file, open_two_rooms, open_with, press_at, results, saved_plan,
 }
-import ../rules/helpers as houses
 import ../rules/plan { Plan }
 import ../rules/samples { Sample }
+import ../rules/testing/generators
+import ../rules/testing/houses
 import ../state/printer { Printer }
 
 with test_tabs
@@ -146,7 +147,7 @@ test "a saved plan that can't be read isn't swapped for the sample in silence" {
 test "the longest name, and six winds' results, fit on A4" {
   set_time_limit(120s)
   name = "Lot 12, Bottom Camp: the second option that the family chose"
-  tab = open_with(Plan { ..houses.largest_plan(), name })
+  tab = open_with(Plan { ..generators.largest_plan(), name })
   tab.resize(718, 1000)
   tab.set_printing(true)
   expect name.size == 60 and not tab.overflows_horizontally(css(".plan-name"))

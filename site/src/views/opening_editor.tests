@@ -2,7 +2,7 @@ import test_tabs { BrowserTab, css }
 import ../helpers {
   drag, open_two_rooms, open_with, open_with_narrow_hall, press_at, results, saved_plan,
 }
-import ../rules/helpers as houses { upright }
+import ../rules/testing/houses { upright }
 
 with test_tabs
 

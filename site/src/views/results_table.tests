@@ -1,6 +1,6 @@
 import test_tabs { css, open_tab }
 import ../helpers { open_with }
-import ../rules/helpers as houses
+import ../rules/testing/generators
 
 with test_tabs
 
@@ -26,7 +26,7 @@ test "choosing a result shows its wind and time" {
 
 test "sixteen rooms in six winds each show their own result, once" {
   set_time_limit(120s)
-  plan = houses.largest_plan()
+  plan = generators.largest_plan()
   tab = open_with(plan)
   expect tab.count(css("#results .result")) == 16 * 6 * 2
 

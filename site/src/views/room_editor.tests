@@ -2,7 +2,8 @@ import test_tabs { BrowserTab, css }
 import ../helpers { open_two_rooms, open_with, press_at, results, saved_plan }
 import ../rules/airflow { airflow }
 import ../rules/grid { Side }
-import ../rules/helpers as houses
+import ../rules/testing/generators
+import ../rules/testing/houses
 
 with test_tabs
 
@@ -34,7 +35,7 @@ fn total_of(lines: [Text]) -> Int {
 
 test "in each of sixteen rooms, the listed air adds up to the same total in and out" {
   set_time_limit(120s)
-  plan = houses.largest_plan()
+  plan = generators.largest_plan()
   air = airflow(plan, plan.winds[5], :night)
   tab = open_with(plan)
   tab.click("Night")

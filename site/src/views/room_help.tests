@@ -1,9 +1,9 @@
 import json
 import test_tabs { BrowserTab, becomes_true, css, wait }
 import ../helpers { FakePrinter, open_with, press_at, results, saved_plan }
-import ../rules/helpers as houses
 import ../rules/house { Opening }
 import ../rules/samples { Sample }
+import ../rules/testing/houses
 import ../state/printer { Printer }
 
 with test_tabs

@@ -1,8 +1,8 @@
 import test_tabs { css }
 import ../helpers { open_with }
-import ../rules/helpers as houses
 import ../rules/plan { Plan }
 import ../rules/samples { Sample }
+import ../rules/testing/houses
 import ../rules/wind { Compass, Wind }
 
 with test_tabs

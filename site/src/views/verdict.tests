@@ -1,10 +1,11 @@
 import random
 import test_tabs { BrowserTab, css }
 import ../helpers { drag, open_two_rooms, open_with, open_with_narrow_hall, press_at, score }
-import ../rules/helpers as houses
 import ../rules/house { House, Room }
 import ../rules/parts { RoomKind }
 import ../rules/samples { Sample }
+import ../rules/testing/generators
+import ../rules/testing/houses
 
 with test_tabs
 
@@ -92,7 +93,7 @@ const names: List<(Str, Bool)> = [
 test "whatever rooms are called and used as, the tables give the use, and names change no figure" {
   set_time_limit(120s)
   var rng = random.new(each(0..4))
-  var plan = houses.largest_plan()
+  var plan = generators.largest_plan()
   var warned = List<Text>()
   for index in 0..16 {
     (start, has_bed) = names[rng.below(names.size)]

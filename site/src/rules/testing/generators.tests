@@ -1,53 +1,12 @@
+// Three ways to generate a plan: a small one that shrinks well (`Sketch`), one of any shape
+// (`rambling_plan`), and one that's full of gaps (`patchwork_plan`).
 import random
-import ./alterations { Alteration }
-import ./grid { Edge, Rect, Side }
-import ./house { House, Opening, Room }
-import ./parts { Habit, OpeningKind, RoomKind, Screen }
-import ./plan { Plan, Turn }
-import ./survey { survey }
-import ./wind { Compass, Frequency, Shelter, Wind }
-
-pub fn upright(x: Int, y: Int) -> Edge { Edge { x, y, is_upright: true } }
-pub fn level(x: Int, y: Int) -> Edge { Edge { x, y, is_upright: false } }
-
-pub fn room(kind: RoomKind, left: Int, top: Int, right: Int, bottom: Int) -> Room {
-  Room { name: kind.label, kind, rect: Rect { left, top, right, bottom } }
-}
-
-// A living room of 4 by 3 metres, with a bedroom of 3 by 3 to its right. Air can come in by louvres
-// on the left, go through the door between them, and leave by a window on the right.
-pub fn two_rooms() -> House {
-  var built = House.empty()
-  built.add_room(room(:living, 2, 2, 6, 5))
-  built.add_room(room(:bedroom, 6, 2, 9, 5))
-  built.add_opening(Opening { edge: upright(2, 3), kind: :louvres })
-  built.add_opening(Opening { edge: upright(6, 3), kind: :door })
-  built.add_opening(Opening { edge: upright(9, 3), kind: :window })
-  built
-}
-
-// A bedroom of 3 by 3 metres, with louvres in the middle of its left wall and a window opposite.
-pub fn lone_bedroom(left: Int, top: Int) -> House {
-  var built = House.empty()
-  built.add_room(room(:bedroom, left, top, left + 3, top + 3))
-  built.add_opening(Opening { edge: upright(left, top + 1), kind: :louvres })
-  built.add_opening(Opening { edge: upright(left + 3, top + 1), kind: :window })
-  built
-}
-
-// The first room's air changes an hour in the first wind, by day and at night.
-pub fn first_room_changes(plan: Plan) -> List<Int> {
-  survey(plan).readings.filter(it => it.room == 0 and it.occasion.wind == 0).map(it => it.changes)
-}
-
-// It reaches the walls at 2.5 metres a second.
-pub fn westerly() -> Wind {
-  Wind { name: "Westerly", from: :west, speed: 18, by_day: :often, at_night: :often }
-}
-
-pub fn plan_of(built: House) -> Plan {
-  Plan { name: "Test", house: built, turn: 0, winds: [westerly()], shelter: :scattered }
-}
+import ../grid { Rect, Side }
+import ../house { House, Opening, Room }
+import ../parts { Habit, OpeningKind, RoomKind, Screen }
+import ../plan { Plan, Turn }
+import ../wind { Compass, Frequency, Shelter, Wind }
+import ./houses { plan_of, room, westerly }
 
 pub type Line = Int where 2 <= it <= 5
 
@@ -215,99 +174,3 @@ fn next_rect(edit rng: random.Rng, built: House) -> Rect? {
 }
 
 fn pick<T: Copy>(edit rng: random.Rng, choices: [T]) -> T { choices[rng.below(choices.size)] }
-
-// The squares in closed gaps, found the slow way. Each square of bare ground starts with a number
-// of its own, and takes any lower one from its neighbours, until each patch has just one.
-pub fn closed_ground(built: House) -> Set<(Int, Int)> {
-  var patches = Map<(Int, Int), Int>()
-  for y in 0..grid.grid_depth {
-    for x in 0..grid.grid_width {
-      is_on_rim = x == 0 or y == 0 or x == grid.grid_width - 1 or y == grid.grid_depth - 1
-      if built.rooms.any(it => it.rect.covers(x, y)) { continue }
-      patches[(x, y)] = if is_on_rim { 0 } else { y * grid.grid_width + x }
-    }
-  }
-
-  loop {
-    last = copy patches
-    for (x, y) in last.keys() {
-      near = [(x, y), (x - 1, y), (x + 1, y), (x, y - 1), (x, y + 1)]
-      patches[(x, y)] = near.filter_map(it => patches.get(it)).min() else panic("it has a number")
-    }
-
-    if patches == last { break }
-  }
-
-  numbers = patches.values()
-  Set.of(patches.keys().filter(square => {
-    patches.get(square) != 0 and numbers.count(it => patches.get(square) == it) < 9
-  }))
-}
-
-pub fn is_beside(edge: Edge, squares: Set<(Int, Int)>) -> Bool {
-  squares.has((edge.x, edge.y))
-    or squares.has(if edge.is_upright { (edge.x - 1, edge.y) } else { (edge.x, edge.y - 1) })
-}
-
-// The rooms that have this metre of wall. There are none if it's private or has a closed gap
-// behind.
-fn rooms_to_cut(plan: Plan, closed: Set<(Int, Int)>, edge: Edge) -> List<Room> {
-  beside = plan.house.rooms.filter(it => it.rect.side_of(edge) is not none)
-  is_private = beside.any(it => it.private_sides.any(side => it.rect.side_of(edge) == side))
-  if is_private or is_beside(edge, closed) { [] } else { beside }
-}
-
-// Each opening that README.md says may be suggested, found without the search's own helpers.
-pub fn every_new_opening(plan: Plan) -> List<Opening> {
-  var found = List<Opening>()
-  closed = closed_ground(plan.house)
-  for x in 0..=grid.grid_width {
-    for y in 0..=grid.grid_depth {
-      for edge in [upright(x, y), level(x, y)] {
-        if plan.house.openings.any(it => it.edge == edge) { continue }
-        beside = rooms_to_cut(plan, closed, edge)
-        if beside.size == 1 {
-          found.push(Opening { edge, kind: :louvres, screen: :security })
-        }
-
-        if beside.size == 2 and beside.all(it => it.kind != :bathroom) {
-          found.push(Opening { edge, kind: :vent })
-        }
-      }
-    }
-  }
-
-  found
-}
-
-// Those, and each swap that it allows.
-pub fn every_alteration(plan: Plan) -> List<Alteration> {
-  var found = every_new_opening(plan).map(opening => Alteration.add(opening))
-  closed = closed_ground(plan.house)
-  for index, it in plan.house.openings {
-    if it.kind == :window
-        and it.habit != :kept_shut
-        and rooms_to_cut(plan, closed, it.edge).size == 1 {
-      found.push(:swap(index))
-    }
-  }
-
-  found
-}
-
-// A bedroom of 4 by 4 metres in a faint westerly, with a window for the night on that side and
-// louvres opposite.
-pub fn faint_wind_plan() -> Plan {
-  var built = House.empty()
-  built.add_room(room(:bedroom, 2, 2, 6, 6))
-  built.add_opening(Opening {
-    edge: upright(2, 3),
-    kind: :window,
-    screen: :security,
-    habit: :night_only,
-  })
-
-  built.add_opening(Opening { edge: upright(6, 3), kind: :louvres, screen: :security })
-  faint = Wind { ..westerly(), speed: 5, by_day: :mostly, at_night: :mostly }
-  Plan { ..plan_of(built), winds: [faint] }
-}
