@@ -25,9 +25,7 @@ test "a window isn't swapped if it's kept shut, private, indoors or facing a clo
     "shut" => house.set_habit(1, :kept_shut)
     "private" => house.mark_private(0, :right, true)
     "indoors" => house.add_room(room(:hall, 5, 5, 6, 6))
-    else => for (x, y) in [(5, 4), (6, 5), (5, 6)] {
-      house.add_room(room(:hall, x, y, x + 1, y + 1))
-    }
+    else => for hall in houses.halls_round_window(house) { house.add_room(hall) }
   }
 
   expect swaps(house).is_empty() and altered(plan_of(house), [:swap(1)]) is none

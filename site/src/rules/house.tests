@@ -114,9 +114,9 @@ test "a bedroom's door is shut at night, but its window and an open doorway aren
 test "a bedroom's security door into a closed gap isn't an outside door" {
   var house = houses.lone_bedroom(2, 4)
   house.set_fitting(1, :door, :security)
-  for (x, y) in [(5, 4), (6, 5), (5, 6)] {
+  for hall in houses.halls_round_window(house) {
     expect house.is_open(house.openings[1], :night)
-    house.add_room(room(:hall, x, y, x + 1, y + 1))
+    house.add_room(hall)
   }
 
   expect not house.is_open(house.openings[1], :night)

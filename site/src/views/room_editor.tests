@@ -66,7 +66,7 @@ test "a stuffy room says why" {
 
 test "a room whose way out leads into a closed gap says so" {
   var house = houses.lone_bedroom(2, 4)
-  for (x, y) in [(5, 4), (6, 5), (5, 6)] { house.add_room(houses.room(:hall, x, y, x + 1, y + 1)) }
+  for hall in houses.halls_round_window(house) { house.add_room(hall) }
   tab = open_with(houses.plan_of(house))
   press_at(tab, 3.5, 5.5)
   expect air(tab)

@@ -34,6 +34,15 @@ pub fn lone_bedroom(left: Int, top: Int) -> House {
   built
 }
 
+// Three small halls, which together make a closed gap of the square outside the lone bedroom's
+// window.
+pub fn halls_round_window(lone: House) -> List<Room> {
+  Edge { x, y, .. } = lone.openings[1].edge
+  [(x, y - 1), (x + 1, y), (x, y + 1)].map(
+    ((left, top)) => room(:hall, left, top, left + 1, top + 1)
+  )
+}
+
 // The first room's air changes an hour in the first wind, by day and at night.
 pub fn first_room_changes(plan: Plan) -> List<Int> {
   survey(plan).readings.filter(it => it.room == 0 and it.occasion.wind == 0).map(it => it.changes)
