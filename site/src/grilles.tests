@@ -1,15 +1,16 @@
 // A door's grille, from its tick box to the results, the ideas and the saved plan.
 import json
 import test_tabs { BrowserTab, becomes_true, css, open_tab, role }
-import ./helpers { drag, open_file, open_with, open_with_narrow_hall, saved_plan }
+import ./helpers {
+  ask_for_help, drag, open_file, open_sample, open_with, open_with_narrow_hall, opening_air,
+  saved_plan, score,
+}
 import ./rules/samples { Sample }
 import ./rules/testing/houses
 
 with test_tabs
 
 const bedroom_1_door = "Bedroom 1 to Hall"
-
-fn open_sample() -> BrowserTab { open_with(Sample.three_bedroom.plan()) }
 
 fn tick_grille(tab: BrowserTab, door: Str) {
   tab.press_in("Door: {door}", "enter")
@@ -27,9 +28,6 @@ fn figures(tab: BrowserTab, room: Str, time: Str) -> Text {
   tab.texts(css(`.result[aria-label^="` + "{room}, {time}" + `"] b`)).join(", ")
 }
 
-fn score(tab: BrowserTab) -> Text { tab.texts(css("#score")).join("") }
-fn air(tab: BrowserTab) -> Text { tab.texts(css("#opening-air")).join("") }
-
 fn listed_with_grilles(tab: BrowserTab) -> List<Text> {
   places = tab.texts(css("#openings td .link"))
   kinds = tab.texts(css("#openings tbody tr > :nth-child(2)"))
@@ -45,13 +43,14 @@ test "a grille airs Bedroom 1 at night, changes nothing by day, and is one Undo"
   tick_grille(tab, bedroom_1_door)
   expect figures(tab, "Bedroom 1", "Night") == "11, 0, 15" and score(tab) == "44"
   expect tab.texts(css(`.result[aria-label*=", Day:"]`)) == by_day
-  expect air(tab) == "It carries 217 litres a second in this wind."
+  expect opening_air(tab) == "It carries 217 litres a second in this wind."
   expect tab.count(css(".opening")) == 16
 
   tab.click("Night")
-  expect air(tab) == "It's shut at night, and its grille carries 136 litres a second in this wind."
+  expect opening_air(tab)
+    == "It's shut at night, and its grille carries 136 litres a second in this wind."
   tab.click("Light breeze")
-  expect air(tab) == "It's shut at night, and its grille carries no air in this wind."
+  expect opening_air(tab) == "It's shut at night, and its grille carries no air in this wind."
 
   tab.click("Undo")
   expect saved_plan(tab) == Sample.three_bedroom.plan() and tab.is_disabled("Undo")
@@ -118,7 +117,8 @@ test "three bedroom doors with grilles are listed, on the screen and on paper" {
 test "a grille in the laundry's outside door airs it at night" {
   tab = sample_with_grille("Laundry, south wall")
   tab.click("Night")
-  expect air(tab) == "It's shut at night, and its grille carries 114 litres a second in this wind."
+  expect opening_air(tab)
+    == "It's shut at night, and its grille carries 114 litres a second in this wind."
   expect not tab.texts(css(".finding b"))[1].contains("Laundry") and score(tab) == "41"
 }
 
@@ -127,12 +127,12 @@ test "a grille works by day too, in a door that's open at night only" {
   tab.click(css("#inspector label", text: "Open at night only"))
   expect figures(tab, "Bedroom 1", "Day") == "14, 2, 19"
   expect figures(tab, "Bedroom 1", "Night") == "11, 0, 15"
-  expect air(tab).starts_with("It's shut by day, and its grille carries ")
+  expect opening_air(tab).starts_with("It's shut by day, and its grille carries ")
 }
 
 test "a door that's kept shut carries nothing through its grille, and says so" {
   tab = sample_with_grille("Hall to Bathroom")
-  expect air(tab) == "It's kept shut, so it carries nothing, even with a grille."
+  expect opening_air(tab) == "It's kept shut, so it carries nothing, even with a grille."
   expect figures(tab, "Bathroom", "Day") == "0, 0, 0" and score(tab) == "39"
 }
 
@@ -141,7 +141,7 @@ test "a grille into a closed gap carries nothing" {
   tab.type("Use of Door: Hall, east wall", "Open at night only")
   before = tab.texts(css(".result, .litres"))
   tick_grille(tab, "Hall, east wall")
-  expect air(tab).starts_with("It opens into a closed gap, so it carries nothing.")
+  expect opening_air(tab).starts_with("It opens into a closed gap, so it carries nothing.")
   expect tab.texts(css(".result, .litres")) == before
 }
 
@@ -172,9 +172,7 @@ test "ideas and help allow for Bedroom 3's grille, and suggest no other" {
   expect becomes_true(10s, () => tab.count(css(".idea")) > 0)
   expect tab.texts(css(".idea h3"))[0] == "Screened louvres: Bedroom 2, east wall"
 
-  tab.press_in("Room: Bedroom 1", "enter")
-  tab.click("Help this room at night")
-  expect becomes_true(10s, () => tab.is_visible("Try these"))
+  ask_for_help(tab, "Bedroom 1")
   expect not tab.has_text(css("#help"), "grille")
   tab.click("Try these")
   expect listed_with_grilles(tab) == ["Hall to Bedroom 3"]

@@ -1,6 +1,6 @@
 // Steps for page tests, with places given in metres on the plan.
 import json
-import test_tabs { BrowserTab, css, open_blank_tab, wait }
+import test_tabs { BrowserTab, becomes_true, css, open_blank_tab, wait }
 import ./rules/plan { Plan }
 import ./rules/samples { Sample }
 import ./rules/testing/houses { plan_of, two_rooms }
@@ -19,6 +19,8 @@ pub fn open_with(start: Plan) -> BrowserTab {
   tab.visit("/")
   tab
 }
+
+pub fn open_sample() -> BrowserTab { open_with(Sample.three_bedroom.plan()) }
 
 pub fn open_touch_screen(
   width: Int,
@@ -39,7 +41,7 @@ pub fn open_two_rooms() -> BrowserTab { open_with(plan_of(two_rooms())) }
 
 // The first sample with its hall 4 m wide, which leaves a closed gap of 2 m² at the hall's end.
 pub fn open_with_narrow_hall() -> BrowserTab {
-  tab = open_with(Sample.three_bedroom.plan())
+  tab = open_sample()
   tab.press_in("Room: Hall", "enter")
   tab.type("Width in metres", "4")
   tab.press("enter")
@@ -61,11 +63,35 @@ pub fn results(tab: BrowserTab) -> List<Text> { tab.texts(css(".room-result")) }
 
 pub fn score(tab: BrowserTab) -> Text { tab.texts(css("#score")).join("") }
 
+// What the open panel says about the air, for an opening and for a room.
+pub fn opening_air(tab: BrowserTab) -> Text { tab.texts(css("#opening-air")).join("") }
+pub fn room_air(tab: BrowserTab) -> Text { tab.texts(css("#room-air")).join("") }
+
 // The heading of the panel that's open, as in "Door: Hall to Bathroom". It's blank if none is.
 pub fn open_panel(tab: BrowserTab) -> Text { tab.texts(css("#inspector hgroup > *")).join(": ") }
 
 pub fn is_untouched_sample(tab: BrowserTab) -> Bool {
   saved_plan(tab) == Sample.three_bedroom.plan() and score(tab) == "39" and tab.is_disabled("Undo")
+}
+
+// Waits for the answer.
+pub fn ask_for_help(tab: BrowserTab, room: Str, time: Str = "at night") {
+  tab.press_in("Room: {room}", "enter")
+  tab.click("Help this room {time}")
+  expect becomes_true(10s, () => tab.count(css("#help:not(.looking)")) == 1)
+}
+
+// The page has time to draw while the button is down, as it does under a person's hand. The control
+// mustn't move meanwhile.
+pub fn click_slowly(tab: BrowserTab, target: Str) {
+  tab.point_at(target, 8.0, 8.0)
+  before = tab.bounding_box(target)
+  tab.pointer_down()
+
+  // A button shrinks a little while it's down, so it's the middle that has to stay put.
+  held = tab.bounding_box(target)
+  expect (held.y + held.height / 2.0).is_near(before.y + before.height / 2.0, 0.01)
+  tab.pointer_up()
 }
 
 pub fn point_to(tab: BrowserTab, x: F64, y: F64) {

@@ -3,7 +3,7 @@ import random
 import test_tabs { BrowserTab, css, wait }
 import ./drawing/geometry { middle_of }
 import ./helpers {
-  is_untouched_sample, open_panel, open_touch_screen, open_with, pixels_in_metre, press_at,
+  is_untouched_sample, open_panel, open_sample, open_touch_screen, pixels_in_metre, press_at,
   saved_plan, score, tap_at,
 }
 import ./rules/house { Opening }
@@ -66,7 +66,7 @@ test "with any tool and in any window, a tap does just what a click does in a wi
   set_time_limit(5m)
   window = each(0..windows.size)
   phone = open_touch_screen(windows[window].0, windows[window].1)
-  desk = open_with(Sample.three_bedroom.plan())
+  desk = open_sample()
   desk.set_reduced_motion(true)
   var rng = random.new(window)
   for tool in ["Move", "Louvres", "Private wall", "Rooms"] {

@@ -2,8 +2,8 @@
 import test_tabs { BrowserTab, becomes_true, css, role, wait }
 import ./drawing/geometry { centre_of, middle_of }
 import ./helpers {
-  is_untouched_sample, open_panel, open_touch_screen, open_with, pixels_in_metre, point_to,
-  press_at, saved_plan, score, tap_at, touch_at,
+  ask_for_help, click_slowly, is_untouched_sample, open_panel, open_sample, open_touch_screen,
+  open_with, pixels_in_metre, point_to, press_at, saved_plan, score, tap_at, touch_at,
 }
 import ./rules/house { Opening }
 import ./rules/plan { Plan }
@@ -23,17 +23,10 @@ fn resized(room: Size, width: Int, depth: Int) -> Plan {
 }
 
 fn open_laptop() -> BrowserTab {
-  tab = open_with(sample())
+  tab = open_sample()
   tab.resize(1366, 768)
   tab.set_reduced_motion(true)
   tab
-}
-
-// The page has time to draw while the button is down, as it does under a person's hand.
-fn click_slowly(tab: BrowserTab, target: Str) {
-  tab.hover(target)
-  tab.pointer_down()
-  tab.pointer_up()
 }
 
 test "a tap that slips after a width is typed keeps the width, and only opens the window's panel" {
@@ -211,16 +204,10 @@ test "a press on a control straight after typing does just what it does after En
   })
 }
 
-fn ask_for_help(tab: BrowserTab) {
-  tab.press_in("Room: Bedroom 1", "enter")
-  tab.click("Help this room at night")
-  expect becomes_true(10s, () => tab.is_visible("Try these"))
-}
-
 test "Try these works straight after a name is typed" {
   set_time_limit(120s)
   tab = open_laptop()
-  ask_for_help(tab)
+  ask_for_help(tab, "Bedroom 1")
   tab.type(each("Room name", "Name of this plan"), "Nana's")
   if each(false, true) { tab.tap("Try these") } else { click_slowly(tab, "Try these") }
   plan = saved_plan(tab)
@@ -230,7 +217,7 @@ test "Try these works straight after a name is typed" {
 
 test "Try these straight after a size is typed keeps the size, and says that the help is out of date" {
   tab = open_laptop()
-  ask_for_help(tab)
+  ask_for_help(tab, "Bedroom 1")
   tab.type("Depth in metres", "3")
   click_slowly(tab, "Try these")
   expect saved_plan(tab) == resized(2, 4, 3)

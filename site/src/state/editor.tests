@@ -1,6 +1,6 @@
 import test_tabs { BrowserTab, css }
 import ../helpers {
-  drag, open_two_rooms, open_with, point_to, press_at, results, saved_plan, start_drag,
+  drag, open_sample, open_two_rooms, open_with, point_to, press_at, results, saved_plan, start_drag,
 }
 import ../rules/parts { Habit }
 import ../rules/samples { Sample }
@@ -133,7 +133,7 @@ test "private walls and habits last through every other change to a room" {
 
 test "a room that's walked past the house with the arrow keys takes none of its windows" {
   set_time_limit(120s)
-  tab = open_with(Sample.three_bedroom.plan())
+  tab = open_sample()
   tab.click("Rooms")
   tab.click("Add a room")
   tab.focus("Room: Room 9")
@@ -143,7 +143,7 @@ test "a room that's walked past the house with the arrow keys takes none of its 
 }
 
 test "a room that's drawn over a bedroom's window leaves it behind when it's dragged away" {
-  tab = open_with(Sample.three_bedroom.plan())
+  tab = open_sample()
   tab.click("Rooms")
   drag(tab, (10.5, 0.5), (12.5, 1.5))
   tab.reload()
@@ -154,7 +154,7 @@ test "a room that's drawn over a bedroom's window leaves it behind when it's dra
 }
 
 test "holding Delete removes the room that has the focus, and no other" {
-  tab = open_with(Sample.three_bedroom.plan())
+  tab = open_sample()
   tab.focus("Room: Bedroom 1")
   tab.key_down("delete")
   for _ in 0..8 { tab.key_repeat("delete") }
@@ -164,7 +164,7 @@ test "holding Delete removes the room that has the focus, and no other" {
 
 // The rooms, openings and winds that are left after the steps, on the first sample.
 fn left_after(steps: fn(BrowserTab)) -> (Int, Int, Int) {
-  tab = open_with(Sample.three_bedroom.plan())
+  tab = open_sample()
   tab.click("Winds and site")
   steps(tab)
   plan = saved_plan(tab)
@@ -211,7 +211,7 @@ test "a double click on a Remove button removes one thing" {
 
 test "the arrow keys can bring a room into a gap in the middle of the house" {
   set_time_limit(120s)
-  tab = open_with(Sample.three_bedroom.plan())
+  tab = open_sample()
   tab.press_in("Room: Hall", "delete")
   tab.click("Rooms")
   tab.click("Add a room")
@@ -232,7 +232,7 @@ test "Add a room uses a smaller space if that's all there is" {
 }
 
 test "a neighbour's whole side takes over a private mark, and keeps its openings" {
-  tab = open_with(Sample.three_bedroom.plan())
+  tab = open_sample()
   tab.press_in("Room: Bedroom 1", "enter")
   tab.click("Remove this room")
   expect saved_plan(tab).house.rooms[0].private_sides == [:right]
@@ -252,7 +252,7 @@ test "the notice names each neighbour that takes over a mark, and there's none i
 }
 
 test "a typed size that would bring two openings together is refused" {
-  tab = open_with(Sample.three_bedroom.plan())
+  tab = open_sample()
   tab.press_in("Room: Living room", "enter")
   tab.type("Width in metres", "1")
   tab.press("enter")
@@ -262,7 +262,7 @@ test "a typed size that would bring two openings together is refused" {
 
 test "a drag stops short of a neighbour's window, and an arrow key hops over it" {
   set_time_limit(120s)
-  tab = open_with(Sample.three_bedroom.plan())
+  tab = open_sample()
   tab.click("Rooms")
   drag(tab, (0.5, 2.5), (1.5, 3.5))
   tab.click("Louvres")

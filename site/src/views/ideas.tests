@@ -1,6 +1,7 @@
 import test_tabs { BrowserTab, becomes_true, css }
 import ../helpers {
-  open_two_rooms, open_with, open_with_narrow_hall, press_at, results, saved_plan,
+  open_sample, open_two_rooms, open_with, open_with_narrow_hall, press_at, results, saved_plan,
+  score,
 }
 import ../rules/advice
 import ../rules/grid { Side }
@@ -27,7 +28,7 @@ test "trying the best idea gives the score and the air that it promised" {
 
   tab.click("Try it: High vent: Living room to Bedroom")
   tab.click("Night")
-  expect results(tab) == ["Breezy · 40", "Breezy · 54"] and tab.texts(css("#score")) == ["100"]
+  expect results(tab) == ["Breezy · 40", "Breezy · 54"] and score(tab) == "100"
   expect titles(tab).is_empty() and tab.is_visible("Every room is breezy whenever the wind blows.")
 }
 
@@ -80,7 +81,7 @@ test "a loss in a light wind isn't hidden by a gale" {
 
 test "an idea's two figures stay on one line, wherever the words before them end" {
   set_time_limit(120s)
-  tab = open_with(Sample.three_bedroom.plan())
+  tab = open_sample()
   expect titles(tab).size == 4
   line_height = tab.bounding_boxes(css(".before-after"))[0].height
   for width in 320..=400 by 8 {
@@ -106,7 +107,7 @@ test "the ideas on the page are for the whole plan, with all its winds" {
 }
 
 test "a wall stays private when the room that marked it is removed" {
-  tab = open_with(Sample.three_bedroom.plan())
+  tab = open_sample()
   tab.press_in("Room: Bedroom 2", "delete")
   expect not titles(tab).is_empty()
   expect not titles(tab).has("Screened louvres: Bedroom 1, east wall")
@@ -122,6 +123,6 @@ test "a wall stays private when the room that marked it is removed" {
 test "the gap that a narrower hall leaves gives no air, and gets no idea" {
   tab = open_with_narrow_hall()
   expect titles(tab)[0] == "Screened louvres: Bedroom 2, east wall"
-  expect tab.texts(css(".new-score"))[0] == "Score 46" and tab.texts(css("#score")) == ["31"]
+  expect tab.texts(css(".new-score"))[0] == "Score 46" and score(tab) == "31"
   expect results(tab)[0] == "Breezy · 36" and results(tab)[2] == "Some air · 16"
 }

@@ -1,20 +1,19 @@
-import test_tabs { BrowserTab, css }
+import test_tabs { css }
 import ../helpers {
-  drag, open_two_rooms, open_with, open_with_narrow_hall, press_at, results, saved_plan,
+  drag, open_two_rooms, open_with, open_with_narrow_hall, opening_air, press_at, results,
+  saved_plan,
 }
 import ../rules/testing/houses { upright }
 
 with test_tabs
 
-fn air(tab: BrowserTab) -> Text { tab.texts(css("#opening-air")).join("") }
-
 test "an opening that's kept shut carries nothing, and no route is drawn" {
   tab = open_two_rooms()
   press_at(tab, 2.0, 3.5)
-  expect air(tab) == "It carries 636 litres a second in this wind."
+  expect opening_air(tab) == "It carries 636 litres a second in this wind."
   expect tab.count(css(".ribbon")) == 1
   tab.click(css("#inspector label", text: "Kept shut"))
-  expect air(tab) == "It's kept shut, so it carries nothing."
+  expect opening_air(tab) == "It's kept shut, so it carries nothing."
   expect tab.count(css(".ribbon")) == 0 and results(tab) == ["Stuffy · 0", "Stuffy · 0"]
 }
 
@@ -22,21 +21,21 @@ test "a security screen, and then louvres in place of the window, change the flo
   tab = open_two_rooms()
   press_at(tab, 9.0, 3.5)
   tab.type("Screen", "Security screen")
-  expect air(tab) == "It carries 354 litres a second in this wind."
+  expect opening_air(tab) == "It carries 354 litres a second in this wind."
   tab.type("Kind", "Louvres")
-  expect air(tab) == "It carries 636 litres a second in this wind."
+  expect opening_air(tab) == "It carries 636 litres a second in this wind."
 }
 
 test "a bedroom door says that it's shut at night, and the window behind it that it's idle" {
   tab = open_two_rooms()
   tab.click("Night")
   press_at(tab, 6.0, 3.5)
-  expect air(tab) == "It's shut at night, so it carries nothing."
+  expect opening_air(tab) == "It's shut at night, so it carries nothing."
   expect tab.is_visible(
     "A bedroom door counts as shut at night, unless it leads outdoors and has a security screen."
   )
   press_at(tab, 9.0, 3.5)
-  expect air(tab) == "It's open, but no air goes through it in this wind."
+  expect opening_air(tab) == "It's open, but no air goes through it in this wind."
 }
 
 test "removing an opening closes its panel, and so does undoing the one that was added" {
@@ -85,7 +84,7 @@ test "a door into a closed gap carries nothing in any wind, and says why" {
   press_at(tab, 13.0, 7.5)
   for wind in ["Steady wind", "Light breeze", "Storm wind"] {
     tab.click(wind)
-    expect air(tab)
+    expect opening_air(tab)
       == "It opens into a closed gap, so it carries nothing. Rooms enclose the gap, and it's under 9 m²."
     expect tab.texts(css(`tr:has([aria-label="Show Door: Hall, east wall"]) .litres`)) == ["0"]
   }

@@ -1,13 +1,11 @@
 import test_tabs { BrowserTab, css }
-import ../helpers { open_two_rooms, open_with, press_at, results, saved_plan }
+import ../helpers { open_two_rooms, open_with, press_at, results, room_air, saved_plan }
 import ../rules/airflow { airflow }
 import ../rules/grid { Side }
 import ../rules/testing/generators
 import ../rules/testing/houses
 
 with test_tabs
-
-fn air(tab: BrowserTab) -> Text { tab.texts(css("#room-air")).join("") }
 
 fn private_sides(tab: BrowserTab) -> List<List<Side>> {
   saved_plan(tab).house.rooms.map(room => room.private_sides)
@@ -22,7 +20,8 @@ test "a room lists the air that comes in and goes out, and the two balance" {
   press_at(tab, 7.5, 3.0)
 
   // 1089 litres a second is 3920 m³ an hour, and the room holds 24.3 m³.
-  expect air(tab) == "Breezy by day. The breeze replaces its air 161 times an hour. Each second:"
+  expect room_air(tab)
+    == "Breezy by day. The breeze replaces its air 161 times an hour. Each second:"
   expect tab.texts(css(".flows h3")) == ["Litres in: 1,089", "Litres out: 1,089"]
   expect tab.texts(css(".inward li")) == ["1,089 from Living room"]
   expect tab.texts(css(".outward li")) == ["363 by the window", "726 by the louvres"]
@@ -55,13 +54,13 @@ test "a stuffy room says why" {
   tab = open_two_rooms()
   tab.click("Night")
   press_at(tab, 7.5, 3.0)
-  expect air(tab)
+  expect room_air(tab)
     == "Stuffy at night. Only one thing is open. A breeze needs a way in and a way out."
   tab.type("Use of Sliding window: Bedroom, east wall", "Kept shut")
-  expect air(tab) == "Stuffy at night. Nothing is open, so no air can get in."
+  expect room_air(tab) == "Stuffy at night. Nothing is open, so no air can get in."
   tab.click("Day")
   press_at(tab, 4.0, 3.0)
-  expect air(tab).ends_with("no way to push air in at one opening and out at another.")
+  expect room_air(tab).ends_with("no way to push air in at one opening and out at another.")
 }
 
 test "a room whose way out leads into a closed gap says so" {
@@ -69,7 +68,7 @@ test "a room whose way out leads into a closed gap says so" {
   for hall in houses.halls_round_window(house) { house.add_room(hall) }
   tab = open_with(houses.plan_of(house))
   press_at(tab, 3.5, 5.5)
-  expect air(tab)
+  expect room_air(tab)
     == "Stuffy by day. An opening into a closed gap carries nothing. A breeze needs a way in and a way out."
 }
 

@@ -1,6 +1,8 @@
 import json
 import test_tabs { BrowserTab, becomes_true, css, wait }
-import ../helpers { FakePrinter, open_with, press_at, results, saved_plan }
+import ../helpers {
+  FakePrinter, ask_for_help, open_sample, open_with, press_at, results, saved_plan, score,
+}
 import ../rules/house { Opening }
 import ../rules/samples { Sample }
 import ../rules/testing/houses
@@ -8,17 +10,9 @@ import ../state/printer { Printer }
 
 with test_tabs
 
-fn open_sample() -> BrowserTab { open_with(Sample.three_bedroom.plan()) }
-
 fn offers(tab: BrowserTab, room: Str) -> List<Text> {
   tab.press_in("Room: {room}", "enter")
   tab.texts(css(".help-offers button"))
-}
-
-fn ask(tab: BrowserTab, room: Str, time: Str = "at night") {
-  tab.press_in("Room: {room}", "enter")
-  tab.click("Help this room {time}")
-  expect becomes_true(10s, () => tab.count(css("#help:not(.looking)")) == 1)
 }
 
 fn answer(tab: BrowserTab) -> List<Text> {
@@ -52,7 +46,7 @@ test "help is offered for each time that a room is stuffy in a wind that blows t
 
 test "Bedroom 1's answer stays while another wind and time are looked at" {
   tab = open_sample()
-  ask(tab, "Bedroom 1")
+  ask_for_help(tab, "Bedroom 1")
   expect answer(tab) == for_bedroom_1
   tab.click("Night")
   tab.click("Storm wind")
@@ -63,7 +57,7 @@ test "Bedroom 1's answer stays while another wind and time are looked at" {
 
 test "Try these gives the kitchen just what was promised, and one Undo takes it all back" {
   tab = open_sample()
-  ask(tab, "Kitchen")
+  ask_for_help(tab, "Kitchen")
   expect answer(tab) == [
     "Add screened louvres to Kitchen's south wall",
     "Add a high vent between Hall and Bedroom 3",
@@ -76,7 +70,7 @@ test "Try these gives the kitchen just what was promised, and one Undo takes it 
   tab.click("Try these")
   tab.click("Night")
   expect in_each_wind(tab, 1) == ["Breezy · 39", "Some air · 11", "Breezy · 53"]
-  expect saved_plan(tab).house.openings.size == 18 and tab.texts(css("#score")) == ["55"]
+  expect saved_plan(tab).house.openings.size == 18 and score(tab) == "55"
   expect tab.count(css("#help")) == 0 and offers(tab, "Kitchen").is_empty()
 
   tab.click("Undo")
@@ -87,7 +81,7 @@ test "Try these gives the kitchen just what was promised, and one Undo takes it 
 test "the page says so when no set would do" {
   set_time_limit(120s)
   tab = open_sample()
-  ask(tab, "Bathroom", time: each("by day", "at night"))
+  ask_for_help(tab, "Bathroom", time: each("by day", "at night"))
   expect answer(tab) == [
     "No three changes would do it without making another room stuffy, or touching what's private or kept shut.",
   ]
@@ -96,7 +90,7 @@ test "the page says so when no set would do" {
 
 test "a swapped window keeps its screen and its habit" {
   tab = open_with(houses.faint_wind_plan())
-  ask(tab, "Bedroom")
+  ask_for_help(tab, "Bedroom")
   expect answer(tab) == [
     "Swap the sliding window in Bedroom's west wall for louvres",
     "Westerly: 7 → 12",
@@ -110,7 +104,7 @@ test "a swapped window keeps its screen and its habit" {
 test "help by day is for the winds that blow by day, and owns up to its greatest loss" {
   tab = open_sample()
   tab.type("Use of Sliding window: Bedroom 1, north wall", "Open at night only")
-  ask(tab, "Bedroom 1", time: "by day")
+  ask_for_help(tab, "Bedroom 1", time: "by day")
   expect answer(tab) == [
     "Add screened louvres to Bedroom 1's north wall",
     "Steady wind: 0 → 32",
@@ -121,13 +115,12 @@ test "help by day is for the winds that blow by day, and owns up to its greatest
 
   expect results(tab)[3] == "Some air · 19"
   tab.click("Try these")
-  expect results(tab)[2..4] == ["Breezy · 32", "Some air · 16"]
-    and tab.texts(css("#score")) == ["40"]
+  expect results(tab)[2..4] == ["Breezy · 32", "Some air · 16"] and score(tab) == "40"
 }
 
 test "the breezeway's Bedroom 2 gets two new louvres, and its old ones keep their habit" {
   tab = open_with(Sample.breezeway.plan())
-  ask(tab, "Bedroom 2")
+  ask_for_help(tab, "Bedroom 2")
   expect tab.texts(css(".change")) == [
     "Add screened louvres to Bedroom 2's west wall",
     "Add screened louvres to Bedroom 2's east wall",
@@ -173,7 +166,7 @@ test "the answer's marks replace the ideas' until it's closed, even after Done" 
   expect becomes_true(10s, () => tab.count(css(".idea-mark")) == 3)
   ideas = tab.texts(css(".idea"))
   tab.click("Routes")
-  ask(tab, "Kitchen")
+  ask_for_help(tab, "Kitchen")
   expect tab.texts(css("#help .letter")) == ["A", "B"] and tab.count(css(".remedy-mark")) == 2
   expect mark_at(tab, 550, 1100) == ["A"] and mark_at(tab, 1400, 650) == ["B"]
 
@@ -187,7 +180,7 @@ test "the answer's marks replace the ideas' until it's closed, even after Done" 
 test "the answer is printed with the plan, and goes when a wall is marked private"
     with Printer = FakePrinter {} {
   tab = open_sample()
-  ask(tab, "Bedroom 1")
+  ask_for_help(tab, "Bedroom 1")
   tab.click("Print")
   expect becomes_true(10s, () => Printer.print.calls.size == 1)
   tab.set_printing(true)
@@ -204,7 +197,7 @@ test "the second half of a double click doesn't land on what takes the answer's 
   set_time_limit(120s)
   tab = open_sample()
   (room, openings) = each(("Bedroom 1", 17), ("Kitchen", 18))
-  ask(tab, room)
+  ask_for_help(tab, room)
   tab.double_click("Try these")
   house = saved_plan(tab).house
   expect house.openings.size == openings and house.rooms == Sample.three_bedroom.plan().house.rooms
@@ -217,7 +210,7 @@ test "the second half of a double click doesn't land on what takes the answer's 
 test "on a phone, the answer is brought into sight when it comes" {
   tab = open_sample()
   tab.resize(390, 800)
-  ask(tab, "Kitchen")
+  ask_for_help(tab, "Kitchen")
   (panel, card) = (tab.bounding_box(css("#inspector")), tab.bounding_box(css("#help")))
   expect panel.y <= card.y and card.y + card.height <= 800.0
   expect not tab.overflows_horizontally(css("#inspector"))

@@ -1,5 +1,5 @@
 import test_tabs { BrowserTab, css }
-import ../helpers { open_two_rooms, results, saved_plan }
+import ../helpers { open_two_rooms, results, saved_plan, score }
 
 with test_tabs
 
@@ -48,11 +48,11 @@ test "a wind along the house moves no air, until the house is turned to meet it"
 test "how often a wind blows changes the score" {
   // The rooms weigh 8 by day, when they're breezy, and 9 at night, when they're still.
   tab = open_site()
-  expect tab.texts(css("#score")) == ["47"]
+  expect score(tab) == "47"
   tab.type("Blows at night", "Now and then")
-  expect tab.texts(css("#score")) == ["72"]
+  expect score(tab) == "72"
   tab.type("Blows by day", "Never")
-  expect tab.texts(css("#score")) == ["0"]
+  expect score(tab) == "0"
 }
 
 test "there are from one to six winds, and each gets its own results" {

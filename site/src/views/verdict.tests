@@ -1,6 +1,8 @@
 import random
 import test_tabs { BrowserTab, css }
-import ../helpers { drag, open_two_rooms, open_with, open_with_narrow_hall, press_at, score }
+import ../helpers {
+  drag, open_sample, open_two_rooms, open_with, open_with_narrow_hall, press_at, score,
+}
 import ../rules/house { House, Room }
 import ../rules/parts { RoomKind }
 import ../rules/samples { Sample }
@@ -71,7 +73,7 @@ test "no sample starts with a room that's only called a bedroom" {
 }
 
 test "one warning names every room with bed in its name, and a bedroom can be called anything" {
-  tab = open_with(Sample.three_bedroom.plan())
+  tab = open_sample()
   for (room, name) in [
     ("Living room", "Spare BED"), ("Laundry", "Bedding store"), ("Bedroom 1", "Front room"),
   ] {
