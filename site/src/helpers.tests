@@ -98,13 +98,47 @@ pub fn point_to(tab: BrowserTab, x: F64, y: F64) {
   tab.point_at(css("#plan"), x * 100.0, y * 100.0)
 }
 
-pub fn press_at(tab: BrowserTab, x: F64, y: F64) { drag(tab, (x, y), (x, y)) }
-
-pub fn drag(tab: BrowserTab, from: (F64, F64), to: (F64, F64)) {
-  start_drag(tab, from, to)
+pub fn press_at(tab: BrowserTab, x: F64, y: F64) {
+  point_to(tab, x, y)
+  tab.pointer_down()
   tab.pointer_up()
 }
 
+// Presses at one spot and lets go at another. Both are on the plan as it's drawn beforehand, since
+// the press may redraw it. The end slips east, by a number of pixels.
+pub fn drag(
+  tab: BrowserTab,
+  from: (F64, F64),
+  to: (F64, F64),
+  is_finger: Bool = false,
+  slip: F64 = 0.0,
+) {
+  (x, y) = pixel_in_page(tab, to.0, to.1)
+  if is_finger {
+    touch_at(tab, from.0, from.1)
+    tab.finger_move(css("html"), x + slip, y)
+    tab.finger_up()
+  } else {
+    point_to(tab, from.0, from.1)
+    tab.pointer_down()
+    tab.point_at(css("html"), x + slip, y)
+    tab.pointer_up()
+  }
+}
+
+fn pixel_in_page(tab: BrowserTab, x: F64, y: F64) -> (F64, F64) {
+  (page, box) = (tab.bounding_box(css("html")), tab.bounding_box(css("#plan")))
+  view_box = tab.attribute(css("#plan"), "viewBox") else panic("the plan has a viewBox")
+  [left, top, width, height] =
+    view_box.words().list().filter_map(it => it.to_float()) else panic("a viewBox has four numbers")
+  scale = min(box.width / width, box.height / height)
+  (
+    box.x - page.x + box.width / 2.0 + (x * 100.0 - left - width / 2.0) * scale,
+    box.y - page.y + box.height / 2.0 + (y * 100.0 - top - height / 2.0) * scale,
+  )
+}
+
+// The mouse's button is left down.
 pub fn start_drag(tab: BrowserTab, from: (F64, F64), to: (F64, F64)) {
   point_to(tab, from.0, from.1)
   tab.pointer_down()

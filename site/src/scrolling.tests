@@ -3,7 +3,7 @@ import random
 import test_tabs { BrowserTab, css }
 import ./drawing/geometry { Point, middle_of }
 import ./helpers {
-  is_untouched_sample, open_panel, open_touch_screen, saved_plan, score, slide_to, touch_at,
+  drag, is_untouched_sample, open_panel, open_touch_screen, saved_plan, score, slide_to, touch_at,
 }
 import ./rules/samples { Sample }
 import ./rules/testing/houses
@@ -30,12 +30,6 @@ fn swipe(tab: BrowserTab, x: F64, y: F64, down: F64) -> F64 {
   scrolled(tab) - before
 }
 
-fn slide(tab: BrowserTab, from: (F64, F64), to: (F64, F64)) {
-  touch_at(tab, from.0, from.1)
-  slide_to(tab, to.0, to.1)
-  tab.finger_up()
-}
-
 fn is_in_sight(tab: BrowserTab, target: Str, height: Int) -> Bool {
   0.0 <= tab.bounding_box(target).y < F64(height - 20)
 }
@@ -45,7 +39,7 @@ test "on a phone on its side, swipes from a floor reach the rest of the page and
   (width, height) = each((844, 390), (667, 375), (740, 360))
   tab = open_on_plan(width, height)
   start = scrolled(tab)
-  slide(tab, (6.5, 5.5), (6.5, 3.0))
+  drag(tab, (6.5, 5.5), (6.5, 3.0), is_finger: true)
   expect scrolled(tab) > start + 40.0
 
   // This runs down the living room and the kitchen, a metre clear of their openings.
@@ -62,17 +56,17 @@ test "a finger still drags openings, and draws, moves and resizes rooms, while t
   set_time_limit(120s)
   tab = open_on_plan(844, 390)
   start = scrolled(tab)
-  slide(tab, (11.5, 2.0), (12.5, 2.0))
-  slide(tab, (3.0, 4.5), (3.0, 6.5))
+  drag(tab, (11.5, 2.0), (12.5, 2.0), is_finger: true)
+  drag(tab, (3.0, 4.5), (3.0, 6.5), is_finger: true)
   openings = saved_plan(tab).house.openings
   expect openings[6].edge == houses.level(12, 2) and openings[2].edge == houses.upright(3, 6)
   expect scrolled(tab) == start and score(tab) == "39"
 
   tab.press_in("Rooms", "enter")
   scroll_to(tab, start)
-  slide(tab, (0.5, 1.5), (1.5, 3.5))
-  slide(tab, (0.5, 2.5), (0.5, 1.5))
-  slide(tab, (2.0, 3.0), (2.0, 2.0))
+  drag(tab, (0.5, 1.5), (1.5, 3.5), is_finger: true)
+  drag(tab, (0.5, 2.5), (0.5, 1.5), is_finger: true)
+  drag(tab, (2.0, 3.0), (2.0, 2.0), is_finger: true)
   rect = saved_plan(tab).house.rooms[8].rect
   expect (rect.left, rect.top, rect.right, rect.bottom) == (0, 0, 2, 2) and scrolled(tab) == start
 }

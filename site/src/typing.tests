@@ -2,8 +2,8 @@
 import test_tabs { BrowserTab, becomes_true, css, role, wait }
 import ./drawing/geometry { centre_of, middle_of }
 import ./helpers {
-  ask_for_help, click_slowly, is_untouched_sample, open_panel, open_sample, open_touch_screen,
-  open_with, pixels_in_metre, point_to, press_at, saved_plan, score, tap_at, touch_at,
+  ask_for_help, click_slowly, drag, is_untouched_sample, open_panel, open_sample, open_touch_screen,
+  open_with, press_at, saved_plan, score, tap_at,
 }
 import ./rules/house { Opening }
 import ./rules/plan { Plan }
@@ -77,23 +77,6 @@ fn type_in_room(tab: BrowserTab, room: Str, field: Str, text: Str) {
   tab.type(field, text)
 }
 
-// Presses at one spot and lets go at another, both in metres on the plan as it's drawn beforehand.
-fn stroke(tab: BrowserTab, is_finger: Bool, from: (F64, F64), to: (F64, F64)) {
-  metre = pixels_in_metre(tab)
-  living_room = tab.bounding_boxes(css(".floor"))[0]
-  (x, y) = (living_room.x + (to.0 - 3.0) * metre, living_room.y + (to.1 - 2.0) * metre)
-  if is_finger {
-    touch_at(tab, from.0, from.1)
-    tab.finger_move(css("html"), x + 1.0, y)
-    tab.finger_up()
-  } else {
-    point_to(tab, from.0, from.1)
-    tab.pointer_down()
-    tab.point_at(css("html"), x + 1.0, y)
-    tab.pointer_up()
-  }
-}
-
 // These sizes change the house's outline, or take openings along, or both.
 test "after any size is typed, a press on any part opens that part and changes nothing else" {
   set_time_limit(5m)
@@ -117,7 +100,7 @@ test "after any size is typed, a press on any part opens that part and changes n
   tab = open_for(is_finger)
   for (x, y, panel) in parts {
     type_in_room(tab, room, field, text)
-    stroke(tab, is_finger, (x / 100.0, y / 100.0), (x / 100.0, y / 100.0))
+    drag(tab, (x / 100.0, y / 100.0), (x / 100.0, y / 100.0), is_finger: is_finger, slip: 1.0)
     expect open_panel(tab).starts_with(panel) and saved_plan(tab) == expected
     tab.press("ctrl+z")
     expect tab.is_disabled("Undo")
@@ -156,7 +139,7 @@ test "after a size is typed, each tool acts on what was pressed, even if that ha
   tab = open_for(is_finger)
   tab.press_in(tool, "enter")
   type_in_room(tab, "Bedroom 3", "Width in metres", "5")
-  stroke(tab, is_finger, from, to)
+  drag(tab, from, to, is_finger: is_finger, slip: 1.0)
   expect saved_plan(tab) == expected
 }
 
@@ -274,7 +257,7 @@ test "in every field, Escape puts back the last thing that was saved, and saves 
       tab.type(field, text)
       tab.press("escape")
       if tab.is_visible(field) { expect tab.value(field) == kept }
-      stroke(tab, is_finger, (6.0, 1.0), (6.0, 1.0))
+      drag(tab, (6.0, 1.0), (6.0, 1.0), is_finger: is_finger, slip: 1.0)
       tab.press_in(view_with_fields, "enter")
       expect tab.value(field) == kept and saved_plan(tab) == saved and tab.count(role(:alert)) == 0
     }
