@@ -3,7 +3,7 @@ import test_tabs { BrowserTab, becomes_true, css, role, wait }
 import ./drawing/geometry { centre_of, middle_of }
 import ./helpers {
   ask_for_help, click_slowly, drag, is_untouched_sample, open_panel, open_sample, open_touch_screen,
-  open_with, press_at, saved_plan, score, tap_at,
+  open_two_rooms, open_with, press_at, saved_plan, score, tap_at,
 }
 import ./rules/house { Opening }
 import ./rules/plan { Plan }
@@ -29,6 +29,68 @@ fn open_laptop() -> BrowserTab {
   tab
 }
 
+fn open_for(is_finger: Bool) -> BrowserTab {
+  if is_finger { open_touch_screen(1366, 768) } else { open_laptop() }
+}
+
+fn type_in_room(tab: BrowserTab, room: Str, field: Str, text: Str) {
+  tab.press_in("Room: {room}", "enter")
+  tab.type(field, text)
+}
+
+// A press on the plan, straight after typing.
+
+test "a name that's still being typed goes to its own room when another is pressed" {
+  tab = open_two_rooms()
+  press_at(tab, 7.5, 3.0)
+  tab.type("Room name", "Nana's room")
+  press_at(tab, 4.0, 3.0)
+  tab.type("Room name", " ")
+  tab.click("Done")
+  expect tab.texts(css(".room-name")) == ["Living room", "Nana's room"]
+}
+
+test "a name that's still being typed is kept when a finger presses another room" {
+  tab = open_two_rooms()
+  press_at(tab, 7.5, 3.0)
+  tab.type("Room name", "Nana's room")
+  tab.finger_down(css("#plan"), 400.0, 300.0)
+  tab.finger_up()
+  expect tab.texts(css(".room-name")) == ["Living room", "Nana's room"]
+  expect tab.value("Room name") == "Living room"
+}
+
+// What each of the page's fields stands for, with the bedroom selected.
+fn entries(plan: Plan) -> List<(Str, Text)> {
+  room = plan.house.rooms[1]
+  [
+    ("Name of this plan", plan.name),
+    ("What people call it", plan.winds[0].name),
+    ("Speed in km/h", "{plan.winds[0].speed}"),
+    ("Room name", room.name),
+    ("Width in metres", "{room.rect.width()}"),
+    ("Depth in metres", "{room.rect.depth()}"),
+  ]
+}
+
+test "whatever is being typed is saved when a finger taps or drags on the plan" {
+  set_time_limit(120s)
+  tab = open_two_rooms()
+  place = each(0..6)
+  field = entries(saved_plan(tab))[place].0
+  tab.click("Winds and site")
+  if not tab.is_visible(field) { press_at(tab, 7.5, 3.0) }
+  tab.type(field, "2")
+
+  is_drag = each(false, true)
+  tab.finger_down(css("#plan"), if is_drag { 200.0 } else { 400.0 }, 350.0)
+  if is_drag { tab.finger_move(css("#plan"), 200.0, 250.0) }
+  tab.finger_up()
+  expect entries(saved_plan(tab))[place].1 == "2"
+  expect tab.texts(css("#inspector h2"))[0] == if is_drag { "Louvres" } else { "Living room" }
+  expect saved_plan(tab).house.openings[0].edge.y == if is_drag { 2 } else { 3 }
+}
+
 test "a tap that slips after a width is typed keeps the width, and only opens the window's panel" {
   tab = open_touch_screen(1180, 740)
   tap_at(tab, 15.0, 4.0)
@@ -44,37 +106,8 @@ test "a click after a width is typed keeps the width, and opens the door that wa
   tab = open_laptop()
   press_at(tab, 15.0, 4.0)
   tab.type("Width in metres", "7")
-  tab.point_at(css("#plan"), 1250.0, 800.0)
-  tab.pointer_down()
-  tab.pointer_up()
+  press_at(tab, 12.5, 8.0)
   expect saved_plan(tab) == resized(3, 7, 4) and open_panel(tab) == "Door: Hall to Bathroom"
-}
-
-test "Try it works straight after the plan is named" {
-  tab = open_laptop()
-  expect becomes_true(10s, () => tab.count(css(".idea")) > 0)
-  tab.type("Name of this plan", "Smith")
-  click_slowly(tab, css(".idea .primary"))
-  expect saved_plan(tab).name == "Smith" and tab.count(css(".opening")) == 17 and score(tab) == "54"
-}
-
-test "another wind can be chosen straight after one is given a long name" {
-  tab = open_laptop()
-  tab.click("Winds and site")
-  tab.click("Storm wind")
-  tab.type("What people call it", "Wet season monsoon wind")
-  click_slowly(tab, "Light breeze")
-  expect saved_plan(tab).winds[2].name == "Wet season monsoon wind"
-  expect tab.value("What people call it") == "Light breeze"
-}
-
-fn open_for(is_finger: Bool) -> BrowserTab {
-  if is_finger { open_touch_screen(1366, 768) } else { open_laptop() }
-}
-
-fn type_in_room(tab: BrowserTab, room: Str, field: Str, text: Str) {
-  tab.press_in("Room: {room}", "enter")
-  tab.type(field, text)
 }
 
 // These sizes change the house's outline, or take openings along, or both.
@@ -141,6 +174,69 @@ test "after a size is typed, each tool acts on what was pressed, even if that ha
   type_in_room(tab, "Bedroom 3", "Width in metres", "5")
   drag(tab, from, to, is_finger: is_finger, slip: 1.0)
   expect saved_plan(tab) == expected
+}
+
+// A press on a control, straight after typing.
+
+test "Try it works straight after the plan is named" {
+  tab = open_laptop()
+  expect becomes_true(10s, () => tab.count(css(".idea")) > 0)
+  tab.type("Name of this plan", "Smith")
+  click_slowly(tab, css(".idea .primary"))
+  expect saved_plan(tab).name == "Smith" and tab.count(css(".opening")) == 17 and score(tab) == "54"
+}
+
+test "another wind can be chosen straight after one is given a long name" {
+  tab = open_laptop()
+  tab.click("Winds and site")
+  tab.click("Storm wind")
+  tab.type("What people call it", "Wet season monsoon wind")
+  click_slowly(tab, "Light breeze")
+  expect saved_plan(tab).winds[2].name == "Wet season monsoon wind"
+  expect tab.value("What people call it") == "Light breeze"
+}
+
+// A width of 4 leaves two bedrooms with no door, and the warning pushes the room's panel down.
+fn typing_narrow_hall() -> BrowserTab {
+  tab = open_sample()
+  type_in_room(tab, "Hall", "Width in metres", "4")
+  tab
+}
+
+fn hall_width(tab: BrowserTab) -> Int { saved_plan(tab).house.rooms[5].rect.width() }
+
+test "Done keeps a typed width and closes the panel, though a warning comes above it" {
+  set_time_limit(120s)
+  tab = typing_narrow_hall()
+  if each(false, true) { tab.tap("Done") } else { click_slowly(tab, "Done") }
+  expect hall_width(tab) == 4 and tab.count(css("#inspector")) == 0
+  expect tab.count(css("#doorless")) == 1
+}
+
+test "the panel's other controls take a press after typing too, and get the focus" {
+  tab = typing_narrow_hall()
+  click_slowly(tab, "The north wall is private")
+  expect hall_width(tab) == 4 and saved_plan(tab).house.rooms[5].private_sides == [:top]
+  expect tab.is_focused("The north wall is private")
+
+  tab.type("Width in metres", "5")
+  click_slowly(tab, "Add an opening to the west wall")
+  expect hall_width(tab) == 5 and saved_plan(tab).house.openings.size == 17
+}
+
+test "a drag that starts in a field and ends on a button leaves the typing as it is" {
+  tab = typing_narrow_hall()
+  tab.point_at("Width in metres", 30.0, 8.0)
+  tab.pointer_down()
+  tab.point_at("Done", 8.0, 8.0)
+  tab.pointer_up()
+  expect hall_width(tab) == 5 and tab.is_focused("Width in metres")
+}
+
+test "help that's asked for straight after typing is for the plan with what was typed" {
+  tab = typing_narrow_hall()
+  click_slowly(tab, "Help this room at night")
+  expect hall_width(tab) == 4 and becomes_true(10s, () => tab.is_visible("Close"))
 }
 
 // Each of these texts moves or redraws the control beside it as it's saved.
@@ -216,6 +312,8 @@ test "help isn't looked for when the size that's just been typed airs the room" 
   click_slowly(tab, "Help this room by day")
   expect tab.count(css(".floor.stuffy")) == 0 and tab.count(css("#help")) == 0
 }
+
+// Escape.
 
 test "Escape drops a wind's speed or name, or the plan's name" {
   set_time_limit(120s)

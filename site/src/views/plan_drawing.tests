@@ -1,6 +1,5 @@
 import test_tabs { css, open_tab }
 import ../helpers { drag, open_two_rooms, press_at, results, saved_plan, start_drag }
-import ../rules/plan { Plan }
 
 with test_tabs
 
@@ -107,47 +106,6 @@ test "a touch that's interrupted moves nothing, and the next drag works" {
   expect results(tab) == breezy and tab.is_disabled("Undo")
   drag(tab, (9.0, 3.5), (2.0, 4.5))
   expect results(tab) == still
-}
-
-test "a name that's still being typed is kept when a finger presses another room" {
-  tab = open_two_rooms()
-  press_at(tab, 7.5, 3.0)
-  tab.type("Room name", "Nana's room")
-  tab.finger_down(css("#plan"), 400.0, 300.0)
-  tab.finger_up()
-  expect tab.texts(css(".room-name")) == ["Living room", "Nana's room"]
-  expect tab.value("Room name") == "Living room"
-}
-
-// What each of the page's fields stands for, with the bedroom selected.
-fn entries(plan: Plan) -> List<(Str, Text)> {
-  room = plan.house.rooms[1]
-  [
-    ("Name of this plan", plan.name),
-    ("What people call it", plan.winds[0].name),
-    ("Speed in km/h", "{plan.winds[0].speed}"),
-    ("Room name", room.name),
-    ("Width in metres", "{room.rect.width()}"),
-    ("Depth in metres", "{room.rect.depth()}"),
-  ]
-}
-
-test "whatever is being typed is saved when a finger taps or drags on the plan" {
-  set_time_limit(120s)
-  tab = open_two_rooms()
-  place = each(0..6)
-  field = entries(saved_plan(tab))[place].0
-  tab.click("Winds and site")
-  if not tab.is_visible(field) { press_at(tab, 7.5, 3.0) }
-  tab.type(field, "2")
-
-  is_drag = each(false, true)
-  tab.finger_down(css("#plan"), if is_drag { 200.0 } else { 400.0 }, 350.0)
-  if is_drag { tab.finger_move(css("#plan"), 200.0, 250.0) }
-  tab.finger_up()
-  expect entries(saved_plan(tab))[place].1 == "2"
-  expect tab.texts(css("#inspector h2"))[0] == if is_drag { "Louvres" } else { "Living room" }
-  expect saved_plan(tab).house.openings[0].edge.y == if is_drag { 2 } else { 3 }
 }
 
 test "Enter on an opening that's still being put in drops it, and selects nothing" {

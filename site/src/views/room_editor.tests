@@ -80,16 +80,6 @@ test "a room that's no longer a bedroom keeps its door open at night" {
   expect results(tab) == ["Breezy · 70", "Breezy · 94"]
 }
 
-test "a name that's still being typed goes to its own room when another is pressed" {
-  tab = open_two_rooms()
-  press_at(tab, 7.5, 3.0)
-  tab.type("Room name", "Nana's room")
-  press_at(tab, 4.0, 3.0)
-  tab.type("Room name", " ")
-  tab.click("Done")
-  expect tab.texts(css(".room-name")) == ["Living room", "Nana's room"]
-}
-
 test "a wall is marked private on the side that's pressed, and unmarked from either side" {
   tab = open_two_rooms()
   tab.click("Private wall")
