@@ -49,6 +49,15 @@ pub fn open_with_narrow_hall() -> BrowserTab {
   tab
 }
 
+// The first sample, turned to the right by some presses of 15°.
+pub fn open_turned_sample(presses: Int) -> BrowserTab {
+  tab = open_sample()
+  tab.click("Winds and site")
+  for _ in 0..presses { tab.click("Turn right") }
+  tab.click("What would help")
+  tab
+}
+
 pub fn open_file(tab: BrowserTab, text: Str) {
   tab.add_file("plan.json", "application/json", text.bytes)
   tab.type(css("input[type=file]"), "plan.json")
@@ -72,6 +81,12 @@ pub fn open_panel(tab: BrowserTab) -> Text { tab.texts(css("#inspector hgroup > 
 
 pub fn is_untouched_sample(tab: BrowserTab) -> Bool {
   saved_plan(tab) == Sample.three_bedroom.plan() and score(tab) == "39" and tab.is_disabled("Undo")
+}
+
+// The score that each idea promises, once they've been found.
+pub fn idea_scores(tab: BrowserTab) -> List<Text> {
+  expect becomes_true(10s, () => tab.attribute(css("#ideas"), "aria-busy") == "false")
+  tab.texts(css(".new-score")).map(text => text.replace("Score ", ""))
 }
 
 // Waits for the answer.

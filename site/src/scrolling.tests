@@ -3,7 +3,8 @@ import random
 import test_tabs { BrowserTab, css }
 import ./drawing/geometry { Point, middle_of }
 import ./helpers {
-  drag, is_untouched_sample, open_panel, open_touch_screen, saved_plan, score, slide_to, touch_at,
+  drag, idea_scores, is_untouched_sample, open_panel, open_touch_screen, saved_plan, score,
+  slide_to, touch_at,
 }
 import ./rules/samples { Sample }
 import ./rules/testing/houses
@@ -69,6 +70,22 @@ test "a finger still drags openings, and draws, moves and resizes rooms, while t
   drag(tab, (2.0, 3.0), (2.0, 2.0), is_finger: true)
   rect = saved_plan(tab).house.rooms[8].rect
   expect (rect.left, rect.top, rect.right, rect.bottom) == (0, 0, 2, 2) and scrolled(tab) == start
+}
+
+test "with Private wall, a swipe from a wall only scrolls, and a tap marks it as the finger lifts" {
+  set_time_limit(120s)
+  tab = open_on_plan(844, 390)
+  start = scrolled(tab)
+  tab.press_in("Private wall", "enter")
+  scroll_to(tab, start)
+  drag(tab, (17.0, 4.5), (17.0, 2.5), is_finger: true)
+  expect scrolled(tab) > start and is_untouched_sample(tab)
+
+  touch_at(tab, 17.0, 4.5)
+  expect is_untouched_sample(tab)
+  tab.finger_up()
+  expect saved_plan(tab).house.rooms[3].private_sides == [:left, :right]
+  expect idea_scores(tab) == ["54", "47", "44", "42"]
 }
 
 test "with Move, a swipe in any direction from clear of the openings changes and opens nothing" {

@@ -3,7 +3,7 @@ import test_tabs { BrowserTab, becomes_true, css, role, wait }
 import ./drawing/geometry { centre_of, middle_of }
 import ./helpers {
   ask_for_help, click_slowly, drag, is_untouched_sample, open_panel, open_sample, open_touch_screen,
-  open_two_rooms, open_with, press_at, saved_plan, score, tap_at,
+  open_turned_sample, open_two_rooms, open_with, press_at, saved_plan, score, tap_at,
 }
 import ./rules/house { Opening }
 import ./rules/plan { Plan }
@@ -196,6 +196,16 @@ test "another wind can be chosen straight after one is given a long name" {
   expect tab.value("What people call it") == "Light breeze"
 }
 
+test "Undo straight after typing takes back the typing, and Redo brings it again" {
+  tab = open_turned_sample(1)
+  tab.type("Name of this plan", "Smith")
+  click_slowly(tab, "Undo")
+  expect tab.value("Name of this plan") == "Three-bedroom house"
+  expect saved_plan(tab) == Plan { ..sample(), turn: 15 }
+  tab.click("Redo")
+  expect tab.value("Name of this plan") == "Smith"
+}
+
 // A width of 4 leaves two bedrooms with no door, and the warning pushes the room's panel down.
 fn typing_narrow_hall() -> BrowserTab {
   tab = open_sample()
@@ -333,6 +343,26 @@ test "Escape drops a wind's speed or name, or the plan's name" {
   tab.type("Speed in km/h", "3")
   tab.press("enter")
   expect tab.value("Speed in km/h") == "3" and score(tab) == "24"
+}
+
+test "Escape in a room's field closes its panel, puts down the tool, and saves nothing" {
+  tab = open_sample()
+  tab.click("Rooms")
+  press_at(tab, 15.0, 4.0)
+  tab.type("Width in metres", "6")
+  tab.press("escape")
+  expect open_panel(tab) == "" and tab.attribute("Move", "aria-pressed") == "true"
+  expect is_untouched_sample(tab)
+}
+
+test "a number's up arrow saves at once, so it takes Undo and not Escape to put it back" {
+  tab = open_sample()
+  tab.click("Winds and site")
+  tab.press_in("Speed in km/h", "up")
+  tab.press("escape")
+  expect tab.value("Speed in km/h") == "17" and saved_plan(tab).winds[0].speed == 17
+  tab.click("Undo")
+  expect tab.value("Speed in km/h") == "16" and is_untouched_sample(tab)
 }
 
 // It finds the fields on the page, so it covers any that's added later.

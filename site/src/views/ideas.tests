@@ -1,7 +1,7 @@
-import test_tabs { BrowserTab, becomes_true, css }
+import test_tabs { BrowserTab, becomes_true, css, open_tab }
 import ../helpers {
-  open_sample, open_two_rooms, open_with, open_with_narrow_hall, press_at, results, saved_plan,
-  score,
+  idea_scores, open_sample, open_turned_sample, open_two_rooms, open_with, open_with_narrow_hall,
+  press_at, results, saved_plan, score,
 }
 import ../rules/advice
 import ../rules/grid { Side }
@@ -16,6 +16,30 @@ with test_tabs
 fn titles(tab: BrowserTab) -> List<Text> {
   expect becomes_true(10s, () => tab.attribute(css("#ideas"), "aria-busy") == "false")
   tab.texts(css(".idea h3"))
+}
+
+test "README.md's example runs as shown" {
+  tab = open_tab("/")
+  expect score(tab) == "39"
+  tab.click("Night")
+  expect tab.texts(css(".finding b"))[1]
+    == "Bedroom 1, Bedroom 2, Bedroom 3, Hall, Bathroom and Laundry are stuffy."
+  expect results(tab)[4] == "Stuffy · 0" and results(tab)[1] == "Breezy · 38"
+
+  expect titles(tab)[0] == "High vent: Hall to Bedroom 3"
+  tab.click("Try it: High vent: Hall to Bedroom 3")
+  expect score(tab) == "54"
+  expect results(tab)[4] == "Some air · 15" and results(tab)[1] == "Some air · 29"
+  expect tab.texts(css(".finding b"))[1] == "Bedroom 1, Bedroom 2, Bathroom and Laundry are stuffy."
+  tab.click("Undo")
+  expect score(tab) == "39"
+}
+
+test "a turn has no mark on the plan, and the other ideas' marks keep their numbers" {
+  tab = open_turned_sample(3)
+  expect score(tab) == "22" and idea_scores(tab) == ["42", "36", "35", "32"]
+  expect titles(tab)[0] == "Turn the house 90° to the right"
+  expect tab.texts(css(".idea-mark")) == ["2", "3", "4"]
 }
 
 test "trying the best idea gives the score and the air that it promised" {

@@ -1,10 +1,47 @@
-import test_tabs { css, open_tab }
-import ../helpers { drag, open_two_rooms, press_at, results, saved_plan, start_drag }
+import test_tabs { BrowserTab, css, open_tab }
+import ../helpers {
+  drag, is_untouched_sample, open_sample, open_two_rooms, point_to, press_at, results, saved_plan,
+  start_drag,
+}
 
 with test_tabs
 
 const breezy: List<Text> = ["Breezy · 70", "Breezy · 94"]
 const still: List<Text> = ["Stuffy · 0", "Stuffy · 0"]
+
+// What shows while the mouse rests at each spot.
+fn previews(tab: BrowserTab, spots: [(F64, F64)]) -> List<Text> {
+  spots.map(((x, y)) => {
+    point_to(tab, x, y)
+    [(".can-grab", "hand"), (".ghost-opening", "opening"), (".ghost-private", "mark")]
+      .filter(((class, _)) => tab.count(css(class)) > 0)
+      .map(((_, name)) => name)
+      .join(" and ")
+  })
+}
+
+test "a mouse that only points shows what a press would do, and changes nothing" {
+  set_time_limit(120s)
+  (tool, at_window, at_wall, at_floor) = each(
+    ("Move", "hand", "", ""),
+    ("Louvres", "hand", "opening", ""),
+    ("Private wall", "mark", "mark", ""),
+    ("Rooms", "hand", "hand", "hand"),
+  )
+
+  tab = open_sample()
+  tab.click(tool)
+  expect previews(tab, [(11.5, 2.0), (12.5, 2.0), (11.0, 4.0), (2.0, 5.0)])
+    == [at_window, at_wall, at_floor, ""]
+  expect is_untouched_sample(tab)
+}
+
+test "over a room's handle, the hand only shows where there's a floor" {
+  tab = open_sample()
+  tab.click("Rooms")
+  press_at(tab, 15.5, 9.5)
+  expect previews(tab, [(16.8, 10.8), (17.2, 11.2)]) == ["hand", ""]
+}
 
 test "the breeze follows a window as it's dragged, and the drag is one step to undo" {
   tab = open_two_rooms()

@@ -1,5 +1,8 @@
 import test_tabs { BrowserTab, css }
-import ../helpers { open_two_rooms, open_with, press_at, results, room_air, saved_plan }
+import ../helpers {
+  open_panel, open_sample, open_two_rooms, open_with, open_with_narrow_hall, opening_air, point_to,
+  press_at, results, room_air, saved_plan, score,
+}
 import ../rules/airflow { airflow }
 import ../rules/grid { Side }
 import ../rules/testing/generators
@@ -72,6 +75,26 @@ test "a room whose way out leads into a closed gap says so" {
     == "Stuffy by day. An opening into a closed gap carries nothing. A breeze needs a way in and a way out."
 }
 
+test "an opening that's kept shut still gives the closed gap as its reason, but its room doesn't" {
+  set_time_limit(120s)
+  tab = open_with_narrow_hall()
+  tab.click("High vent")
+  press_at(tab, 13.5, 6.0)
+  expect open_panel(tab) == "High vent: Bedroom 2, south wall"
+  for (habit, reason) in [
+    ("Open day and night", "An opening into a closed gap carries nothing."),
+    ("Kept shut", "Only one thing is open."),
+  ] {
+    tab.press_in("High vent: Bedroom 2, south wall", "enter")
+    tab.click(css("#inspector label", text: habit))
+    expect opening_air(tab).starts_with("It opens into a closed gap, so it carries nothing.")
+    tab.press_in("Room: Bedroom 2", "enter")
+    expect room_air(tab) == "Stuffy by day. {reason} A breeze needs a way in and a way out."
+  }
+
+  expect score(tab) == "31"
+}
+
 test "a room that's no longer a bedroom keeps its door open at night" {
   tab = open_two_rooms()
   tab.click("Night")
@@ -88,6 +111,16 @@ test "a wall is marked private on the side that's pressed, and unmarked from eit
   expect private_sides(tab) == [[:top], [:left]] and tab.count(css(".private-wall")) == 2
   press_at(tab, 5.8, 2.5)
   expect private_sides(tab) == [[:top], []]
+}
+
+test "a mouse marks a wall private as its button goes down" {
+  tab = open_sample()
+  tab.click("Private wall")
+  point_to(tab, 17.0, 4.5)
+  tab.pointer_down()
+  expect private_sides(tab)[3] == [:left, :right]
+  tab.pointer_up()
+  expect private_sides(tab)[3] == [:left, :right]
 }
 
 test "the keyboard can mark a wall private, and add openings until a wall is full" {

@@ -1,7 +1,8 @@
 import json
 import test_tabs { BrowserTab, becomes_true, css, wait }
 import ../helpers {
-  FakePrinter, ask_for_help, open_sample, open_with, press_at, results, saved_plan, score,
+  FakePrinter, ask_for_help, open_sample, open_turned_sample, open_with, press_at, results,
+  saved_plan, score,
 }
 import ../rules/house { Opening }
 import ../rules/samples { Sample }
@@ -175,6 +176,29 @@ test "the answer's marks replace the ideas' until it's closed, even after Done" 
   expect tab.count(css(".remedy-mark")) == 2 and tab.count(css(".idea-mark")) == 0
   tab.click("Close")
   expect tab.count(css(".remedy-mark")) == 0 and tab.count(css(".idea-mark")) == 3
+}
+
+test "a swap and two vents are lettered alike in the list and on the plan, and own up to a loss" {
+  set_time_limit(120s)
+  tab = open_turned_sample(6)
+  ask_for_help(tab, "Bedroom 1")
+  expect answer(tab) == [
+    "Swap the sliding window in Bedroom 1's east wall for louvres",
+    "Add a high vent between Bedroom 1 and Hall",
+    "Add a high vent between Hall and Bedroom 3",
+    "Steady wind: 0 → 11",
+    "Light breeze: 0 → 11",
+    "Storm wind: 0 → 15",
+    "But Living room by day (Steady wind): 28 → 25",
+    "Score 62",
+  ]
+
+  expect tab.texts(css("#help .letter")) == ["A", "B", "C"]
+  expect mark_at(tab, 1150, 200) + mark_at(tab, 1150, 600) + mark_at(tab, 1400, 650)
+    == ["A", "B", "C"]
+  expect score(tab) == "41"
+  tab.click("Try these")
+  expect score(tab) == "62" and tab.count(css(".opening")) == 18
 }
 
 test "the answer is printed with the plan, and goes when a wall is marked private"

@@ -86,6 +86,16 @@ test "one warning names every room with bed in its name, and a bedroom can be ca
   expect uses(tab)[2] == "Bedroom" and uses(tab)[10] == "Bedroom"
 }
 
+test "the warning about doors comes before the one about bedrooms" {
+  tab = open_with_narrow_hall()
+  rename(tab, "Laundry", "Spare bed")
+  expect tab.texts(css(".verdict .warning")) == [
+    "Bedroom 2 and Bedroom 3 have no door.",
+    "Spare bed isn't used as a bedroom, so its door may be open at night.",
+  ]
+  expect score(tab) == "31"
+}
+
 // Each name, and whether someone would read "bed" in it.
 const names: List<(Str, Bool)> = [
   ("Bedroom", true), ("BED", true), ("Nana's bEd", true), ("Sunbeds", true), ("Ébed", true),
