@@ -1,5 +1,6 @@
 // The tool in hand, what's selected, and what the pointer is doing on the plan.
 import widgets/toasts
+import ../drawing/aims { Aim, Tool }
 import ../drawing/geometry { Point }
 import ../drawing/grips { Grip }
 import ../drawing/picking { Pointer, RoomWall }
@@ -9,21 +10,10 @@ import ../rules/parts { OpeningKind }
 import ../rules/plan { Plan }
 import ../words
 import ./project
-
-pub type Tool = select | add(OpeningKind) | private_wall | rooms
+import ./scene
 
 // Each is a place in one of the house's lists.
 pub type Selection = nothing | opening(Size) | room(Size)
-
-// What a press is on. It names a part and not a spot, since saving what's being typed may move the
-// part before the press takes effect.
-pub type Aim =
-  | ground
-  | floor(Size)
-  | grip(Grip)
-  | privacy(RoomWall)
-  | new_opening(wall: RoomWall, kind: OpeningKind)
-  | no_wall
 
 // A drag works on a draft, which is only saved when the pointer is lifted. `start` is the plan with
 // whatever the press itself added. Nothing is pulled until the pointer has done more than slip.
@@ -60,26 +50,16 @@ pub fn cancel_drag() {
   if @drag.take() is not none { @selection = :nothing }
 }
 
-pub fn aim_at(point: Point) -> Aim {
-  house = project.plan.house
-  wall = picking.room_wall_at(house, point)
-  match (@tool, picking.opening_at(house, point)) {
-    (:private_wall, _) => if wall is some(it) { :privacy(it) } else { :ground }
-    (:rooms, _) => :grip(grips.room_grip(house, @selected_room, point))
-    (_, some(index)) => :grip(:opening(index))
-    (:add(kind), none) => if wall is some(it) { :new_opening(it, kind) } else { :no_wall }
-    (:select, none) => if picking.room_at(house, point) is some(index) {
-      :floor(index)
-    } else {
-      :ground
-    }
-  }
-}
+// It goes by the plan that's on show, which is the one that the selection is in.
+pub fn aim_at(point: Point) -> Aim { aims.aim_at(scene.plan.house, @tool, @selected_room, point) }
 
 pub fn press(pointer: Pointer, aim: Aim) {
   if @is_dragging or @resting is not none { return }
-  can_drag = aim is :grip(_) | :new_opening(_, _)
-  if pointer.is_finger and not can_drag { @resting = (pointer, aim) } else { act(pointer, aim) }
+  if pointer.is_finger and not aim.starts_drag() {
+    @resting = (pointer, aim)
+  } else {
+    act(pointer, aim)
+  }
 }
 
 fn act(pointer: Pointer, aim: Aim) {

@@ -1,5 +1,6 @@
 // The drawing of the plan. It hears the pointer for all its layers, and passes it to the editor.
 import browser
+import ../drawing/aims { Aim }
 import ../drawing/geometry { Frame, Point }
 import ../drawing/grips
 import ../drawing/picking { Pointer }
@@ -24,6 +25,12 @@ live frame = if editor.is_dragging {
 } else {
   Frame.fitting(project.plan.house)
 }
+
+// What a press would be on, where the pointer is now.
+live hovered: Aim? = editor.hover.map(point => editor.aim_at(point))
+
+live can_grab =
+  editor.hover is some(point) and @hovered is some(it) and it.shows_hand(scene.plan.house, point)
 
 fn pointer_of(event: PointerEvent) -> Pointer {
   Pointer {
@@ -79,18 +86,10 @@ fn press_key(event: KeyEvent) {
   event.prevent_default()
 }
 
-fn can_grab(point: Point) -> Bool {
-  match editor.tool {
-    :select | :add(_) => picking.opening_at(scene.plan.house, point) is not none
-    :rooms => picking.room_at(scene.plan.house, point) is not none
-    :private_wall => false
-  }
-}
-
 pub view PlanDrawing() {
   <svg
     id="plan"
-    class.can-grab={editor.hover is some(point) and can_grab(point)}
+    class.can-grab={@can_grab}
     class.dragging={editor.is_dragging}
     viewBox="{@frame.x} {@frame.y} {@frame.width} {@frame.height}"
     role="group"
@@ -120,7 +119,7 @@ pub view PlanDrawing() {
       <Labels/>
       if not editor.is_dragging { <Marks/> }
       if editor.tool == :rooms and editor.selected_room is some(index) { <Handles room={index}/> }
-      if not editor.is_dragging and editor.hover is some(point) { <Ghost point={point}/> }
+      if not editor.is_dragging and @hovered is some(aim) { <Ghost aim={aim}/> }
     </g>
   </svg>
 }
@@ -141,17 +140,18 @@ view Handles(room: Size) {
   }
 }
 
-// Shows what a press here would do.
-view Ghost(point: Point) {
+// Shows faintly what the press would put there.
+view Ghost(aim: Aim) {
   house = scene.plan.house
-  edge = picking.wall_at(house, point) else return
 
-  if editor.tool is :add(kind) and house.is_blank(edge) {
-    <g class="ghost-opening">
-      <Placed house={house} opening={editor.new_opening(house, edge, kind)}/>
+  match aim {
+    :new_opening(wall, kind) => <g class="ghost-opening">
+      <Placed house={house} opening={editor.new_opening(house, wall.edge_in(house), kind)}/>
     </g>
-  }
-  if editor.tool == :private_wall and picking.room_wall_at(house, point) is some(wall) {
-    <path class="ghost-private" d={geometry.lining(house.rooms[wall.room].rect, wall.side)}/>
+    :privacy(wall) => <path
+      class="ghost-private"
+      d={geometry.lining(house.rooms[wall.room].rect, wall.side)}
+    />
+    else => {}
   }
 }

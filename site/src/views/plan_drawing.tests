@@ -1,7 +1,7 @@
 import test_tabs { BrowserTab, css, open_tab }
 import ../helpers {
-  drag, is_untouched_sample, open_sample, open_two_rooms, point_to, press_at, results, saved_plan,
-  start_drag,
+  drag, is_untouched_sample, open_panel, open_sample, open_two_rooms, point_to, press_at, results,
+  saved_plan, start_drag,
 }
 
 with test_tabs
@@ -132,6 +132,17 @@ test "a second finger doesn't disturb the first one's drag" {
   tab.finger_up()
   expect saved_plan(tab).house.openings.map(it => (it.edge.x, it.edge.y))
     == [(2, 3), (6, 3), (9, 4)]
+}
+
+test "a second finger doesn't disturb a room that's being drawn" {
+  tab = open_two_rooms()
+  tab.click("Rooms")
+  tab.finger_down(css("#plan"), 1150.0, 650.0)
+  tab.finger_move(css("#plan"), 1450.0, 950.0)
+  tab.finger_down(css("#plan"), 400.0, 350.0, finger: 2)
+  tab.finger_up(finger: 2)
+  tab.finger_up()
+  expect open_panel(tab) == "Room 3: 4 m by 4 m" and saved_plan(tab).house.rooms.size == 3
 }
 
 test "a touch that's interrupted moves nothing, and the next drag works" {

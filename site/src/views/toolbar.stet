@@ -1,7 +1,8 @@
 // The tools under the plan, and a line on how to use the one in hand.
 import icons { Icon }
+import ../drawing/aims { Tool }
 import ../rules/parts { OpeningKind }
-import ../state/editor { Tool }
+import ../state/editor
 import ./symbols { Symbol }
 
 pub view Toolbar() {
