@@ -1,7 +1,7 @@
 // The keyboard shortcuts that work all over the page.
 import widgets/shortcuts { Command }
-import ./editor
 import ./project
+import ./tools
 
 pub type Shortcut = undo | redo | put_down
 
@@ -15,6 +15,6 @@ pub fn run(shortcut: Shortcut) {
   match shortcut {
     :undo => project.undo_change()
     :redo => project.redo_change()
-    :put_down => editor.pick_up(:select)
+    :put_down => tools.pick_up(:select)
   }
 }

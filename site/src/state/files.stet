@@ -6,8 +6,8 @@ import widgets/dialog
 import widgets/toasts
 import ../rules/plan { Plan }
 import ../rules/samples { Sample }
-import ./editor
 import ./project
+import ./tools
 
 // The largest plan is well under a tenth of this.
 const max_file_bytes = 1_000_000
@@ -38,7 +38,7 @@ fn swap_for(next: Plan) {
     if not await dialog.confirm("Replace this plan?", detail: detail, accept: "Replace") { return }
   }
 
-  editor.pick_up(if next.house.rooms.is_empty() { :rooms } else { :select })
+  tools.pick_up(if next.house.rooms.is_empty() { :rooms } else { :select })
   project.save(next)
 }
 

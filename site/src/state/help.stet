@@ -5,8 +5,8 @@ import widgets/toasts
 import ../rules/alterations { altered }
 import ../rules/plan { Plan }
 import ../rules/remedies { Need, Remedy, best_remedy }
-import ./editor
 import ./project
+import ./selection
 
 pub type Answer = looking | nothing | found(Remedy)
 
@@ -17,7 +17,7 @@ var latest: Inquiry? = none
 // An answer for an earlier plan or another room is never shown.
 pub live current: Inquiry? = if @latest is some(it)
     and it.plan == project.plan
-    and (editor.selected_room is none or editor.selected_room == it.need.room) {
+    and (selection.room is none or selection.room == it.need.room) {
   it
 } else {
   none

@@ -6,7 +6,8 @@ import ../rules/house { Refusal }
 import ../rules/plan { Plan }
 import ../rules/samples { Sample }
 import ../words
-import ./editor
+import ./gesture
+import ./selection
 
 live saved = storage.slot(
   "plan",
@@ -24,7 +25,7 @@ pub live can_redo = @history.can_redo()
 
 // Makes `next` the plan, as one step that can be undone.
 pub fn save(next: Plan) {
-  editor.cancel_drag()
+  gesture.cancel()
   if next == @plan { return }
   @history.record(@plan)
   @saved.set(next)
@@ -33,8 +34,8 @@ pub fn save(next: Plan) {
 // If the house refuses the change, the plan stays as it was and the person is told why.
 pub fn change(make_change: fn(edit Plan) fails Refusal) -> ignorable Bool {
   // The controls show a drag's draft, whose rooms and openings may be numbered differently.
-  if editor.is_dragging {
-    editor.cancel_drag()
+  if gesture.is_dragging {
+    gesture.cancel()
     return false
   }
 
@@ -49,19 +50,19 @@ pub fn change(make_change: fn(edit Plan) fails Refusal) -> ignorable Bool {
 }
 
 pub fn undo_change() {
-  editor.let_go()
+  selection.clear()
   var next = copy @plan
   if @history.undo(edit next) { @saved.set(next) }
 }
 
 pub fn redo_change() {
-  editor.let_go()
+  selection.clear()
   var next = copy @plan
   if @history.redo(edit next) { @saved.set(next) }
 }
 
 // Undo would wipe out the other tab's work, and what's selected may be gone.
 fn follow_other_tab() {
-  editor.let_go()
+  selection.clear()
   @history.clear()
 }

@@ -3,7 +3,7 @@ import ../rules/airflow { airflow }
 import ../rules/parts { Arrangement }
 import ../rules/route { Route }
 import ../rules/survey { Occasion }
-import ./editor
+import ./gesture
 import ./project
 
 var chosen = Occasion { wind: 0, arrangement: :day }
@@ -14,7 +14,7 @@ pub var picked_route: Route? = none
 // Endless movement bothers some people, and runs down a battery.
 pub var is_animated = true
 
-pub live plan = editor.draft else project.plan
+pub live plan = gesture.draft else project.plan
 
 // Undo can take away the wind that was chosen.
 pub live occasion = Occasion { ..@chosen, wind: min(@chosen.wind, @plan.winds.size - 1) }

@@ -3,8 +3,8 @@ import ../drawing/geometry { centre_of, metre, middle_of }
 import ../drawing/labels { Layout, Line }
 import ../rules/grid { Rect, Side }
 import ../rules/house { House, Opening }
-import ../state/editor { Selection }
 import ../state/scene
+import ../state/selection { Selection }
 import ../words
 import ./symbols { ClosedGap, Symbol }
 
@@ -62,16 +62,16 @@ pub view Openings() {
 // passed to the next part by the time that it repeats.
 view Choosable(choice: Selection, label: Str, children: view(), ...g) {
   <g
-    class.selected={choice == editor.selection}
+    class.selected={choice == selection.current}
     role="button"
     tabindex="0"
     aria-label={label}
     on.keydown={
       is_removal = event.key is "Delete" | "Backspace" and not event.repeat
-      if event.key.starts_with("Arrow") or is_removal { editor.select(choice) }
+      if event.key.starts_with("Arrow") or is_removal { selection.choose(choice) }
       if event.key is "Enter" | " " {
         event.prevent_default()
-        editor.select(choice)
+        selection.choose(choice)
         Window.focus("inspector")
       }
     }

@@ -1,6 +1,7 @@
 // The frame round the panel for whatever is selected.
 import icons { Icon }
 import ../state/editor
+import ../state/selection
 
 pub view Inspector(title: Str, detail: Str, removal: Str, children: view()) {
   <section id="inspector" aria-label="Selected" tabindex="-1">
@@ -14,7 +15,7 @@ pub view Inspector(title: Str, detail: Str, removal: Str, children: view()) {
       >
         <Icon name={icons.trash_2}/>
       </button>
-      <button class="small" on.click={editor.let_go()}>"Done"</button>
+      <button class="small" on.click={selection.clear()}>"Done"</button>
     </header>
     children()
   </section>

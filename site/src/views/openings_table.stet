@@ -1,8 +1,8 @@
 // A list of the openings to go through with the family, one by one.
 import fields
 import extra/data_table
-import ../state/editor
 import ../state/scene
+import ../state/selection
 import ../words
 import ./opening_editor { HabitSelect, ScreenSelect }
 
@@ -49,7 +49,7 @@ view Cell(row: OpeningRow, field: Str) {
         class="link"
         aria-label="Show {name}"
         on.click={
-          editor.select(:opening(row.index))
+          selection.choose(:opening(row.index))
           Window.scroll_into_view("stage")
         }
       >

@@ -1,8 +1,10 @@
 // The column beside the plan.
 import widgets/tabs
 import ../rules/remedies { Need }
-import ../state/editor
+import ../state/gesture
 import ../state/help
+import ../state/selection
+import ../state/tools
 import ./ideas { Ideas }
 import ./opening_editor { OpeningEditor }
 import ./room_editor { RoomEditor }
@@ -19,11 +21,11 @@ table Topic | label: Str {
 
 var topic = Topic.ideas
 
-pub live shows_ideas = @topic == :ideas and editor.selection == :nothing
-pub live shows_help = @shows_ideas or editor.selected_room is not none
+pub live shows_ideas = @topic == :ideas and selection.current == :nothing
+pub live shows_help = @shows_ideas or selection.room is not none
 
 pub fn show_ideas() {
-  editor.pick_up(:select)
+  tools.pick_up(:select)
   @topic = :ideas
 }
 
@@ -36,9 +38,9 @@ pub fn ask_for_help(need: Need) {
 
 // During a drag the panel shows the draft, which a second finger mustn't edit.
 pub view Panel() {
-  <aside class="panel" inert={editor.is_dragging}>
+  <aside class="panel" inert={gesture.is_dragging}>
     <Verdict/>
-    match editor.selection {
+    match selection.current {
       :opening(index) => <OpeningEditor key={index} index={index}/>
       :room(index) => <RoomEditor key={index} index={index}/>
       :nothing => <Topics/>

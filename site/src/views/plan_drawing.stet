@@ -1,13 +1,17 @@
-// The drawing of the plan. It hears the pointer for all its layers, and passes it to the editor.
+// The drawing of the plan. It hears the pointer for all its layers, and passes it on to
+// state/gesture.stet.
 import browser
 import ../drawing/aims { Aim }
 import ../drawing/geometry { Frame, Point }
 import ../drawing/grips
 import ../drawing/picking { Pointer }
 import ../state/editor
+import ../state/gesture
 import ../state/help
 import ../state/project
 import ../state/scene
+import ../state/selection
+import ../state/tools
 import ./air_drawing { Gusts, Ribbons }
 import ./house_drawing { Floors, Labels, Openings, Placed, Walls }
 import ./ideas { IdeaMarks }
@@ -18,19 +22,19 @@ import ./typing
 // The frame as it was at the latest press. It holds still during a drag.
 var pressed_frame = Frame.whole_grid()
 
-live frame = if editor.is_dragging {
+live frame = if gesture.is_dragging {
   @pressed_frame
-} else if editor.tool == :rooms {
+} else if tools.in_hand == :rooms {
   Frame.whole_grid()
 } else {
   Frame.fitting(project.plan.house)
 }
 
 // What a press would be on, where the pointer is now.
-live hovered: Aim? = editor.hover.map(point => editor.aim_at(point))
+live hovered: Aim? = gesture.hover.map(point => gesture.aim_at(point))
 
 live can_grab =
-  editor.hover is some(point) and @hovered is some(it) and it.shows_hand(scene.plan.house, point)
+  gesture.hover is some(point) and @hovered is some(it) and it.shows_hand(scene.plan.house, point)
 
 fn pointer_of(event: PointerEvent) -> Pointer {
   Pointer {
@@ -61,7 +65,7 @@ fn hear_presses(drawing: Element) {
 action press(pointer: Pointer, drawing: Element) {
   queue if running
 
-  aim = editor.aim_at(pointer.point)
+  aim = gesture.aim_at(pointer.point)
   @pressed_frame = @frame
   drawing.set_pointer_capture(pointer.id)
 
@@ -69,11 +73,11 @@ action press(pointer: Pointer, drawing: Element) {
   was_typing = typing.is_under_way()
   drawing.focus(prevent_scroll: true, focus_visible: false)
   if was_typing { await next_draw() }
-  editor.press(pointer, aim)
+  gesture.press(pointer, aim)
 }
 
 fn press_key(event: KeyEvent) {
-  if editor.selection == :nothing { return }
+  if selection.current == :nothing { return }
   match event.key {
     "ArrowUp" => editor.nudge(:top)
     "ArrowRight" => editor.nudge(:right)
@@ -90,24 +94,24 @@ pub view PlanDrawing() {
   <svg
     id="plan"
     class.can-grab={@can_grab}
-    class.dragging={editor.is_dragging}
+    class.dragging={gesture.is_dragging}
     viewBox="{@frame.x} {@frame.y} {@frame.width} {@frame.height}"
     role="group"
     aria-label="House plan"
     tabindex="-1"
     on.mount={hear_presses(element)}
-    on.pointermove={editor.move_to(pointer_of(event))}
-    on.pointerup={editor.release(event.id)}
-    on.pointercancel={editor.cancel_drag()}
-    on.pointerleave={editor.leave()}
+    on.pointermove={gesture.move_to(pointer_of(event))}
+    on.pointerup={gesture.release(event.id)}
+    on.pointercancel={gesture.cancel()}
+    on.pointerleave={gesture.leave()}
     // A finger scrolls the page, unless its press has taken hold of something.
-    on.touchstart={if editor.is_dragging { event.prevent_default() }}
+    on.touchstart={if gesture.is_dragging { event.prevent_default() }}
     // The browser would follow a tap with a click, on any panel that has risen under the finger.
     on.touchend={event.prevent_default()}
     on.keydown={press_key(event)}
   >
     <g class="layers" class.paused={not scene.is_animated}>
-      if editor.tool == :rooms {
+      if tools.in_hand == :rooms {
         <path class="grid" d={geometry.grid_path()}/>
       } else {
         <Gusts frame={@frame}/>
@@ -117,9 +121,9 @@ pub view PlanDrawing() {
       <Walls/>
       <Openings/>
       <Labels/>
-      if not editor.is_dragging { <Marks/> }
-      if editor.tool == :rooms and editor.selected_room is some(index) { <Handles room={index}/> }
-      if not editor.is_dragging and @hovered is some(aim) { <Ghost aim={aim}/> }
+      if not gesture.is_dragging { <Marks/> }
+      if tools.in_hand == :rooms and selection.room is some(index) { <Handles room={index}/> }
+      if not gesture.is_dragging and @hovered is some(aim) { <Ghost aim={aim}/> }
     </g>
   </svg>
 }

@@ -3,13 +3,14 @@ import icons { Icon }
 import ../drawing/aims { Tool }
 import ../rules/parts { OpeningKind }
 import ../state/editor
+import ../state/tools
 import ./symbols { Symbol }
 
 pub view Toolbar() {
   <div class="toolbar">
     <p class="hint">
-      {hint(editor.tool)}
-      if editor.tool == :rooms {
+      {hint(tools.in_hand)}
+      if tools.in_hand == :rooms {
         <button class="link" on.click={editor.add_room()}>"Add a room"</button>
       }
     </p>
@@ -34,7 +35,7 @@ pub view Toolbar() {
 }
 
 view ToolButton(tool: Tool, label: Str, children: view()) {
-  <button class="plain tool" aria-pressed={tool == editor.tool} on.click={editor.pick_up(tool)}>
+  <button class="plain tool" aria-pressed={tool == tools.in_hand} on.click={tools.pick_up(tool)}>
     children()
     {label}
   </button>
