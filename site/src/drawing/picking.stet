@@ -10,13 +10,15 @@ const reach = 55.0
 const finger_slip = 15.0
 const mouse_slip = 5.0
 
-// `point` is on the plan, and `pixel` is in the window. A pen counts as a finger.
-pub data Pointer { id: Int, is_finger: Bool, point: Point, pixel: Point }
+// Where a pointer is. `point` is on the plan, and `pixel` is in the window.
+pub data Spot { point: Point, pixel: Point }
 
-// Whether this is the pointer that was pressed at `start`, and has done more than slip.
-pub fn Pointer.has_left(self, start: Pointer) -> Bool {
-  @id == start.id
-    and @pixel.distance_to(start.pixel) > if @is_finger { finger_slip } else { mouse_slip }
+// A pointer that's down, and where it went down. A pen counts as a finger.
+pub data Pointer { id: Int, is_finger: Bool, start: Spot }
+
+// Whether it takes more than a slip to get to this spot.
+pub fn Pointer.has_moved(self, now: Spot) -> Bool {
+  now.pixel.distance_to(@start.pixel) > if @is_finger { finger_slip } else { mouse_slip }
 }
 
 // The frame is drawn as large as fits, in the middle of an element of this size.

@@ -8,6 +8,13 @@ test "a pixel is placed in a frame that doesn't fill its element" {
   expect point_in(frame, at(300.0, 100.0), 400.0, 100.0) == at(500.0, 300.0)
 }
 
+test "a finger may slip 15 pixels and a mouse 5, wherever that is on the plan" {
+  (is_finger, slip) = each((true, 15.0), (false, 5.0))
+  pointer = Pointer { id: 1, is_finger, start: Spot { point: at(0.0, 0.0), pixel: at(40.0, 40.0) } }
+  expect not pointer.has_moved(Spot { point: at(900.0, 0.0), pixel: at(40.0 + slip, 40.0) })
+  expect pointer.has_moved(Spot { point: at(0.0, 0.0), pixel: at(40.0, 39.5 - slip) })
+}
+
 test "a press picks the wall that it's close to" {
   expect wall_at(two_rooms(), at(310.0, 230.0)) == level(3, 2)
   expect wall_at(two_rooms(), at(400.0, 350.0)) is none

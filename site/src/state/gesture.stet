@@ -4,7 +4,7 @@ import widgets/toasts
 import ../drawing/aims { Aim }
 import ../drawing/geometry { Point }
 import ../drawing/grips { Grip }
-import ../drawing/picking { Pointer, RoomWall }
+import ../drawing/picking { Pointer, RoomWall, Spot }
 import ../rules/house { max_rooms }
 import ../rules/parts { OpeningKind }
 import ../rules/plan { Plan }
@@ -43,12 +43,15 @@ pub fn press(pointer: Pointer, aim: Aim) {
   }
 }
 
-pub fn move_to(pointer: Pointer) {
-  @hover = pointer.point
-  if @current is :resting(finger, _) and pointer.has_left(finger) { @current = :idle }
-  if edit @current is :dragging(drag) and pointer.has_left(drag.pointer) { drag.is_pulling = true }
-  if @current is :dragging(drag) and drag.is_pulling and drag.pointer.id == pointer.id {
-    pull(drag, pointer.point)
+pub fn move_to(id: Int, spot: Spot) {
+  @hover = spot.point
+  match edit @current {
+    :resting(finger, _) if finger.id == id and finger.has_moved(spot) => @current = :idle
+    :dragging(drag) if drag.pointer.id == id => {
+      if drag.pointer.has_moved(spot) { drag.is_pulling = true }
+      if drag.is_pulling { pull(edit drag, spot.point) }
+    }
+    else => {}
   }
 }
 
@@ -117,11 +120,11 @@ fn grab(pointer: Pointer, grip: Grip, start: Plan) {
 }
 
 // Over a place that's refused, the draft stays where it last fitted.
-fn pull(drag: Drag, point: Point) {
+fn pull(edit drag: Drag, point: Point) {
   house = (drag.grip.pull(drag.start.house, point) catch _ { none }) else return
   if house == drag.draft.house { return }
   if drag.grip is :new_room(_) { selection.follow_press(:room(house.rooms.size - 1)) }
-  @current = :dragging(Drag { ..drag, draft: Plan { ..drag.draft, house } })
+  drag.draft.house = house
 }
 
 fn finish(drag: Drag) {

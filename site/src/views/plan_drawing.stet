@@ -4,7 +4,7 @@ import browser
 import ../drawing/aims { Aim }
 import ../drawing/geometry { Frame, Point }
 import ../drawing/grips
-import ../drawing/picking { Pointer }
+import ../drawing/picking { Pointer, Spot }
 import ../state/editor
 import ../state/gesture
 import ../state/help
@@ -36,13 +36,15 @@ live hovered: Aim? = gesture.hover.map(point => gesture.aim_at(point))
 live can_grab =
   gesture.hover is some(point) and @hovered is some(it) and it.shows_hand(scene.plan.house, point)
 
-fn pointer_of(event: PointerEvent) -> Pointer {
-  Pointer {
-    id: event.id,
-    is_finger: event.touch or event.pen,
-    point: picking.point_in(@frame, Point { x: event.x, y: event.y }, event.width, event.height),
-    pixel: Point { x: event.client_x, y: event.client_y },
-  }
+// `within` is measured from the top left of the drawing, which has this size.
+fn spot_at(pixel: Point, within: Point, width: F64, height: F64) -> Spot {
+  Spot { point: picking.point_in(@frame, within, width, height), pixel }
+}
+
+fn hear_move(event: PointerEvent) {
+  (pixel, within) =
+    (Point { x: event.client_x, y: event.client_y }, Point { x: event.x, y: event.y })
+  gesture.move_to(event.id, spot_at(pixel, within, event.width, event.height))
 }
 
 // Stet saves what's being typed before it runs an `on.pointerdown`, which would then see a plan
@@ -56,16 +58,16 @@ fn hear_presses(drawing: Element) {
     // The browser also sends the plan a finger that's just beside it, where the page has to scroll.
     is_inside = 0.0 <= within.x <= box.width and 0.0 <= within.y <= box.height
     if event.button != 0 or not is_inside { return }
-    point = picking.point_in(@frame, within, box.width, box.height)
+    start = spot_at(pixel, within, box.width, box.height)
     is_finger = event.pointer_type != "mouse"
-    press(Pointer { id: event.pointer_id, is_finger, point, pixel }, drawing)
+    press(Pointer { id: event.pointer_id, is_finger, start }, drawing)
   })
 }
 
 action press(pointer: Pointer, drawing: Element) {
   queue if running
 
-  aim = gesture.aim_at(pointer.point)
+  aim = gesture.aim_at(pointer.start.point)
   @pressed_frame = @frame
   drawing.set_pointer_capture(pointer.id)
 
@@ -100,7 +102,7 @@ pub view PlanDrawing() {
     aria-label="House plan"
     tabindex="-1"
     on.mount={hear_presses(element)}
-    on.pointermove={gesture.move_to(pointer_of(event))}
+    on.pointermove={hear_move(event)}
     on.pointerup={gesture.release(event.id)}
     on.pointercancel={gesture.cancel()}
     on.pointerleave={gesture.leave()}
