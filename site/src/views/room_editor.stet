@@ -29,6 +29,7 @@ fn resize(index: Size, width: Int, depth: Int) {
   }
 }
 
+// Its fields need no `typing.put_back`, since Escape closes the panel and drops what's typed in it.
 pub view RoomEditor(index: Size) {
   room = scene.plan.house.rooms[index]
 

@@ -25,7 +25,9 @@ fn pressed_while_typing(event: Event) -> Element? {
   target.closest("button, label")
 }
 
-// For Escape in a field that stays on the page. The browser then has no change to report.
+// For Escape in a field that stays on the page, so that the browser has no change to report when it
+// loses the focus. A field in a part's panel needn't call this. Escape is also the shortcut that
+// closes the panel (state/commands.stet), and the field goes with it before it reports a change.
 pub fn put_back(saved: Str) {
   if field() is some(it) { it.value = saved }
 }
