@@ -24,8 +24,8 @@ import ./views/typing
 // Only the controls that ask about a habit or a private wall can change one. Nor can any other
 // handler get round that by taking something out and putting it back, or by building a new house.
 claim never uses House.set_habit except [opening_editor.choose_habit]
-claim never uses House.mark_private except [room_editor.choose_privacy, gesture.toggle_private]
-claim never uses House.unmark_private except [gesture.toggle_private]
+claim never uses House.set_private except [room_editor.choose_privacy, gesture.toggle_private]
+claim never uses House.unmark_both_sides except [gesture.toggle_private]
 claim never uses House.remove_opening except [editor.remove_selected]
 claim never uses House.remove_room except [editor.remove_selected]
 claim never uses House.empty except [Sample.plan]

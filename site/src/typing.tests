@@ -154,7 +154,7 @@ test "after a size is typed, each tool acts on what was pressed, even if that ha
       ("High vent", (17.0, 7.5), (17.0, 7.5))
     }
     2 => {
-      expected.house.mark_private(4, :right, true)
+      expected.house.set_private(4, :right, true)
       ("Private wall", (17.0, 7.5), (17.0, 7.5))
     }
     3 => ("Rooms", (17.0, 11.0), (17.0, 11.0))

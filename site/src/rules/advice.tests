@@ -15,8 +15,8 @@ test "a vent beside the shut bedroom door is the best idea" {
 
 test "with that wall private, the ideas are louvres in other walls" {
   var house = two_rooms()
-  house.mark_private(0, :right, true)
-  house.mark_private(0, :top, true)
+  house.set_private(0, :right, true)
+  house.set_private(0, :top, true)
 
   // The bedroom's come first, since it matters more at night.
   expect changes(plan_of(house)) == [level(7, 2), level(7, 5), level(3, 5)].map(edge => {
@@ -40,7 +40,7 @@ test "an idea is refused once its wall has been marked private, or filled" {
   once = with_change(plan, change) else panic("it should fit")
   expect with_change(once, change) is none
 
-  plan.house.mark_private(1, :left, true)
+  plan.house.set_private(1, :left, true)
   expect with_change(plan, change) is none
 }
 

@@ -23,7 +23,7 @@ test "a window isn't swapped if it's kept shut, private, indoors or facing a clo
   expect swaps(house) == [:swap(1)]
   match each("shut", "private", "indoors", "gap") {
     "shut" => house.set_habit(1, :kept_shut)
-    "private" => house.mark_private(0, :right, true)
+    "private" => house.set_private(0, :right, true)
     "indoors" => house.add_room(room(:hall, 5, 5, 6, 6))
     else => for hall in houses.halls_round_window(house) { house.add_room(hall) }
   }
@@ -36,7 +36,7 @@ test "several openings may go in one wall, but not in one place or in a private 
   louvres = [6, 7].map(x => Alteration.add(Opening { edge: level(x, 2), kind: :louvres }))
   expect altered(plan, louvres)?.house.openings.size == 5
   expect altered(plan, [louvres[0], louvres[0]]) is none
-  plan.house.mark_private(1, :top, true)
+  plan.house.set_private(1, :top, true)
   expect altered(plan, [:swap(2), louvres[0]]) is none
 }
 

@@ -17,13 +17,14 @@ pub data Opening {
   kind: OpeningKind,
   screen: Screen = :bare,
   habit: Habit = :left_open,
-  // A shared wall doesn't show whose opening this is, so that's noted before a room is added or
-  // moved. Read it by `House.owner_of`.
-  noted_owner: Side? = none,
+  // A shared wall doesn't show whose opening this is. So before a room is added or moved, the side
+  // of its own room that it's in is noted. Read it by `House.owner_side_of`.
+  noted_owner_side: Side? = none,
   has_grille: Bool = false,
 } where kind == :door or not has_grille
 
-pub Opening is Json
+// Saved plans and files have this field under a shorter name.
+pub Opening is Json { noted_owner_side as "noted_owner" }
 
 // Somewhere that air can be. A room is known by its place in the house's list.
 pub type Space = outside | room(Size)
@@ -50,11 +51,11 @@ pub type House { pub readonly rooms: List<Room> = [], pub readonly openings: Lis
   claim every method except [set_habit, remove_opening, remove_room] {
     keeps_habits(old self, self)
   }
-  claim every method except [mark_private, unmark_private, remove_room] {
+  claim every method except [set_private, unmark_both_sides, remove_room] {
     keeps_private_walls(old self, self)
   }
   // A private wall stays private while it stands, unless it's unmarked or its room takes it along.
-  claim every method except [mark_private, unmark_private, place_room] {
+  claim every method except [set_private, unmark_both_sides, place_room] {
     every edge: Edge {
       if (old self).is_private(edge) and is_wall(@rooms, edge) { @is_private(edge) }
     }

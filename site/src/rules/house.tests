@@ -87,7 +87,14 @@ test "a house that was saved before owners were noted still opens" {
     + `"private_sides":[]}],"openings":[{"edge":{"x":1,"y":0,"is_upright":true},"kind":"vent",`
     + `"screen":"fly","habit":"kept_shut"}]}`
   house = json.try_decode<House>(saved) else panic("it should open")
-  expect house.owner_of(house.openings[0]) == :right and house.openings[0].habit == :kept_shut
+  expect house.owner_side_of(house.openings[0]) == :right and house.openings[0].habit == :kept_shut
+}
+
+test "a noted side is saved under the key that older plans have" {
+  var house = two_rooms()
+  house.add_room(room(:hall, 9, 2, 10, 5))
+  saved = json.encode(house)
+  expect saved.contains(`"noted_owner":"right"`) and json.try_decode<House>(saved) == house
 }
 
 test "when a shrinking wall would bring two openings together, it's refused" {
@@ -146,7 +153,7 @@ test "a saved house may have a grille in a door, and in nothing else" {
 
 test "a shared wall is private if either room has marked it" {
   var house = two_rooms()
-  house.mark_private(1, :left, true)
+  house.set_private(1, :left, true)
   expect house.walls().filter(edge => house.is_private(edge))
     == [upright(6, 2), upright(6, 3), upright(6, 4)]
 }

@@ -63,7 +63,7 @@ test "the kitchen's remedy reaches into other rooms" {
 
 test "a set that the living room would pay for gives way to a larger one" {
   var plan = Sample.three_bedroom.plan()
-  plan.house.mark_private(bedroom_3, :left, true)
+  plan.house.set_private(bedroom_3, :left, true)
   west = "Louvres: Kitchen, west wall"
   expect answer(plan, kitchen) == Answer {
     changes: [west, west, "Louvres: Laundry, south wall"],
@@ -88,7 +88,7 @@ test "some rooms can't be helped" {
     expect best_remedy(plan, need) is none
   }
 
-  plan.house.mark_private(hall, :top, true)
+  plan.house.set_private(hall, :top, true)
   expect best_remedy(plan, at_night(bedroom_1)) is none
 }
 
@@ -127,7 +127,7 @@ test "a window that's kept shut is left alone" {
 
 test "with the windward wall private it takes three louvres, each in the middle of a side wall" {
   var plan = faint_wind_plan()
-  plan.house.mark_private(0, :left, true)
+  plan.house.set_private(0, :left, true)
   found = answer(plan, 0)
   expect found.changes.size == 3 and found.figures == [11]
   expect found.changes.all(
@@ -215,7 +215,7 @@ fn expect_best_remedies(plan: Plan) {
 fn with_few_choices(take plan: Plan, seed: u64) -> Plan {
   var rng = random.new(seed)
   while alterations.choices(plan).size > 16 {
-    plan.house.mark_private(rng.below(plan.house.rooms.size), Side.all[rng.below(4)], true)
+    plan.house.set_private(rng.below(plan.house.rooms.size), Side.all[rng.below(4)], true)
   }
 
   plan

@@ -102,8 +102,8 @@ fn choices(tab: BrowserTab) -> (List<List<Side>>, List<Habit>) {
 
 test "private walls and habits last through every other change to a room" {
   var house = houses.two_rooms()
-  house.mark_private(0, :top, true)
-  for side in [Side.left, :bottom] { house.mark_private(1, side, true) }
+  house.set_private(0, :top, true)
+  for side in [Side.left, :bottom] { house.set_private(1, side, true) }
   for index, habit in [Habit.night_only, :day_only, :kept_shut] { house.set_habit(index, habit) }
   tab = open_with(houses.plan_of(house))
   said = choices(tab)
@@ -242,7 +242,7 @@ test "a neighbour's whole side takes over a private mark, and keeps its openings
 
 test "the notice names each neighbour that takes over a mark, and there's none if nobody does" {
   var plan = Sample.three_bedroom.plan()
-  plan.house.mark_private(5, :top, true)
+  plan.house.set_private(5, :top, true)
   plan.turn_by(90)
   tab = open_with(plan)
   tab.press_in("Room: Kitchen", "delete")

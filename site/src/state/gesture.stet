@@ -92,9 +92,9 @@ fn toggle_private(wall: RoomWall) {
   project.change(it => {
     edge = wall.edge_in(it.house)
     if it.house.is_private(edge) {
-      it.house.unmark_private(edge)
+      it.house.unmark_both_sides(edge)
     } else {
-      it.house.mark_private(wall.room, wall.side, true)
+      it.house.set_private(wall.room, wall.side, true)
     }
   })
 }

@@ -23,7 +23,7 @@ test "each opening is drawn along its wall, facing indoors, in a gap" {
 
 test "a private wall's mark runs just inside that wall" {
   var house = houses.two_rooms()
-  for side in Side.all { house.mark_private(1, side, true) }
+  for side in Side.all { house.set_private(1, side, true) }
   tab = open_with(houses.plan_of(house))
   for line in ["M600 215H900", "M885 200V500", "M600 485H900", "M615 200V500"] {
     expect tab.count(css(`.private-wall[d="` + line + `"]`)) == 1

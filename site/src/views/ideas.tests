@@ -87,7 +87,7 @@ test "a double click on Try it makes one change" {
 test "an idea that takes air from a room says so" {
   // In this lighter wind, louvres in the living room let air out before it reaches the bedroom.
   var house = houses.two_rooms()
-  for side in [Side.top, :bottom, :left] { house.mark_private(1, side, true) }
+  for side in [Side.top, :bottom, :left] { house.set_private(1, side, true) }
   tab = open_with(Plan { ..houses.plan_of(house), winds: [Wind { ..houses.westerly(), speed: 6 }] })
   expect titles(tab)[0] == "Screened louvres: Living room, north wall"
   expect tab.texts(css(".idea:first-child .loss")) == ["But Bedroom by day: 31 → 24"]
@@ -95,7 +95,7 @@ test "an idea that takes air from a room says so" {
 
 test "a loss in a light wind isn't hidden by a gale" {
   var house = houses.two_rooms()
-  for side in [Side.top, :bottom, :left] { house.mark_private(1, side, true) }
+  for side in [Side.top, :bottom, :left] { house.set_private(1, side, true) }
   light = Wind { ..houses.westerly(), name: "Light", speed: 6 }
   gale = Wind { ..houses.westerly(), name: "Gale", speed: 50, by_day: :now_and_then }
   tab = open_with(Plan { ..houses.plan_of(house), winds: [gale, light] })

@@ -17,7 +17,7 @@ fn describe(index: Size, name: Str, kind: RoomKind) {
 }
 
 fn choose_privacy(index: Size, side: Side, is_private: Bool) {
-  project.change(it => it.house.mark_private(index, side, is_private))
+  project.change(it => it.house.set_private(index, side, is_private))
 }
 
 fn resize(index: Size, width: Int, depth: Int) {

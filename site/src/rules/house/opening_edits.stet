@@ -19,14 +19,14 @@ pub fn House.move_opening(edit self, index: Size, edge: Edge) {
   claim if fails or edge == before.edge {
     identical(self, old self)
   } else {
-    only_opening_is(old self, self, index, Opening { ..before, edge, noted_owner: none })
+    only_opening_is(old self, self, index, Opening { ..before, edge, noted_owner_side: none })
   }
 
   if edge == @openings[index].edge { return }
   if not is_wall(@rooms, edge) { fail Refusal.no_wall }
   if @opening_at(edge) is not none { fail Refusal.taken }
   @openings[index].edge = edge
-  @openings[index].noted_owner = none
+  @openings[index].noted_owner_side = none
 }
 
 // A door that becomes another kind loses its grille.

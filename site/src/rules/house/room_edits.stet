@@ -7,12 +7,13 @@ pub fn House.add_room(edit self, room: Room) {
   claim @rooms == if succeeds { old @rooms + [room] } else { old @rooms }
   claim if fails { identical(self, old self) }
   claim if succeeds {
-    @openings == (old @openings).map(it => Opening { ..it, noted_owner: (old self).owner_of(it) })
+    @openings
+      == (old @openings).map(it => Opening { ..it, noted_owner_side: (old self).owner_side_of(it) })
   }
 
   if @rooms.size == max_rooms { fail Refusal.too_many_rooms }
   if @rooms.any(other => other.rect.overlaps(room.rect)) { fail Refusal.overlap }
-  @openings = @openings.map(it => Opening { ..it, noted_owner: @owner_of(it) })
+  @openings = @openings.map(it => Opening { ..it, noted_owner_side: @owner_side_of(it) })
   @rooms.push(room)
 }
 
@@ -52,10 +53,10 @@ pub fn House.place_room(edit self, index: Size, rect: Rect) {
 
 // What becomes of an opening when the room at `from` is moved to `to`.
 fn House.carried(self, opening: Opening, from: Rect, to: Rect) -> Opening {
-  owner = @owner_of(opening)
-  goes_along = owner is none or owner == from.side_of(opening.edge)
+  owner_side = @owner_side_of(opening)
+  goes_along = owner_side is none or owner_side == from.side_of(opening.edge)
   edge = if goes_along { from.carry(opening.edge, to) } else { opening.edge }
-  Opening { ..opening, edge, noted_owner: owner }
+  Opening { ..opening, edge, noted_owner_side: owner_side }
 }
 
 pub fn House.describe_room(edit self, index: Size, name: Str, kind: RoomKind) {
@@ -67,7 +68,8 @@ pub fn House.describe_room(edit self, index: Size, name: Str, kind: RoomKind) {
   @rooms[index].kind = kind
 }
 
-pub fn House.mark_private(edit self, index: Size, side: Side, is_private: Bool) {
+// Marks or unmarks one side of one room. A neighbour's mark on the same wall stays.
+pub fn House.set_private(edit self, index: Size, side: Side, is_private: Bool) {
   require index < @rooms.size
   claim every other: Side {
     @rooms[index].private_sides.has(other)
@@ -86,13 +88,13 @@ pub fn House.mark_private(edit self, index: Size, side: Side, is_private: Bool) 
 }
 
 // Takes the mark off the wall at this edge, for the rooms on both sides of it.
-pub fn House.unmark_private(edit self, edge: Edge) {
+pub fn House.unmark_both_sides(edit self, edge: Edge) {
   claim @rooms.size == old @rooms.size
   claim every i, room in old @rooms { is_unmarked(room, @rooms[i], edge) }
   claim identical(@openings, old @openings)
 
   for index in 0..@rooms.size {
-    if @rooms[index].rect.side_of(edge) is some(side) { @mark_private(index, side, false) }
+    if @rooms[index].rect.side_of(edge) is some(side) { @set_private(index, side, false) }
   }
 }
 

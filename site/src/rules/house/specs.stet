@@ -34,7 +34,11 @@ pub spec fn are_carried(before: House, after: House, index: Size) -> Bool {
   (from, to) = (before.rooms[index].rect, after.rooms[index].rect)
   if from == to { return after.openings == before.openings }
   after.openings == before.openings.map(it => {
-    Opening { ..it, edge: destination(before, it, from, to), noted_owner: before.owner_of(it) }
+    Opening {
+      ..it,
+      edge: destination(before, it, from, to),
+      noted_owner_side: before.owner_side_of(it),
+    }
   })
 }
 
@@ -53,7 +57,7 @@ spec fn destination(house: House, opening: Opening, from: Rect, to: Rect) -> Edg
 
 // The opening has an owner, and it isn't the room at `rect`.
 spec fn belongs_elsewhere(house: House, opening: Opening, rect: Rect) -> Bool {
-  house.owner_of(opening) is some(side) and rect.side_of(opening.edge) != some(side)
+  house.owner_side_of(opening) is some(side) and rect.side_of(opening.edge) != some(side)
 }
 
 // The room has lost any mark on the side that the edge is in, and nothing else.

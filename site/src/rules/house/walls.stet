@@ -55,8 +55,8 @@ pub fn House.is_wall_of(self, kind: RoomKind, edge: Edge) -> Bool {
 
 // Whose opening it is, as the side of that room that it's in. It's none if it was put in a shared
 // wall, where it belongs to both rooms.
-pub fn House.owner_of(self, opening: Opening) -> Side? {
-  if @facing(opening.edge) is some(side) { side } else { opening.noted_owner }
+pub fn House.owner_side_of(self, opening: Opening) -> Side? {
+  if @facing(opening.edge) is some(side) { side } else { opening.noted_owner_side }
 }
 
 // A shared wall is private if either of its rooms has marked it.
