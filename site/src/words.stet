@@ -2,9 +2,11 @@
 import unicode
 import ./rules/alterations { Alteration }
 import ./rules/effects { Effect }
+import ./rules/gaps { courtyard_from }
 import ./rules/grid { Edge }
 import ./rules/house { House, Opening, Refusal, Space }
 import ./rules/parts { Arrangement }
+import ./rules/passages { passage, passage_to_tell }
 import ./rules/plan { Plan }
 import ./rules/wind { Wind }
 
@@ -67,6 +69,35 @@ pub fn heading(house: House, arrangement: Arrangement) -> Text {
   has_exception = arrangement == :night
     and house.openings.any(it => house.is_bedroom_door(it) and house.is_open(it, :night))
   "{arrangement.heading}{if has_exception { " except outside security doors" } else { "" }}"
+}
+
+// What an opening's panel says, when it carries this many litres a second.
+pub fn air_through(house: House, opening: Opening, arrangement: Arrangement, amount: Int) -> Text {
+  flow = if amount == 0 { "no air" } else { "{litres(amount)} a second" }
+  match passage_to_tell(house, opening, arrangement) {
+    :open if amount == 0 => "It's open, but no air goes through it in this wind."
+    :open => "It carries {flow} in this wind."
+    :grille => "It's shut {arrangement.phrase}, and its grille carries {flow} in this wind."
+    :shut_for_now => "It's shut {arrangement.phrase}, so it carries nothing."
+    :kept_shut if opening.has_grille => "It's kept shut, so it carries nothing, even with a grille."
+    :kept_shut => "It's kept shut, so it carries nothing."
+    :closed_gap => "It opens into a closed gap, so it carries nothing. Rooms enclose the gap, and it's under {courtyard_from} m²."
+  }
+}
+
+// What a room's panel says, when no air goes through it.
+pub fn why_still(house: House, room: Size, arrangement: Arrangement) -> Text {
+  found = house.openings
+    .filter(it => house.rooms[room].rect.side_of(it.edge) is not none)
+    .map(it => passage(house, it, arrangement))
+
+  match found.count(it => it.lets_air_by) {
+    0 | 1 if found.has(:closed_gap) =>
+      "An opening into a closed gap carries nothing. A breeze needs a way in and a way out."
+    0 => "Nothing is open, so no air can get in."
+    1 => "Only one thing is open. A breeze needs a way in and a way out."
+    else => "This wind has no way to push air in at one opening and out at another."
+  }
 }
 
 pub fn stuffy_sentence(house: House, stuffy: [Size]) -> Text {

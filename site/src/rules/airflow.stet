@@ -3,6 +3,7 @@ import ./gaps { is_beside_closed_gap }
 import ./house { House, Opening, Space, only_opening_is }
 import ./network { End, Gap }
 import ./parts { Arrangement, OpeningKind }
+import ./passages { passage }
 import ./plan { Plan }
 import ./route { Airflow, Crossing, Route }
 import ./wind { Wind }
@@ -195,11 +196,12 @@ fn open_crossings(house: House, arrangement: Arrangement) -> List<Crossing> {
   claim every crossing in result { is_passable(house, arrangement, crossing) }
   claim every index: Size {
     result.count(it => it.opening == index)
-      == if index < house.openings.size and lets_air_by(house, house.openings[index], arrangement) {
-        1
-      } else {
-        0
-      }
+      == if index < house.openings.size
+          and passage(house, house.openings[index], arrangement).lets_air_by {
+            1
+          } else {
+            0
+          }
   }
 
   claim result
@@ -215,15 +217,11 @@ fn open_crossings(house: House, arrangement: Arrangement) -> List<Crossing> {
   crossings
 }
 
-fn lets_air_by(house: House, opening: Opening, arrangement: Arrangement) -> Bool {
-  house.is_way_through(opening, arrangement) and not is_beside_closed_gap(house.rooms, opening.edge)
-}
-
 // It's none if no air can get by.
 fn crossing_at(house: House, arrangement: Arrangement, index: Size) -> Crossing? {
   opening = house.openings[index]
   (from, to) = house.spaces_beside(opening.edge)
-  if lets_air_by(house, opening, arrangement) {
+  if passage(house, opening, arrangement).lets_air_by {
     Crossing { opening: index, from, to }
   } else {
     none

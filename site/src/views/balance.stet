@@ -1,5 +1,4 @@
 // A room's result, with the air that comes in and goes out by each of its openings.
-import ../rules/gaps { is_beside_closed_gap }
 import ../rules/route { Crossing }
 import ../state/scene
 import ../words
@@ -13,7 +12,7 @@ pub view Balance(room: Size) {
       if reading.litres > 0 {
         "The breeze replaces its air {reading.changes.with_noun("time", "times")} an hour. Each second:"
       } else {
-        {why_still(room)}
+        {words.why_still(scene.plan.house, room, scene.arrangement)}
       }
     </p>
     if reading.litres > 0 {
@@ -23,24 +22,6 @@ pub view Balance(room: Size) {
       </div>
     }
   </div>
-}
-
-fn why_still(room: Size) -> Text {
-  house = scene.plan.house
-  rect = house.rooms[room].rect
-  ways = house.openings.filter(
-    it => rect.side_of(it.edge) is not none and house.is_way_through(it, scene.arrangement)
-  )
-  blocked = ways.count(it => is_beside_closed_gap(house.rooms, it.edge))
-  if blocked > 0 and ways.size - blocked < 2 {
-    return "An opening into a closed gap carries nothing. A breeze needs a way in and a way out."
-  }
-
-  match ways.size {
-    0 => "Nothing is open, so no air can get in."
-    1 => "Only one thing is open. A breeze needs a way in and a way out."
-    else => "This wind has no way to push air in at one opening and out at another."
-  }
 }
 
 view Flows(room: Size, is_inward: Bool, total: Int) {

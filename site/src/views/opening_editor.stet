@@ -1,5 +1,4 @@
 // The panel for the selected opening.
-import ../rules/gaps { courtyard_from, is_beside_closed_gap }
 import ../rules/house { Opening }
 import ../rules/parts { Habit, OpeningKind, Screen }
 import ../state/project
@@ -27,7 +26,9 @@ pub view OpeningEditor(index: Size) {
     detail={words.wall_name(scene.plan, opening.edge)}
     removal="Remove this opening"
   >
-    <p id="opening-air" class="alert">{air_through(index, opening)}</p>
+    <p id="opening-air" class="alert">
+      {words.air_through(scene.plan.house, opening, scene.arrangement, scene.air.through(index))}
+    </p>
     <fieldset class="pairs">
       <legend>"What do people really do with it?"</legend>
       for habit in Habit.all {
@@ -67,24 +68,6 @@ pub view OpeningEditor(index: Size) {
       </label>
     }
   </Inspector>
-}
-
-fn air_through(index: Size, opening: Opening) -> Text {
-  litres = scene.air.through(index)
-  if is_beside_closed_gap(scene.plan.house.rooms, opening.edge) {
-    "It opens into a closed gap, so it carries nothing. Rooms enclose the gap, and it's under {courtyard_from} m²."
-  } else if opening.habit == :kept_shut {
-    "It's kept shut, so it carries nothing{if opening.has_grille { ", even with a grille" } else { "" }}."
-  } else if scene.plan.house.uses_grille(opening, scene.arrangement) {
-    amount = if litres == 0 { "no air" } else { "{words.litres(litres)} a second" }
-    "It's shut {scene.arrangement.phrase}, and its grille carries {amount} in this wind."
-  } else if not scene.plan.house.is_open(opening, scene.arrangement) {
-    "It's shut {scene.arrangement.phrase}, so it carries nothing."
-  } else if litres == 0 {
-    "It's open, but no air goes through it in this wind."
-  } else {
-    "It carries {words.litres(litres)} a second in this wind."
-  }
 }
 
 pub view ScreenSelect(index: Size, opening: Opening, ...select) {

@@ -42,7 +42,3 @@ pub fn House.is_open(self, opening: Opening, arrangement: Arrangement) -> Bool {
 pub fn House.uses_grille(self, opening: Opening, arrangement: Arrangement) -> Bool {
   opening.has_grille and opening.habit != :kept_shut and not @is_open(opening, arrangement)
 }
-
-pub fn House.is_way_through(self, opening: Opening, arrangement: Arrangement) -> Bool {
-  @is_open(opening, arrangement) or @uses_grille(opening, arrangement)
-}
