@@ -1,8 +1,8 @@
 // Finds the extra opening, or the turn of the house, that would help most, by trying each of them.
 import ./airflow
 import ./gaps { is_beside_closed_gap }
-import ./grid { Edge }
-import ./house { House, Opening, Space }
+import ./house { House, Opening }
+import ./offers { Job, Wall, job_at, wall_of }
 import ./plan { Plan, Turn }
 import ./survey { Score, survey }
 
@@ -65,32 +65,16 @@ spec fn is_as_good(plan: Plan, idea: Idea?, change: Change) -> Bool {
 }
 
 // What may be suggested. This is worded apart from the search, so that a slip there can't hide.
-pub spec fn is_on_offer(plan: Plan, change: Change) -> Bool {
+spec fn is_on_offer(plan: Plan, change: Change) -> Bool {
   match change {
     :turn_to(turn) => turn != plan.turn and (turn - plan.turn) % 15 == 0
-    :add(opening) => {
-      edge = opening.edge
-      sides = plan.house.spaces_beside(edge)
-      suits_wall = if sides.0 == :outside or sides.1 == :outside {
-        opening == Opening { edge, kind: :louvres, screen: :security }
-      } else {
-        opening == Opening { edge, kind: :vent } and not plan.house.is_wall_of(:bathroom, edge)
-      }
-
-      suits_wall
-        and not is_beside_closed_gap(plan.house.rooms, edge)
-        and plan.house.is_blank(edge)
-        and spares_private_walls(plan.house, change)
-    }
+    :add(opening) => offers.is_on_offer(plan, opening)
   }
 }
 
-// The change puts no opening in any side that any room has marked private.
-pub spec fn spares_private_walls(house: House, change: Change) -> Bool {
-  :add(opening) = change else return true
-  every room in house.rooms {
-    every side in room.private_sides { room.rect.side_of(opening.edge) != some(side) }
-  }
+// The change puts no opening in a private wall.
+spec fn spares_private_walls(house: House, change: Change) -> Bool {
+  if change is :add(opening) { offers.spares_private_walls(house, opening) }
 }
 
 // The plan with the change made. It's none if the change no longer fits, as when its wall has been
@@ -223,19 +207,32 @@ fn best_openings(plan: Plan) -> List<Idea> {
   best
 }
 
-// A stretch of wall that has the same things on each side of it all along.
-pub data Wall { spaces: (Space, Space), is_upright: Bool }
+// Of the places that do one job, only the one that's nearest the middle is tried.
+fn candidates(plan: Plan) -> List<Opening> {
+  claim every opening in result { is_on_offer(plan, :add(opening)) }
+  claim every opening: Opening {
+    if is_on_offer(plan, :add(opening)) {
+      any it in result { job_at(plan, it.edge) == job_at(plan, opening.edge) }
+    }
+  }
 
-fn wall_of(house: House, edge: Edge) -> Wall {
-  Wall { spaces: house.spaces_beside(edge), is_upright: edge.is_upright }
-}
+  var found = List<Opening>(), seen = Set<Job>()
+  openings = offers.openings_on_offer(plan)
+  for at, opening in openings {
+    invariant every job in seen {
+      any it in found { job_at(plan, it.edge) == job }
+    }
 
-// Two places in one wall do the same job if each wind presses on them alike.
-pub data Job { wall: Wall, pressures: List<u64> }
+    invariant every done in openings[..at] { seen.has(job_at(plan, done.edge)) }
 
-pub fn job_at(plan: Plan, edge: Edge) -> Job {
-  pressures = plan.winds.map(wind => (plan.pressure_at(edge, wind.from) else 0.0).bits())
-  Job { wall: wall_of(plan.house, edge), pressures }
+    job = job_at(plan, opening.edge)
+    if not seen.has(job) {
+      seen.add(job)
+      found.push(opening)
+    }
+  }
+
+  found
 }
 
 // This is why the search may skip the other places that do a job.
@@ -254,79 +251,4 @@ proof fn same_job_same_score(plan: Plan, first: Opening, second: Opening) {
       survey.alike_plans_survey_alike(one, other)
     }
   }
-}
-
-// Of the places that do one job, only the one that's nearest the middle is tried.
-fn candidates(plan: Plan) -> List<Opening> {
-  claim every opening in result { is_on_offer(plan, :add(opening)) }
-  claim every opening: Opening {
-    if is_on_offer(plan, :add(opening)) {
-      any it in result { job_at(plan, it.edge) == job_at(plan, opening.edge) }
-    }
-  }
-
-  var found = List<Opening>(), seen = Set<Job>()
-  edges = plan.house.walls().sorted_by(edge => distance_from_middle(plan.house, edge))
-  for at, edge in edges {
-    invariant every job in seen {
-      any it in found { job_at(plan, it.edge) == job }
-    }
-
-    invariant every done in edges[..at] {
-      opening_for(plan.house, done) is none or seen.has(job_at(plan, done))
-    }
-
-    opening = opening_for(plan.house, edge) else continue
-    job = job_at(plan, edge)
-    if not seen.has(job) {
-      seen.add(job)
-      found.push(opening)
-    }
-  }
-
-  prove every opening: Opening {
-    if is_on_offer(plan, :add(opening)) {
-      edges.has(opening.edge)
-        and opening_for(plan.house, opening.edge) is not none
-        and seen.has(job_at(plan, opening.edge))
-    }
-  }
-
-  found
-}
-
-// Every opening that's on offer, with those nearest the middles of their walls first.
-pub fn openings_on_offer(plan: Plan) -> List<Opening> {
-  claim every opening: Opening { result.has(opening) == is_on_offer(plan, :add(opening)) }
-
-  edges = plan.house.walls().sorted_by(edge => distance_from_middle(plan.house, edge))
-  prove every opening: Opening {
-    if is_on_offer(plan, :add(opening)) {
-      edges.has(opening.edge) and opening_for(plan.house, opening.edge) == some(opening)
-    }
-  }
-
-  edges.filter_map(edge => opening_for(plan.house, edge))
-}
-
-// An outside wall is offered louvres, with a security screen so that they can stay open at night.
-// An inside wall is offered a high vent, unless it's a bathroom's. A closed gap's is neither.
-fn opening_for(house: House, edge: Edge) -> Opening? {
-  if not house.is_blank(edge) or house.is_private(edge) { return none }
-  if is_beside_closed_gap(house.rooms, edge) { return none }
-  if house.facing(edge) is not none { return Opening { edge, kind: :louvres, screen: :security } }
-  if house.is_wall_of(:bathroom, edge) { return none }
-  Opening { edge, kind: :vent }
-}
-
-// In half metres, along the wall, added up for the rooms that share it.
-pub fn distance_from_middle(house: House, edge: Edge) -> Int {
-  house.rooms.filter(room => room.rect.side_of(edge) is not none).sum(room => {
-    rect = room.rect
-    if edge.is_upright {
-      (2 * edge.y + 1 - rect.top - rect.bottom).abs()
-    } else {
-      (2 * edge.x + 1 - rect.left - rect.right).abs()
-    }
-  })
 }

@@ -1,8 +1,8 @@
 // The changes that may be asked of a house that's already built, to help one of its rooms.
-import ./advice
 import ./gaps { is_beside_closed_gap }
 import ./grid { Edge }
 import ./house { House, Opening, keeps_habits }
+import ./offers
 import ./plan { Plan }
 
 // A swap gives louvres to the window at that place in the house's list.
@@ -18,14 +18,14 @@ pub fn Alteration.edge(self, house: House) -> Edge {
 // What may be asked. This is worded apart from the search, so that a slip there can't hide.
 pub spec fn is_on_offer(plan: Plan, alteration: Alteration) -> Bool {
   match alteration {
-    :add(opening) => advice.is_on_offer(plan, :add(opening))
+    :add(opening) => offers.is_on_offer(plan, opening)
     :swap(index) => {
       window = plan.house.openings.get(index) else return false
       sides = plan.house.spaces_beside(window.edge)
       window.kind == :window
         and window.habit != :kept_shut
         and (sides.0 == :outside or sides.1 == :outside)
-        and advice.spares_private_walls(plan.house, :add(window))
+        and offers.spares_private_walls(plan.house, window)
         and not is_beside_closed_gap(plan.house.rooms, window.edge)
     }
   }
@@ -51,7 +51,7 @@ pub fn choices(plan: Plan) -> List<Alteration> {
     if can_swap(house, index) { found.push(:swap(index)) }
   }
 
-  found + advice.openings_on_offer(plan).map(opening => Alteration.add(opening))
+  found + offers.openings_on_offer(plan).map(opening => Alteration.add(opening))
 }
 
 fn can_swap(house: House, index: Size) -> Bool {
@@ -112,6 +112,6 @@ pub spec fn respects_the_family(before: House, after: House) -> Bool {
       after.openings[i] == it or (it.habit != :kept_shut and not before.is_private(it.edge))
     })
     and every i, it in after.openings {
-      before.openings.get(i) == some(it) or advice.spares_private_walls(before, :add(it))
+      before.openings.get(i) == some(it) or offers.spares_private_walls(before, it)
     }
 }

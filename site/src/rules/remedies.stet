@@ -1,6 +1,6 @@
 // Finds the few changes that would best get one room out of being stuffy, by trying each set.
-import ./advice
 import ./alterations { Alteration, altered, are_on_offer, respects_the_family }
+import ./offers
 import ./parts { Arrangement }
 import ./plan { Plan }
 import ./sets { Sets, goes_on_from, have_same_roles, is_in_order }
@@ -334,6 +334,6 @@ fn work_of(set: [Alteration]) -> (Size, Size) { (set.size, set.count(it => it is
 
 fn Remedy.distance_from_middles(self, plan: Plan) -> Int {
   @alterations.sum(it => {
-    if it is :add(opening) { advice.distance_from_middle(plan.house, opening.edge) } else { 0 }
+    if it is :add(opening) { offers.distance_from_middle(plan.house, opening.edge) } else { 0 }
   })
 }

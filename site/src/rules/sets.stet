@@ -1,9 +1,9 @@
 // The sets of alterations that are worth trying. Of those that differ only by where along a wall an
 // opening does its job, there's just one.
-import ./advice { Job }
 import ./airflow
 import ./alterations { Alteration, are_made, are_on_offer, is_on_offer, new_openings }
 import ./house { Opening, Space }
+import ./offers { Job }
 import ./plan { Plan }
 
 // Two alterations with one role move the air alike.
@@ -12,7 +12,7 @@ type Role = swap(Size) | add(Job)
 fn role_of(plan: Plan, alteration: Alteration) -> Role {
   match alteration {
     :swap(index) => :swap(index)
-    :add(opening) => :add(advice.job_at(plan, opening.edge))
+    :add(opening) => :add(offers.job_at(plan, opening.edge))
   }
 }
 
@@ -204,7 +204,7 @@ proof fn same_roles_add_alike(plan: Plan, set: [Alteration], twin: [Alteration])
 }
 
 spec fn do_same_job(plan: Plan, one: Opening, other: Opening) -> Bool {
-  advice.is_on_offer(plan, :add(one))
-    and advice.is_on_offer(plan, :add(other))
-    and advice.job_at(plan, one.edge) == advice.job_at(plan, other.edge)
+  offers.is_on_offer(plan, one)
+    and offers.is_on_offer(plan, other)
+    and offers.job_at(plan, one.edge) == offers.job_at(plan, other.edge)
 }
