@@ -25,19 +25,19 @@ The proofs are about the calculation, and about each edit to a house by itself. 
 |-|-|
 | The air entering each room equals the air leaving it, to the litre. Each flow is a sum over unbroken routes from outside to outside. | `always_balances` in route.stet |
 | An opening that's kept shut carries nothing, even with a grille. One that's shut for the day or the night carries nothing then, unless it has a grille. A bedroom door counts as shut at night, unless it's an outside door with a security screen. Air only crosses a wall by an open opening or a grille. | `airflow` in airflow.stet |
-| No air passes, and no idea goes, into a closed gap. That's any patch of ground under 9 m² that rooms enclose. | `airflow` in airflow.stet, `ideas` in advice.stet, and `is_beside_closed_gap` in gaps.stet |
+| No air passes, and no idea goes, into a closed gap. That's any patch of ground under 9 m² that rooms enclose. | `airflow` in airflow.stet, `ideas` in idea_search.stet, and `is_beside_closed_gap` in gaps.stet |
 | Each opening that those two rules don't block is in the calculation, once. One with no grille counts as its kind's usual size, less its screen. | `streams` and `gap_for` in airflow.stet |
 | A grille makes no difference at a time when its door is open, or to a door that's kept shut. While its door is shut for the day or the night, the air moves just as it would with a high vent in that place, with the door's screen. | `idle_grille_changes_nothing` and `grille_works_as_vent` in airflow.stet |
-| Only a door has a grille. Setting or clearing one changes nothing else in the house. It stays with its door when that or its room is moved, and is dropped when the door becomes another kind. No idea and no room's help adds or removes one. | `Opening` and `House`'s methods in house.stet, `ideas` and `with_change` in advice.stet, `best_remedy`, and `altered` in alterations.stet |
+| Only a door has a grille. Setting or clearing one changes nothing else in the house. It stays with its door when that or its room is moved, and is dropped when the door becomes another kind. No idea and no room's help adds or removes one. | `Opening` and `House`'s methods in house.stet, `ideas` and `with_change` in idea_search.stet, `best_help`, and `altered` in help_alterations.stet |
 | Moving an opening, or changing its kind or screen, keeps its habit: when people leave it open. Moving, resizing or renaming a room keeps each room's private marks, and every opening with its habit, kind and screen. A move or a new size that fits the grid is refused only when rooms would overlap or two openings would meet. Where along its wall each opening lands, and so whether two meet, is only tested. | `House` and its methods in house.stet, and `Grip.pull` in ../drawing/grips.stet |
 | Moving or resizing a room leaves behind any opening that's found to be another room's own. Finding its owner is only tested. A door that's put in a shared wall belongs to both rooms, and goes with the one that's moved. | `place_room` in house.stet |
 | Setting a habit or a private wall changes nothing else. Removing an opening leaves the rest as they were. Removing a room takes only the openings that are left with no wall. | `House`'s methods |
 | After a room is removed, every metre of wall that was private and still stands is private. Only the neighbours' sides that touched its private sides gain a mark. | `House` and `remove_room` in house.stet |
-| No suggestion adds an opening to a wall that the room on either side has marked private. *Try it* refuses one that would, accepts any other that fits, and changes nothing else. | `ideas` and `with_change` in advice.stet |
-| The first idea is the best by the page's score, of the changes that ideas may offer: screened louvres or a high vent in any allowed metre of wall, or any turn in steps of 15°. If one of those would add a point, there is an idea. Each idea gives the score that it promises, though it may make some room stuffy. | `ideas` in advice.stet |
-| A room's help makes no room stuffy, by day or at night, in any wind that blows then. It brings its own room out of stuffy in at least one such wind. | `best_remedy` in remedies.stet |
-| A room's help is one to three of the changes listed under *Help this room*. Making them changes no habit, no mark, nothing in a private wall and nothing that's kept shut, and gives just the results that were promised. | `best_remedy`, and `altered` in alterations.stet |
-| Of all the sets of changes that keep those two rules, a room's help gives it the most time out of stuffy. Ties go to the fewest changes, then the fewest new openings, and then the highest score. If any set would do, there is an answer. Each set is tried in one order only, though another order could tip a result's rounding. | `best_remedy`, and `is_in_order` in sets.stet |
+| No suggestion adds an opening to a wall that the room on either side has marked private. *Try it* refuses one that would, accepts any other that fits, and changes nothing else. | `ideas` and `with_change` in idea_search.stet |
+| The first idea is the best by the page's score, of the changes that ideas may offer: screened louvres or a high vent in any allowed metre of wall, or any turn in steps of 15°. If one of those would add a point, there is an idea. Each idea gives the score that it promises, though it may make some room stuffy. | `ideas` in idea_search.stet |
+| A room's help makes no room stuffy, by day or at night, in any wind that blows then. It brings its own room out of stuffy in at least one such wind. | `best_help` in help_search.stet |
+| A room's help is one to three of the changes listed under *Help this room*. Making them changes no habit, no mark, nothing in a private wall and nothing that's kept shut, and gives just the results that were promised. | `best_help`, and `altered` in help_alterations.stet |
+| Of all the sets of changes that keep those two rules, a room's help gives it the most time out of stuffy. Ties go to the fewest changes, then the fewest new openings, and then the highest score. If any set would do, there is an answer. Each set is tried in one order only, though another order could tip a result's rounding. | `best_help`, and `is_in_order` in help_sets.stet |
 | Every room has exactly one result for each wind and door arrangement. Its litres are the air that enters that room, and its air changes an hour follow from those and the room's size. | `survey` in survey.stet |
 | The rooms that are found to have no door are just those with no door or open doorway in their walls. | `doorless_rooms` in house.stet |
 | Rooms never overlap, and each opening has a metre of wall to itself. | `House` in house.stet |

@@ -1,9 +1,9 @@
 // What the page calls things.
 import unicode
-import ./rules/alterations { Alteration }
 import ./rules/effects { Effect }
 import ./rules/gaps { courtyard_from }
 import ./rules/grid { Edge }
+import ./rules/help_alterations { Alteration }
 import ./rules/house { House, Opening, Refusal, Space }
 import ./rules/parts { Arrangement }
 import ./rules/passages { passage, passage_to_tell }

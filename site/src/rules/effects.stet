@@ -1,5 +1,5 @@
 // What a change would mean for the people in each room.
-import ./advice { Change }
+import ./idea_search { Change }
 import ./plan { Plan }
 import ./survey { Occasion, comfort, survey }
 
@@ -10,7 +10,7 @@ pub data Effect { room: Size, occasion: Occasion, before: Int, after: Int, worth
 // The greatest gain, the next that's for another room or time, and the greatest loss, if there are
 // such. Winds aren't averaged, since a gale would hide what happens in a light breeze.
 pub fn main_effects(plan: Plan, change: Change) -> List<Effect> {
-  next = advice.with_change(plan, change) else return []
+  next = idea_search.with_change(plan, change) else return []
   felt = effects(plan, next).sorted_by(effect => -effect.worth)
   var chosen = List<Effect>()
   for effect in felt {

@@ -28,8 +28,8 @@ test "an idea names the greatest gain and the greatest loss in any wind that blo
   set_time_limit(120s)
   plan = rambling_plan(seed, rooms)
   now = survey(plan)
-  for idea in advice.ideas(plan) {
-    next = advice.with_change(plan, idea.change) else panic("an idea fits its plan")
+  for idea in idea_search.ideas(plan) {
+    next = idea_search.with_change(plan, idea.change) else panic("an idea fits its plan")
     then = survey(next)
 
     // What each result adds to the score, or takes from it.

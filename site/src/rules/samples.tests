@@ -1,4 +1,4 @@
-import ./advice
+import ./idea_search
 import ./survey { survey }
 
 // Each room's air changes an hour, for each wind by day and then at night.
@@ -11,7 +11,7 @@ fn figures(sample: Sample) -> List<Text> {
 }
 
 fn idea_scores(sample: Sample) -> List<Int> {
-  advice.ideas(sample.plan()).map(it => it.score.hundredths)
+  idea_search.ideas(sample.plan()).map(it => it.score.hundredths)
 }
 
 test "the three-bedroom house gets the results that it always has" {

@@ -2,13 +2,13 @@
 // it. It isn't saved.
 import worker
 import widgets/toasts
-import ../rules/alterations { altered }
+import ../rules/help_alterations { altered }
+import ../rules/help_search { Help, Need, best_help }
 import ../rules/plan { Plan }
-import ../rules/remedies { Need, Remedy, best_remedy }
 import ./project
 import ./selection
 
-pub type Answer = looking | nothing | found(Remedy)
+pub type Answer = looking | nothing | found(Help)
 
 pub data Inquiry { plan: Plan, need: Need, answer: Answer }
 
@@ -23,7 +23,7 @@ pub live current: Inquiry? = if @latest is some(it)
   none
 }
 
-pub live remedy: Remedy? = if @current?.answer is some(:found(it)) { it } else { none }
+pub live found: Help? = if @current?.answer is some(:found(it)) { it } else { none }
 
 // An answer that's gone doesn't come back after an Undo, or when its room is chosen again.
 task forget {
@@ -53,7 +53,7 @@ action search(need: Need) {
 }
 
 fn answer_to(plan: Plan, need: Need) -> Answer {
-  if best_remedy(plan, need) is some(it) { :found(it) } else { :nothing }
+  if best_help(plan, need) is some(it) { :found(it) } else { :nothing }
 }
 
 pub fn close() {
@@ -63,7 +63,7 @@ pub fn close() {
 
 // `plan` is the one that the answer was for. The press may since have saved a name, or a size,
 // after which the answer's promises don't hold.
-pub fn adopt(plan: Plan, found: Remedy) {
+pub fn adopt(plan: Plan, answer: Help) {
   if plan.unnamed() != project.plan.unnamed() {
     toasts.show(
       "That help was for the plan as it was, so it wasn't tried. Ask again.",
@@ -72,5 +72,5 @@ pub fn adopt(plan: Plan, found: Remedy) {
     return
   }
 
-  if altered(project.plan, found.alterations) is some(next) { project.save(next) }
+  if altered(project.plan, answer.alterations) is some(next) { project.save(next) }
 }

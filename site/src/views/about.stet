@@ -1,6 +1,6 @@
 // How the figures are worked out, and what they leave out.
 import widgets/shortcuts
-import ../rules/advice
+import ../rules/idea_search
 import ../rules/parts { OpeningKind }
 import ../state/commands
 
@@ -24,7 +24,7 @@ pub view About() {
         "The score is 100 when every room is breezy in every wind that blows. Common winds count most, "
         "and so do bedrooms at night and living rooms by day. For ideas, the page tries screened louvres "
         "in the outside walls, a vent in the inside walls except a bathroom's, and a turn of every "
-        "{advice.turn_step}°."
+        "{idea_search.turn_step}°."
       </p>
     </section>
     <section>

@@ -1,20 +1,20 @@
 // What would help most, as a list beside the plan and as numbered marks on it.
 import ../drawing/geometry { middle_of }
-import ../rules/advice { Change }
+import ../rules/idea_search { Change }
+import ../state/ideas { ExplainedIdea }
 import ../state/project
 import ../state/scene
-import ../state/suggestions { Suggestion }
 import ../words
 
 pub view Ideas() {
-  <div id="ideas" tabindex="-1" aria-busy={suggestions.current is none}>
-    match suggestions.current {
+  <div id="ideas" tabindex="-1" aria-busy={ideas.current is none}>
+    match ideas.current {
       none => <p class="muted">"Trying every wall and every turn…"</p>
       some([]) => <p class="empty">{why_nothing()}</p>
       some(found) => {
         <ol>
-          for index, suggestion in found key index {
-            <Card number={index + 1} suggestion={suggestion}/>
+          for index, explained in found key index {
+            <Card number={index + 1} explained={explained}/>
           }
         </ol>
         <small>"Figures are air changes an hour."</small>
@@ -34,8 +34,8 @@ fn why_nothing() -> Str {
 }
 
 // The second half of a double click would land on the next idea, so it's ignored.
-view Card(number: Int, suggestion: Suggestion) {
-  change = suggestion.idea.change
+view Card(number: Int, explained: ExplainedIdea) {
+  change = explained.idea.change
   title = title_of(change)
 
   <li class="idea">
@@ -43,7 +43,7 @@ view Card(number: Int, suggestion: Suggestion) {
     <div>
       <h3>{title}</h3>
       <ul>
-        for index, effect in suggestion.effects key index {
+        for index, effect in explained.effects key index {
           <li class.loss={effect.worth < 0}>
             <Comparison
               label={words.effect_label(project.plan, effect)}
@@ -59,11 +59,11 @@ view Card(number: Int, suggestion: Suggestion) {
         class="small"
         class.primary={number == 1}
         aria-label="Try it: {title}"
-        on.click={if event.click_count < 2 { suggestions.adopt(change) }}
+        on.click={if event.click_count < 2 { ideas.adopt(change) }}
       >
         "Try it"
       </button>
-      <small class="new-score">"Score {suggestion.idea.score.points()}"</small>
+      <small class="new-score">"Score {explained.idea.score.points()}"</small>
     </div>
   </li>
 }
@@ -83,10 +83,10 @@ fn title_of(change: Change) -> Text {
 }
 
 pub view IdeaMarks() {
-  found = suggestions.current else return
+  found = ideas.current else return
 
-  for index, suggestion in found key index {
-    :add(opening) = suggestion.idea.change else continue
+  for index, explained in found key index {
+    :add(opening) = explained.idea.change else continue
     middle = middle_of(opening.edge)
     <g class="idea-mark" transform="translate({middle.x} {middle.y})" aria-hidden="true">
       <circle r="27"/>

@@ -3,8 +3,8 @@ import ../helpers {
   idea_scores, open_sample, open_turned_sample, open_two_rooms, open_with, open_with_narrow_hall,
   press_at, results, saved_plan, score,
 }
-import ../rules/advice
 import ../rules/grid { Side }
+import ../rules/idea_search
 import ../rules/plan { Plan }
 import ../rules/samples { Sample }
 import ../rules/testing/generators
@@ -122,12 +122,12 @@ test "each of the breezeway house's ideas names a room that gains" {
 test "the ideas on the page are for the whole plan, with all its winds" {
   set_time_limit(120s)
   plan = generators.largest_plan()
-  expected = advice.ideas(plan)
+  expected = idea_search.ideas(plan)
   tab = open_with(plan)
   expect titles(tab).size == expected.size
   expect tab.texts(css(".new-score")) == expected.map(idea => "Score {idea.score.points()}")
   tab.click(css(".idea:first-child button"))
-  expect saved_plan(tab) == advice.with_change(plan, expected[0].change)
+  expect saved_plan(tab) == idea_search.with_change(plan, expected[0].change)
 }
 
 test "a wall stays private when the room that marked it is removed" {

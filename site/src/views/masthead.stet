@@ -4,9 +4,9 @@ import uploads
 import widgets/menus
 import ../rules/samples { Sample }
 import ../state/files
+import ../state/ideas
 import ../state/printer { Printer }
 import ../state/project
-import ../state/suggestions
 import ./panel
 import ./typing
 
@@ -15,7 +15,7 @@ action print_report() {
 
   // The panel says that it's still looking, and may be closed again during the wait.
   panel.show_ideas()
-  await until suggestions.current is not none
+  await until ideas.current is not none
   panel.show_ideas()
   await next_draw()
   Printer.print()

@@ -1,6 +1,6 @@
 // The column beside the plan.
 import widgets/tabs
-import ../rules/remedies { Need }
+import ../rules/help_search { Need }
 import ../state/gesture
 import ../state/help
 import ../state/selection

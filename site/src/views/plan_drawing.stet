@@ -16,7 +16,7 @@ import ./air_drawing { Gusts, Ribbons }
 import ./house_drawing { Floors, Labels, Openings, Placed, Walls }
 import ./ideas { IdeaMarks }
 import ./panel
-import ./room_help { RemedyMarks }
+import ./room_help { HelpMarks }
 import ./typing
 
 // The frame as it was at the latest press. It holds still during a drag.
@@ -132,8 +132,8 @@ pub view PlanDrawing() {
 
 // These match what the panel lists.
 view Marks() {
-  if panel.shows_help and help.remedy is some(remedy) {
-    <RemedyMarks house={project.plan.house} remedy={remedy}/>
+  if panel.shows_help and help.found is some(found) {
+    <HelpMarks house={project.plan.house} found={found}/>
   } else if panel.shows_ideas {
     <IdeaMarks/>
   }

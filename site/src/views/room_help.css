@@ -34,8 +34,8 @@ ul b, ul .loss { color: light-dark(#93280c, #ffbfa1) }
   font-weight: 700;
 }
 
-.remedy-mark circle { fill: var(--idea); stroke: #2b2005; stroke-width: 4 }
-.remedy-mark text { fill: #2b2005; font-size: 32px; font-weight: 700; text-anchor: middle; dominant-baseline: central }
+.help-mark circle { fill: var(--idea); stroke: #2b2005; stroke-width: 4 }
+.help-mark text { fill: #2b2005; font-size: 32px; font-weight: 700; text-anchor: middle; dominant-baseline: central }
 
 @media print {
   #help { break-inside: avoid }

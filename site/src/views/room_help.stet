@@ -2,12 +2,12 @@
 import browser
 import icons { Icon }
 import ../drawing/geometry { middle_of }
-import ../rules/alterations { altered }
 import ../rules/effects { greatest_loss }
+import ../rules/help_alterations { altered }
+import ../rules/help_search { Help, Need }
 import ../rules/house { House }
 import ../rules/parts { Arrangement }
 import ../rules/plan { Plan }
-import ../rules/remedies { Need, Remedy }
 import ../rules/survey { stuffy_below, survey }
 import ../state/help
 import ../state/scene
@@ -67,17 +67,17 @@ pub view RoomHelp() {
         "No three changes would do it without making another room stuffy, or touching what's private "
         "or kept shut."
       </p>
-      :found(remedy) => <Found plan={plan} need={need} remedy={remedy}/>
+      :found(found) => <Found plan={plan} need={need} found={found}/>
     }
   </section>
 }
 
-view Found(plan: Plan, need: Need, remedy: Remedy) {
+view Found(plan: Plan, need: Need, found: Help) {
   live now = survey(plan)
-  live loss = altered(plan, remedy.alterations).map(next => greatest_loss(plan, next)) else none
+  live loss = altered(plan, found.alterations).map(next => greatest_loss(plan, next)) else none
 
   <ol>
-    for index, alteration in remedy.alterations key index {
+    for index, alteration in found.alterations key index {
       <li>
         <span class="letter" aria-hidden="true">{letters[index]}</span>
         <span class="change">{words.instruction(plan, alteration)}</span>
@@ -86,7 +86,7 @@ view Found(plan: Plan, need: Need, remedy: Remedy) {
   </ol>
   <small>"Its air changes an hour, now and after:"</small>
   <ul>
-    for after in need.readings(plan, remedy.after) key after.occasion.wind {
+    for after in need.readings(plan, found.after) key after.occasion.wind {
       before = @now.reading(after.occasion, after.room)
       <li class="figure">
         <Comparison
@@ -108,15 +108,15 @@ view Found(plan: Plan, need: Need, remedy: Remedy) {
     }
   </ul>
   <footer>
-    <b id="help-score">"Score {remedy.after.score(plan).points()}"</b>
-    <button class="small primary" on.click={help.adopt(plan, remedy)}>"Try these"</button>
+    <b id="help-score">"Score {found.after.score(plan).points()}"</b>
+    <button class="small primary" on.click={help.adopt(plan, found)}>"Try these"</button>
   </footer>
 }
 
-pub view RemedyMarks(house: House, remedy: Remedy) {
-  for index, alteration in remedy.alterations key index {
+pub view HelpMarks(house: House, found: Help) {
+  for index, alteration in found.alterations key index {
     middle = middle_of(alteration.edge(house))
-    <g class="remedy-mark" transform="translate({middle.x} {middle.y})" aria-hidden="true">
+    <g class="help-mark" transform="translate({middle.x} {middle.y})" aria-hidden="true">
       <circle r="27"/>
       <text>{letters[index]}</text>
     </g>

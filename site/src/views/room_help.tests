@@ -159,7 +159,7 @@ test "a change to the plan, another room, Stop or Close ends it for good" {
 }
 
 fn mark_at(tab: BrowserTab, x: Int, y: Int) -> List<Text> {
-  tab.texts(css(`.remedy-mark[transform="translate(` + "{x} {y}" + `)"]`))
+  tab.texts(css(`.help-mark[transform="translate(` + "{x} {y}" + `)"]`))
 }
 
 test "the answer's marks replace the ideas' until it's closed, even after Done" {
@@ -168,14 +168,14 @@ test "the answer's marks replace the ideas' until it's closed, even after Done" 
   ideas = tab.texts(css(".idea"))
   tab.click("Routes")
   ask_for_help(tab, "Kitchen")
-  expect tab.texts(css("#help .letter")) == ["A", "B"] and tab.count(css(".remedy-mark")) == 2
+  expect tab.texts(css("#help .letter")) == ["A", "B"] and tab.count(css(".help-mark")) == 2
   expect mark_at(tab, 550, 1100) == ["A"] and mark_at(tab, 1400, 650) == ["B"]
 
   tab.click("Done")
   expect tab.is_visible("Help for Kitchen at night") and tab.texts(css(".idea")) == ideas
-  expect tab.count(css(".remedy-mark")) == 2 and tab.count(css(".idea-mark")) == 0
+  expect tab.count(css(".help-mark")) == 2 and tab.count(css(".idea-mark")) == 0
   tab.click("Close")
-  expect tab.count(css(".remedy-mark")) == 0 and tab.count(css(".idea-mark")) == 3
+  expect tab.count(css(".help-mark")) == 0 and tab.count(css(".idea-mark")) == 3
 }
 
 test "a swap and two vents are lettered alike in the list and on the plan, and own up to a loss" {
@@ -208,13 +208,13 @@ test "the answer is printed with the plan, and goes when a wall is marked privat
   tab.click("Print")
   expect becomes_true(10s, () => Printer.print.calls.size == 1)
   tab.set_printing(true)
-  expect for_bedroom_1.all(line => tab.is_visible(line)) and tab.is_visible(css(".remedy-mark"))
+  expect for_bedroom_1.all(line => tab.is_visible(line)) and tab.is_visible(css(".help-mark"))
   expect tab.count(css(".idea")) == 4 and not tab.is_visible("Try these")
 
   tab.set_printing(false)
   tab.click("Private wall")
   press_at(tab, 3.0, 9.5)
-  expect tab.count(css("#help, .remedy-mark")) == 0
+  expect tab.count(css("#help, .help-mark")) == 0
 }
 
 test "the second half of a double click doesn't land on what takes the answer's place" {

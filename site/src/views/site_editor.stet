@@ -1,7 +1,7 @@
 // The chosen wind, the turn of the house and how sheltered it is.
 import icons { Icon }
 import ../drawing/geometry { Frame }
-import ../rules/advice { turn_step }
+import ../rules/idea_search { turn_step }
 import ../rules/plan { max_winds }
 import ../rules/wind { Compass, Frequency, Shelter, Wind }
 import ../state/project

@@ -1,7 +1,7 @@
 // The slow models that several files' tests compare with. They're written from README.md's words,
 // and apart from the code that they check, so that a slip there can't hide.
-import ../alterations { Alteration }
 import ../grid { Edge }
+import ../help_alterations { Alteration }
 import ../house { House, Opening, Room }
 import ../plan { Plan }
 import ./houses { level, upright }

@@ -1,7 +1,7 @@
-// The sets of alterations that are worth trying. Of those that differ only by where along a wall an
-// opening does its job, there's just one.
+// The sets of alterations that are worth trying for a room's help. Of those that differ only by
+// where along a wall an opening does its job, there's just one.
 import ./airflow
-import ./alterations { Alteration, are_made, are_on_offer, is_on_offer, new_openings }
+import ./help_alterations { Alteration, are_made, are_on_offer, is_on_offer, new_openings }
 import ./house { Opening, Space }
 import ./offers { Job }
 import ./plan { Plan }
@@ -58,7 +58,7 @@ pub type Sets { pub readonly plan: Plan, groups: List<Group> }
 pub fn Sets.new(plan: Plan) -> Sets {
   claim identical(result.plan, plan)
 
-  choices = alterations.choices(plan)
+  choices = help_alterations.choices(plan)
   roles = Set.of(choices.map(it => role_of(plan, it))).keys()
   groups =
     roles.map(role => Group { role, members: choices.filter(it => role_of(plan, it) == role) })

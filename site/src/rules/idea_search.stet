@@ -1,4 +1,6 @@
-// Finds the extra opening, or the turn of the house, that would help most, by trying each of them.
+// An idea is one change for the whole house: the extra opening, or the turn, that would raise its
+// score most. This finds them by trying each. state/ideas.stet runs it, and views/ideas.stet shows
+// them.
 import ./airflow
 import ./gaps { is_beside_closed_gap }
 import ./house { House, Opening }

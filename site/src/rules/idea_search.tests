@@ -1,9 +1,9 @@
+import ./grid
 import ./house { Room, Space }
 import ./testing/generators { RoomCount, Sketch, rambling_plan }
 import ./testing/houses { level, plan_of, room, two_rooms, upright, westerly }
 import ./testing/models
 import ./wind { Compass, Wind }
-import ./grid
 
 fn changes(plan: Plan) -> List<Change> { ideas(plan).map(idea => idea.change) }
 

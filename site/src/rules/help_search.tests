@@ -25,7 +25,7 @@ data Answer { changes: List<Text>, figures: List<Int>, score: Int }
 
 // What comes of making the best set's changes for this room at night.
 fn answer(plan: Plan, room: Size) -> Answer {
-  found = best_remedy(plan, at_night(room)) else panic("there should be a remedy")
+  found = best_help(plan, at_night(room)) else panic("there should be an answer")
   next = altered(plan, found.alterations) else panic("it should fit")
   expect found.after == survey(next)
   expect plan.house.openings.all(it => it.habit != :kept_shut or next.house.openings.has(it))
@@ -53,7 +53,7 @@ test "one vent airs Bedroom 1 in two of its three winds" {
     == Answer { changes: ["High vent: Bedroom 1 to Hall"], figures: [11, 0, 15], score: 44 }
 }
 
-test "the kitchen's remedy reaches into other rooms" {
+test "the kitchen's help reaches into other rooms" {
   plan = Sample.three_bedroom.plan()
   expect figures(plan, at_night(kitchen)) == [38, 0, 52]
   found = answer(plan, kitchen)
@@ -85,18 +85,18 @@ test "some rooms can't be helped" {
     at_night(living_room),
   ] {
     expect not need.stuffy_occasions(plan, survey(plan)).is_empty()
-    expect best_remedy(plan, need) is none
+    expect best_help(plan, need) is none
   }
 
   plan.house.set_private(hall, :top, true)
-  expect best_remedy(plan, at_night(bedroom_1)) is none
+  expect best_help(plan, at_night(bedroom_1)) is none
 }
 
 test "a wind that never blows by day is no reason for help by day" {
   plan = Sample.three_bedroom.plan()
   need = Need { room: living_room, arrangement: :day }
   expect survey(plan).reading(Occasion { wind: 1, arrangement: :day }, living_room).changes == 6
-  expect need.stuffy_occasions(plan, survey(plan)).is_empty() and best_remedy(plan, need) is none
+  expect need.stuffy_occasions(plan, survey(plan)).is_empty() and best_help(plan, need) is none
 }
 
 test "more time out of stuffy comes before fewer changes" {
@@ -133,8 +133,7 @@ test "with the windward wall private it takes three louvres, each in the middle 
   expect found.changes.all(
     it => it is "Louvres: Bedroom, north wall" | "Louvres: Bedroom, south wall"
   )
-  expect best_remedy(plan, at_night(0))?.alterations.all(it => it.edge(plan.house).x is 3 | 4)
-    == true
+  expect best_help(plan, at_night(0))?.alterations.all(it => it.edge(plan.house).x is 3 | 4) == true
 }
 
 test "a room with no openings gets a way in and a way out" {
@@ -185,7 +184,7 @@ fn ranks(plan: Plan, now: Survey, set: [Alteration]) -> Map<Need, Rank> {
 }
 
 // Tries every one, two and three places in the house, and compares the best for each room and time.
-fn expect_best_remedies(plan: Plan) {
+fn expect_best_help(plan: Plan) {
   (now, choices) = (survey(plan), models.every_alteration(plan))
   var best = Map<Need, Rank>()
   for i, first in choices {
@@ -203,7 +202,7 @@ fn expect_best_remedies(plan: Plan) {
   for room in 0..plan.house.rooms.size {
     for arrangement in Arrangement.all {
       need = Need { room, arrangement }
-      found = best_remedy(plan, need)?.alterations else []
+      found = best_help(plan, need)?.alterations else []
       expect found.size <= 3 and found.all(it => choices.has(it))
       expect ranks(plan, now, found).get(need) == best.get(need)
       expect found.is_empty() == not best.has(need)
@@ -214,7 +213,7 @@ fn expect_best_remedies(plan: Plan) {
 // Marks walls private until there are few enough places left to try every three of them.
 fn with_few_choices(take plan: Plan, seed: u64) -> Plan {
   var rng = random.new(seed)
-  while alterations.choices(plan).size > 16 {
+  while help_alterations.choices(plan).size > 16 {
     plan.house.set_private(rng.below(plan.house.rooms.size), Side.all[rng.below(4)], true)
   }
 
@@ -226,7 +225,7 @@ test "no three places do better, in houses with wings and several winds" (
   rooms: RoomCount,
 ) {
   set_time_limit(120s)
-  expect_best_remedies(with_few_choices(generators.rambling_plan(seed, rooms), seed))
+  expect_best_help(with_few_choices(generators.rambling_plan(seed, rooms), seed))
 }
 
 test "no three places do better, in houses with a window in every wall" (
@@ -238,10 +237,10 @@ test "no three places do better, in houses with a window in every wall" (
 
   // In a light wind, a swap is often just enough.
   winds = plan.winds.map(wind => Wind { ..wind, speed: wind.speed % 8 })
-  expect_best_remedies(with_few_choices(Plan { ..plan, winds }, seed))
+  expect_best_help(with_few_choices(Plan { ..plan, winds }, seed))
 }
 
 test "no three places do better in the samples" {
   set_time_limit(120s)
-  expect_best_remedies(each(Sample.three_bedroom, :breezeway).plan())
+  expect_best_help(each(Sample.three_bedroom, :breezeway).plan())
 }

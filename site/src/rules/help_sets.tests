@@ -21,7 +21,7 @@ test "each set comes once, and none asks more of a wall or a window than it has"
   plan = plan_of(lone_bedroom(2, 2))
   found = all_sets(plan)
   expect found.size == 47 and Set.of(found).size == 47
-  expect found.all(set => alterations.altered(plan, set) is not none)
+  expect found.all(set => help_alterations.altered(plan, set) is not none)
   expect found.map(set => set.size).is_sorted()
 }
 

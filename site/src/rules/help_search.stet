@@ -1,9 +1,10 @@
-// Finds the few changes that would best get one room out of being stuffy, by trying each set.
-import ./alterations { Alteration, altered, are_on_offer, respects_the_family }
+// A room's help is the few alterations that would best get that one room out of being stuffy. This
+// finds it by trying each set. state/help.stet runs it, and views/room_help.stet shows it.
+import ./help_alterations { Alteration, altered, are_on_offer, respects_the_family }
+import ./help_sets { Sets, goes_on_from, have_same_roles, is_in_order }
 import ./offers
 import ./parts { Arrangement }
 import ./plan { Plan }
-import ./sets { Sets, goes_on_from, have_same_roles, is_in_order }
 import ./survey { Occasion, Reading, Survey, stuffy_below, survey }
 
 // A room that wants air, by day or at night.
@@ -36,24 +37,24 @@ fn time_in(plan: Plan, occasion: Occasion) -> Int {
 
 // `after` has the results once the alterations are made, and `time_gained` adds up the winds in
 // which the room then comes out of being stuffy.
-pub data Remedy { alterations: List<Alteration>, after: Survey, time_gained: Int }
+pub data Help { alterations: List<Alteration>, after: Survey, time_gained: Int }
 
 // It's none if no allowed set would help.
-pub fn best_remedy(plan: Plan, need: Need) -> Remedy? {
+pub fn best_help(plan: Plan, need: Need) -> Help? {
   require need.room < plan.house.rooms.size
   spec before = survey(plan)
 
   // It's allowed, it spares what the family said, and it gives the results that it promises.
-  claim if result is some(remedy) {
-    is_allowed(plan, remedy.alterations)
-      and altered(plan, remedy.alterations) is some(next)
+  claim if result is some(help) {
+    is_allowed(plan, help.alterations)
+      and altered(plan, help.alterations) is some(next)
       and respects_the_family(plan.house, next.house)
-      and remedy.after == survey(next)
+      and help.after == survey(next)
   }
 
   // It makes no room stuffy, and brings this one out in at least one wind.
-  claim if result is some(remedy) {
-    no_room_pays(plan, before, remedy.after) and time_gained(plan, need, before, remedy.after) > 0
+  claim if result is some(help) {
+    no_room_pays(plan, before, help.after) and time_gained(plan, need, before, help.after) > 0
   }
 
   // No allowed set beats it, and there's one if any set would do.
@@ -67,7 +68,7 @@ pub fn best_remedy(plan: Plan, need: Need) -> Remedy? {
   search = Search { plan, need, now, stuffy: need.stuffy_occasions(plan, now) }
   sets = Sets(plan)
   starts = sets.starts()
-  var best: Remedy? = none
+  var best: Help? = none
   for at, start in starts {
     invariant search.is_sound(best)
     invariant every set: List<Alteration> {
@@ -129,19 +130,13 @@ spec fn share(plan: Plan, occasion: Occasion) -> Int {
   }
 }
 
-// If the set would help and no room would pay, the remedy does at least as well.
-spec fn is_as_good(
-  plan: Plan,
-  need: Need,
-  before: Survey,
-  remedy: Remedy?,
-  set: [Alteration],
-) -> Bool {
+// If the set would help and no room would pay, the help does at least as well.
+spec fn is_as_good(plan: Plan, need: Need, before: Survey, help: Help?, set: [Alteration]) -> Bool {
   if altered(plan, set) returns some(next)
       and survey(next) returns after
       and no_room_pays(plan, before, after)
       and time_gained(plan, need, before, after) > 0 {
-    remedy is some(it)
+    help is some(it)
       and rank(plan, need, before, it.alterations, it.after) >= rank(plan, need, before, set, after)
   }
 }
@@ -176,9 +171,9 @@ spec fn gain(plan: Plan, room: Size, occasions: [Occasion], after: Survey) -> In
   occasions.sum(it => if after.is_stuffy(it, room) { 0 } else { share(plan, it) })
 }
 
-// The remedy, if there is one, keeps every rule, though it may not be the best.
-spec fn Search.is_sound(self, remedy: Remedy?) -> Bool {
-  it = remedy else return true
+// The help, if there is any, keeps every rule, though it may not be the best.
+spec fn Search.is_sound(self, help: Help?) -> Bool {
+  it = help else return true
   is_allowed(@plan, it.alterations)
     and altered(@plan, it.alterations) is some(next)
     and it.after == survey(next)
@@ -187,8 +182,8 @@ spec fn Search.is_sound(self, remedy: Remedy?) -> Bool {
     and it.time_gained > 0
 }
 
-// The best of these sets and an earlier remedy.
-fn Search.best_of(self, sets: [List<Alteration>], take earlier: Remedy?) -> Remedy? {
+// The best of these sets and an earlier answer.
+fn Search.best_of(self, sets: [List<Alteration>], take earlier: Help?) -> Help? {
   proved require @is_sound(earlier) and every set in sets { is_allowed(@plan, set) }
   claim @is_sound(result)
   claim every set: List<Alteration> {
@@ -216,8 +211,8 @@ fn Search.best_of(self, sets: [List<Alteration>], take earlier: Remedy?) -> Reme
   best
 }
 
-spec fn Search.is_as_good(self, remedy: Remedy?, set: [Alteration]) -> Bool {
-  is_as_good(@plan, @need, @now, remedy, set)
+spec fn Search.is_as_good(self, help: Help?, set: [Alteration]) -> Bool {
+  is_as_good(@plan, @need, @now, help, set)
 }
 
 spec fn Search.are_twins(self, set: [Alteration], twin: [Alteration]) -> Bool {
@@ -225,7 +220,7 @@ spec fn Search.are_twins(self, set: [Alteration], twin: [Alteration]) -> Bool {
 }
 
 // It's none if the set wouldn't help, or if a room would pay for it.
-fn Search.try_out(self, twin: [Alteration]) -> Remedy? {
+fn Search.try_out(self, twin: [Alteration]) -> Help? {
   proved require is_allowed(@plan, twin)
   claim @is_sound(result)
   claim every set: List<Alteration> {
@@ -244,8 +239,8 @@ fn Search.try_out(self, twin: [Alteration]) -> Remedy? {
     if @are_twins(set, twin)
         and altered(@plan, set) returns some(other)
         and survey(other) returns _ {
-      sets.same_roles_are_alike(@plan, set, twin, other, next)
-      sets.same_roles_cut_alike(@plan, set, twin)
+      help_sets.same_roles_are_alike(@plan, set, twin, other, next)
+      help_sets.same_roles_cut_alike(@plan, set, twin)
       survey.alike_plans_survey_alike(other, next)
     }
   }
@@ -258,11 +253,11 @@ fn Search.try_out(self, twin: [Alteration]) -> Remedy? {
 
   gained = @stuffy.sum(it => if after.is_stuffy(it, @need.room) { 0 } else { time_in(@plan, it) })
   if is_paid_for or gained == 0 { return none }
-  Remedy { alterations: twin, after, time_gained: gained }
+  Help { alterations: twin, after, time_gained: gained }
 }
 
 // It's false if the set can't gain the time that it would need to do as well as the best so far.
-fn Search.could_match(self, twin: [Alteration], best: Remedy?) -> Bool {
+fn Search.could_match(self, twin: [Alteration], best: Help?) -> Bool {
   proved require is_allowed(@plan, twin) and @is_sound(best)
   claim every set: List<Alteration> {
     if not result and @are_twins(set, twin) { @is_as_good(best, set) }
@@ -301,7 +296,7 @@ fn Search.could_gain(self, twin: [Alteration], needed: Int) -> Bool {
     }
   } by {
     if @are_twins(set, twin) and altered(@plan, set) returns some(other) {
-      sets.same_roles_are_alike(@plan, twin, set, next, other)
+      help_sets.same_roles_are_alike(@plan, twin, set, next, other)
     }
   }
 
@@ -320,7 +315,7 @@ fn Search.could_gain(self, twin: [Alteration], needed: Int) -> Bool {
   within_reach >= needed
 }
 
-fn Remedy.beats(self, other: Remedy, plan: Plan) -> Bool {
+fn Help.beats(self, other: Help, plan: Plan) -> Bool {
   if @time_gained != other.time_gained { return @time_gained > other.time_gained }
   (work, other_work) = (work_of(@alterations), work_of(other.alterations))
   if work != other_work { return work < other_work }
@@ -332,7 +327,7 @@ fn Remedy.beats(self, other: Remedy, plan: Plan) -> Bool {
 // The number of changes, and how many of them cut a wall.
 fn work_of(set: [Alteration]) -> (Size, Size) { (set.size, set.count(it => it is :add(_))) }
 
-fn Remedy.distance_from_middles(self, plan: Plan) -> Int {
+fn Help.distance_from_middles(self, plan: Plan) -> Int {
   @alterations.sum(it => {
     if it is :add(opening) { offers.distance_from_middle(plan.house, opening.edge) } else { 0 }
   })
