@@ -15,6 +15,8 @@
   --shut: light-dark(#a5321b, #d4553a);
   --private: light-dark(#8a55b8, #c39bea);
   --idea: #ffcb3d;
+  --on-idea: #2b2005;
+  --loss: light-dark(#93280c, #ffbfa1);
   --air: light-dark(#0f8db3, #58cdf0);
 }
 

@@ -1,10 +1,10 @@
 // What would help most, as a list beside the plan and as numbered marks on it.
-import ../drawing/geometry { middle_of }
 import ../rules/idea_search { Change }
 import ../state/ideas { ExplainedIdea }
 import ../state/project
 import ../state/scene
 import ../words
+import ./proposal { Badge, EffectLine, Mark }
 
 pub view Ideas() {
   <div id="ideas" tabindex="-1" aria-busy={ideas.current is none}>
@@ -39,18 +39,12 @@ view Card(number: Int, explained: ExplainedIdea) {
   title = title_of(change)
 
   <li class="idea">
-    <span class="number-badge" aria-hidden="true">{number}</span>
+    <Badge label="{number}"/>
     <div>
       <h3>{title}</h3>
       <ul>
         for index, effect in explained.effects key index {
-          <li class.loss={effect.worth < 0}>
-            <Comparison
-              label={words.effect_label(project.plan, effect)}
-              before={effect.before}
-              after={effect.after}
-            />
-          </li>
+          <li class.loss={effect.worth < 0}><EffectLine plan={project.plan} effect={effect}/></li>
         }
       </ul>
     </div>
@@ -68,11 +62,6 @@ view Card(number: Int, explained: ExplainedIdea) {
   </li>
 }
 
-// As in "Kitchen at night: 17 → 10", with the two figures on one line.
-pub view Comparison(label: Str, before: Int, after: Int) {
-  "{label}: " <span class="before-after">"{before} → {after}"</span>
-}
-
 fn title_of(change: Change) -> Text {
   match change {
     :add(opening) if opening.screen == :security =>
@@ -87,10 +76,6 @@ pub view IdeaMarks() {
 
   for index, explained in found key index {
     :add(opening) = explained.idea.change else continue
-    middle = middle_of(opening.edge)
-    <g class="idea-mark" transform="translate({middle.x} {middle.y})" aria-hidden="true">
-      <circle r="27"/>
-      <text>{index + 1}</text>
-    </g>
+    <Mark class="idea-mark" label="{index + 1}" edge={opening.edge}/>
   }
 }

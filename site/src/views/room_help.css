@@ -20,22 +20,7 @@ ol { display: grid; gap: 6px }
 ol li { display: flex; align-items: center; gap: 10px }
 small { margin-bottom: -6px; color: inherit }
 ul li { font-size: 0.85rem; color: var(--muted-foreground) }
-ul b, ul .loss { color: light-dark(#93280c, #ffbfa1) }
-
-.letter {
-  display: grid;
-  flex: none;
-  place-content: center;
-  width: 24px;
-  height: 24px;
-  border-radius: 50%;
-  background: var(--idea);
-  color: #2b2005;
-  font-weight: 700;
-}
-
-.help-mark circle { fill: var(--idea); stroke: #2b2005; stroke-width: 4 }
-.help-mark text { fill: #2b2005; font-size: 32px; font-weight: 700; text-anchor: middle; dominant-baseline: central }
+ul b, ul .loss { color: var(--loss) }
 
 @media print {
   #help { break-inside: avoid }

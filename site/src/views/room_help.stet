@@ -1,7 +1,6 @@
 // Help for one room: the buttons that ask for it, and the answer.
 import browser
 import icons { Icon }
-import ../drawing/geometry { middle_of }
 import ../rules/effects { greatest_loss }
 import ../rules/help_alterations { altered }
 import ../rules/help_search { Help, Need }
@@ -12,8 +11,8 @@ import ../rules/survey { stuffy_below, survey }
 import ../state/help
 import ../state/scene
 import ../words
-import ./ideas { Comparison }
 import ./panel
+import ./proposal { Badge, Comparison, EffectLine, Mark }
 
 // The ideas are numbered, so these have letters.
 const letters = ["A", "B", "C"]
@@ -79,7 +78,7 @@ view Found(plan: Plan, need: Need, found: Help) {
   <ol>
     for index, alteration in found.alterations key index {
       <li>
-        <span class="letter" aria-hidden="true">{letters[index]}</span>
+        <Badge class="letter" label={letters[index]}/>
         <span class="change">{words.instruction(plan, alteration)}</span>
       </li>
     }
@@ -98,13 +97,7 @@ view Found(plan: Plan, need: Need, found: Help) {
       </li>
     }
     if @loss is some(effect) {
-      <li class="loss">
-        <Comparison
-          label={words.effect_label(plan, effect)}
-          before={effect.before}
-          after={effect.after}
-        />
-      </li>
+      <li class="loss"><EffectLine plan={plan} effect={effect}/></li>
     }
   </ul>
   <footer>
@@ -115,10 +108,6 @@ view Found(plan: Plan, need: Need, found: Help) {
 
 pub view HelpMarks(house: House, found: Help) {
   for index, alteration in found.alterations key index {
-    middle = middle_of(alteration.edge(house))
-    <g class="help-mark" transform="translate({middle.x} {middle.y})" aria-hidden="true">
-      <circle r="27"/>
-      <text>{letters[index]}</text>
-    </g>
+    <Mark class="help-mark" label={letters[index]} edge={alteration.edge(house)}/>
   }
 }
