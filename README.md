@@ -39,7 +39,7 @@ The proofs are about the calculation, and about each edit to a house by itself. 
 | A room's help is one to three of the changes listed under *Help this room*. Making them changes no habit, no mark, nothing in a private wall and nothing that's kept shut, and gives just the results that were promised. | `best_help`, and `altered` in help_alterations.stet |
 | Of all the sets of changes that keep those two rules, a room's help gives it the most time out of stuffy. Ties go to the fewest changes, then the fewest new openings, and then the highest score. If any set would do, there is an answer. Each set is tried in one order only, though another order could tip a result's rounding. | `best_help`, and `is_in_order` in help_sets.stet |
 | Every room has exactly one result for each wind and door arrangement. Its litres are the air that enters that room, and its air changes an hour follow from those and the room's size. | `survey` in survey.stet |
-| The rooms that are found to have no door are just those with no door or open doorway in their walls. | `doorless_rooms` in house.stet |
+| The rooms that are found to have no door are just those with no door or open doorway in their walls. | `doorless_rooms` in warnings.stet |
 | Rooms never overlap, and each opening has a metre of wall to itself. | `House` in house.stet |
 
 **The compiler checks which functions can change what the family said,** by the claims in site/src/app.stet. Of the edits to a house, one function can change a habit, two can mark or unmark a wall, one can set a door's grille, and one can remove an opening or a room, and so pass on that room's marks. That only the right controls call them is only tested.

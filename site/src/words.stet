@@ -8,6 +8,7 @@ import ./rules/house { House, Opening, Refusal, Space }
 import ./rules/parts { Arrangement }
 import ./rules/passages { passage, passage_to_tell }
 import ./rules/plan { Plan }
+import ./rules/warnings { Warning }
 import ./rules/wind { Wind }
 
 pub fn room_name(house: House, index: Size) -> Text {
@@ -107,21 +108,13 @@ pub fn stuffy_sentence(house: House, stuffy: [Size]) -> Text {
   if stuffy.size == 1 { "{names} is stuffy." } else { "{names} are stuffy." }
 }
 
-pub fn doorless_sentence(house: House, doorless: [Size]) -> Text {
-  names = listed(doorless.map(index => room_name(house, index)))
-  if doorless.size == 1 { "{names} has no door." } else { "{names} have no door." }
-}
-
-// Warns of the rooms that sound like bedrooms and aren't used as them, if there are any.
-pub fn not_bedrooms_sentence(house: House) -> Text? {
-  names = house.rooms
-    .filter(room => room.kind != :bedroom and room.name.lower_ascii().contains("bed"))
-    .map(room => room.name)
-
-  match names {
-    [] => none
-    [name] => "{name} isn't used as a bedroom, so its door may be open at night."
-    else => "{listed(names)} aren't used as bedrooms, so their doors may be open at night."
+pub fn warning_sentence(house: House, warning: Warning, rooms: [Size]) -> Text {
+  names = listed(rooms.map(index => room_name(house, index)))
+  match (warning, rooms.size) {
+    (:doorless, 1) => "{names} has no door."
+    (:doorless, _) => "{names} have no door."
+    (:not_bedrooms, 1) => "{names} isn't used as a bedroom, so its door may be open at night."
+    (:not_bedrooms, _) => "{names} aren't used as bedrooms, so their doors may be open at night."
   }
 }
 

@@ -24,8 +24,8 @@ h2 small { font-family: var(--font-sans); font-size: 0.85rem; font-weight: 400; 
 .finding span { display: grid; overflow-wrap: anywhere }
 .finding small { color: inherit }
 
-#doorless, #not-bedrooms { display: flex; align-items: center; gap: 10px; margin: 0; padding: 8px 12px; overflow-wrap: anywhere }
-:is(#doorless, #not-bedrooms) :global(svg) { flex: none; width: 22px; height: 22px }
+.warning { display: flex; align-items: center; gap: 10px; margin: 0; padding: 8px 12px; overflow-wrap: anywhere }
+.warning :global(svg) { flex: none; width: 22px; height: 22px }
 
 .score { display: grid; grid-template-columns: 1fr auto; align-items: baseline; color: var(--muted-foreground) }
 .score strong { font-size: 1.5rem; color: var(--foreground) }

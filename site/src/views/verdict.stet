@@ -1,8 +1,8 @@
-// Names the stuffy rooms for the chosen wind, any rooms with no door and any that are only called
-// bedrooms, and gives the house its score.
+// Names the stuffy rooms for the chosen wind, shows any warnings, and gives the house its score.
 import icons { Icon }
 import ../rules/parts { Arrangement }
 import ../rules/survey { Occasion }
+import ../rules/warnings { Warning }
 import ../state/scene
 import ../words
 
@@ -18,8 +18,7 @@ pub view Verdict() {
       </p>
     } else {
       for arrangement in Arrangement.all { <Finding arrangement={arrangement}/> }
-      <Doorless/>
-      <NotBedrooms/>
+      for warning in Warning.all { <WarningLine warning={warning}/> }
       <div class="score">
         <span>"Breeze score, over all the winds"</span>
         <strong id="score">{scene.score.points()}</strong>
@@ -29,23 +28,19 @@ pub view Verdict() {
   </section>
 }
 
-view Doorless() {
-  rooms = scene.plan.house.doorless_rooms()
+view WarningLine(warning: Warning) {
+  rooms = warning.rooms(scene.plan.house)
 
   if rooms.is_empty() { return }
 
-  <p id="doorless" class="alert warning" role="status">
-    <Icon name={icons.door_closed}/>
-    <b>{words.doorless_sentence(scene.plan.house, rooms)}</b>
-  </p>
-}
+  icon = match warning {
+    :doorless => icons.door_closed
+    :not_bedrooms => icons.bed
+  }
 
-view NotBedrooms() {
-  sentence = words.not_bedrooms_sentence(scene.plan.house) else return
-
-  <p id="not-bedrooms" class="alert warning" role="status">
-    <Icon name={icons.bed}/>
-    <b>{sentence}</b>
+  <p id={warning.name} class="alert warning" role="status">
+    <Icon name={icon}/>
+    <b>{words.warning_sentence(scene.plan.house, warning, rooms)}</b>
   </p>
 }
 

@@ -33,7 +33,7 @@ test "a door that's kept shut counts, and so does a doorway, but a window doesn'
   expect tab.texts(css("#doorless")) == ["Bedroom has no door."]
 }
 
-fn bed_warning(tab: BrowserTab) -> List<Text> { tab.texts(css("#not-bedrooms")) }
+fn bed_warning(tab: BrowserTab) -> List<Text> { tab.texts(css("#not_bedrooms")) }
 
 // What the day's table gives each room as, and then the night's.
 fn uses(tab: BrowserTab) -> List<Text> { tab.texts(css("#results .used-as")) }

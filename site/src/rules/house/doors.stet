@@ -1,24 +1,6 @@
 // The rules for doors, and when any opening is open.
 part of house
 
-// The rooms with no door or open doorway in their walls, whatever the habits.
-pub fn House.doorless_rooms(self) -> List<Size> {
-  claim every index: Size {
-    result.has(index)
-      == (index < @rooms.size and every it in @openings {
-        @rooms[index].rect.side_of(it.edge) is none or it.kind is :window | :louvres | :vent
-      })
-  }
-
-  doors = @openings.filter(it => it.kind is :door | :doorway)
-  var found = List<Size>()
-  for index, room in @rooms {
-    if not doors.any(it => room.rect.side_of(it.edge) is not none) { found.push(index) }
-  }
-
-  found
-}
-
 pub fn House.is_bedroom_door(self, opening: Opening) -> Bool {
   opening.kind == :door and @is_wall_of(:bedroom, opening.edge)
 }
