@@ -1,10 +1,11 @@
-// What the page calls things.
+// What the page calls things, and the sentences that it builds from a plan.
 import unicode
 import ./rules/effects { Effect }
 import ./rules/gaps { courtyard_from }
-import ./rules/grid { Edge }
+import ./rules/grid { Edge, Side }
 import ./rules/help_alterations { Alteration }
 import ./rules/house { House, Opening, Refusal, Space }
+import ./rules/idea_search { Change }
 import ./rules/parts { Arrangement }
 import ./rules/passages { passage, passage_to_tell }
 import ./rules/plan { Plan }
@@ -25,13 +26,26 @@ pub fn wind_name(wind: Wind) -> Text {
   "{wind.from.label[..1].upper_ascii()}{wind.from.label[1..]} wind"
 }
 
-// As in "Bedroom 1, north wall" or "Bedroom 1 to Hall".
-pub fn wall_name(plan: Plan, edge: Edge) -> Text {
+// What a wall is known by. An outside one has its room's name and its outlook, as in "north wall".
+type WallWords = outside(room: Text, wall: Text) | shared(first: Text, second: Text)
+
+fn wall_words(plan: Plan, edge: Edge) -> WallWords {
   (first, second) = plan.house.spaces_beside(edge)
   side = plan.house.facing(edge)
-    else return "{space_name(plan.house, first)} to {space_name(plan.house, second)}"
+    else return :shared(space_name(plan.house, first), space_name(plan.house, second))
   inside = if first == :outside { second } else { first }
-  "{space_name(plan.house, inside)}, {plan.outlook(side).label} wall"
+  :outside(space_name(plan.house, inside), side_name(plan, side))
+}
+
+// As in "north wall".
+pub fn side_name(plan: Plan, side: Side) -> Text { "{plan.outlook(side).label} wall" }
+
+// As in "Bedroom 1, north wall" or "Bedroom 1 to Hall".
+pub fn wall_name(plan: Plan, edge: Edge) -> Text {
+  match wall_words(plan, edge) {
+    :outside(room, wall) => "{room}, {wall}"
+    :shared(first, second) => "{first} to {second}"
+  }
 }
 
 pub fn opening_name(plan: Plan, opening: Opening) -> Text {
@@ -43,17 +57,22 @@ pub fn way_name(house: House, opening: Opening, arrangement: Arrangement) -> Tex
   if house.uses_grille(opening, arrangement) { "door's grille" } else { opening.kind.name }
 }
 
+// As in "High vent: Hall to Bedroom 3".
+pub fn idea_title(plan: Plan, change: Change) -> Text {
+  match change {
+    :add(opening) if opening.screen == :security =>
+      "Screened louvres: {wall_name(plan, opening.edge)}"
+    :add(opening) => opening_name(plan, opening)
+    :turn_to(turn) => "Turn the house {turning(turn - plan.turn)}"
+  }
+}
+
 // As in "Add a high vent between Bedroom 1 and Hall".
 pub fn instruction(plan: Plan, alteration: Alteration) -> Text {
-  (house, edge) = (plan.house, alteration.edge(plan.house))
-  (first, second) = house.spaces_beside(edge)
-  side = house.facing(edge)
-    else return "Add a high vent between {space_name(house, first)} and {space_name(house, second)}"
-  inside = if first == :outside { second } else { first }
-  wall = "{space_name(house, inside)}'s {plan.outlook(side).label} wall"
-  match alteration {
-    :add(_) => "Add screened louvres to {wall}"
-    :swap(_) => "Swap the sliding window in {wall} for louvres"
+  match (wall_words(plan, alteration.edge(plan.house)), alteration) {
+    (:shared(first, second), _) => "Add a high vent between {first} and {second}"
+    (:outside(room, wall), :add(_)) => "Add screened louvres to {room}'s {wall}"
+    (:outside(room, wall), :swap(_)) => "Swap the sliding window in {room}'s {wall} for louvres"
   }
 }
 
@@ -123,7 +142,7 @@ pub fn inherited_marks_sentence(plan: Plan, removed: Size) -> Text? {
   var walls = List<Text>()
   for index, room in plan.house.rooms {
     side = room.side_private_to(plan.house.rooms[removed]) else continue
-    walls.push("{room_name(plan.house, index)}'s {plan.outlook(side).label} wall")
+    walls.push("{room_name(plan.house, index)}'s {side_name(plan, side)}")
   }
 
   if walls.is_empty() { return none }

@@ -1,5 +1,4 @@
 // What would help most, as a list beside the plan and as numbered marks on it.
-import ../rules/idea_search { Change }
 import ../state/ideas { ExplainedIdea }
 import ../state/project
 import ../state/scene
@@ -36,7 +35,7 @@ fn why_nothing() -> Str {
 // The second half of a double click would land on the next idea, so it's ignored.
 view Card(number: Int, explained: ExplainedIdea) {
   change = explained.idea.change
-  title = title_of(change)
+  title = words.idea_title(project.plan, change)
 
   <li class="idea">
     <Badge label="{number}"/>
@@ -60,15 +59,6 @@ view Card(number: Int, explained: ExplainedIdea) {
       <small class="new-score">"Score {explained.idea.score.points()}"</small>
     </div>
   </li>
-}
-
-fn title_of(change: Change) -> Text {
-  match change {
-    :add(opening) if opening.screen == :security =>
-      "Screened louvres: {words.wall_name(project.plan, opening.edge)}"
-    :add(opening) => words.opening_name(project.plan, opening)
-    :turn_to(turn) => "Turn the house {words.turning(turn - project.plan.turn)}"
-  }
 }
 
 pub view IdeaMarks() {

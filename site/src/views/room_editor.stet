@@ -79,7 +79,7 @@ pub view RoomEditor(index: Size) {
 }
 
 view WallRow(index: Size, room: Room, side: Side) {
-  wall = "{scene.plan.outlook(side).label} wall"
+  wall = words.side_name(scene.plan, side)
 
   <div class="wall">
     <label>

@@ -1,6 +1,5 @@
 // Help for one room: the buttons that ask for it, and the answer.
 import browser
-import icons { Icon }
 import ../rules/effects { greatest_loss }
 import ../rules/help_alterations { altered }
 import ../rules/help_search { Help, Need }
@@ -13,6 +12,7 @@ import ../state/scene
 import ../words
 import ./panel
 import ./proposal { Badge, Comparison, EffectLine, Mark }
+import ./symbols { SunOrMoon }
 
 // The ideas are numbered, so these have letters.
 const letters = ["A", "B", "C"]
@@ -31,7 +31,7 @@ pub view HelpOffers(room: Size) {
     for need in needs key need.arrangement {
       // The press may save a size that airs the room.
       <button class="small" on.click={if is_stuffy(need) { panel.ask_for_help(need) }}>
-        <Icon name={if need.arrangement == :day { icons.sun } else { icons.moon }}/>
+        <SunOrMoon arrangement={need.arrangement}/>
         "Help this room {need.arrangement.phrase}"
       </button>
     }

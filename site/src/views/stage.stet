@@ -1,10 +1,10 @@
 // The plan on its ground, with the controls that go round it.
-import icons { Icon }
 import ../rules/parts { Arrangement }
 import ../state/scene
 import ../words
 import ./air_drawing { CompassRose }
 import ./plan_drawing { PlanDrawing }
+import ./symbols { SunOrMoon }
 import ./toolbar { Toolbar }
 
 // More than three winds are shared evenly between two rows, so that none is left alone.
@@ -27,7 +27,7 @@ pub view Stage() {
             aria-pressed={arrangement == scene.arrangement}
             on.click={scene.show_arrangement(arrangement)}
           >
-            <Icon name={if arrangement == :day { icons.sun } else { icons.moon }}/>
+            <SunOrMoon arrangement={arrangement}/>
             {arrangement.label}
           </button>
         }

@@ -1,5 +1,6 @@
-// The marks that the plan shares with its key.
-import ../rules/parts { OpeningKind, Screen }
+// The marks that several views share, such as the plan and its key.
+import icons { Icon }
+import ../rules/parts { Arrangement, OpeningKind, Screen }
 
 // Fills an outline with the hatching that marks a closed gap. Each use needs its own `pattern` id.
 pub view ClosedGap(outline: Str, pattern: Literal) {
@@ -62,4 +63,8 @@ pub view Grille(...g) {
     <rect class="glass" x="-26" y="-12" width="52" height="24"/>
     <path d="M-26 0H26M-13 -12V12M0 -12V12M13 -12V12"/>
   </g>
+}
+
+pub view SunOrMoon(arrangement: Arrangement) {
+  <Icon name={if arrangement == :day { icons.sun } else { icons.moon }}/>
 }

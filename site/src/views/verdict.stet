@@ -5,6 +5,7 @@ import ../rules/survey { Occasion }
 import ../rules/warnings { Warning }
 import ../state/scene
 import ../words
+import ./symbols { SunOrMoon }
 
 pub view Verdict() {
   <section class="verdict" aria-label="Stuffy rooms">
@@ -54,7 +55,7 @@ view Finding(arrangement: Arrangement) {
     aria-pressed={arrangement == scene.arrangement}
     on.click={scene.show_arrangement(arrangement)}
   >
-    <Icon name={if arrangement == :day { icons.sun } else { icons.moon }}/>
+    <SunOrMoon arrangement={arrangement}/>
     <span>
       <small>
         {words.heading(scene.plan.house, arrangement)}
